@@ -1,0 +1,61 @@
+// Heat on Seaweed Plots. routes/ has the HTTP API, state.stet has the data, and access.stet says
+// who may do what.
+//
+// What must never happen, and what stops it:
+// - A stranger reads a farm. Its rows are `Private`, and only access.stet can open them.
+// - Anyone but an officer changes a farm. `State.rules` refuses that, whichever route tries.
+
+import cores
+import settings
+import system
+import server/auth
+import server/config
+import server/http
+import server/members
+import server/private_rows
+import server/saved_state
+import ./access
+import ./routes/accounts
+import ./routes/farms
+import ./state { database }
+
+// A farm's rows can only be opened for its own people. That takes this claim and those in
+// access.stet.
+claim never uses private_rows.read_as except [access.viewer_for, access.officer_for]
+
+fn add_routes(edit router: http.Router<Text>) {
+  accounts.add_routes(edit router)
+  farms.add_routes(edit router)
+  router.health("/healthz", () => true)
+}
+
+fn sign_in(request: http.SignInRequest) -> auth.SignIn<Text> {
+  members.identify_caller(request, database.members())
+}
+
+// HOSTS lists the names that the server answers to, and DATA is the folder for its data.
+fn main() {
+  system.private_file_modes()  // so that this machine's other users can't read what it saves
+  host = settings.host("HOST") else "127.0.0.1"
+  port = settings.port("PORT") else 8080
+
+  http_config = http.Config { max_body: 65_536 }
+
+  // Check the settings first, since opening the data may upgrade it, and that can't be undone.
+  http_config.validate(host)
+  with saved_state.Store = database.open() {
+    // Up to four cores serve requests. They share what's provided above, and each has its own
+    // copy of anything that's created inside this call.
+    cores.each(config.core_count(port), _ => {
+      http.serve(
+        host,
+        port,
+        http_config,
+        sign_in,
+        http.coded_errors,
+        add_routes,
+        store: database.upkeep(),
+      )
+    })
+  }
+}

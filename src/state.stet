@@ -1,0 +1,65 @@
+// The stored data, and the rules that every change to it follows.
+import json { Json }
+import server/private_rows { Private }
+import server/saved_state { Tx }
+import server/store
+
+pub type Name = Text where it.size <= 200, not it.is_blank(), "can't be blank"
+
+pub type Role = officer | grower
+pub Role is Json
+
+pub data Farm { name: Name, founder: Text }
+
+pub data FarmIndexes { founder: store.Index<Text> }
+
+pub FarmIndexes is store.Indexes<Text, Private<Farm>> {
+  fn add_keys(edit self, _id: Text, farm: Private<Farm>) {
+    @founder.add(farm.read_for_index(@founder).founder)
+  }
+}
+
+pub data RoleIndexes { member: store.Index<Text> }
+
+pub RoleIndexes is store.Indexes<(Text, Text), Role> {
+  fn add_keys(edit self, key: (Text, Text), _role: Role) { @member.add(key.1) }
+}
+
+// Every key begins with a farm's id, and that farm is the owner of each `Private` row.
+pub type State {
+  pub farms: store.Table<Text, Private<Farm>, store.InMemory, FarmIndexes> = store.Table(),
+  // By farm and member.
+  pub roles: store.Table<(Text, Text), Role, store.InMemory, RoleIndexes> = store.Table(),
+}
+
+pub State is store.Tables
+
+pub const database = saved_state.Database<State>.new()
+
+pub fn State.role(self, farm: Str, member: Str) -> Role? { @roles.get((farm, member)) }
+
+// Anyone may found a farm, and from then on only its officers may change it.
+fn State.may_change(self, farm: Str, member: Str) -> Bool {
+  not @farms.has(farm) or @role(farm, member) == :officer
+}
+
+pub State is saved_state.Stored {
+  keeps_members = true
+
+  fn rules(before: State, after: State, edit tx: Tx) {
+    // A new table won't compile until it's listed here.
+    State { farms, roles } = after
+
+    by_officer = farms.all_changes(
+      before.farms,
+      (farm, _, _) => before.may_change(farm, tx.user_id),
+    ) and roles.all_changes(before.roles, (key, _, _) => before.may_change(key.0, tx.user_id))
+    tx.guard_rule("only a farm's officers change it", by_officer)
+
+    tx.guard_rule(
+      "a member founds at most 20 farms",
+      farms.count_by(it => it.founder, tx.user_id) <= 20,
+      message: "You can found at most 20 farms.",
+    )
+  }
+}

@@ -1,0 +1,32 @@
+// These tests break each rule in `State.rules` on purpose. The routes never do, so nothing else
+// would notice if a rule were weakened or removed.
+
+// Returns whether the rules let `member` make this edit to a State with one farm, Paje, where Asha
+// is the officer and Mwana is a grower.
+fn is_allowed(member: Str, make_edit: fn(edit State)) -> Bool {
+  var before = State {}
+  add_farm(edit before, "paje", "asha")
+  before.roles.put(("paje", "mwana"), :grower)
+  var after = copy before, tx = saved_state.fake_tx(member, Moment.epoch())
+  make_edit(edit after)
+  saved_state.run_rules(before, after, edit tx)
+  tx.broken_rule is none
+}
+
+fn add_farm(edit state: State, id: Str, founder: Str) {
+  state.farms.put(id, Private(id, Farm { name: "A farm", founder }))
+  state.roles.put((id, founder), :officer)
+}
+
+test "only a farm's officers change it" {
+  member = each("asha", "mwana", "stranger", "")
+  is_officer = member == "asha"
+  renamed = Private("paje", Farm { name: "Renamed", founder: "asha" })
+  expect is_allowed(member, state => state.farms.put("paje", renamed)) == is_officer
+  expect is_allowed(member, state => state.roles.put(("paje", "mwana"), :officer)) == is_officer
+}
+
+test "a member founds at most 20 farms" {
+  expect is_allowed("asha", state => for i in 1..20 { add_farm(edit state, "{i}", "asha") })
+  expect not is_allowed("asha", state => for i in 1..21 { add_farm(edit state, "{i}", "asha") })
+}
