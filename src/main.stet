@@ -17,6 +17,7 @@ import server/saved_state
 import ./access
 import ./routes/accounts
 import ./routes/farms
+import ./routes/people
 import ./state { database }
 
 // A farm's rows can only be opened for its own people. That takes this claim and those in
@@ -26,6 +27,7 @@ claim never uses private_rows.read_as except [access.viewer_for, access.officer_
 fn add_routes(edit router: http.Router<Text>) {
   accounts.add_routes(edit router)
   farms.add_routes(edit router)
+  people.add_routes(edit router)
   router.health("/healthz", () => true)
 }
 
@@ -43,7 +45,8 @@ fn main() {
 
   // Check the settings first, since opening the data may upgrade it, and that can't be undone.
   http_config.validate(host)
-  with saved_state.Store = database.open() {
+  options = saved_state.Options { members: members.Options { names: :words } }
+  with saved_state.Store = database.open(options) {
     // Up to four cores serve requests. They share what's provided above, and each has its own
     // copy of anything that's created inside this call.
     cores.each(config.core_count(port), _ => {

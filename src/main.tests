@@ -1,5 +1,6 @@
 // These tests run the real server on a simulated network, disk and clock.
 import json
+import tasks
 import server/access_test { Customer }
 import server/request_search
 import server/scenarios { TestClient, anonymous, as_user, kill, start }
@@ -29,16 +30,64 @@ test "a farm survives a crash, and is listed only for its founder" with scenario
   })
 }
 
+// Returns the path that takes the role away again.
+fn give_role(officer: TestClient, farm: Str, name: Str, role: Str) -> Text {
+  reply = officer.post("{farm}/people", json.object().put("name", name).put("role", role).finish())
+  "{farm}/people/{reply.text_at("id")}"
+}
+
+test "a grower reads a farm until they're removed, and can't change it" with scenarios {
+  with_server(() => {
+    (asha, mwana) = (sign_up("asha"), sign_up("mwana"))
+    farm = create(asha, "/farms", "Paje")
+    expect mwana.get("{farm}/people").status() == 404
+    expect asha.post("{farm}/people", `{"name":"nobody","role":"grower"}`).status() == 400
+
+    seat = give_role(asha, farm, "mwana", "grower")
+    expect mwana.get("{farm}/people").int_at("people.size") == 2
+    expect mwana.post("{farm}/people", `{"name":"mwana","role":"officer"}`).status() == 403
+
+    expect asha.delete(seat).status() == 204
+    expect mwana.get("{farm}/people").status() == 404
+  })
+}
+
+test "when two officers remove each other at once, one of them stays" with scenarios {
+  with_server(() => {
+    officers = [sign_up("asha"), sign_up("juma")]
+    farm = create(officers[0], "/farms", "Paje")
+    others = ["juma", "asha"].map(name => give_role(officers[0], farm, name, "officer"))
+    statuses =
+      simulate(only: [], () => tasks.map_index(2, i => officers[i].delete(others[i]).status()))
+    expect statuses.sorted() == [204, 404]
+  })
+}
+
+test "an account is named by a word, and not by an email address" with scenarios {
+  with_server(() => {
+    expect anonymous().post("/join", "name=a@example.com&password=a+long+password", :form).status()
+      == 400
+  })
+}
+
 // Makes one farm with a person in each role. The tests below find each route by themselves.
 fn set_up_customer(name: Str) -> Customer {
-  officer = sign_up(name)
-  _ = create(officer, "/farms", "{name}'s farm")
-  Customer { people: [officer] }
+  (officer, grower, spare) = (sign_up(name), sign_up("{name}-grower"), sign_up("{name}-spare"))
+  farm = create(officer, "/farms", "{name}'s farm")
+  _ = give_role(officer, farm, "{name}-grower", "grower")
+  seat = give_role(officer, farm, "{name}-spare", "officer")
+  Customer {
+    people: [officer, grower],
+    refused: [(grower, "POST PUT DELETE /farms/:farm/*")],
+    leavers: [(spare, officer.new_request("DELETE", seat, ""))],
+  }
 }
 
 test "each route keeps farms apart" with scenarios {
   set_time_limit(5m)
-  access_test.run(with_server, set_up_customer)
+
+  // An account belongs to no one farm, so any officer may add it to theirs.
+  access_test.run(with_server, set_up_customer, [:shared_input("POST /farms/:farm/people", "name")])
 }
 
 test "no sequence of requests breaks a rule" (seed: request_search.Seed) with scenarios {

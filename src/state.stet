@@ -57,6 +57,21 @@ pub State is saved_state.Stored {
     tx.guard_rule("only a farm's officers change it", by_officer)
 
     tx.guard_rule(
+      "a farm keeps an officer",
+      roles.all_changes(
+        before.roles,
+        (key, _, _) => roles.all().under(key.0).values().has(:officer),
+      ),
+      message: "A farm needs at least one officer.",
+    )
+
+    tx.guard_rule(
+      "a farm has at most 1,000 people",
+      roles.all_changes(before.roles, (key, _, _) => roles.count_under(key.0) <= 1_000),
+      message: "A farm can have at most 1,000 people.",
+    )
+
+    tx.guard_rule(
       "a member founds at most 20 farms",
       farms.count_by(it => it.founder, tx.user_id) <= 20,
       message: "You can found at most 20 farms.",

@@ -30,3 +30,16 @@ test "a member founds at most 20 farms" {
   expect is_allowed("asha", state => for i in 1..20 { add_farm(edit state, "{i}", "asha") })
   expect not is_allowed("asha", state => for i in 1..21 { add_farm(edit state, "{i}", "asha") })
 }
+
+test "a farm keeps an officer" {
+  expect not is_allowed("asha", state => state.roles.remove(("paje", "asha")))
+  expect not is_allowed("asha", state => state.roles.put(("paje", "asha"), :grower))
+}
+
+test "a farm has at most 1,000 people" {
+  total = each(1_000, 1_001)
+  expect is_allowed(
+    "asha",
+    state => for i in 2..total { state.roles.put(("paje", "{i}"), :grower) },
+  ) == (total == 1_000)
+}

@@ -1,4 +1,6 @@
 // Signing up, and logging in and out.
+import error
+import server/account
 import server/http { Anyone, NoLimit, Request, Response, SignedIn }
 import server/members
 import server/verbs { Verbs }
@@ -16,6 +18,8 @@ pub fn add_routes(edit router: http.Router<Text>) {
 
 // server/members limits these two itself.
 fn join(_: Anyone<NoLimit>, request: Request) -> Response {
+  // No mail is sent, so an address could never be confirmed, and an officer couldn't add its owner.
+  error.check(not account.text_in(request, "name").has('@'), "a name can't have an @ in it")
   members.sign_up_by_name(request, database)
 }
 
