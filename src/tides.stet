@@ -1,0 +1,98 @@
+// A table of high and low waters, and the height of the tide between them.
+import math { pi }
+import server/store
+import ./periods { Minute, Period }
+
+pub type Metres = Decimal(3)
+
+// A high or a low water. Heights are above the table's own zero, which is usually chart datum.
+pub data Turn { at: Minute, height: Metres }
+
+// The tide turns about every 6 hours. A step that's longer than `longest_step` is a gap in the
+// table, where the tide is unknown.
+pub const shortest_step = 3 * 60
+const longest_step = 9 * 60
+
+pub type TideTable { pub readonly turns: List<Turn> }
+pub TideTable is store.Row, Equal
+
+pub fn TideTable.empty() -> TideTable { TideTable { turns: [] } }
+
+// Each case holds the time of the turn that's at fault.
+pub type BadTurn = too_close(Minute) | not_alternating(Minute)
+
+// Returns this table with a newer one laid over it. Old turns that are within the newer one's
+// dates, or within `shortest_step` of them, are dropped, so a correction may move a turn's time.
+pub fn TideTable.updated(self, newer: [Turn]) -> TideTable {
+  sorted = newer.sorted_by(turn => turn.at)
+  (some(first), some(last)) = (sorted.first(), sorted.last()) else return self
+  turns = @turns.filter(turn => turn.at <= first.at - shortest_step)
+    + sorted
+    + @turns.filter(turn => turn.at >= last.at + shortest_step)
+  check_turns(turns)
+  TideTable { turns }
+}
+
+fn check_turns(turns: [Turn]) {
+  var was_rising: Bool? = none
+  for i in 1..turns.size {
+    (earlier, turn) = (turns[i - 1], turns[i])
+    step = turn.at - earlier.at
+    if step < shortest_step { fail BadTurn.too_close(turn.at) }
+    if step > longest_step {
+      was_rising = none
+      continue
+    }
+
+    is_rising = turn.height > earlier.height
+    if turn.height == earlier.height or was_rising == is_rising {
+      fail BadTurn.not_alternating(turn.at)
+    }
+
+    was_rising = is_rising
+  }
+}
+
+// What the tide did over a short period. Its direction is as of the period's start, and
+// `low_water` is the one that it was then falling to or rising from.
+pub data Tide { lowest: Metres, highest: Metres, is_rising: Bool, low_water: Turn }
+
+// Returns none unless the table covers the whole period.
+pub fn TideTable.during(self, period: Period) -> Tide? {
+  require period.minutes() <= shortest_step  // So the tide turns at most once.
+
+  next = @turns.partition_point(turn => turn.at <= period.start)
+  step = try @step_to(next)
+  start = step.height_at(period.start)
+  middle = step.height_at(min(period.end, step.to.at))
+  end = if period.end <= step.to.at {
+    middle
+  } else {
+    (try @step_to(next + 1)).height_at(period.end)
+  }
+
+  is_rising = step.from.height < step.to.height
+  Tide {
+    lowest: min(start, min(middle, end)),
+    highest: max(start, max(middle, end)),
+    is_rising,
+    low_water: if is_rising { step.from } else { step.to },
+  }
+}
+
+// One ebb or one flood.
+data Step { from: Turn, to: Turn }
+
+fn TideTable.step_to(self, index: Int) -> Step? {
+  step = Step { from: try @turns.get(index - 1), to: try @turns.get(index) }
+  if step.to.at - step.from.at <= longest_step { step } else { none }
+}
+
+// Between two turns the tide follows half a cosine wave, which is how tide tables are usually read.
+fn Step.height_at(self, minute: Minute) -> Metres {
+  require @from.at <= minute <= @to.at
+
+  phase = pi * F64(minute - @from.at) / F64(@to.at - @from.at)
+  moved = F64((@to.height - @from.height).units) * (1.0 - phase.cos()) / 2.0
+  @from.height + Metres.units(moved.round().to_int() else panic("it's within the tide's range"))
+}

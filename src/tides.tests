@@ -1,0 +1,45 @@
+fn turn(hour: Int, height: Metres) -> Turn { Turn { at: hour * 60, height } }
+
+fn one_tide() -> TideTable {
+  TideTable.empty().updated([turn(12, 3.0), turn(0, 4.0), turn(6, 0.0)])
+}
+
+fn heights(tides: TideTable, start: Minute, end: Minute) -> Text {
+  tide = tides.during(Period { start, end }) else return "unknown"
+  "{tide.lowest} to {tide.highest}"
+}
+
+test "the tide follows a cosine between turns" {
+  expect heights(one_tide(), 0, 120) == "3.000 to 4.000"
+  expect heights(one_tide(), 180, 240) == "1.000 to 2.000"
+  expect heights(one_tide(), 600, 720) == "2.250 to 3.000"
+}
+
+test "a period across a turn reaches that turn's height" {
+  expect heights(one_tide(), 300, 480) == "0.000 to 0.750"
+}
+
+test "an ebb and the flood after it share their low water" {
+  start = each(0, 359, 360, 719)
+  expect one_tide().during(Period { start, end: start + 1 }) is some(tide)
+    and tide.low_water == turn(6, 0.0)
+    and tide.is_rising == (start >= 360)
+}
+
+test "the tide is unknown outside the table and in its gaps" {
+  tides = one_tide().updated([turn(24, 3.5), turn(30, 0.5)])
+  start = each(-1, 711, 1000, 1439, 1791)
+  expect heights(tides, start, start + 10) == "unknown"
+  expect heights(TideTable.empty(), start, start + 10) == "unknown"
+}
+
+test "a correction replaces the turns that it's near" {
+  expect one_tide().updated([turn(7, 0.2)]).turns == [turn(0, 4.0), turn(7, 0.2), turn(12, 3.0)]
+  expect one_tide().updated(one_tide().turns) == one_tide()
+  expect one_tide().updated([]) == one_tide()
+}
+
+test "a table that isn't of high and low waters is refused" {
+  expect one_tide().updated([turn(30, 1.0), turn(31, 2.0)]) fails :too_close(1860)
+  expect one_tide().updated([turn(18, each(3.0, 3.5))]) fails :not_alternating(1080)
+}
