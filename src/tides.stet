@@ -21,16 +21,23 @@ pub fn TideTable.empty() -> TideTable { TideTable { turns: [] } }
 // Each case holds the time of the turn that's at fault.
 pub type BadTurn = too_close(Minute) | not_alternating(Minute)
 
-// Returns this table with a newer one laid over it. Old turns that are within the newer one's
-// dates, or within `shortest_step` of them, are dropped, so a correction may move a turn's time.
-pub fn TideTable.updated(self, newer: [Turn]) -> TideTable {
-  sorted = newer.sorted_by(turn => turn.at)
-  (some(first), some(last)) = (sorted.first(), sorted.last()) else return self
-  turns = @turns.filter(turn => turn.at <= first.at - shortest_step)
-    + sorted
-    + @turns.filter(turn => turn.at >= last.at + shortest_step)
+// Returns this table with newer turns laid over it.
+pub fn TideTable.updated(self, newer_turns: [Turn]) -> TideTable {
+  newer = TideTable { turns: newer_turns.sorted_by(turn => turn.at) }
+  kept = @turns.filter(turn => not newer.replaces(turn))
+  turns = (kept + newer.turns).sorted_by(turn => turn.at)
   check_turns(turns)
   TideTable { turns }
+}
+
+// An older turn goes if this table covers its time or comes near it, so that a correction can move
+// a turn. One that falls in a gap stays.
+fn TideTable.replaces(self, older: Turn) -> Bool {
+  next = @turns.partition_point(turn => turn.at < older.at)
+  @step_to(next) is not none
+    or [next - 1, next].any(
+      i => @turns.get(i) is some(near) and (near.at - older.at).abs() <= shortest_step
+    )
 }
 
 fn check_turns(turns: [Turn]) {

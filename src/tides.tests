@@ -39,6 +39,10 @@ test "a correction replaces the turns that it's near" {
   expect one_tide().updated([]) == one_tide()
 }
 
+test "turns that are far apart leave those between them alone" {
+  expect one_tide().updated([turn(-100, 1.0), turn(100, 1.0)]).turns[1..4] == one_tide().turns
+}
+
 test "a table that isn't of high and low waters is refused" {
   expect one_tide().updated([turn(30, 1.0), turn(31, 2.0)]) fails :too_close(1860)
   expect one_tide().updated([turn(18, each(3.0, 3.5))]) fails :not_alternating(1080)
