@@ -18,6 +18,7 @@ import ./access
 import ./routes/accounts
 import ./routes/farms
 import ./routes/people
+import ./routes/tide_tables
 import ./state { database }
 
 // A farm's rows can only be opened for its own people. That takes this claim and those in
@@ -28,6 +29,7 @@ fn add_routes(edit router: http.Router<Text>) {
   accounts.add_routes(edit router)
   farms.add_routes(edit router)
   people.add_routes(edit router)
+  tide_tables.add_routes(edit router)
   router.health("/healthz", () => true)
 }
 

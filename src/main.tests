@@ -70,12 +70,35 @@ test "an account is named by a word, and not by an email address" with scenarios
   })
 }
 
+const one_ebb = "time,height_m\n2026-03-01 04:00,4.1\n2026-03-01T07:12:00Z,0.2\n"
+const march = "from=2026-03-01&to=2026-03-31"
+
+test "a tide table is saved whole or not at all, and can be cleared" with scenarios {
+  with_server(() => {
+    asha = sign_up("asha")
+    tides = "{create(asha, "/farms", "Paje")}/tides"
+    for _ in 0..2 { expect asha.post(tides, one_ebb, :text).int_at("total") == 2 }
+
+    hourly = asha.post(tides, "time,height_m\n2026-03-09 04:00,1\n2026-03-09 05:00,2", :text)
+    expect hourly.status() == 400 and hourly.contains("2026-03-09T02:00:00")
+    saved = asha.get("{tides}?{march}")
+    expect saved.int_at("tides.size") == 2
+    expect saved.json_at("tides.1") == `{"time":"2026-03-01T10:12:00+03:00","height_m":0.200}`
+    expect asha.get("{tides}?from=2026-03-02&to=2026-03-01").status() == 400
+
+    expect asha.delete(tides).status() == 204
+    expect asha.get("{tides}?{march}").int_at("tides.size") == 0
+  })
+}
+
 // Makes one farm with a person in each role. The tests below find each route by themselves.
 fn set_up_customer(name: Str) -> Customer {
   (officer, grower, spare) = (sign_up(name), sign_up("{name}-grower"), sign_up("{name}-spare"))
   farm = create(officer, "/farms", "{name}'s farm")
   _ = give_role(officer, farm, "{name}-grower", "grower")
   seat = give_role(officer, farm, "{name}-spare", "officer")
+  _ = officer.post("{farm}/tides", one_ebb, :text)
+  _ = officer.get("{farm}/tides?{march}")
   Customer {
     people: [officer, grower],
     refused: [(grower, "POST PUT DELETE /farms/:farm/*")],

@@ -3,6 +3,7 @@ import json { Json }
 import server/private_rows { Private }
 import server/saved_state { Tx }
 import server/store
+import ./tides { TideTable }
 
 pub type Name = Text where it.size <= 200, not it.is_blank(), "can't be blank"
 
@@ -30,6 +31,7 @@ pub type State {
   pub farms: store.Table<Text, Private<Farm>, store.InMemory, FarmIndexes> = store.Table(),
   // By farm and member.
   pub roles: store.Table<(Text, Text), Role, store.InMemory, RoleIndexes> = store.Table(),
+  pub tides: store.Table<Text, Private<TideTable>> = store.Table(),
 }
 
 pub State is store.Tables
@@ -48,12 +50,14 @@ pub State is saved_state.Stored {
 
   fn rules(before: State, after: State, edit tx: Tx) {
     // A new table won't compile until it's listed here.
-    State { farms, roles } = after
+    State { farms, roles, tides } = after
 
     by_officer = farms.all_changes(
       before.farms,
       (farm, _, _) => before.may_change(farm, tx.user_id),
-    ) and roles.all_changes(before.roles, (key, _, _) => before.may_change(key.0, tx.user_id))
+    )
+      and roles.all_changes(before.roles, (key, _, _) => before.may_change(key.0, tx.user_id))
+      and tides.all_changes(before.tides, (farm, _, _) => before.may_change(farm, tx.user_id))
     tx.guard_rule("only a farm's officers change it", by_officer)
 
     tx.guard_rule(

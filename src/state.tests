@@ -24,6 +24,8 @@ test "only a farm's officers change it" {
   renamed = Private("paje", Farm { name: "Renamed", founder: "asha" })
   expect is_allowed(member, state => state.farms.put("paje", renamed)) == is_officer
   expect is_allowed(member, state => state.roles.put(("paje", "mwana"), :officer)) == is_officer
+  tides = Private("paje", TideTable.empty())
+  expect is_allowed(member, state => state.tides.put("paje", tides)) == is_officer
 }
 
 test "a member founds at most 20 farms" {

@@ -5,6 +5,7 @@ import server/private_rows { Private }
 import server/verbs { Verbs }
 import /src/access
 import /src/state { database, Farm, Name, Role }
+import /src/tides { TideTable }
 
 pub fn add_routes(edit router: http.Router<Text>) {
   router.read("GET /farms", list)
@@ -38,6 +39,7 @@ fn create(caller: SignedIn<Text>, request: Request, new: NewFarm) -> Response {
     id = tx.new_id()
     state.farms.insert(id, Private(id, Farm { name: new.name, founder: tx.user_id }))
     state.roles.insert((id, tx.user_id), :officer)
+    state.tides.insert(id, Private(id, TideTable.empty()))
     Created(FarmReply { id, name: new.name, role: :officer }).respond()
   })
 }

@@ -1,0 +1,30 @@
+// Dates and times as people in Zanzibar write them. East Africa Time is UTC+3 all year.
+import time { Date }
+import ./periods { Minute, Period }
+
+const offset_minutes = 180
+const minutes_a_day = 24 * 60
+
+pub fn minute_of(moment: Moment) -> Minute { moment.seconds().floor_div(60) }
+
+pub fn moment_of(minute: Minute) -> Moment { Moment.from_seconds(minute * 60) }
+
+// Reads an RFC 3339 timestamp, or a local time such as "2026-03-01 06:10". Seconds are dropped.
+pub fn parse(text: Str) -> Minute? {
+  moment = time.parse(text) else time.parse("{text}+03:00") else time.parse("{text}:00+03:00")
+  minute_of(try moment)
+}
+
+pub fn format(minute: Minute) -> Text {
+  time.Timestamp.of(moment_of(minute)).format_with_offset(offset_minutes)
+}
+
+pub fn date_of(moment: Moment) -> Date { time.date(moment + 1m * offset_minutes) }
+
+// The whole days from `first` to `last`, including both. Returns none if `last` is earlier.
+pub fn days(first: Date, last: Date) -> Period? {
+  (start, end) = (midnight(first), midnight(last) + minutes_a_day)
+  if start < end { Period { start, end } } else { none }
+}
+
+fn midnight(date: Date) -> Minute { date.day_number() * minutes_a_day - offset_minutes }

@@ -1,0 +1,15 @@
+// What several routes read from a request.
+import error
+import time { Date }
+import server/http
+import /src/local_time
+import /src/periods { Period }
+
+// The limits of a route that takes a CSV file.
+pub const upload_limits = http.Options { max_body: 8 << 20, cpu: 5s }
+
+pub data Days is http.Query { from: Date, to: Date }
+
+pub fn Days.period(self) -> Period {
+  local_time.days(@from, @to) else fail error.bad_request("`to` can't be before `from`")
+}

@@ -1,0 +1,48 @@
+// Reads the CSV files that an officer uploads. Any fault is a 400 that says where it is.
+import csv
+import error
+import ./local_time
+import ./periods { Minute, Period }
+import ./tides { Metres, Turn }
+
+// The years 2000 to 2099. A time outside them comes from a slip, or a clock that was never set.
+const this_century = Period { start: 15_777_900, end: 68_373_900 }
+
+pub fn read_turns(file: [u8]) -> List<Turn> {
+  read_rows(file, "height_m").map(row => {
+    error.check(-20.0 <= row.value <= 20.0, "line {row.line}: height_m must be from -20 to 20")
+    height = Metres.from_float(row.value, :half_even) else panic("it's in range")
+    Turn { at: row.at, height }
+  })
+}
+
+data Row { line: Int, at: Minute, value: F64 }
+
+// Reads each row's time, and its number in `column`. Other columns are ignored.
+fn read_rows(file: [u8], column: Literal) -> List<Row> {
+  text = file.utf8() else fail error.bad_request("the file must be UTF-8 text")
+  var reader = csv.named_reader(text, ',', max_cells: 100) catch e { fail e.error() }
+  reader.rename_columns(name => name.trim().lower_ascii()) catch e { fail e.error() }
+  error.check(
+    reader.names.has("time") and reader.names.has("{column}"),
+    "the first line must name the columns time and {column}",
+  )
+
+  var rows = List<Row>()
+  while (reader.next() catch e { fail e.error() }) {
+    line = reader.line
+    at = local_time.parse(cell(reader, "time"))
+      else fail error.bad_request("line {line}: time must be like 2026-03-01 06:10")
+    error.check(this_century.has(at), "line {line}: the year must be from 2000 to 2099")
+    value = cell(reader, column).to_float()
+      else fail error.bad_request("line {line}: {column} must be a number")
+    rows.push(Row { line, at, value })
+  }
+
+  error.check(not rows.is_empty(), "the file has no rows")
+  rows
+}
+
+fn cell(reader: csv.Reader, column: Str) -> Str {
+  (reader.get(column) else panic("every row has the header's columns")).trim()
+}

@@ -1,0 +1,31 @@
+fn refusal(read: fn() fails error.Error) -> Text {
+  read() catch e { return "{e.status} {e.reason}" }
+  "accepted"
+}
+
+expect local_time.format(this_century.start) == "2000-01-01T00:00:00+03:00"
+expect local_time.format(this_century.end) == "2100-01-01T00:00:00+03:00"
+
+test "a spreadsheet's tide table is read" {
+  file = "\u{feff}Kind, Time ,Height_m\r\nlow,2000-01-01 00:10, -0.15\r\n\r\n"
+  expect read_turns(file) == [Turn { at: this_century.start + 10, height: -0.15 }]
+}
+
+test "a bad tide table is refused, with the line at fault" {
+  (file, reason) = each(
+    ("", "the first line must name the columns time and height_m"),
+    ("time,height_m\n", "the file has no rows"),
+    ("time,height_m\n1/3/26,1", "line 2: time must be like 2026-03-01 06:10"),
+    ("time,height_m\n1970-01-01 00:00,1", "line 2: the year must be from 2000 to 2099"),
+    ("time,height_m\n2026-03-01 06:10,", "line 2: height_m must be a number"),
+    ("time,height_m\n2026-03-01 06:10,410", "line 2: height_m must be from -20 to 20"),
+  )
+
+  expect refusal(() => { _ = read_turns(file) }) == "400 {reason}"
+}
+
+test "no file makes the reader panic" (rest: List<u8>) {
+  _ = refusal(() => {
+    _ = read_turns(concat(["time,height_m\n2026-03-01 06:10,", rest]))
+  })
+}
