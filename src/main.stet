@@ -19,6 +19,7 @@ import ./routes/accounts
 import ./routes/farms
 import ./routes/people
 import ./routes/tide_tables
+import ./routes/plots
 import ./state { database }
 
 // A farm's rows can only be opened for its own people. That takes this claim and those in
@@ -30,6 +31,7 @@ fn add_routes(edit router: http.Router<Text>) {
   farms.add_routes(edit router)
   people.add_routes(edit router)
   tide_tables.add_routes(edit router)
+  plots.add_routes(edit router)
   router.health("/healthz", () => true)
 }
 

@@ -91,6 +91,18 @@ test "a tide table is saved whole or not at all, and can be cleared" with scenar
   })
 }
 
+test "a plot is added, listed and removed" with scenarios {
+  with_server(() => {
+    asha = sign_up("asha")
+    plots = "{create(asha, "/farms", "Paje")}/plots"
+    plot = create(asha, plots, "Reef")
+    expect asha.get(plots).text_at("plots.0.name") == "Reef"
+    expect asha.delete(plot).status() == 204
+    expect asha.delete(plot).status() == 404
+    expect asha.get(plots).int_at("plots.size") == 0
+  })
+}
+
 // Makes one farm with a person in each role. The tests below find each route by themselves.
 fn set_up_customer(name: Str) -> Customer {
   (officer, grower, spare) = (sign_up(name), sign_up("{name}-grower"), sign_up("{name}-spare"))
@@ -99,6 +111,7 @@ fn set_up_customer(name: Str) -> Customer {
   seat = give_role(officer, farm, "{name}-spare", "officer")
   _ = officer.post("{farm}/tides", one_ebb, :text)
   _ = officer.get("{farm}/tides?{march}")
+  _ = create(officer, "{farm}/plots", "{name}'s plot")
   Customer {
     people: [officer, grower],
     refused: [(grower, "POST PUT DELETE /farms/:farm/*")],

@@ -26,12 +26,16 @@ pub RoleIndexes is store.Indexes<(Text, Text), Role> {
   fn add_keys(edit self, key: (Text, Text), _role: Role) { @member.add(key.1) }
 }
 
+pub data Plot { name: Name }
+
 // Every key begins with a farm's id, and that farm is the owner of each `Private` row.
 pub type State {
   pub farms: store.Table<Text, Private<Farm>, store.InMemory, FarmIndexes> = store.Table(),
   // By farm and member.
   pub roles: store.Table<(Text, Text), Role, store.InMemory, RoleIndexes> = store.Table(),
   pub tides: store.Table<Text, Private<TideTable>> = store.Table(),
+  // By farm and plot.
+  pub plots: store.Table<(Text, Text), Private<Plot>> = store.Table(),
 }
 
 pub State is store.Tables
@@ -50,7 +54,7 @@ pub State is saved_state.Stored {
 
   fn rules(before: State, after: State, edit tx: Tx) {
     // A new table won't compile until it's listed here.
-    State { farms, roles, tides } = after
+    State { farms, roles, tides, plots } = after
 
     by_officer = farms.all_changes(
       before.farms,
@@ -58,6 +62,7 @@ pub State is saved_state.Stored {
     )
       and roles.all_changes(before.roles, (key, _, _) => before.may_change(key.0, tx.user_id))
       and tides.all_changes(before.tides, (farm, _, _) => before.may_change(farm, tx.user_id))
+      and plots.all_changes(before.plots, (key, _, _) => before.may_change(key.0, tx.user_id))
     tx.guard_rule("only a farm's officers change it", by_officer)
 
     tx.guard_rule(
@@ -73,6 +78,12 @@ pub State is saved_state.Stored {
       "a farm has at most 1,000 people",
       roles.all_changes(before.roles, (key, _, _) => roles.count_under(key.0) <= 1_000),
       message: "A farm can have at most 1,000 people.",
+    )
+
+    tx.guard_rule(
+      "a farm has at most 500 plots",
+      plots.all_changes(before.plots, (key, _, _) => plots.count_under(key.0) <= 500),
+      message: "A farm can have at most 500 plots.",
     )
 
     tx.guard_rule(

@@ -18,6 +18,10 @@ fn add_farm(edit state: State, id: Str, founder: Str) {
   state.roles.put((id, founder), :officer)
 }
 
+fn add_plot(edit state: State, id: Int) {
+  state.plots.put(("paje", "{id}"), Private("paje", Plot { name: "A plot" }))
+}
+
 test "only a farm's officers change it" {
   member = each("asha", "mwana", "stranger", "")
   is_officer = member == "asha"
@@ -26,6 +30,7 @@ test "only a farm's officers change it" {
   expect is_allowed(member, state => state.roles.put(("paje", "mwana"), :officer)) == is_officer
   tides = Private("paje", TideTable.empty())
   expect is_allowed(member, state => state.tides.put("paje", tides)) == is_officer
+  expect is_allowed(member, state => add_plot(edit state, 0)) == is_officer
 }
 
 test "a member founds at most 20 farms" {
@@ -44,4 +49,10 @@ test "a farm has at most 1,000 people" {
     "asha",
     state => for i in 2..total { state.roles.put(("paje", "{i}"), :grower) },
   ) == (total == 1_000)
+}
+
+test "a farm has at most 500 plots" {
+  total = each(500, 501)
+  expect is_allowed("asha", state => for i in 0..total { add_plot(edit state, i) })
+    == (total == 500)
 }

@@ -1,0 +1,47 @@
+// The routes for plots. A plot is a place on a farm with one logger.
+import error
+import json { Json }
+import server/http { Created, Reply, Request, Response, SignedIn }
+import server/private_rows { Private }
+import server/verbs { Verbs }
+import /src/access
+import /src/state { database, Name, Plot }
+
+pub fn add_routes(edit router: http.Router<Text>) {
+  router.read("GET /farms/:farm/plots", list)
+  router.write("POST /farms/:farm/plots", create)
+  router.write("DELETE /farms/:farm/plots/:plot", remove)
+}
+
+data PlotReply is Json { id: Text, name: Text }
+data PlotsReply is Json { plots: List<PlotReply> }
+
+fn list(caller: SignedIn<Text>, request: Request, farm: Str) -> PlotsReply {
+  database.read(request, state => {
+    viewer = access.viewer_for(state, caller, farm)
+    rows = state.plots.all().under(farm).to_list()
+    PlotsReply {
+      plots: rows.map((((_, id), plot)) => PlotReply { id, name: viewer.open(plot).name }),
+    }
+  })
+}
+
+data NewPlot is Json { name: Name }
+
+fn create(caller: SignedIn<Text>, request: Request, farm: Str, new: NewPlot) -> Response {
+  database.write(request, caller, (state, tx) => {
+    _ = access.officer_for(state, tx, farm)
+    id = tx.new_id()
+    state.plots.insert((farm, id), Private(farm, Plot { name: new.name }))
+    Created(PlotReply { id, name: new.name }).respond()
+  })
+}
+
+fn remove(caller: SignedIn<Text>, request: Request, farm: Str, plot: Str) -> Response {
+  database.write(request, caller, (state, tx) => {
+    _ = access.officer_for(state, tx, farm)
+    if not state.plots.has((farm, plot)) { fail error.not_found() }
+    state.plots.remove((farm, plot))
+    http.empty(204)
+  })
+}
