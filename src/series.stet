@@ -1,0 +1,115 @@
+// All of one plot's temperature readings, and the minutes that each stands for.
+import server/store
+import ./periods { Minute, Period }
+
+pub type Celsius = Decimal(2)
+
+// One line of a logger's file.
+pub data Sample { at: Minute, temperature: Celsius }
+
+pub data Reading { period: Period, temperature: Celsius }
+
+pub type Series { pub readonly readings: List<Reading> }
+  // The readings are in order, and no minute belongs to two of them.
+  claim every i in 1..@readings.size { @readings[i - 1].period.end <= @readings[i].period.start }
+
+pub Series is store.Row, Equal
+
+pub fn Series.empty() -> Series { Series { readings: [] } }
+
+// A slower logger can't show when the tide reached it.
+pub const longest_interval = 60
+
+pub type BadSamples = same_minute(Minute) | too_sparse
+
+// Each sample stands for the time until the next, but for no longer than the logger's interval. So
+// a stretch when the logger was off stays unlogged.
+pub fn Series.of(samples: [Sample]) -> Series {
+  var sorted = samples.sorted_by(sample => sample.at)
+  sorted.dedup()
+  interval = usual_interval(sorted)
+  var series = Series.empty()
+  for Sample { at, temperature } in sorted {
+    series.append(Reading { period: Period { start: at, end: at + interval }, temperature })
+  }
+
+  series
+}
+
+// The median time between samples.
+fn usual_interval(sorted: [Sample]) -> Int {
+  var steps = List<Int>()
+  for i in 1..sorted.size {
+    if sorted[i].at == sorted[i - 1].at { fail BadSamples.same_minute(sorted[i].at) }
+    steps.push(sorted[i].at - sorted[i - 1].at)
+  }
+
+  steps.sort()
+  median = steps.get((steps.size - 1) / 2) else fail BadSamples.too_sparse
+  if median > longest_interval { fail BadSamples.too_sparse }
+  median
+}
+
+// Adds a later reading, and ends the one before it there if they would overlap.
+fn Series.append(edit self, reading: Reading) {
+  if @readings.last() is some(last) and last.period.end > reading.period.start {
+    shorter = Period { start: last.period.start, end: reading.period.start }
+    @readings[@readings.size - 1].period = shorter
+  }
+
+  @readings.push(reading)
+}
+
+// Two series give different accounts of this minute.
+pub data Clash { at: Minute }
+
+// Returns the readings of both. Those that are in both are kept once, since a logger's download
+// often repeats the one before it.
+pub fn Series.merged(self, upload: Series) -> Series {
+  @check_agrees(upload)
+  upload.check_agrees(self)
+  new = upload.readings.filter(reading => not @has_sample_at(reading.period.start))
+  var merged = Series.empty()
+  for reading in (@readings + new).sorted_by(reading => reading.period.start) {
+    merged.append(reading)
+  }
+
+  merged
+}
+
+// Fails if a sample of `other` contradicts one of these, or falls between two that follow each
+// other, as another plot's would. It may fall just after the last of a run, because that's what
+// happens when a logger is swapped or restarted.
+fn Series.check_agrees(self, other: Series) {
+  for theirs in other.readings {
+    at = theirs.period.start
+    index = @index_at(at) else continue
+    ours = @readings[index]
+    clashes = if ours.period.start == at {
+      ours.temperature != theirs.temperature
+    } else {
+      @has_sample_at(ours.period.end)
+    }
+
+    if clashes { fail Clash { at } }
+  }
+}
+
+fn Series.has_sample_at(self, minute: Minute) -> Bool {
+  @index_at(minute) is some(index) and @readings[index].period.start == minute
+}
+
+fn Series.index_at(self, minute: Minute) -> Int? {
+  index = @readings.partition_point(reading => reading.period.end <= minute)
+  if (try @readings.get(index)).period.has(minute) { index } else { none }
+}
+
+// Leaves out the readings that were taken during `period`.
+pub fn Series.without(self, period: Period) -> Series {
+  var rest = Series.empty()
+  for reading in @readings {
+    if not period.has(reading.period.start) { rest.append(reading) }
+  }
+
+  rest
+}
