@@ -20,6 +20,7 @@ import ./routes/farms
 import ./routes/people
 import ./routes/tide_tables
 import ./routes/plots
+import ./routes/readings
 import ./state { database }
 
 // A farm's rows can only be opened for its own people. That takes this claim and those in
@@ -32,6 +33,7 @@ fn add_routes(edit router: http.Router<Text>) {
   people.add_routes(edit router)
   tide_tables.add_routes(edit router)
   plots.add_routes(edit router)
+  readings.add_routes(edit router)
   router.health("/healthz", () => true)
 }
 

@@ -103,6 +103,49 @@ test "a plot is added, listed and removed" with scenarios {
   })
 }
 
+// A logger's file for the first hour of 2 March 2026, with a reading at each of these minutes.
+fn short_log(minutes: [Int], temperature: Int = 28) -> Text {
+  rows = minutes.map(minute => "2026-03-02 00:{minute.zero_pad(2)},{temperature}\n")
+  "time,temperature_c\n{rows.join("")}"
+}
+
+fn new_plot(officer: TestClient) -> Text {
+  create(officer, "{create(officer, "/farms", "Paje")}/plots", "Reef")
+}
+
+const all_year = "from=2026-01-01T00:00&until=2027-01-01T00:00"
+
+test "a clashing file saves nothing until the old readings are removed" with scenarios {
+  with_server(() => {
+    asha = sign_up("asha")
+    readings = "{new_plot(asha)}/readings"
+    expect asha.post(readings, short_log([0, 10]), :text).int_at("added") == 2
+    expect asha.post(readings, short_log([0, 10, 20]), :text).body
+      == `{"added":1,"already_saved":2}`
+    expect asha.post(readings, short_log([20, 30], 29), :text).status() == 409
+
+    expect asha.delete("{readings}?from=2026-03-02T00:10&until=2026-03-02T01:00").int_at("removed")
+      == 2
+    expect asha.post(readings, short_log([20, 30], 29), :text).int_at("added") == 2
+  })
+}
+
+test "overlapping uploads save each reading once, whatever fails" with scenarios {
+  with_server(() => {
+    asha = sign_up("asha")
+    readings = "{new_plot(asha)}/readings"
+    files = [short_log([0, 10]), short_log([10, 20]), short_log([20, 30])]
+    replies = simulate(() => tasks.map_index(3, i => asha.post(readings, files[i], :text)))
+    for i, reply in replies {
+      retry = asha.post(readings, files[i], :text)
+      expect retry.status() == 200
+      if reply.end is :status(200) { expect retry.int_at("added") == 0 }
+    }
+
+    expect asha.delete("{readings}?{all_year}").int_at("removed") == 4
+  })
+}
+
 // Makes one farm with a person in each role. The tests below find each route by themselves.
 fn set_up_customer(name: Str) -> Customer {
   (officer, grower, spare) = (sign_up(name), sign_up("{name}-grower"), sign_up("{name}-spare"))
@@ -111,7 +154,9 @@ fn set_up_customer(name: Str) -> Customer {
   seat = give_role(officer, farm, "{name}-spare", "officer")
   _ = officer.post("{farm}/tides", one_ebb, :text)
   _ = officer.get("{farm}/tides?{march}")
-  _ = create(officer, "{farm}/plots", "{name}'s plot")
+  plot = create(officer, "{farm}/plots", "{name}'s plot")
+  _ = officer.delete("{plot}/readings?{all_year}")
+  _ = officer.post("{plot}/readings", short_log([0, 10]), :text)
   Customer {
     people: [officer, grower],
     refused: [(grower, "POST PUT DELETE /farms/:farm/*")],

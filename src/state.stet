@@ -3,6 +3,7 @@ import json { Json }
 import server/private_rows { Private }
 import server/saved_state { Tx }
 import server/store
+import ./series { Series }
 import ./tides { TideTable }
 
 pub type Name = Text where it.size <= 200, not it.is_blank(), "can't be blank"
@@ -28,6 +29,17 @@ pub RoleIndexes is store.Indexes<(Text, Text), Role> {
 
 pub data Plot { name: Name }
 
+// These count readings, for the quotas.
+pub data SeriesIndexes { farm: store.Index<Text>, plot: store.Index<Text> }
+
+pub SeriesIndexes is store.Indexes<(Text, Text), Private<Series>> {
+  fn add_keys(edit self, key: (Text, Text), stored: Private<Series>) {
+    reading_count = stored.read_for_index(@farm).readings.size
+    @farm.add_amount(key.0, reading_count)
+    @plot.add_amount(key.1, reading_count)
+  }
+}
+
 // Every key begins with a farm's id, and that farm is the owner of each `Private` row.
 pub type State {
   pub farms: store.Table<Text, Private<Farm>, store.InMemory, FarmIndexes> = store.Table(),
@@ -36,6 +48,8 @@ pub type State {
   pub tides: store.Table<Text, Private<TideTable>> = store.Table(),
   // By farm and plot.
   pub plots: store.Table<(Text, Text), Private<Plot>> = store.Table(),
+  pub series: store.Table<(Text, Text), Private<Series>, store.InMemory, SeriesIndexes> =
+    store.Table(),
 }
 
 pub State is store.Tables
@@ -54,7 +68,7 @@ pub State is saved_state.Stored {
 
   fn rules(before: State, after: State, edit tx: Tx) {
     // A new table won't compile until it's listed here.
-    State { farms, roles, tides, plots } = after
+    State { farms, roles, tides, plots, series } = after
 
     by_officer = farms.all_changes(
       before.farms,
@@ -63,6 +77,7 @@ pub State is saved_state.Stored {
       and roles.all_changes(before.roles, (key, _, _) => before.may_change(key.0, tx.user_id))
       and tides.all_changes(before.tides, (farm, _, _) => before.may_change(farm, tx.user_id))
       and plots.all_changes(before.plots, (key, _, _) => before.may_change(key.0, tx.user_id))
+      and series.all_changes(before.series, (key, _, _) => before.may_change(key.0, tx.user_id))
     tx.guard_rule("only a farm's officers change it", by_officer)
 
     tx.guard_rule(
@@ -84,6 +99,15 @@ pub State is saved_state.Stored {
       "a farm has at most 500 plots",
       plots.all_changes(before.plots, (key, _, _) => plots.count_under(key.0) <= 500),
       message: "A farm can have at most 500 plots.",
+    )
+
+    tx.guard_rule(
+      "readings stay within their quotas",
+      series.all_changes(before.series, ((farm, plot), _, _) => {
+        series.sum_by(it => it.plot, plot) <= 600_000
+          and series.sum_by(it => it.farm, farm) <= 10_000_000
+      }),
+      message: "A plot can hold at most 600,000 readings, and a farm 10,000,000.",
     )
 
     tx.guard_rule(

@@ -31,6 +31,8 @@ test "only a farm's officers change it" {
   tides = Private("paje", TideTable.empty())
   expect is_allowed(member, state => state.tides.put("paje", tides)) == is_officer
   expect is_allowed(member, state => add_plot(edit state, 0)) == is_officer
+  series = Private("paje", Series.empty())
+  expect is_allowed(member, state => state.series.put(("paje", "0"), series)) == is_officer
 }
 
 test "a member founds at most 20 farms" {

@@ -3,6 +3,7 @@ import csv
 import error
 import ./local_time
 import ./periods { Minute, Period }
+import ./series { Celsius, Sample, Series }
 import ./tides { Metres, Turn }
 
 // The years 2000 to 2099. A time outside them comes from a slip, or a clock that was never set.
@@ -14,6 +15,27 @@ pub fn read_turns(file: [u8]) -> List<Turn> {
     height = Metres.from_float(row.value, :half_even) else panic("it's in range")
     Turn { at: row.at, height }
   })
+}
+
+// How far ahead of the server's clock a logger's may be, in minutes.
+const clock_allowance = 60
+
+pub fn read_series(file: [u8], now: Minute) -> Series {
+  samples = read_rows(file, "temperature_c").map(row => {
+    error.check(row.at <= now + clock_allowance, "line {row.line}: the time is in the future")
+    error.check(0.0 <= row.value <= 80.0, "line {row.line}: temperature_c must be from 0 to 80")
+    temperature = Celsius.from_float(row.value, :half_even) else panic("it's in range")
+    Sample { at: row.at, temperature }
+  })
+
+  Series.of(samples) catch bad {
+    fail match bad {
+      :same_minute(at) =>
+        error.bad_request("the minute at {local_time.moment_of(at)} has two temperatures")
+      :too_sparse =>
+        error.bad_request("a file needs two readings or more, at most an hour apart as a rule")
+    }
+  }
 }
 
 data Row { line: Int, at: Minute, value: F64 }

@@ -24,6 +24,26 @@ test "a bad tide table is refused, with the line at fault" {
   expect refusal(() => { _ = read_turns(file) }) == "400 {reason}"
 }
 
+const now = this_century.start + 24 * 60
+
+test "a logger's temperatures are rounded to hundredths" {
+  series = read_series("time,temperature_c\n2000-01-01 00:00,28.0625\n2000-01-01 00:15,29", now)
+  expect series.readings.map(reading => "{reading.temperature}") == ["28.06", "29.00"]
+}
+
+test "a bad logger file is refused" {
+  (row, reason) = each(
+    ("2000-01-01 00:10,-888.88", "line 3: temperature_c must be from 0 to 80"),
+    ("2000-01-01 00:10,84.2", "line 3: temperature_c must be from 0 to 80"),
+    ("2000-01-02 01:01,28", "line 3: the time is in the future"),
+    ("2000-01-01 00:00:30,29", "the minute at 1999-12-31T21:00:00.000Z has two temperatures"),
+    ("", "a file needs two readings or more, at most an hour apart as a rule"),
+  )
+
+  file = "time,temperature_c\n2000-01-01 00:00,28\n{row}"
+  expect refusal(() => { _ = read_series(file, now) }) == "400 {reason}"
+}
+
 test "no file makes the reader panic" (rest: List<u8>) {
   _ = refusal(() => {
     _ = read_turns(concat(["time,height_m\n2026-03-01 06:10,", rest]))

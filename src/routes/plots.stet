@@ -5,6 +5,7 @@ import server/http { Created, Reply, Request, Response, SignedIn }
 import server/private_rows { Private }
 import server/verbs { Verbs }
 import /src/access
+import /src/series { Series }
 import /src/state { database, Name, Plot }
 
 pub fn add_routes(edit router: http.Router<Text>) {
@@ -33,6 +34,7 @@ fn create(caller: SignedIn<Text>, request: Request, farm: Str, new: NewPlot) -> 
     _ = access.officer_for(state, tx, farm)
     id = tx.new_id()
     state.plots.insert((farm, id), Private(farm, Plot { name: new.name }))
+    state.series.insert((farm, id), Private(farm, Series.empty()))
     Created(PlotReply { id, name: new.name }).respond()
   })
 }
@@ -42,6 +44,7 @@ fn remove(caller: SignedIn<Text>, request: Request, farm: Str, plot: Str) -> Res
     _ = access.officer_for(state, tx, farm)
     if not state.plots.has((farm, plot)) { fail error.not_found() }
     state.plots.remove((farm, plot))
+    state.series.remove((farm, plot))
     http.empty(204)
   })
 }
