@@ -21,6 +21,8 @@ pub fn format(minute: Minute) -> Text {
 
 pub fn date_of(moment: Moment) -> Date { time.date(moment + 1m * offset_minutes) }
 
+pub fn hour_of(minute: Minute) -> Int { (minute + offset_minutes).floor_mod(minutes_a_day) / 60 }
+
 // The whole days from `first` to `last`, including both. Returns none if `last` is earlier.
 pub fn days(first: Date, last: Date) -> Period? {
   (start, end) = (midnight(first), midnight(last) + minutes_a_day)

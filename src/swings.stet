@@ -1,0 +1,76 @@
+// Finds the sudden temperature swings that show a logger leaving the water or going back in.
+import ./local_time
+import ./periods { Minute, Period }
+import ./series { Celsius, Reading, Series }
+import ./tides { Metres, Tide, TideTable, Turn }
+
+// What a logger felt from one high water to the next.
+//
+// Sun and cloud go on swinging the temperature while a logger is dry, so only the swing at the
+// highest tide on each side can mark the water's edge. Those are the two that are kept.
+pub data Cycle {
+  low_water: Turn,
+  logged_minutes: Int = 0,
+  ebb_swing: Tide? = none,
+  flood_swing: Tide? = none,
+}
+
+// Returns each cycle in which something was logged, by the time of its low water.
+pub fn cycles(logged: Series, table: TideTable) -> Map<Minute, Cycle> {
+  var found = Map<Minute, Cycle>()
+  for index, reading in logged.readings {
+    low_water = (table.during(reading.period) else continue).low_water
+    edit cycle = found.get_or_insert(low_water.at, Cycle { low_water })
+    cycle.logged_minutes += reading.period.minutes()
+
+    swing = swing_from(reading, logged.readings[index + 1..]) else continue
+    tide = table.during(swing) else continue
+    edit kept = if tide.is_rising { cycle.flood_swing } else { cycle.ebb_swing }
+    if not (kept is some(other) and other.highest >= tide.highest) { kept = tide }
+  }
+
+  found
+}
+
+// A logger's case takes a few minutes to warm or cool, so a fast logger's readings are compared
+// across this many minutes, and not with their neighbours.
+const shortest_swing = 10
+const longest_swing = series.longest_interval + shortest_swing
+
+// If the temperature swung just after this reading, returns when.
+fn swing_from(reading: Reading, later: [Reading]) -> Period? {
+  start = reading.period.start
+  next = try later.first_where(other => other.period.start - start >= shortest_swing)
+  period = Period { start, end: next.period.start }
+  change = (next.temperature - reading.temperature).abs()
+  if period.minutes() <= longest_swing and is_sudden(change, period.minutes()) {
+    period
+  } else {
+    none
+  }
+}
+
+// The sun can warm shallow water by 2 °C in an hour, so a swing has to be faster than that.
+const smallest_swing: Celsius = 1.0
+const slowest_swing_a_minute: Celsius = 0.04
+
+fn is_sudden(change: Celsius, minutes: Int) -> Bool {
+  change >= smallest_swing and change >= slowest_swing_a_minute * minutes
+}
+
+// The highest that the tide may have stood during any of the cycle's swings.
+pub fn Cycle.highest_swing(self) -> Metres? {
+  match (@ebb_swing, @flood_swing) {
+    (some(ebb), some(flood)) => max(ebb.highest, flood.highest)
+    else => (@ebb_swing else @flood_swing)?.highest
+  }
+}
+
+// Whether a logger that dried out in this cycle should have shown it. At night the air is about as
+// warm as the sea, and a swing can't be seen while the logger is off. A cycle is about 12½ hours.
+pub fn Cycle.would_show_drying(self) -> Bool {
+  9 <= local_time.hour_of(@low_water.at) < 17 and @logged_minutes >= 11 * 60
+}
+
+// Whether this cycle is evidence that the logger stayed under water.
+pub fn Cycle.is_calm(self) -> Bool { @would_show_drying() and @highest_swing() is none }

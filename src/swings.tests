@@ -1,0 +1,48 @@
+// Minute 0 is 03:00, so this tide is high at 06:00 and 18:00, and low at noon.
+const noon = 540
+
+fn cycle_of(interval: Int, low_at: Minute, temperature_at: fn(Int) -> Celsius) -> Cycle {
+  table = TideTable.empty().updated([
+    Turn { at: low_at - 360, height: 4.0 },
+    Turn { at: low_at, height: 0.0 },
+    Turn { at: low_at + 360, height: 4.0 },
+  ])
+
+  var samples = List<series.Sample>()
+  for since_low in -360..360 by interval {
+    samples.push(series.Sample { at: low_at + since_low, temperature: temperature_at(since_low) })
+  }
+
+  cycles(Series.of(samples), table).get(low_at) else panic("the cycle was logged")
+}
+
+test "the swings at the water's edge are kept, and not those of a passing cloud" {
+  cycle = cycle_of(10, noon, since_low => if since_low.abs() >= 120 or since_low == 0 {
+    28.0
+  } else {
+    36.0
+  })
+
+  expect cycle.ebb_swing?.highest == 1.0 and cycle.flood_swing?.highest == 1.0
+  expect cycle.logged_minutes == 720 and not cycle.is_calm()
+}
+
+test "water that warms by 1.8 °C an hour has no swing" {
+  expect cycle_of(each(1, 10, 60), noon, since_low => Celsius.units(3600 - 3 * since_low.abs()))
+    .is_calm()
+}
+
+test "a fast logger's swing is seen, though each of its steps is small" {
+  cycle = cycle_of(1, noon, since_low => Celsius.units(2800 + 30 * (since_low + 120).clamp(0, 10)))
+  expect cycle.ebb_swing is not none and cycle.flood_swing is none
+}
+
+test "a swing is 1 °C, and more over a long interval" {
+  expect is_sudden(1.0, 10) and not is_sudden(0.99, 10)
+  expect is_sudden(2.4, 60) and not is_sudden(2.39, 60)
+}
+
+test "a quiet night, or a partly logged day, doesn't show that the logger stayed wet" {
+  expect not cycle_of(10, noon + 720, _ => 28.0).is_calm()
+  expect not Cycle { ..cycle_of(10, noon, _ => 28.0), logged_minutes: 600 }.is_calm()
+}
