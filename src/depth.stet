@@ -1,0 +1,94 @@
+// Infers how high a plot's logger lies, from where the tide stood when its temperature swung.
+import ./swings { Cycle }
+import ./tides { Metres, Tide }
+
+// Heights are those of the tide table.
+pub type Depth =
+  // The logger is somewhere in this band.
+  | dries(Band)
+  // It hasn't been located, but it stayed under water on tides that fell as low as this.
+  | stays_wet(Metres)
+  | unknown
+
+pub data Band { bottom: Metres, top: Metres } where bottom <= top
+
+pub fn Band.middle(self) -> Metres { (@bottom + @top).div(2, :half_even) }
+
+pub fn infer(cycles: [Cycle]) -> Depth {
+  if drying_band(cycles) is some(band) { return :dries(band) }
+  if lowest_calm_tide(cycles) is some(height) { :stays_wet(height) } else { :unknown }
+}
+
+// Wind and waves move the water's edge from where the table puts it, usually by less than this.
+const margin: Metres = 0.10
+
+fn drying_band(cycles: [Cycle]) -> Band? {
+  all = cycles.filter_map(cycle => cycle.ebb_swing) + cycles.filter_map(cycle => cycle.flood_swing)
+  best = try most_crossed(all)
+  if not swings_agree(all, best.middle()) { return none }
+
+  // A slow logger misses small swings at the water's edge, and so seems lower than it is.
+  resolution = all.sum(swing => swing.highest - swing.lowest).div(all.size, :half_even)
+  band = Band {
+    bottom: best.bottom - margin,
+    top: best.top + margin + resolution.div(4, :half_even),
+  }
+
+  if is_mostly_calm_below(cycles, band.bottom) { none } else { band }
+}
+
+// Each swing is a vote for the heights that the tide passed meanwhile. Returns the band that holds
+// all the winners. An average would come out too low, because where the air is as warm as the sea,
+// the first swing may come long after the water has left.
+fn most_crossed(swings: [Tide]) -> Band? {
+  starts = swings.map(swing => swing.lowest).sorted()
+  ends = swings.map(swing => swing.highest).sorted()
+  var best: Band? = none, most_votes = 0
+  for index, start in starts {
+    ended = ends.partition_point(end => end < start)
+    votes = index + 1 - ended
+    if votes < most_votes { continue }
+    bottom = if votes == most_votes and best is some(tied) { tied.bottom } else { start }
+    best = Band { bottom, top: ends[ended] }
+    most_votes = votes
+  }
+
+  best
+}
+
+const agreement: Metres = 0.25
+
+// Most swings have to be near this height, with two on each side of low water. Those on the flood
+// aren't enough, because a flood can cool a warm pool that never dried.
+fn swings_agree(swings: [Tide], height: Metres) -> Bool {
+  near = swings.filter(swing => swing.lowest - agreement <= height <= swing.highest + agreement)
+  on_floods = near.count(swing => swing.is_rising)
+  on_floods >= 2 and near.size - on_floods >= 2 and 2 * near.size > swings.size
+}
+
+// If it is, the swings had another cause, such as an officer who lifts the logger out on each
+// visit.
+fn is_mostly_calm_below(cycles: [Cycle], height: Metres) -> Bool {
+  lows = cycles.filter(cycle => cycle.would_show_drying() and cycle.low_water.height < height)
+  2 * lows.count(cycle => cycle.is_calm()) > lows.size
+}
+
+// One overcast day can hide a drying, so a calm low water counts only if the next two above it were
+// calm too, and so were most of the rest above it.
+fn lowest_calm_tide(cycles: [Cycle]) -> Metres? {
+  lows =
+    cycles.filter(cycle => cycle.would_show_drying()).sorted_by(cycle => cycle.low_water.height)
+  var lowest: Metres? = none, calm = 0, calm_in_a_row = 0
+  for index, cycle in reverse lows {
+    if not cycle.is_calm() {
+      calm_in_a_row = 0
+      continue
+    }
+
+    calm += 1
+    calm_in_a_row += 1
+    if calm_in_a_row >= 3 and 2 * calm > lows.size - index { lowest = cycle.low_water.height }
+  }
+
+  lowest
+}

@@ -1,0 +1,66 @@
+import ./shore { Logger }
+import ./tides { Turn }
+
+fn inferred(logger: Logger) -> Depth {
+  infer(swings.cycles(logger.record().series, shore.tide_table(logger.days)).values())
+}
+
+test "a simulated logger is inside the inferred band, and within 15 cm of its middle" {
+  height: Metres = each(0.6, 1.0, 1.8)
+  logger = Logger {
+    height: F64(height.units) / 1000.0,
+    interval: each(1, 10, 30, 60),
+    seed: each(1, 2),
+  }
+
+  :dries(band) = inferred(logger) else panic("no drying was found")
+  expect band.bottom <= height <= band.top
+  expect (band.middle() - height).abs() <= 0.15
+}
+
+test "a logger below the lowest tide stays wet" {
+  expect inferred(Logger { height: each(-2.0, 0.0), interval: each(10, 60) }) == :stays_wet(0.3)
+}
+
+test "a day's readings, or none, aren't enough for a plot that didn't dry" {
+  expect inferred(Logger { height: 0.0, days: 1 }) == :unknown
+  expect infer([]) == :unknown
+}
+
+// A fully logged cycle with low water at noon, and swings at these heights.
+fn cycle(low: Metres, ebb: Metres? = none, flood: Metres? = none) -> Cycle {
+  low_water = Turn { at: 540, height: low }
+  Cycle {
+    low_water,
+    logged_minutes: 745,
+    ebb_swing: ebb.map(at => Tide { lowest: at, highest: at, is_rising: false, low_water }),
+    flood_swing: flood.map(at => Tide { lowest: at, highest: at, is_rising: true, low_water }),
+  }
+}
+
+test "two dryings locate a logger, and a stray swing doesn't move it" {
+  drying = cycle(0.3, 1.0, 1.0)
+  expect infer([drying]) == :unknown
+  expect infer([drying, drying, cycle(0.3, 3.5)]) == :dries(Band { bottom: 0.9, top: 1.1 })
+}
+
+test "swings that disagree, or come only with the flood, locate nothing" {
+  expect infer(List.filled(5, cycle(0.3, flood: 1.0))) == :unknown
+  agreeing = cycle(0.3, 2.0, 2.0)
+  expect infer([agreeing, agreeing, cycle(0.3, 0.5, 3.0), cycle(0.3, 1.0, 3.5)]) == :unknown
+}
+
+test "a logger that's lifted out on a few visits isn't taken to dry" {
+  lows = List.filled(2, cycle(0.3, 0.6, 0.6)) + List.filled(5, cycle(0.4))
+  expect infer(lows) == :stays_wet(0.4)
+}
+
+test "one calm low water below a drying doesn't show that the plot stays wet there" {
+  lows = [cycle(0.2), cycle(0.3, 0.5, 0.5), cycle(0.7), cycle(0.8), cycle(0.9)]
+  expect infer(lows) == :stays_wet(0.7)
+}
+
+test "nor do three, if most of the higher ones had swings" {
+  lows = List.filled(3, cycle(0.8, flood: 1.0)) + List.filled(3, cycle(0.3))
+  expect infer(lows) == :unknown
+}
