@@ -58,14 +58,6 @@ fn is_sudden(change: Celsius, minutes: Int) -> Bool {
   change >= smallest_swing and change >= slowest_swing_a_minute * minutes
 }
 
-// The highest that the tide may have stood during any of the cycle's swings.
-pub fn Cycle.highest_swing(self) -> Metres? {
-  match (@ebb_swing, @flood_swing) {
-    (some(ebb), some(flood)) => max(ebb.highest, flood.highest)
-    else => (@ebb_swing else @flood_swing)?.highest
-  }
-}
-
 // Whether a logger that dried out in this cycle should have shown it. At night the air is about as
 // warm as the sea, and a swing can't be seen while the logger is off. A cycle is about 12½ hours.
 pub fn Cycle.would_show_drying(self) -> Bool {
@@ -73,4 +65,6 @@ pub fn Cycle.would_show_drying(self) -> Bool {
 }
 
 // Whether this cycle is evidence that the logger stayed under water.
-pub fn Cycle.is_calm(self) -> Bool { @would_show_drying() and @highest_swing() is none }
+pub fn Cycle.is_calm(self) -> Bool {
+  @would_show_drying() and @ebb_swing is none and @flood_swing is none
+}

@@ -1,0 +1,60 @@
+// Judges whether each reading was taken in water or in air.
+import ./depth { Depth }
+import ./periods { Period }
+import ./series { Celsius, Series }
+import ./swings { Cycle }
+import ./tides { Metres, Tide, TideTable }
+
+pub type Verdict = submerged | exposed | uncertain
+
+pub data Judged { period: Period, temperature: Celsius, verdict: Verdict }
+
+pub data Judgment { depth: Depth, readings: List<Judged> }
+
+pub fn judge_all(logged: Series, table: TideTable) -> Judgment {
+  cycles = swings.cycles(logged, table)
+  inferred = depth.infer(cycles.values())
+  readings = logged.readings.map(reading => {
+    verdict = if table.during(reading.period) is some(tide) {
+      cycle = cycles.get(tide.low_water.at) else panic("this reading was logged in it")
+      verdict_for(inferred, tide, cycle)
+    } else {
+      Verdict.uncertain
+    }
+
+    Judged { period: reading.period, temperature: reading.temperature, verdict }
+  })
+
+  Judgment { depth: inferred, readings }
+}
+
+// The tide table has to put the whole reading on one side of the water's edge, and what the logger
+// felt on that tide mustn't contradict it.
+fn verdict_for(plot: Depth, tide: Tide, cycle: Cycle) -> Verdict {
+  wet_from = match plot {
+    :dries(band) if tide.highest < band.bottom => {
+      return if cycle.is_calm() { :uncertain } else { :exposed }
+    }
+    :dries(band) => band.top
+    :stays_wet(height) => height
+    :unknown => return :uncertain
+  }
+
+  if tide.lowest >= wet_from and not may_be_in_air(tide, cycle, wet_from) {
+    :submerged
+  } else {
+    :uncertain
+  }
+}
+
+// Weather doesn't move the water's edge this far.
+const beyond_weather: Metres = 0.5
+
+// A swing may be the water's edge on that day, so the tide has to be above it. One in deep water
+// suggests that the logger was lifted or has come loose, which puts the whole cycle in doubt.
+fn may_be_in_air(tide: Tide, cycle: Cycle, wet_from: Metres) -> Bool {
+  [cycle.ebb_swing, cycle.flood_swing].any(side => {
+    side is some(swing)
+      and (tide.highest <= swing.highest or swing.lowest > wet_from + beyond_weather)
+  })
+}
