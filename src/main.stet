@@ -21,6 +21,7 @@ import ./routes/people
 import ./routes/tide_tables
 import ./routes/plots
 import ./routes/readings
+import ./routes/exposure
 import ./state { database }
 
 // A farm's rows can only be opened for its own people. That takes this claim and those in
@@ -34,6 +35,7 @@ fn add_routes(edit router: http.Router<Text>) {
   tide_tables.add_routes(edit router)
   plots.add_routes(edit router)
   readings.add_routes(edit router)
+  exposure.add_routes(edit router)
   router.health("/healthz", () => true)
 }
 

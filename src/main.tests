@@ -4,6 +4,8 @@ import tasks
 import server/access_test { Customer }
 import server/request_search
 import server/scenarios { TestClient, anonymous, as_user, kill, start }
+import ./local_time
+import ./shore { Logger }
 
 fn with_server(scenario: fn()) { scenarios.run(main, scenario) }
 
@@ -146,6 +148,65 @@ test "overlapping uploads save each reading once, whatever fails" with scenarios
   })
 }
 
+// Makes a farm on the simulated shore, with tides for the first week of March 2026.
+fn farm_with_tides(officer: TestClient) -> Text {
+  farm = create(officer, "/farms", "Paje")
+  rows = shore.tide_table(7).turns.map(turn => "{local_time.format(turn.at)},{turn.height}\n")
+  expect officer.post("{farm}/tides", "time,height_m\n{rows.join("")}", :text).status() == 200
+  farm
+}
+
+fn logged_plot(officer: TestClient, farm: Str, name: Str, logger: Logger) -> Text {
+  plot = create(officer, "{farm}/plots", name)
+  rows = logger.record().series.readings.map(reading => {
+    "{local_time.format(reading.period.start)},{reading.temperature}\n"
+  })
+
+  expect officer.post("{plot}/readings", "time,temperature_c\n{rows.join("")}", :text).status()
+    == 200
+  plot
+}
+
+const first_day = "from=2026-03-01&to=2026-03-01"
+
+test "a plot's depth, drying times and verdicts come from its uploads" with scenarios {
+  with_server(() => {
+    asha = sign_up("asha")
+    plot = logged_plot(asha, farm_with_tides(asha), "Flat", Logger { height: 1.0, days: 7 })
+    depth = json.parse(asha.get("{plot}/depth").body)
+    expect depth.at("finding").text() == "dries"
+    expect 0.9 <= depth.at("height_m").float() <= 1.1
+    expect 1.0 <= depth.at("mean_depth_m").float() <= 1.2
+
+    // The first drying of the day is around a low water at about 10:25.
+    drying = asha.get("{plot}/drying?{first_day}")
+    expect drying.text_at("dry.0.from").starts_with("2026-03-01T08:")
+    expect drying.text_at("dry.0.until").starts_with("2026-03-01T12:")
+    expect drying.int_at("minutes_without_tides") == 0
+    expect asha.get("{plot}/drying?from=2026-04-01&to=2026-04-01").int_at("minutes_without_tides")
+      == 1440
+
+    readings = asha.get("{plot}/readings?{first_day}")
+    expect readings.int_at("readings.size") == 144
+    expect readings.text_at("readings.{4 * 6}.verdict") == "submerged"
+    expect readings.text_at("readings.{10 * 6}.verdict") == "exposed"
+    expect asha.get("{plot}/readings?from=2026-03-01&to=2026-04-01").status() == 400
+  })
+}
+
+test "drying times aren't given for a plot that hasn't been located" with scenarios {
+  with_server(() => {
+    asha = sign_up("asha")
+    empty = new_plot(asha)
+    deep = logged_plot(asha, farm_with_tides(asha), "Deep", Logger { height: -1.0, days: 7 })
+    expect asha.get("{empty}/depth").body == `{"finding":"unknown"}`
+    expect asha.get("{deep}/depth").json_at("below_height_m") == "0.300"
+    for plot in [empty, deep] {
+      expect asha.get("{plot}/drying?{march}").json_at("dry") == "null"
+    }
+  })
+}
+
 // Makes one farm with a person in each role. The tests below find each route by themselves.
 fn set_up_customer(name: Str) -> Customer {
   (officer, grower, spare) = (sign_up(name), sign_up("{name}-grower"), sign_up("{name}-spare"))
@@ -157,6 +218,7 @@ fn set_up_customer(name: Str) -> Customer {
   plot = create(officer, "{farm}/plots", "{name}'s plot")
   _ = officer.delete("{plot}/readings?{all_year}")
   _ = officer.post("{plot}/readings", short_log([0, 10]), :text)
+  for page in ["readings", "drying"] { _ = officer.get("{plot}/{page}?{march}") }
   Customer {
     people: [officer, grower],
     refused: [(grower, "POST PUT DELETE /farms/:farm/*")],

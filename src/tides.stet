@@ -1,7 +1,7 @@
 // A table of high and low waters, and the height of the tide between them.
 import math { pi }
 import server/store
-import ./periods { Minute, Period }
+import ./periods { Minute, Period, Periods }
 
 pub type Metres = Decimal(3)
 
@@ -87,8 +87,43 @@ pub fn TideTable.during(self, period: Period) -> Tide? {
   }
 }
 
+// The mean level of the sea over the time that the table covers, or none if it covers none.
+pub fn TideTable.mean_level(self) -> Metres? {
+  steps = @steps()
+  if steps.is_empty() { return none }
+  steps.sum(step => step.from.height + step.to.height).div(2 * steps.size, :half_even)
+}
+
+// The minutes of `window` that the table covers.
+pub fn TideTable.coverage(self, window: Period) -> Periods {
+  var covered = Periods.empty()
+  for step in @steps() { covered.append(step.period().overlap(window) else continue) }
+  covered
+}
+
+// The minutes of `window` at whose start the tide is known to be below `height`.
+pub fn TideTable.times_below(self, height: Metres, window: Period) -> Periods {
+  var below = Periods.empty()
+  for step in @steps() {
+    part = step.period().overlap(window) else continue
+    for minute in part.start..part.end {
+      if step.height_at(minute) < height { below.append(Period { start: minute, end: minute + 1 }) }
+    }
+  }
+
+  below
+}
+
 // One ebb or one flood.
 data Step { from: Turn, to: Turn }
+
+fn Step.period(self) -> Period { Period { start: @from.at, end: @to.at } }
+
+fn TideTable.steps(self) -> List<Step> {
+  var steps = List<Step>()
+  for index in 1..@turns.size { steps.push(@step_to(index) else continue) }
+  steps
+}
 
 fn TideTable.step_to(self, index: Int) -> Step? {
   step = Step { from: try @turns.get(index - 1), to: try @turns.get(index) }

@@ -47,3 +47,14 @@ test "a table that isn't of high and low waters is refused" {
   expect one_tide().updated([turn(30, 1.0), turn(31, 2.0)]) fails :too_close(1860)
   expect one_tide().updated([turn(18, each(3.0, 3.5))]) fails :not_alternating(1080)
 }
+
+test "drying times run across low water, and stop at the window's edge" {
+  day = Period { start: 0, end: 1440 }
+  expect one_tide().times_below(0.75, day).list == [Period { start: 258, end: 480 }]
+  expect one_tide().times_below(0.75, Period { start: 300, end: 400 }).minutes() == 100
+  expect one_tide().times_below(0.0, day).list == []
+  expect one_tide().coverage(day).list == [Period { start: 0, end: 720 }]
+}
+
+expect one_tide().mean_level() == 1.75
+expect TideTable.empty().mean_level() is none

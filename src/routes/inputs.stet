@@ -13,3 +13,12 @@ pub data Days is http.Query { from: Date, to: Date }
 pub fn Days.period(self) -> Period {
   local_time.days(@from, @to) else fail error.bad_request("`to` can't be before `from`")
 }
+
+// For a reply that grows with the number of days.
+pub fn Days.period_of_at_most(self, most_days: Int) -> Period {
+  error.check(
+    time.days_between(@from, @to) < most_days,
+    "ask for at most {most_days} days at a time",
+  )
+  @period()
+}

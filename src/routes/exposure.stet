@@ -1,0 +1,99 @@
+// The routes that show what's inferred about a plot. Nothing inferred is saved, so a new upload or
+// a corrected tide table takes effect at once.
+import json { Json }
+import server/http { Request, SignedIn }
+import server/verbs { Verbs }
+import /src/access
+import /src/judge { Judgment }
+import /src/local_time
+import /src/series { Celsius }
+import /src/state { database, State }
+import /src/tides { Metres, TideTable }
+import ./inputs { Days }
+import ./replies { PeriodReply }
+
+pub fn add_routes(edit router: http.Router<Text>) {
+  router.read("GET /farms/:farm/plots/:plot/depth", show_depth)
+  router.read("GET /farms/:farm/plots/:plot/drying", list_drying)
+  router.read("GET /farms/:farm/plots/:plot/readings", list_readings)
+}
+
+fn judge_plot(state: State, caller: SignedIn<Text>, farm: Str, plot: Str) -> (Judgment, TideTable) {
+  viewer = access.viewer_for(state, caller, farm)
+  table = viewer.open(state.tides.get(farm))
+  (judge.judge_all(viewer.open(state.series.get((farm, plot))), table), table)
+}
+
+type DepthReply = dries(Dries) | stays_wet(StaysWet) | unknown
+DepthReply is Json { tag = :member("finding") }
+
+data Dries { height_m: Metres, min_height_m: Metres, max_height_m: Metres, mean_depth_m: Metres }
+data StaysWet { below_height_m: Metres, min_mean_depth_m: Metres }
+
+fn show_depth(caller: SignedIn<Text>, request: Request, farm: Str, plot: Str) -> DepthReply {
+  database.read(request, state => {
+    (judgment, table) = judge_plot(state, caller, farm, plot)
+    mean_level = table.mean_level() else return DepthReply.unknown
+    match judgment.depth {
+      :dries(band) => DepthReply.dries(Dries {
+        height_m: band.middle(),
+        min_height_m: band.bottom,
+        max_height_m: band.top,
+        mean_depth_m: mean_level - band.middle(),
+      })
+      :stays_wet(height) =>
+        :stays_wet(StaysWet { below_height_m: height, min_mean_depth_m: mean_level - height })
+      :unknown => :unknown
+    }
+  })
+}
+
+// `dry` is null if the plot's height isn't known. An empty list would say that it doesn't dry.
+data DryingReply { dry: List<PeriodReply>?, minutes_without_tides: Int }
+DryingReply is Json { writes_null = true }
+
+fn list_drying(
+  caller: SignedIn<Text>,
+  request: Request,
+  farm: Str,
+  plot: Str,
+  days: Days,
+) -> DryingReply {
+  window = days.period_of_at_most(366)
+  database.read(request, state => {
+    (judgment, table) = judge_plot(state, caller, farm, plot)
+    DryingReply {
+      dry: if judgment.depth is :dries(band) {
+        table.times_below(band.middle(), window).list.map(PeriodReply.of)
+      } else {
+        none
+      },
+      minutes_without_tides: window.minutes() - table.coverage(window).minutes(),
+    }
+  })
+}
+
+data ReadingReply is Json { time: Text, minutes: Int, temperature_c: Celsius, verdict: Text }
+data ReadingsReply is Json { readings: List<ReadingReply> }
+
+fn list_readings(
+  caller: SignedIn<Text>,
+  request: Request,
+  farm: Str,
+  plot: Str,
+  days: Days,
+) -> ReadingsReply {
+  window = days.period_of_at_most(31)
+  database.read(request, state => {
+    (judgment, _) = judge_plot(state, caller, farm, plot)
+    taken = judgment.readings.filter(reading => window.has(reading.period.start))
+    readings = taken.map(reading => ReadingReply {
+      time: local_time.format(reading.period.start),
+      minutes: reading.period.minutes(),
+      temperature_c: reading.temperature,
+      verdict: reading.verdict.name,
+    })
+
+    ReadingsReply { readings }
+  })
+}
