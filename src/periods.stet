@@ -36,3 +36,13 @@ pub fn Periods.append(edit self, period: Period) {
 }
 
 pub fn Periods.minutes(self) -> Int { @list.sum(period => period.minutes()) }
+
+// Counts the minutes of `period` that are in the set.
+pub fn Periods.minutes_in(self, period: Period) -> Int {
+  var minutes = 0
+  for index in @list.partition_point(own => own.end <= period.start)..@list.size {
+    minutes += (@list[index].overlap(period) else break).minutes()
+  }
+
+  minutes
+}

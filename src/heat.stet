@@ -1,0 +1,41 @@
+// Adds up what a plot endured.
+import ./judge { Judged }
+import ./periods { Periods }
+import ./series { Celsius }
+
+// The first three count minutes.
+pub data Heat { submerged: Int = 0, exposed: Int = 0, uncertain: Int = 0, water: Water = Water {} }
+
+// Every figure that's worked out from temperatures.
+pub data Water { hot_minutes: Int = 0, degree_minutes: Celsius = 0.0, hottest: Celsius? = none }
+
+// Counts the minutes of these readings that fall in `during`.
+pub fn tally(readings: [Judged], during: Periods, hot_above: Celsius) -> Heat {
+  var heat = Heat {}
+  for reading in readings {
+    minutes = during.minutes_in(reading.period)
+    if minutes == 0 { continue }
+    match reading.verdict {
+      :submerged => {
+        heat.submerged += minutes
+        heat.water.add(reading.temperature, minutes, hot_above)
+      }
+      :exposed => heat.exposed += minutes
+      :uncertain => heat.uncertain += minutes
+    }
+  }
+
+  heat
+}
+
+fn Water.add(edit self, temperature: Celsius, minutes: Int, hot_above: Celsius) {
+  if temperature > hot_above { @hot_minutes += minutes }
+  @degree_minutes += temperature * minutes
+  @hottest = max(@hottest else temperature, temperature)
+}
+
+pub fn Heat.logged(self) -> Int { @submerged + @exposed + @uncertain }
+
+pub fn Heat.mean_water(self) -> Celsius? {
+  if @submerged > 0 { @water.degree_minutes.div(@submerged, :half_even) } else { none }
+}
