@@ -22,6 +22,7 @@ import ./routes/tide_tables
 import ./routes/plots
 import ./routes/readings
 import ./routes/exposure
+import ./routes/plantings
 import ./state { database }
 
 // A farm's rows can only be opened for its own people. That takes this claim and those in
@@ -36,6 +37,7 @@ fn add_routes(edit router: http.Router<Text>) {
   plots.add_routes(edit router)
   readings.add_routes(edit router)
   exposure.add_routes(edit router)
+  plantings.add_routes(edit router)
   router.health("/healthz", () => true)
 }
 

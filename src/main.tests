@@ -207,6 +207,52 @@ test "drying times aren't given for a plot that hasn't been located" with scenar
   })
 }
 
+test "a grower reads a planting's hours, in which hot air isn't hot water" with scenarios {
+  with_server(() => {
+    (asha, mwana) = (sign_up("asha"), sign_up("mwana"))
+    farm = farm_with_tides(asha)
+    _ = give_role(asha, farm, "mwana", "grower")
+    logger = Logger { height: 1.0, days: 7 }
+    expect logger.record().series.readings.any(reading => reading.temperature > 35.0)
+    plantings = "{logged_plot(asha, farm, "Flat", logger)}/plantings"
+    _ = asha.post(plantings, `{"name":"A","planted_on":"2026-03-01","harvested_on":"2026-03-10"}`)
+
+    report = mwana.get(plantings)
+    [submerged, exposed, uncertain, unlogged, hot] = [
+      "submerged", "exposed", "uncertain", "unlogged", "hot_water",
+    ].map(kind => report.int_at("plantings.0.heat.{kind}.minutes")) else panic("there are five")
+    expect submerged + exposed + uncertain == 7 * 1440 and unlogged == 3 * 1440
+    expect exposed > 0 and 0 < hot < submerged
+    expect report.json_at("plantings.0.heat.unlogged.hours") == "72.00"
+
+    // The simulated water never gets this warm.
+    expect mwana.get("{plantings}?hot_above_c=33.5").int_at("plantings.0.heat.hot_water.minutes")
+      == 0
+  })
+}
+
+test "a planting runs through today until it's harvested" with scenarios {
+  with_server(() => {
+    asha = sign_up("asha")
+    plot = new_plot(asha)
+    plantings = "{plot}/plantings"
+    id = asha.post(plantings, `{"name":"A","planted_on":"2027-02-27"}`).text_at("id")
+    expect asha.get(plantings).int_at("plantings.0.heat.unlogged.minutes") == 3 * 1440
+
+    harvested = `{"name":"A","planted_on":"2027-02-27","harvested_on":"2027-02-28"}`
+    expect asha.put("{plantings}/{id}", harvested.replace("28", "26")).status() == 400
+    expect asha.put("{plantings}/{id}", harvested).status() == 204
+    expect asha.get(plantings).int_at("plantings.0.heat.unlogged.minutes") == 2 * 1440
+
+    expect asha.delete("{plantings}/{id}").status() == 204
+    expect asha.get(plantings).int_at("plantings.size") == 0
+
+    expect asha.post(plantings, harvested).status() == 201
+    expect asha.delete(plot).status() == 204
+    expect asha.get(plantings).status() == 404
+  })
+}
+
 // Makes one farm with a person in each role. The tests below find each route by themselves.
 fn set_up_customer(name: Str) -> Customer {
   (officer, grower, spare) = (sign_up(name), sign_up("{name}-grower"), sign_up("{name}-spare"))
@@ -219,6 +265,8 @@ fn set_up_customer(name: Str) -> Customer {
   _ = officer.delete("{plot}/readings?{all_year}")
   _ = officer.post("{plot}/readings", short_log([0, 10]), :text)
   for page in ["readings", "drying"] { _ = officer.get("{plot}/{page}?{march}") }
+  planting = json.object().put("name", "{name}'s crop").put("planted_on", "2026-03-01").finish()
+  _ = officer.post("{plot}/plantings", planting)
   Customer {
     people: [officer, grower],
     refused: [(grower, "POST PUT DELETE /farms/:farm/*")],

@@ -1,5 +1,6 @@
 // The stored data, and the rules that every change to it follows.
 import json { Json }
+import time { Date }
 import server/private_rows { Private }
 import server/saved_state { Tx }
 import server/store
@@ -29,6 +30,10 @@ pub RoleIndexes is store.Indexes<(Text, Text), Role> {
 
 pub data Plot { name: Name }
 
+// It's in the water on both of these days, and those between.
+pub data Planting { name: Name, planted_on: Date, harvested_on: Date? }
+  where planted_on <= (harvested_on else planted_on)
+
 // These count readings, for the quotas.
 pub data SeriesIndexes { farm: store.Index<Text>, plot: store.Index<Text> }
 
@@ -50,6 +55,8 @@ pub type State {
   pub plots: store.Table<(Text, Text), Private<Plot>> = store.Table(),
   pub series: store.Table<(Text, Text), Private<Series>, store.InMemory, SeriesIndexes> =
     store.Table(),
+  // By farm, plot and planting.
+  pub plantings: store.Table<(Text, Text, Text), Private<Planting>> = store.Table(),
 }
 
 pub State is store.Tables
@@ -68,7 +75,7 @@ pub State is saved_state.Stored {
 
   fn rules(before: State, after: State, edit tx: Tx) {
     // A new table won't compile until it's listed here.
-    State { farms, roles, tides, plots, series } = after
+    State { farms, roles, tides, plots, series, plantings } = after
 
     by_officer = farms.all_changes(
       before.farms,
@@ -78,6 +85,10 @@ pub State is saved_state.Stored {
       and tides.all_changes(before.tides, (farm, _, _) => before.may_change(farm, tx.user_id))
       and plots.all_changes(before.plots, (key, _, _) => before.may_change(key.0, tx.user_id))
       and series.all_changes(before.series, (key, _, _) => before.may_change(key.0, tx.user_id))
+      and plantings.all_changes(
+        before.plantings,
+        (key, _, _) => before.may_change(key.0, tx.user_id),
+      )
     tx.guard_rule("only a farm's officers change it", by_officer)
 
     tx.guard_rule(
@@ -108,6 +119,22 @@ pub State is saved_state.Stored {
           and series.sum_by(it => it.farm, farm) <= 10_000_000
       }),
       message: "A plot can hold at most 600,000 readings, and a farm 10,000,000.",
+    )
+
+    tx.guard_rule(
+      "a plot has at most 200 plantings",
+      plantings.all_changes(
+        before.plantings,
+        ((farm, plot, _), _, _) => plantings.count_under((farm, plot)) <= 200,
+      ),
+      message: "A plot can have at most 200 plantings.",
+    )
+
+    tx.guard_rule(
+      "a plot's readings and plantings are removed with it",
+      plots.all_changes(before.plots, (key, _, _) => {
+        plots.has(key) or (not series.has(key) and plantings.count_under(key) == 0)
+      }),
     )
 
     tx.guard_rule(

@@ -2,11 +2,13 @@
 // would notice if a rule were weakened or removed.
 
 // Returns whether the rules let `member` make this edit to a State with one farm, Paje, where Asha
-// is the officer and Mwana is a grower.
+// is the officer and Mwana is a grower. It has one plot, with one planting.
 fn is_allowed(member: Str, make_edit: fn(edit State)) -> Bool {
   var before = State {}
   add_farm(edit before, "paje", "asha")
   before.roles.put(("paje", "mwana"), :grower)
+  add_plot(edit before, 1)
+  add_planting(edit before, 1)
   var after = copy before, tx = saved_state.fake_tx(member, Moment.epoch())
   make_edit(edit after)
   saved_state.run_rules(before, after, edit tx)
@@ -22,6 +24,11 @@ fn add_plot(edit state: State, id: Int) {
   state.plots.put(("paje", "{id}"), Private("paje", Plot { name: "A plot" }))
 }
 
+fn add_planting(edit state: State, id: Int) {
+  planting = Planting { name: "Cottonii", planted_on: Date.from_day_number(0), harvested_on: none }
+  state.plantings.put(("paje", "1", "{id}"), Private("paje", planting))
+}
+
 test "only a farm's officers change it" {
   member = each("asha", "mwana", "stranger", "")
   is_officer = member == "asha"
@@ -33,6 +40,7 @@ test "only a farm's officers change it" {
   expect is_allowed(member, state => add_plot(edit state, 0)) == is_officer
   series = Private("paje", Series.empty())
   expect is_allowed(member, state => state.series.put(("paje", "0"), series)) == is_officer
+  expect is_allowed(member, state => add_planting(edit state, 0)) == is_officer
 }
 
 test "a member founds at most 20 farms" {
@@ -57,4 +65,14 @@ test "a farm has at most 500 plots" {
   total = each(500, 501)
   expect is_allowed("asha", state => for i in 0..total { add_plot(edit state, i) })
     == (total == 500)
+}
+
+test "a plot has at most 200 plantings" {
+  total = each(200, 201)
+  expect is_allowed("asha", state => for i in 0..total { add_planting(edit state, i) })
+    == (total == 200)
+}
+
+test "a plot can't be removed without its plantings" {
+  expect not is_allowed("asha", state => state.plots.remove(("paje", "1")))
 }

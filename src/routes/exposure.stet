@@ -18,7 +18,12 @@ pub fn add_routes(edit router: http.Router<Text>) {
   router.read("GET /farms/:farm/plots/:plot/readings", list_readings)
 }
 
-fn judge_plot(state: State, caller: SignedIn<Text>, farm: Str, plot: Str) -> (Judgment, TideTable) {
+pub fn judge_plot(
+  state: State,
+  caller: SignedIn<Text>,
+  farm: Str,
+  plot: Str,
+) -> (Judgment, TideTable) {
   viewer = access.viewer_for(state, caller, farm)
   table = viewer.open(state.tides.get(farm))
   (judge.judge_all(viewer.open(state.series.get((farm, plot))), table), table)

@@ -4,9 +4,13 @@ import time { Date }
 import server/http
 import /src/local_time
 import /src/periods { Period }
+import /src/series { Celsius }
 
 // The limits of a route that takes a CSV file.
 pub const upload_limits = http.Options { max_body: 8 << 20, cpu: 5s }
+
+// Water counts as hot above this temperature.
+pub data HotLimit is http.Query { hot_above_c: Celsius = 30.0 }
 
 pub data Days is http.Query { from: Date, to: Date }
 
