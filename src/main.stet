@@ -23,6 +23,7 @@ import ./routes/plots
 import ./routes/readings
 import ./routes/exposure
 import ./routes/plantings
+import ./routes/comparison
 import ./state { database }
 
 // A farm's rows can only be opened for its own people. That takes this claim and those in
@@ -38,6 +39,7 @@ fn add_routes(edit router: http.Router<Text>) {
   readings.add_routes(edit router)
   exposure.add_routes(edit router)
   plantings.add_routes(edit router)
+  comparison.add_routes(edit router)
   router.health("/healthz", () => true)
 }
 

@@ -253,6 +253,32 @@ test "a planting runs through today until it's harvested" with scenarios {
   })
 }
 
+test "plots are compared over the days that all of their loggers ran" with scenarios {
+  with_server(() => {
+    asha = sign_up("asha")
+    farm = farm_with_tides(asha)
+    pool = logged_plot(asha, farm, "Pool", Logger { height: 0.0, days: 5 })
+    deep = logged_plot(asha, farm, "Deep", Logger { height: -2.0, days: 7, interval: 30 })
+    comparison = "{farm}/comparison?{march}"
+    both = asha.get(comparison)
+    expect both.int_at("shared_minutes") == 5 * 1440
+    expect both.text_at("shared_periods.0.until") == "2026-03-06T00:00:00+03:00"
+    expect both.int_at("plots.0.recorded_minutes") == 7 * 1440
+    for i, name in ["Deep", "Pool"] {
+      expect both.text_at("plots.{i}.name") == name and both.int_at("plots.{i}.rank") == i + 1
+      expect both.int_at("plots.{i}.heat.unlogged.minutes") == 0
+    }
+
+    // A plot with no readings leaves no time in common, unless it's left out.
+    _ = create(asha, "{farm}/plots", "New")
+    expect asha.get(comparison).json_at("plots.0.rank") == "null"
+    choices = [pool, deep].map(plot => plot.replace("{farm}/plots/", "&plot="))
+    expect asha.get("{comparison}{choices[0]}{choices[1]}").body == both.body
+    expect asha.get("{comparison}{choices[0]}{choices[0]}").status() == 400
+    expect asha.get("{comparison}{choices[0]}&plot=missing").status() == 404
+  })
+}
+
 // Makes one farm with a person in each role. The tests below find each route by themselves.
 fn set_up_customer(name: Str) -> Customer {
   (officer, grower, spare) = (sign_up(name), sign_up("{name}-grower"), sign_up("{name}-spare"))
@@ -267,6 +293,8 @@ fn set_up_customer(name: Str) -> Customer {
   for page in ["readings", "drying"] { _ = officer.get("{plot}/{page}?{march}") }
   planting = json.object().put("name", "{name}'s crop").put("planted_on", "2026-03-01").finish()
   _ = officer.post("{plot}/plantings", planting)
+  _ = create(officer, "{farm}/plots", "{name}'s other plot")
+  _ = officer.get("{farm}/comparison?{march}")
   Customer {
     people: [officer, grower],
     refused: [(grower, "POST PUT DELETE /farms/:farm/*")],

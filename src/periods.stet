@@ -46,3 +46,13 @@ pub fn Periods.minutes_in(self, period: Period) -> Int {
 
   minutes
 }
+
+pub fn Periods.intersection(self, other: Periods) -> Periods {
+  var both = Periods.empty(), ours = 0, theirs = 0
+  while ours < @list.size and theirs < other.list.size {
+    if @list[ours].overlap(other.list[theirs]) is some(overlap) { both.append(overlap) }
+    if @list[ours].end <= other.list[theirs].end { ours += 1 } else { theirs += 1 }
+  }
+
+  both
+}

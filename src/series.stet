@@ -1,6 +1,6 @@
 // All of one plot's temperature readings, and the minutes that each stands for.
 import server/store
-import ./periods { Minute, Period }
+import ./periods { Minute, Period, Periods }
 
 pub type Celsius = Decimal(2)
 
@@ -112,4 +112,11 @@ pub fn Series.without(self, period: Period) -> Series {
   }
 
   rest
+}
+
+// The minutes when the logger was recording.
+pub fn Series.recording(self) -> Periods {
+  var recording = Periods.empty()
+  for reading in @readings { recording.append(reading.period) }
+  recording
 }

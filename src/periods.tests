@@ -1,0 +1,19 @@
+// The minutes whose flags are set.
+fn flagged(flags: [Bool]) -> Periods {
+  var set = Periods.empty()
+  for minute, is_set in flags {
+    if is_set { set.append(Period { start: minute, end: minute + 1 }) }
+  }
+
+  set
+}
+
+test "sets of minutes agree with a flag for each minute" (flags: List<(Bool, Bool)>) {
+  both = flags.map(((a, b)) => a and b)
+  shared = flagged(flags.map(pair => pair.0)).intersection(flagged(flags.map(pair => pair.1)))
+  expect shared == flagged(both)
+  for start in 0..both.size {
+    period = Period { start, end: start + 5 }
+    expect shared.minutes_in(period) == both[start..].first_items(5).count(is_set => is_set)
+  }
+}
