@@ -3,10 +3,18 @@ import ./judge { Judged }
 import ./periods { Periods }
 import ./series { Celsius }
 
-// The first three count minutes.
-pub data Heat { submerged: Int = 0, exposed: Int = 0, uncertain: Int = 0, water: Water = Water {} }
+// The Ints count minutes.
+pub data Heat {
+  submerged: Int = 0,
+  exposed: Int = 0,
+  uncertain: Int = 0,
+  // The hottest water is often the last few centimetres, where a reading is uncertain. This part of
+  // `uncertain` tells a reader how much hot water may have gone uncounted.
+  uncertain_and_hot: Int = 0,
+  water: Water = Water {},
+}
 
-// Every figure that's worked out from temperatures.
+// Every water temperature figure is worked out from this.
 pub data Water { hot_minutes: Int = 0, degree_minutes: Celsius = 0.0, hottest: Celsius? = none }
 
 // Counts the minutes of these readings that fall in `during`.
@@ -21,7 +29,10 @@ pub fn tally(readings: [Judged], during: Periods, hot_above: Celsius) -> Heat {
         heat.water.add(reading.temperature, minutes, hot_above)
       }
       :exposed => heat.exposed += minutes
-      :uncertain => heat.uncertain += minutes
+      :uncertain => {
+        heat.uncertain += minutes
+        if reading.temperature > hot_above { heat.uncertain_and_hot += minutes }
+      }
     }
   }
 

@@ -22,6 +22,16 @@ test "water figures come only from submerged readings, weighted by their minutes
   expect heat.water.hot_minutes == 10 and heat.water.hottest == 34.0 and heat.mean_water() == 31.0
 }
 
+test "hot minutes that may or may not have been under water are counted apart" {
+  readings = [
+    judged(0, 10, 30.0, :uncertain),
+    judged(10, 15, 30.01, :uncertain),
+    judged(15, 60, 45.0, :exposed),
+  ]
+  expect tally(readings, Periods.of(Period { start: 0, end: 60 }), 30.0)
+    == Heat { exposed: 45, uncertain: 15, uncertain_and_hot: 5 }
+}
+
 test "a reading outside the period has no effect" {
   expect tally_between(0, 30).water.hottest == 30.0
 }

@@ -33,6 +33,7 @@ pub data HeatReply {
   uncertain: TimeSpent,
   unlogged: TimeSpent,
   hot_water: TimeSpent,
+  uncertain_and_hot: TimeSpent,
   mean_water_c: Celsius?,
   max_water_c: Celsius?,
 }
@@ -47,6 +48,7 @@ pub fn HeatReply.of(endured: Heat, all_minutes: Int) -> HeatReply {
     uncertain: TimeSpent.of(endured.uncertain),
     unlogged: TimeSpent.of(all_minutes - endured.logged()),
     hot_water: TimeSpent.of(endured.water.hot_minutes),
+    uncertain_and_hot: TimeSpent.of(endured.uncertain_and_hot),
     mean_water_c: endured.mean_water(),
     max_water_c: endured.water.hottest,
   }
