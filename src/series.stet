@@ -65,43 +65,40 @@ pub data Clash { at: Minute }
 
 // Returns the readings of both. Those that are in both are kept once, since a logger's download
 // often repeats the one before it.
+//
+// Fails if a reading contradicts one in the other series, or falls between two that follow each
+// other there, as another plot's would. It may fall just after the last of a run, because that's
+// what happens when a logger is swapped or restarted.
 pub fn Series.merged(self, upload: Series) -> Series {
-  @check_agrees(upload)
-  upload.check_agrees(self)
-  new = upload.readings.filter(reading => not @has_sample_at(reading.period.start))
-  var merged = Series.empty()
-  for reading in (@readings + new).sorted_by(reading => reading.period.start) {
-    merged.append(reading)
-  }
-
-  merged
-}
-
-// Fails if a sample of `other` contradicts one of these, or falls between two that follow each
-// other, as another plot's would. It may fall just after the last of a run, because that's what
-// happens when a logger is swapped or restarted.
-fn Series.check_agrees(self, other: Series) {
-  for theirs in other.readings {
-    at = theirs.period.start
-    index = @index_at(at) else continue
-    ours = @readings[index]
-    clashes = if ours.period.start == at {
-      ours.temperature != theirs.temperature
-    } else {
-      @has_sample_at(ours.period.end)
+  var merged = Series.empty(), saved = @readings[..], new = upload.readings[..]
+  var reserved_until = Int.min_value()
+  loop {
+    at = match (saved.first(), new.first()) {
+      (some(a), some(b)) => min(a.period.start, b.period.start)
+      (some(only), none) | (none, some(only)) => only.period.start
+      (none, none) => return merged
     }
 
-    if clashes { fail Clash { at } }
+    (is_saved, is_new) = (starts_at(saved, at), starts_at(new, at))
+    if at < reserved_until or (is_saved and is_new and saved[0].temperature != new[0].temperature) {
+      fail Clash { at }
+    }
+
+    merged.append(if is_saved { saved[0] } else { new[0] })
+    if is_saved { saved = after_first(saved, edit reserved_until) }
+    if is_new { new = after_first(new, edit reserved_until) }
   }
 }
 
-fn Series.has_sample_at(self, minute: Minute) -> Bool {
-  @index_at(minute) is some(index) and @readings[index].period.start == minute
+fn starts_at(readings: [Reading], minute: Minute) -> Bool {
+  readings.first() is some(first) and first.period.start == minute
 }
 
-fn Series.index_at(self, minute: Minute) -> Int? {
-  index = @readings.partition_point(reading => reading.period.end <= minute)
-  if (try @readings.get(index)).period.has(minute) { index } else { none }
+// Steps past a reading, and reserves its minutes if the next one follows straight on.
+fn after_first(readings: [Reading], edit reserved_until: Minute) -> [Reading] {
+  end = readings[0].period.end
+  if starts_at(readings[1..], end) { reserved_until = max(reserved_until, end) }
+  readings[1..]
 }
 
 // Leaves out the readings that were taken during `period`.
