@@ -1,19 +1,16 @@
-// A short check of the built server, for what a simulation can't show: real sockets and files,
-// speed and memory. Add your spec's largest sizes and loads here. Tests of behavior, races and
-// failures go in src/main.tests.
-//
-// stet runs this in an empty folder, with the program's path in PROGRAM, a free port in PORT, and
-// its address in URL. For more ports, use the next few.
+// Fills two plots to their quota in the built server, kills it, and checks what it then reports.
+// The program's path is in PROGRAM, and the address for it to serve is in URL.
 import exec
 import json { Json }
 import settings
+import time
 import unix
 import web
 
-data Login is Json { name: Text, password: Text }
 data Joined is Json { token: Text }
-data Farm is Json { id: Text, name: Text }
-data Farms is Json { farms: List<Farm> }
+data Created is Json { id: Text }
+
+const plot_quota = 600_000
 
 // Starts the server, and waits until it says that it's ready.
 fn start() -> exec.Child {
@@ -24,18 +21,62 @@ fn start() -> exec.Child {
   server
 }
 
+// A local time, this many minutes into 2024.
+fn time_at(minute: Int) -> Text {
+  stamp = time.format(Moment.from_seconds(1_704_067_200 + 60 * minute))
+  stamp.first_bytes(16)
+}
+
+fn tide_file() -> Text {
+  var text = "time,height_m\n"
+  for turn in 0..100_000 {
+    text.add("{time_at(turn * 372)},{if turn % 2 == 0 { 4 } else { 1 }}\n")
+  }
+
+  text
+}
+
+fn logger_file(first: Int, end: Int, temperature: Int) -> Text {
+  var text = "time,temperature_c\n"
+  for minute in first..end { text.add("{time_at(minute)},{temperature}\n") }
+  text
+}
+
+fn upload(api: web.Client, path: Url, file: Str) { _ = api.post(path, :bytes("text/csv", file)) }
+
+fn add_full_plot(api: web.Client, farm: Str, name: Str, temperature: Int) {
+  plot = api.post_json<Created>("/farms/{farm}/plots", json.object().put("name", name).finish()).id
+
+  // The first of these is just under the limit on a request's size.
+  for (first, end) in [(0, 419_000), (419_000, plot_quota)] {
+    upload(api, "/farms/{farm}/plots/{plot}/readings", logger_file(first, end, temperature))
+  }
+
+  one_more = logger_file(plot_quota - 1, plot_quota + 1, temperature)
+  request = web.Request { method: "POST", body: :bytes("text/csv", one_more) }
+  sent = api.send("/farms/{farm}/plots/{plot}/readings", request)
+  if not (sent is :response(reply) and reply.status == 409) { panic("a plot went over its quota") }
+}
+
 fn main() {
   url = settings.url("URL") else panic("URL isn't set")
   var api = web.Client { site: web.site(url) }, server = start()
-  login = Login { name: "ann", password: "a long password" }
-  token = api.post_json<Joined>("/join", json.encode(login)).token
+  token = api.post_json<Joined>("/join", `{"name":"asha","password":"a long password"}`).token
   api.auth = web.bearer_from_secret(copy token, url)
-  farm = api.post_json<Farm>("/farms", `{"name":"Paje"}`)
+  farm = api.post_json<Created>("/farms", `{"name":"Paje"}`).id
+  upload(api, "/farms/{farm}/tides", tide_file())
+  add_full_plot(api, farm, "Warm", 31)
+  add_full_plot(api, farm, "Cool", 28)
 
-  // The farm is really on the disk.
   _ = exec.stop(server, :kill, 0s)
   server = start()
-  if api.get_json<Farms>("/farms").farms != [farm] { panic("the farm is lost") }
+  reply = json.parse(api.get("/farms/{farm}/comparison?from=2024-01-01&to=2024-12-31").body)
+  for index, (name, hot_days) in [("Cool", 0), ("Warm", 366)] {
+    plot = reply.at("plots").item(index)
+    if plot.at("name").text() != name { panic("the plots are in the wrong order") }
+    hot_minutes = plot.at("heat").at("hot_water").at("minutes").int()
+    if hot_minutes != hot_days * 1440 { panic("the hot minutes are miscounted") }
+  }
 
   // On Windows, :term is a kill.
   stopped = exec.stop(server, :term, 10s)
