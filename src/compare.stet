@@ -20,6 +20,11 @@ pub fn compare(
 }
 
 fn all_recording(plots: [Series], window: Period) -> Periods {
+  claim every minute: Int {
+    result.has(minute)
+      == (window.start <= minute < window.end and every plot in plots { plot.logs(minute) })
+  }
+
   var shared = Periods.of(window)
   for plot in plots { shared = shared.intersection(plot.recording()) }
   shared

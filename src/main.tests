@@ -293,8 +293,9 @@ fn set_up_customer(name: Str) -> Customer {
   for page in ["readings", "drying"] { _ = officer.get("{plot}/{page}?{march}") }
   planting = json.object().put("name", "{name}'s crop").put("planted_on", "2026-03-01").finish()
   _ = officer.post("{plot}/plantings", planting)
-  _ = create(officer, "{farm}/plots", "{name}'s other plot")
-  _ = officer.get("{farm}/comparison?{march}")
+  other = create(officer, "{farm}/plots", "{name}'s other plot")
+  choices = "{plot}{other}".replace("{farm}/plots/", "&plot=")
+  _ = officer.get("{farm}/comparison?{march}{choices}")
   Customer {
     people: [officer, grower],
     refused: [(grower, "POST PUT DELETE /farms/:farm/*")],

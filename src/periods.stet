@@ -18,7 +18,13 @@ pub fn Period.overlap(self, other: Period) -> Period? {
 
 // A set of minutes, kept as periods that are in order and don't overlap.
 pub type Periods { pub readonly list: List<Period> }
-  claim every i in 1..@list.size { @list[i - 1].end <= @list[i].start }
+  claim every j in 0..@list.size {
+    every i in 0..j { @list[i].end <= @list[j].start }
+  }
+
+pub spec fn Periods.has(self, minute: Int) -> Bool {
+  any period in @list { period.start <= minute < period.end }
+}
 
 pub fn Periods.empty() -> Periods { Periods { list: [] } }
 
@@ -27,6 +33,9 @@ pub fn Periods.of(period: Period) -> Periods { Periods { list: [period] } }
 // Adds a period that comes after all the others, and joins it to the last if they meet.
 pub fn Periods.append(edit self, period: Period) {
   require @list.is_empty() or @list[@list.size - 1].end <= period.start
+  claim every minute: Int {
+    @has(minute) == ((old self).has(minute) or period.start <= minute < period.end)
+  }
 
   if @list.last() is some(last) and last.end == period.start {
     @list[@list.size - 1] = Period { start: last.start, end: period.end }
@@ -39,20 +48,74 @@ pub fn Periods.minutes(self) -> Int { @list.sum(period => period.minutes()) }
 
 // Counts the minutes of `period` that are in the set.
 pub fn Periods.minutes_in(self, period: Period) -> Int {
+  claim result == count_minutes(period.start, period.end, minute => @has(minute))
+
   var minutes = 0
+  spec var done = period.start
   for index in @list.partition_point(own => own.end <= period.start)..@list.size {
-    minutes += (@list[index].overlap(period) else break).minutes()
+    invariant period.start <= done <= period.end
+    invariant minutes == count_minutes(period.start, done, minute => @has(minute))
+    invariant done == period.end or every i in 0..index { @list[i].end <= done }
+    invariant every i in index..@list.size {
+      period.start < @list[i].end and done <= max(period.start, @list[i].start)
+    }
+
+    part = @list[index].overlap(period) else break
+    minutes += part.minutes()
+    proof count_splits(period.start, done, part.end, minute => @has(minute))
+    proof count_splits(done, part.start, part.end, minute => @has(minute))
+    proof count_of_all_or_none(done, part.start, minute => @has(minute))
+    proof count_of_all_or_none(part.start, part.end, minute => @has(minute))
+    spec done = part.end
   }
 
+  proof count_splits(period.start, done, period.end, minute => @has(minute))
+  proof count_of_all_or_none(done, period.end, minute => @has(minute))
   minutes
 }
 
 pub fn Periods.intersection(self, other: Periods) -> Periods {
+  claim every minute: Int { result.has(minute) == (@has(minute) and other.has(minute)) }
+
   var both = Periods.empty(), ours = 0, theirs = 0
   while ours < @list.size and theirs < other.list.size {
+    invariant 0 <= ours <= @list.size and 0 <= theirs <= other.list.size
+    invariant every minute: Int {
+      both.has(minute)
+        == (@has(minute)
+          and other.has(minute)
+          and (ours == @list.size
+            or theirs == other.list.size
+            or minute < max(@list[ours].start, other.list[theirs].start)))
+    }
+
     if @list[ours].overlap(other.list[theirs]) is some(overlap) { both.append(overlap) }
     if @list[ours].end <= other.list[theirs].end { ours += 1 } else { theirs += 1 }
   }
 
   both
+}
+
+// Counts the minutes from `start` up to `end` that pass a test, one by one.
+pub spec fn count_minutes(start: Int, end: Int, passes: fn(Int) -> Bool) -> Int {
+  decreases end - start
+  claim 0 <= result <= max(end - start, 0)
+
+  if end <= start { 0 } else { count_minutes(start, end - 1, passes) + Int(passes(end - 1)) }
+}
+
+pub proof fn count_splits(start: Int, middle: Int, end: Int, passes: fn(Int) -> Bool) {
+  require start <= middle <= end
+  claim count_minutes(start, end, passes)
+    == count_minutes(start, middle, passes) + count_minutes(middle, end, passes)
+}
+
+pub proof fn count_of_all_or_none(start: Int, end: Int, passes: fn(Int) -> Bool) {
+  claim if every minute in start..end { passes(minute) } {
+    count_minutes(start, end, passes) == max(end - start, 0)
+  }
+
+  claim if every minute in start..end { not passes(minute) } {
+    count_minutes(start, end, passes) == 0
+  }
 }

@@ -17,6 +17,10 @@ pub Series is store.Row, Equal
 
 pub fn Series.empty() -> Series { Series { readings: [] } }
 
+pub spec fn Series.logs(self, minute: Int) -> Bool {
+  any reading in @readings { reading.period.start <= minute < reading.period.end }
+}
+
 // A slower logger can't show when the tide reached it.
 pub const longest_interval = 60
 
@@ -113,6 +117,8 @@ pub fn Series.without(self, period: Period) -> Series {
 
 // The minutes when the logger was recording.
 pub fn Series.recording(self) -> Periods {
+  claim every minute: Int { result.has(minute) == @logs(minute) }
+
   var recording = Periods.empty()
   for reading in @readings { recording.append(reading.period) }
   recording
