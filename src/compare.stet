@@ -1,7 +1,8 @@
 // Ranks plots by the heat that they endured while all of their loggers were recording.
 import ./heat { Heat }
 import ./judge
-import ./periods { Period, Periods }
+import ./laws
+import ./periods { count_minutes, Period, Periods }
 import ./series { Celsius, Series }
 import ./tides { TideTable }
 
@@ -14,8 +15,40 @@ pub fn compare(
   window: Period,
   hot_above: Celsius,
 ) -> Comparison {
+  // The shared time is just those minutes of the window that every plot logged.
+  claim every minute: Int {
+    result.shared.has(minute)
+      == (window.start <= minute < window.end and every plot in plots { plot.logs(minute) })
+  }
+
+  // Each plot's figures are for that time, and its rank comes from those figures alone.
+  claim result.heats.size == plots.size and result.ranks.size == plots.size
+  claim every i, plot in plots {
+    result.heats[i] == heat.tally(judge.judge_all(plot, table).readings, result.shared, hot_above)
+  }
+
+  claim every i, endured in result.heats { result.ranks[i] == rank_among(endured, result.heats) }
+
+  // No plot is judged on more time than another, or on less.
+  claim every endured in result.heats {
+    endured.submerged + endured.exposed + endured.uncertain
+      == count_minutes(window.start, window.end, minute => result.shared.has(minute))
+  }
+
   shared = all_recording(plots, window)
-  heats = plots.map(plot => heat.tally(judge.judge_all(plot, table).readings, shared, hot_above))
+  heats = plots.map(plot => {
+    readings = judge.judge_all(plot, table).readings
+    proof laws.each_logged_minute_counts_once(plot, readings, shared, window)
+    proof laws.counts_add(
+      window.start,
+      window.end,
+      minute => shared.has(minute),
+      minute => shared.has(minute) and plot.logs(minute),
+      _ => false,
+    )
+    heat.tally(readings, shared, hot_above)
+  })
+
   Comparison { shared, heats, ranks: heats.map(own => rank_among(own, heats)) }
 }
 
@@ -32,8 +65,18 @@ fn all_recording(plots: [Series], window: Period) -> Periods {
 
 // The coolest is 1, and plots that tie share a rank.
 fn rank_among(own: Heat, all: [Heat]) -> Int? {
+  claim (result is none) == (own.submerged <= 0 or 2 * own.uncertain > own.submerged + own.exposed)
+
   if not can_be_ranked(own) { return none }
   1 + all.count(other => can_be_ranked(other) and is_cooler(other, own))
+}
+
+// A plot that had less hot water than another always ranks ahead of it.
+pub proof fn less_hot_water_ranks_ahead(all: [Heat], a: Heat, b: Heat) {
+  require all.has(a), a.water.hot_minutes < b.water.hot_minutes
+  claim if rank_among(a, all) is some(a_rank) and rank_among(b, all) is some(b_rank) {
+    a_rank < b_rank
+  }
 }
 
 // Uncertain time adds no hot water, so a plot with too much of it would seem cool.

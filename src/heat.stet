@@ -1,6 +1,6 @@
 // Adds up what a plot endured.
-import ./judge { Judged }
-import ./periods { Periods }
+import ./judge { Judged, Verdict }
+import ./periods { count_minutes, Periods }
 import ./series { Celsius }
 
 // The Ints count minutes.
@@ -19,6 +19,19 @@ pub data Water { hot_minutes: Int = 0, degree_minutes: Celsius = 0.0, hottest: C
 
 // Counts the minutes of these readings that fall in `during`.
 pub fn tally(readings: [Judged], during: Periods, hot_above: Celsius) -> Heat {
+  claim result.submerged == readings.sum(reading => minutes_as(:submerged, reading, during))
+  claim result.exposed == readings.sum(reading => minutes_as(:exposed, reading, during))
+  claim result.uncertain == readings.sum(reading => minutes_as(:uncertain, reading, during))
+
+  // Only submerged minutes have any weight in a water figure.
+  claim result.water.hot_minutes == readings.sum(reading => {
+    if reading.temperature > hot_above { minutes_as(:submerged, reading, during) } else { 0 }
+  })
+
+  claim result.water.degree_minutes.units
+    == readings.sum(reading => reading.temperature.units * minutes_as(:submerged, reading, during))
+  claim is_hottest_water(result.water.hottest, readings, during)
+
   var heat = Heat {}
   for reading in readings {
     minutes = during.minutes_in(reading.period)
@@ -37,6 +50,25 @@ pub fn tally(readings: [Judged], during: Periods, hot_above: Celsius) -> Heat {
   }
 
   heat
+}
+
+// How many minutes of `during` this reading adds to the count for `verdict`.
+pub spec fn minutes_as(verdict: Verdict, reading: Judged, during: Periods) -> Int {
+  if reading.verdict != verdict { return 0 }
+  count_minutes(reading.period.start, reading.period.end, minute => during.has(minute))
+}
+
+spec fn is_hottest_water(hottest: Celsius?, readings: [Judged], during: Periods) -> Bool {
+  none_is_hotter = every reading in readings {
+    if minutes_as(:submerged, reading, during) > 0 {
+      hottest is some(top) and reading.temperature <= top
+    }
+  }
+
+  none_is_hotter
+    and (hottest is none or any reading in readings {
+      minutes_as(:submerged, reading, during) > 0 and hottest == reading.temperature
+    })
 }
 
 fn Water.add(edit self, temperature: Celsius, minutes: Int, hot_above: Celsius) {

@@ -12,6 +12,8 @@ pub data Judged { period: Period, temperature: Celsius, verdict: Verdict }
 pub data Judgment { depth: Depth, readings: List<Judged> }
 
 pub fn judge_all(logged: Series, table: TideTable) -> Judgment {
+  claim is_judgment_of(result.readings, logged)
+
   cycles = swings.cycles(logged, table)
   inferred = depth.infer(cycles.values())
   readings = logged.readings.map(reading => {
@@ -26,6 +28,13 @@ pub fn judge_all(logged: Series, table: TideTable) -> Judgment {
   })
 
   Judgment { depth: inferred, readings }
+}
+
+// Each logged reading has one verdict, and has kept its minutes and its temperature.
+pub spec fn is_judgment_of(judged: [Judged], logged: Series) -> Bool {
+  judged.size == logged.readings.size and every i, reading in logged.readings {
+    judged[i].period == reading.period and judged[i].temperature == reading.temperature
+  }
 }
 
 // The tide table has to put the whole reading on one side of the water's edge, and what the logger
