@@ -279,6 +279,20 @@ test "plots are compared over the days that all of their loggers ran" with scena
   })
 }
 
+test "another farm's officer can't read this one's tides, or compare its plots" with scenarios {
+  with_server(() => {
+    (asha, juma) = (sign_up("asha"), sign_up("juma"))
+    (paje, uroa) = (farm_with_tides(asha), create(juma, "/farms", "Uroa"))
+    plots = ["A", "B"].map(name => create(asha, "{paje}/plots", name))
+    query = "{march}{plots.join("").replace("{paje}/plots/", "&plot=")}"
+    for path in ["{paje}/tides?{march}", "{paje}/comparison?{query}"] {
+      expect asha.get(path).status() == 200 and juma.get(path).status() == 404
+    }
+
+    expect juma.get("{uroa}/comparison?{query}").status() == 404
+  })
+}
+
 // Makes one farm with a person in each role. The tests below find each route by themselves.
 fn set_up_customer(name: Str) -> Customer {
   (officer, grower, spare) = (sign_up(name), sign_up("{name}-grower"), sign_up("{name}-spare"))
