@@ -39,13 +39,6 @@ pub fn compare(
   heats = plots.map(plot => {
     readings = judge.judge_all(plot, table).readings
     proof laws.each_logged_minute_counts_once(plot, readings, shared, window)
-    proof laws.counts_add(
-      window.start,
-      window.end,
-      minute => shared.has(minute),
-      minute => shared.has(minute) and plot.logs(minute),
-      _ => false,
-    )
     heat.tally(readings, shared, hot_above)
   })
 

@@ -82,16 +82,10 @@ proof fn readings_add_up(readings: [Judged], during: Periods, window: Period) {
       minute => during.has(minute) and cover(earlier, minute),
       minute => during.has(minute) and last.period.start <= minute < last.period.end,
     )
-  } else {
-    periods.count_of_all_or_none(
-      window.start,
-      window.end,
-      minute => during.has(minute) and cover(readings, minute),
-    )
   }
 }
 
-pub proof fn counts_add(
+proof fn counts_add(
   start: Int,
   end: Int,
   whole: fn(Int) -> Bool,

@@ -62,15 +62,10 @@ pub fn Periods.minutes_in(self, period: Period) -> Int {
 
     part = @list[index].overlap(period) else break
     minutes += part.minutes()
-    proof count_splits(period.start, done, part.end, minute => @has(minute))
-    proof count_splits(done, part.start, part.end, minute => @has(minute))
-    proof count_of_all_or_none(done, part.start, minute => @has(minute))
-    proof count_of_all_or_none(part.start, part.end, minute => @has(minute))
+    proof count_of_all(part.start, part.end, minute => @has(minute))
     spec done = part.end
   }
 
-  proof count_splits(period.start, done, period.end, minute => @has(minute))
-  proof count_of_all_or_none(done, period.end, minute => @has(minute))
   minutes
 }
 
@@ -79,7 +74,6 @@ pub fn Periods.intersection(self, other: Periods) -> Periods {
 
   var both = Periods.empty(), ours = 0, theirs = 0
   while ours < @list.size and theirs < other.list.size {
-    invariant 0 <= ours <= @list.size and 0 <= theirs <= other.list.size
     invariant every minute: Int {
       both.has(minute)
         == (@has(minute)
@@ -104,18 +98,7 @@ pub spec fn count_minutes(start: Int, end: Int, passes: fn(Int) -> Bool) -> Int 
   if end <= start { 0 } else { count_minutes(start, end - 1, passes) + Int(passes(end - 1)) }
 }
 
-pub proof fn count_splits(start: Int, middle: Int, end: Int, passes: fn(Int) -> Bool) {
-  require start <= middle <= end
-  claim count_minutes(start, end, passes)
-    == count_minutes(start, middle, passes) + count_minutes(middle, end, passes)
-}
-
-pub proof fn count_of_all_or_none(start: Int, end: Int, passes: fn(Int) -> Bool) {
-  claim if every minute in start..end { passes(minute) } {
-    count_minutes(start, end, passes) == max(end - start, 0)
-  }
-
-  claim if every minute in start..end { not passes(minute) } {
-    count_minutes(start, end, passes) == 0
-  }
+proof fn count_of_all(start: Int, end: Int, passes: fn(Int) -> Bool) {
+  require start <= end, every minute in start..end { passes(minute) }
+  claim count_minutes(start, end, passes) == end - start
 }
