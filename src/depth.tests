@@ -1,8 +1,10 @@
 import ./shore { Logger }
 import ./tides { Turn }
 
+const mean_level: Metres = 2.1
+
 fn inferred(logger: Logger) -> Depth {
-  infer(swings.cycles(logger.record().series, shore.tide_table(logger.days)).values())
+  infer(swings.cycles(logger.record().series, shore.tide_table(logger.days)).values(), mean_level)
 }
 
 test "a simulated logger is inside the inferred band, and within 15 cm of its middle" {
@@ -24,7 +26,7 @@ test "a logger below the lowest tide stays wet" {
 
 test "a day's readings, or none, aren't enough for a plot that didn't dry" {
   expect inferred(Logger { height: 0.0, days: 1 }) == :unknown
-  expect infer([]) == :unknown
+  expect infer([], mean_level) == :unknown
 }
 
 // A fully logged cycle with low water at noon, and swings at these heights.
@@ -40,27 +42,34 @@ fn cycle(low: Metres, ebb: Metres? = none, flood: Metres? = none) -> Cycle {
 
 test "two dryings locate a logger, and a stray swing doesn't move it" {
   drying = cycle(0.3, 1.0, 1.0)
-  expect infer([drying]) == :unknown
-  expect infer([drying, drying, cycle(0.3, 3.5)]) == :dries(Band { bottom: 0.9, top: 1.1 })
+  expect infer([drying], mean_level) == :unknown
+  expect infer([drying, drying, cycle(0.3, 3.5)], mean_level)
+    == :dries(Band { bottom: 0.9, top: 1.1 })
+}
+
+test "a plot that seems to be above mean sea level isn't believed" {
+  expect infer(List.filled(2, cycle(0.3, 2.2, 2.2)), mean_level) is :dries(_)
+  expect infer(List.filled(2, cycle(0.3, 2.201, 2.201)), mean_level) == :unknown
 }
 
 test "swings that disagree, or come only with the flood, locate nothing" {
-  expect infer(List.filled(5, cycle(0.3, flood: 1.0))) == :unknown
+  expect infer(List.filled(5, cycle(0.3, flood: 1.0)), mean_level) == :unknown
   agreeing = cycle(0.3, 2.0, 2.0)
-  expect infer([agreeing, agreeing, cycle(0.3, 0.5, 3.0), cycle(0.3, 1.0, 3.5)]) == :unknown
+  expect infer([agreeing, agreeing, cycle(0.3, 0.5, 3.0), cycle(0.3, 1.0, 3.5)], mean_level)
+    == :unknown
 }
 
 test "a logger that's lifted out on a few visits isn't taken to dry" {
   lows = List.filled(2, cycle(0.3, 0.6, 0.6)) + List.filled(5, cycle(0.4))
-  expect infer(lows) == :stays_wet(0.4)
+  expect infer(lows, mean_level) == :stays_wet(0.4)
 }
 
 test "one calm low water below a drying doesn't show that the plot stays wet there" {
   lows = [cycle(0.2), cycle(0.3, 0.5, 0.5), cycle(0.7), cycle(0.8), cycle(0.9)]
-  expect infer(lows) == :stays_wet(0.7)
+  expect infer(lows, mean_level) == :stays_wet(0.7)
 }
 
 test "nor do three, if most of the higher ones had swings" {
   lows = List.filled(3, cycle(0.8, flood: 1.0)) + List.filled(3, cycle(0.3))
-  expect infer(lows) == :unknown
+  expect infer(lows, mean_level) == :unknown
 }

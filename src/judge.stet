@@ -15,7 +15,7 @@ pub fn judge_all(logged: Series, table: TideTable) -> Judgment {
   claim is_judgment_of(result.readings, logged)
 
   cycles = swings.cycles(logged, table)
-  inferred = depth.infer(cycles.values())
+  inferred = table.mean_level().map(level => depth.infer(cycles.values(), level)) else :unknown
   readings = logged.readings.map(reading => {
     verdict = if table.during(reading.period) is some(tide) {
       cycle = cycles.get(tide.low_water.at) else panic("this reading was logged in it")
@@ -45,6 +45,8 @@ fn verdict_for(plot: Depth, tide: Tide, cycle: Cycle) -> Verdict {
       return if cycle.is_calm() { :uncertain } else { :exposed }
     }
     :dries(band) => band.top
+    // With no water's edge to explain a swing, there's no telling which side of it was air.
+    :stays_wet(_) if cycle.has_swing() => return :uncertain
     :stays_wet(height) => height
     :unknown => return :uncertain
   }

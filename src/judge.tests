@@ -44,6 +44,31 @@ test "an hour on a boat at high water isn't taken for hot water" {
     == 6
 }
 
+// The simulated water never passes 33.5 °C, so anything hotter is air.
+fn has_hot_air_as_water(logged: Series) -> Bool {
+  expect logged.readings.any(reading => reading.temperature > 33.5)
+  readings = judge_all(logged, shore.tide_table(30)).readings
+  readings.any(reading => reading.temperature > 33.5 and reading.verdict is :submerged)
+}
+
+test "hot air isn't taken for water when a logger's clock is wrong" {
+  hours_out = each(-3, -1, 1, 3, 6, 12)
+  samples = Logger { height: each(0.6, 1.0, 1.8) }.record().series.readings.map(reading => {
+    Sample { at: reading.period.start + 60 * hours_out, temperature: reading.temperature }
+  })
+
+  expect not has_hot_air_as_water(Series.of(samples))
+}
+
+test "hot air isn't taken for water when a logger is moved up the shore" {
+  days = each(10, 20, 27)
+  before_move = Period { start: shore.first_minute, end: shore.first_minute + days * shore.day }
+  higher = Logger { height: each(1.0, 1.8) }.record().series.without(before_move)
+  expect not has_hot_air_as_water(
+    Logger { height: each(-1.0, 0.6), days }.record().series.merged(higher)
+  )
+}
+
 const noon_low = Turn { at: 540, height: 0.3 }
 const drying_plot = Depth.dries(Band { bottom: 0.9, top: 1.1 })
 
@@ -70,4 +95,5 @@ test "a reading is uncertain if the logger contradicts the tide table" {
   expect verdict_for(drying_plot, ebb(1.4, 1.5), dried_early) == :submerged
   expect verdict_for(drying_plot, ebb(1.3, 1.4), dried_early) == :uncertain
   expect verdict_for(drying_plot, ebb(0.3, 0.4), dried_early) == :exposed
+  expect verdict_for(:stays_wet(1.5), ebb(3.0, 3.1), dried_early) == :uncertain
 }

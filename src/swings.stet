@@ -64,7 +64,7 @@ pub fn Cycle.would_show_drying(self) -> Bool {
   9 <= local_time.hour_of(@low_water.at) < 17 and @logged_minutes >= 11 * 60
 }
 
+pub fn Cycle.has_swing(self) -> Bool { @ebb_swing is not none or @flood_swing is not none }
+
 // Whether this cycle is evidence that the logger stayed under water.
-pub fn Cycle.is_calm(self) -> Bool {
-  @would_show_drying() and @ebb_swing is none and @flood_swing is none
-}
+pub fn Cycle.is_calm(self) -> Bool { @would_show_drying() and not @has_swing() }
