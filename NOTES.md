@@ -13,3 +13,19 @@
 4. The service doesn't guess. Where it doesn't know the tide or the plot's depth, the time is uncertain, and a plot that's largely uncertain gets no rank.
 5. An upload is saved whole or not at all, and never changes a temperature that's already saved.
 6. Only a farm's own people see it, and only its officers change it.
+
+## Other rules
+- A reading stands for the time until the next, up to the median interval of its file. Longer gaps are unlogged, and seconds are dropped.
+- A file gets 400 if it has only one reading, two temperatures for one minute, a blank temperature or one outside 0 to 80 °C, a year outside 2000 to 2099, or a reading more than an hour in the future.
+- A file gets 409 if it contradicts a saved reading, or interleaves with a saved run. A swapped logger may start inside the old one's last interval, and cuts it short.
+- Readings that were removed come back if a file that has them is uploaded again.
+- High and low waters must alternate, at least 3 hours apart, so a table of hourly heights is refused. Across more than 9 hours the tide is unknown. A new table replaces the saved tides that it covers or comes within 3 hours of.
+- A swing is at least 1 °C, and at least 2.4 °C an hour, between readings 10 to 70 minutes apart.
+- A plot is located only if most swings agree within 25 cm, two of them on the ebb and two on the flood, and it had swings on at least half of the daytime low waters that should have dried it.
+- A plot that seems to lie above mean sea level is wholly uncertain, since its clock is probably wrong.
+- A low water counts as quiet only if it's between 09:00 and 17:00, and 11 hours of its tide were logged with no swing. It takes three to show that a plot stays wet.
+- Verdicts come from all of a plot's readings each time, so a later upload can change earlier figures.
+- A plot has no rank if over a third of the shared time is uncertain, or none is submerged. Ties share a rank.
+- A planting includes its first and last days, and runs through today until it's harvested. Plantings may overlap, and each is counted by itself.
+- Account names can't have an @. An officer adds people without asking them, and neither accounts nor farms can be deleted.
+- Quotas: 8 MiB a file; 20 farms a founder; 1,000 people, 500 plots and 10,000,000 readings a farm; 600,000 readings and 200 plantings a plot.

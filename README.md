@@ -1,3 +1,78 @@
 # Heat on Seaweed Plots
 
-An HTTP service that separates underwater from exposed logger readings on tidal seaweed farms, and compares the heat that plots endured.
+An HTTP service that separates underwater from exposed logger readings on tidal seaweed farms, and compares the heat that plots endured. A field officer uploads a tide table and each plot's temperatures. Growers read hours of hot water and exposure for each planting, and see which plots stayed coolest.
+
+## Running it
+
+    stet build
+    tmp/main
+
+It listens on `HOST` and `PORT` (127.0.0.1 and 8080), and keeps its data in the folder `DATA` (data/).
+
+This loads the made-up files in sample/, and reads the results:
+
+```sh
+api=http://127.0.0.1:8080
+field() { sed -E "s/.*\"$1\":\"([^\"]*)\".*/\1/"; }
+token=$(curl -s $api/join --json '{"name":"asha","password":"a long password"}' | field token)
+call() { curl -s -w '\n' -H "Authorization: Bearer $token" "$@"; }
+upload() { call -H 'Content-Type: text/csv' --data-binary "@$1" "$2"; }
+
+farm=$api/farms/$(call $api/farms --json '{"name":"Paje"}' | field id)
+upload sample/tides.csv $farm/tides
+for name in channel flat; do
+  plot=$farm/plots/$(call $farm/plots --json "{\"name\":\"$name\"}" | field id)
+  upload sample/$name.csv $plot/readings
+done
+call $plot/plantings --json '{"name":"Spinosum","planted_on":"2026-03-01","harvested_on":"2026-04-14"}'
+
+call $plot/depth
+call "$plot/drying?from=2026-03-04&to=2026-03-04"
+call $plot/plantings
+call "$farm/comparison?from=2026-03-01&to=2026-03-07"
+```
+
+## Routes
+
+Anyone may join and found a farm, and is then its officer. A farm's growers can read all of it, and only its officers can change it.
+
+| Route | What it does |
+|-|-|
+| `POST /join`, `/login`, `/logout` | The first two take `name` and `password`, and return a `token` |
+| `GET`, `POST /farms` | Lists your farms (pass `next` back as `cursor`), or founds one with a `name` |
+| **Under `/farms/:farm`** | |
+| `GET`, `POST /people`; `DELETE /people/:id` | Gives the account with that `name` the `role` of `grower` or `officer`, or takes it away |
+| `POST /tides` | Takes a CSV of high and low waters, with the columns `time` and `height_m` |
+| `GET /tides?from=&to=`; `DELETE /tides` | Shows the tide table, or clears all of it |
+| `GET`, `POST /plots`; `DELETE /plots/:plot` | A plot has a `name`. Its readings and plantings are deleted with it |
+| `GET /comparison?from=&to=` | Ranks all the plots, or those chosen by `&plot=ID&plot=ID`, over up to 366 days |
+| **Under `/farms/:farm/plots/:plot`** | |
+| `POST /readings` | Takes a CSV with the columns `time` and `temperature_c`, logged every 1 to 60 minutes |
+| `GET /readings?from=&to=` | Each reading and its verdict, for up to 31 days |
+| `DELETE /readings?from=&until=` | Removes the readings taken from one time up to another |
+| `GET /depth` | The `finding` (`dries`, `stays_wet` or `unknown`), the height on the tide table's scale, and the depth below mean sea level |
+| `GET /drying?from=&to=` | When the plot is dry, past or future, for up to 366 days. `dry` is null unless the finding is `dries` |
+| `GET /plantings` | Each planting's hours and water temperatures |
+| `POST /plantings`; `PUT`, `DELETE /plantings/:id` | A planting has a `name`, `planted_on` and, once it's over, `harvested_on` |
+
+`from` and `to` are dates, and both days are included. Dates and times, such as `2026-03-01T06:10`, are East Africa Time, unless a time is in RFC 3339 form with its own offset. Plantings and comparisons take `hot_above_c`, which is 30 by default.
+
+In a report, `submerged`, `exposed`, `uncertain` and `unlogged` add up to the whole period. `hot_water` is part of `submerged`. `uncertain_and_hot` is part of `uncertain`, and is how much hot water may have gone uncounted, so check it before you trust a close ranking.
+
+## How it decides
+
+A logger's temperature jumps as it leaves the water and as it goes back in. The tide height at which most of those swings happen is the plot's height, give or take 10 cm or more. A reading is **submerged** if the tide stayed above that band, and **exposed** if it stayed below. It's **uncertain** if the tide was in the band or isn't in the table, or if the swings on that tide contradict the table. A plot that can't be located counts as submerged on tides with no swing, down to the lowest daytime low waters that it passed quietly.
+
+A logger that's left indoors has no swings, and can pass for one under water, so remove those readings. A plot has one height, so make a new plot if its logger is moved.
+
+## What's proved and what's tested
+
+Proved, for calls that finish:
+- No two of a plot's readings share a minute, and its submerged, exposed and uncertain minutes add up to exactly the minutes that it logged in the period.
+- The temperature of a reading that's judged exposed or uncertain has no effect on hot-water time, or on the mean or highest water temperature.
+- A comparison covers exactly those minutes of the period that all of its plots logged. Each plot is counted on all of them and no others, and of two ranked plots, the one with less hot water is ahead.
+- A farm's saved name, tides, plots, readings and plantings can only be opened for someone with a role on it. This trusts the sign-in and storage libraries.
+
+Checked on every change: that only an officer changes a farm, that a farm keeps an officer, and the quotas.
+
+Only tested: whether the verdicts, depths and drying times are right; reading and merging files; turning dates into periods and figures into JSON; saving each row under the right farm; who can list a farm's people; and surviving crashes. The verdicts were tried on a simulated shore, where, with correct clocks, at most one minute in a thousand was wrongly called submerged, and likewise exposed. **They haven't been tried on real loggers.**

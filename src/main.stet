@@ -2,6 +2,9 @@
 // who may do what.
 //
 // What must never happen, and what stops it:
+// - A minute is counted twice, or lost. A `Series` can't overlap, and laws.stet proves the count.
+// - Air enters a water figure. `heat.tally` makes them all, and laws.stet proves that it doesn't.
+// - Plots are ranked over different times. `compare.compare` claims that they aren't.
 // - A stranger reads a farm. Its rows are `Private`, and only access.stet can open them.
 // - Anyone but an officer changes a farm. `State.rules` refuses that, whichever route tries.
 
