@@ -5,6 +5,7 @@ import server/access_test { Customer }
 import server/request_search
 import server/scenarios { TestClient, anonymous, as_user, kill, start }
 import ./local_time
+import ./series { Celsius }
 import ./shore { Logger }
 
 fn with_server(scenario: fn()) { scenarios.run(main, scenario) }
@@ -276,6 +277,118 @@ test "plots are compared over the days that all of their loggers ran" with scena
     expect asha.get("{comparison}{choices[0]}{choices[1]}").body == both.body
     expect asha.get("{comparison}{choices[0]}{choices[0]}").status() == 400
     expect asha.get("{comparison}{choices[0]}&plot=missing").status() == 404
+  })
+}
+
+// Tides for 1 to 6 March, with lows of 0.3 m at 00:00 and 12:00, and highs of 3.9 m between them.
+fn farm_with_noon_lows(officer: TestClient) -> Text {
+  farm = create(officer, "/farms", "Paje")
+  var file = "time,height_m\n"
+  for turn in 0..=24 {
+    height = if turn % 2 == 0 { "0.3" } else { "3.9" }
+    file.add("{local_time.format(shore.first_minute + 360 * turn)},{height}\n")
+  }
+
+  expect officer.post("{farm}/tides", file, :text).status() == 200
+  farm
+}
+
+// A logger's file for these days of March. It reads 28.5, or `from_eleven` in the hours from 11:00.
+fn march_log(first: Int, last: Int, interval: Int, from_eleven: [Celsius] = []) -> Text {
+  var file = "time,temperature_c\n"
+  for minute in (first - 1) * shore.day..last * shore.day by interval {
+    temperature: Celsius = from_eleven.get(minute % shore.day / 60 - 11) else 28.5
+    file.add("{local_time.format(shore.first_minute + minute)},{temperature}\n")
+  }
+
+  file
+}
+
+// Makes a plot with these files, and a planting from 1 March through the day `last`.
+fn planted_plot(officer: TestClient, farm: Str, name: Str, last: Int, files: [Text]) -> Text {
+  plot = create(officer, "{farm}/plots", name)
+  for file in files {
+    expect officer.post("{plot}/readings", file, :text).status() == 200
+  }
+
+  planting = json.object()
+    .put("name", "A")
+    .put("planted_on", "2026-03-01")
+    .put("harvested_on", "2026-03-{last.zero_pad(2)}")
+    .finish()
+  expect officer.post("{plot}/plantings", planting).status() == 201
+  plot
+}
+
+// The minutes that a plot's planting was submerged, exposed and uncertain.
+fn verdict_minutes(reader: TestClient, plot: Str) -> (Int, Int, Int) {
+  report = reader.get("{plot}/plantings")
+  (
+    report.int_at("plantings.0.heat.submerged.minutes"),
+    report.int_at("plantings.0.heat.exposed.minutes"),
+    report.int_at("plantings.0.heat.uncertain.minutes"),
+  )
+}
+
+const unknown_depth = `{"finding":"unknown"}`
+const wet_depth = `{"finding":"stays_wet","below_height_m":0.300,"min_mean_depth_m":1.800}`
+
+test "mild air that's logged hourly isn't hot water, and earns no rank" with scenarios {
+  with_server(() => {
+    asha = sign_up("asha")
+    farm = farm_with_noon_lows(asha)
+    hourly = planted_plot(asha, farm, "Flat", 3, [march_log(1, 3, 60, [30.5, 32.5, 32.5, 30.5])])
+    expect asha.get("{hourly}/depth").body == unknown_depth
+    expect verdict_minutes(asha, hourly) == (0, 0, 4320)
+    report = asha.get("{hourly}/plantings")
+    expect report.int_at("plantings.0.heat.uncertain_and_hot.minutes") == 720
+    expect report.int_at("plantings.0.heat.hot_water.minutes") == 0
+    expect report.json_at("plantings.0.heat.mean_water_c") == "null"
+    expect report.json_at("plantings.0.heat.max_water_c") == "null"
+
+    _ = planted_plot(asha, farm, "Deep", 3, [march_log(1, 3, 30)])
+    both = asha.get("{farm}/comparison?from=2026-03-01&to=2026-03-03")
+    expect both.int_at("shared_minutes") == 4320
+    expect both.text_at("plots.0.name") == "Deep" and both.int_at("plots.0.rank") == 1
+    expect both.text_at("plots.1.name") == "Flat" and both.json_at("plots.1.rank") == "null"
+  })
+}
+
+test "readings every 30 minutes show that a plot stays wet, and every 31 don't" with scenarios {
+  with_server(() => {
+    asha = sign_up("asha")
+    farm = farm_with_noon_lows(asha)
+    fast = planted_plot(asha, farm, "Fast", 3, [march_log(1, 3, 30)])
+    expect asha.get("{fast}/depth").body == wet_depth
+    expect verdict_minutes(asha, fast) == (4320, 0, 0)
+
+    slow = planted_plot(asha, farm, "Slow", 3, [march_log(1, 3, 31)])
+    expect asha.get("{slow}/depth").body == unknown_depth
+  })
+}
+
+test "hourly readings are submerged only after three low waters of faster ones" with scenarios {
+  with_server(() => {
+    asha = sign_up("asha")
+    farm = farm_with_noon_lows(asha)
+    three = planted_plot(asha, farm, "Three", 6, [march_log(1, 3, 30), march_log(4, 6, 60)])
+    expect asha.get("{three}/depth").body == wet_depth
+    expect verdict_minutes(asha, three) == (8640, 0, 0)
+
+    two = planted_plot(asha, farm, "Two", 6, [march_log(1, 2, 30), march_log(3, 6, 60)])
+    expect asha.get("{two}/depth").body == unknown_depth
+    expect verdict_minutes(asha, two) == (0, 0, 8640)
+  })
+}
+
+test "hourly readings locate a plot whose air is hot enough to swing them" with scenarios {
+  with_server(() => {
+    asha = sign_up("asha")
+    file = march_log(1, 3, 60, [36.0, 36.0, 36.0, 36.0])
+    plot = planted_plot(asha, farm_with_noon_lows(asha), "Flat", 3, [file])
+    depth = asha.get("{plot}/depth")
+    expect depth.text_at("finding") == "dries" and depth.json_at("height_m") == "1.298"
+    expect verdict_minutes(asha, plot) == (2160, 720, 1440)
   })
 }
 
