@@ -1,4 +1,5 @@
 import ./depth { Band }
+import ./periods { Minute }
 import ./series { Sample }
 import ./shore { Logger }
 import ./tides { Turn }
@@ -67,6 +68,102 @@ test "hot air isn't taken for water when a logger is moved up the shore" {
   expect not has_hot_air_as_water(
     Logger { height: each(-1.0, 0.6), days }.record().series.merged(higher)
   )
+}
+
+test "a simulated plot that dries isn't said to stay wet there, however mild the air" {
+  logger = Logger {
+    height: each(0.6, 1.0, 1.8),
+    interval: each(15, 30, 40, 60),
+    noon_air: each(31.0, 34.0, 37.0),
+  }
+
+  judgment = judge_all(logger.record().series, shore.tide_table(30))
+  expect not (judgment.depth is :stays_wet(height) and F64(height.units) / 1000.0 < logger.height)
+}
+
+type Interval = Int where 1 <= it <= 60
+type LowWater = Int where 1 <= it <= 5
+
+// One day's tide, from 06:00 to 18:00, and how it was logged. Its low water is in decimetres.
+data NoonTide { low: LowWater, interval: Interval, has_swing: Bool }
+
+fn noon_of(day: Int) -> Minute { shore.first_minute + day * shore.day + 720 }
+
+fn table_of(days: [NoonTide]) -> TideTable {
+  var turns = List<Turn>()
+  for day, tide in days {
+    turns.push(Turn { at: noon_of(day) - 360, height: 3.9 })
+    turns.push(Turn { at: noon_of(day), height: Metres.units(100 * tide.low) })
+    turns.push(Turn { at: noon_of(day) + 360, height: 3.9 })
+    turns.push(Turn { at: noon_of(day) + 720, height: 0.3 })
+  }
+
+  TideTable.empty().updated(turns)
+}
+
+// A swing comes only on the flood, so that it doesn't locate the plot.
+fn NoonTide.samples(self, day: Int) -> List<Sample> {
+  var samples = List<Sample>()
+  for since_low in -360..360 by @interval {
+    temperature: Celsius = if @has_swing and since_low >= 180 { 25.0 } else { 28.5 }
+    samples.push(Sample { at: noon_of(day) + since_low, temperature })
+  }
+
+  samples
+}
+
+fn depth_from_daily_files(days: [NoonTide]) -> Depth {
+  var logged = Series.empty()
+  for day, tide in days { logged = logged.merged(Series.of(tide.samples(day))) }
+  judge_all(logged, table_of(days)).depth
+}
+
+// In one file, no reading stands for longer than the file's usual interval, however far off the
+// next one is.
+fn depth_from_one_file(days: [NoonTide]) -> Depth {
+  var samples = List<Sample>()
+  for day, tide in days { samples.append(tide.samples(day)) }
+  judge_all(Series.of(samples), table_of(days)).depth
+}
+
+type NoonTides = List<NoonTide> where 1 <= it.size <= 12
+
+test "a plot stays wet only on the word of three quiet tides of half-hourly readings or faster" (
+  days: NoonTides,
+) {
+  evidence = days.filter(tide => tide.interval <= 30 and not tide.has_swing)
+  lows = evidence.map(tide => Metres.units(100 * tide.low))
+  for found in [depth_from_daily_files(days), depth_from_one_file(days)] {
+    if found is :stays_wet(height) {
+      expect lows.has(height) and lows.count(low => low >= height) >= 3
+    } else {
+      expect found == :unknown
+    }
+  }
+}
+
+test "three such tides are enough, and slower quiet ones count neither way" (days: NoonTides) {
+  quiet = days.map(tide => NoonTide { ..tide, has_swing: false })
+  lows =
+    quiet.filter(tide => tide.interval <= 30).map(tide => Metres.units(100 * tide.low)).sorted()
+  expect depth_from_daily_files(quiet)
+    == if lows.size >= 3 { :stays_wet(lows[0]) } else { :unknown }
+
+  heard = days.filter(tide => tide.interval <= 30 or tide.has_swing)
+  expect depth_from_daily_files(days) == depth_from_daily_files(heard)
+}
+
+test "a swing counts against staying wet, however slow its logger" {
+  quiet = List.filled(3, NoonTide { low: 3, interval: 30, has_swing: false })
+  swung = NoonTide { low: 4, interval: each(1..=60), has_swing: true }
+  expect depth_from_daily_files(quiet + List.filled(2, swung)) == :stays_wet(0.3)
+  expect depth_from_daily_files(quiet + List.filled(3, swung)) == :unknown
+}
+
+test "a slow stretch of a half-hourly file isn't evidence" {
+  fast = List.filled(2, NoonTide { low: 3, interval: 30, has_swing: false })
+  slow = NoonTide { low: 3, interval: each(31..=60), has_swing: false }
+  expect depth_from_one_file(fast + [slow]) == :unknown
 }
 
 const noon_low = Turn { at: 540, height: 0.3 }

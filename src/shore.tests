@@ -33,7 +33,15 @@ pub fn tide_table(days: Int) -> TideTable {
   TideTable.empty().updated(turns)
 }
 
-pub data Logger { height: F64, interval: Int = 10, days: Int = 30, sea: F64 = 28.5, seed: u64 = 1 }
+pub data Logger {
+  height: F64,
+  interval: Int = 10,
+  days: Int = 30,
+  sea: F64 = 28.5,
+  // What a dry logger reads at noon on the clearest day.
+  noon_air: F64 = 40.5,
+  seed: u64 = 1,
+}
 
 // `dry_minutes` is the truth that the service has to find.
 pub data Recording { series: Series, dry_minutes: Set<Minute> }
@@ -55,7 +63,7 @@ pub fn Logger.record(self) -> Recording {
 
     // Shallow water warms most, and the logger's case lags behind what's around it.
     water += (@sea + sun * (1.0 + 4.0 * (-max(depth, 0.0)).exp()) - water) / 45.0
-    around = if depth < 0.0 { 26.5 + 14.0 * sun } else { water }
+    around = if depth < 0.0 { 26.5 + (@noon_air - 26.5) * sun } else { water }
     sensor += (around - sensor) / 4.0
 
     if depth < 0.0 { dry_minutes.add(at) }
