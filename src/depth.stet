@@ -81,8 +81,12 @@ fn is_mostly_calm_below(cycles: [Cycle], height: Metres) -> Bool {
 // One overcast day can hide a drying, so a calm low water counts only if the next two above it were
 // calm too, and so were most of the rest above it.
 fn lowest_calm_tide(cycles: [Cycle]) -> Metres? {
+  claim if result is not none {
+    any cycle in cycles { cycle.frequent_minutes > 0 }
+  }
+
   lows =
-    cycles.filter(cycle => cycle.would_show_drying()).sorted_by(cycle => cycle.low_water.height)
+    cycles.filter(cycle => cycle.bears_on_staying_wet()).sorted_by(cycle => cycle.low_water.height)
   var lowest: Metres? = none, calm = 0, calm_in_a_row = 0
   for index, cycle in reverse lows {
     if not cycle.is_calm() {

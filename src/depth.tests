@@ -20,8 +20,10 @@ test "a simulated logger is inside the inferred band, and within 15 cm of its mi
   expect (band.middle() - height).abs() <= 0.15
 }
 
-test "a logger below the lowest tide stays wet" {
-  expect inferred(Logger { height: each(-2.0, 0.0), interval: each(10, 60) }) == :stays_wet(0.3)
+test "a logger below the lowest tide stays wet, if it reads often enough to show that" {
+  height = each(-2.0, 0.0)
+  expect inferred(Logger { height, interval: each(10, 30) }) == :stays_wet(0.3)
+  expect inferred(Logger { height, interval: 60 }) == :unknown
 }
 
 test "a day's readings, or none, aren't enough for a plot that didn't dry" {
@@ -35,6 +37,7 @@ fn cycle(low: Metres, ebb: Metres? = none, flood: Metres? = none) -> Cycle {
   Cycle {
     low_water,
     logged_minutes: 745,
+    frequent_minutes: 745,
     ebb_swing: ebb.map(at => Tide { lowest: at, highest: at, is_rising: false, low_water }),
     flood_swing: flood.map(at => Tide { lowest: at, highest: at, is_rising: true, low_water }),
   }
@@ -62,6 +65,11 @@ test "swings that disagree, or come only with the flood, locate nothing" {
 test "a logger that's lifted out on a few visits isn't taken to dry" {
   lows = List.filled(2, cycle(0.3, 0.6, 0.6)) + List.filled(5, cycle(0.4))
   expect infer(lows, mean_level) == :stays_wet(0.4)
+}
+
+test "slowly logged calm low waters still cast doubt on a drying" {
+  slow = Cycle { ..cycle(0.4), frequent_minutes: 0 }
+  expect infer(List.filled(2, cycle(0.3, 0.6, 0.6)) + List.filled(5, slow), mean_level) == :unknown
 }
 
 test "one calm low water below a drying doesn't show that the plot stays wet there" {

@@ -15,11 +15,7 @@ pub fn judge_all(logged: Series, table: TideTable) -> Judgment {
   claim is_judgment_of(result.readings, logged)
 
   // Readings that are all more than 30 minutes apart never show that a plot stays wet.
-  claim if result.depth is :stays_wet(_) {
-    any i in 1..logged.readings.size {
-      logged.readings[i].period.start - logged.readings[i - 1].period.start <= 30
-    }
-  }
+  claim if logged.is_slower_than(30) { result.depth is not :stays_wet(_) }
 
   cycles = swings.cycles(logged, table)
   inferred = table.mean_level().map(level => depth.infer(cycles.values(), level)) else :unknown

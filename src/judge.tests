@@ -8,7 +8,8 @@ test "on a simulated shore, verdicts match where the logger really was" {
   // The water's edge can pass four times a day, and each time puts about two hourly readings in
   // doubt, which is a third of the day.
   (interval, most_uncertain_percent) = each((1, 10), (10, 12), (30, 20), (60, 35))
-  recording = Logger { height: each(-1.0, 0.45, 1.0, 1.8), interval, seed: each(3, 4) }.record()
+  height = each(-1.0, 0.45, 1.0, 1.8)
+  recording = Logger { height, interval, seed: each(3, 4) }.record()
   var uncertain = 0, wrongly_submerged = 0, wrongly_exposed = 0
   for Judged { period, verdict, .. } in judge_all(recording.series, shore.tide_table(30)).readings {
     for minute in period.start..period.end {
@@ -24,7 +25,11 @@ test "on a simulated shore, verdicts match where the logger really was" {
   // That's one minute in a thousand.
   expect wrongly_submerged <= 43
   expect wrongly_exposed <= 43
-  expect uncertain * 100 <= most_uncertain_percent * 30 * shore.day
+  if interval > 30 and recording.dry_minutes.is_empty() {
+    expect uncertain == 30 * shore.day
+  } else {
+    expect uncertain * 100 <= most_uncertain_percent * 30 * shore.day
+  }
 }
 
 test "readings that the tide table doesn't cover are uncertain" {
@@ -158,6 +163,24 @@ test "a swing counts against staying wet, however slow its logger" {
   swung = NoonTide { low: 4, interval: each(1..=60), has_swing: true }
   expect depth_from_daily_files(quiet + List.filled(2, swung)) == :stays_wet(0.3)
   expect depth_from_daily_files(quiet + List.filled(3, swung)) == :unknown
+}
+
+test "a tide is evidence from 11 hours of frequent readings, whatever logged the rest" {
+  days = List.filled(3, NoonTide { low: 3, interval: 30, has_swing: false })
+  (frequent_readings, expected) = each((22, Depth.stays_wet(0.3)), (21, Depth.unknown))
+  samples = days[0].samples(0) + days[1].samples(1) + days[2].samples(2)[..frequent_readings]
+  swapped_at = noon_of(2) - 360 + 30 * frequent_readings
+  hourly = [swapped_at, swapped_at + 60].map(at => Sample { at, temperature: 28.5 })
+  logged = Series.of(samples)
+  expect judge_all(logged, table_of(days)).depth == expected
+  expect judge_all(logged.merged(Series.of(hourly)), table_of(days)).depth == expected
+}
+
+test "a half-hourly logger may miss two readings in a tide" {
+  days = List.filled(3, NoonTide { low: 3, interval: 30, has_swing: false })
+  samples = days[0].samples(0) + days[1].samples(1) + days[2].samples(2)
+  kept = samples.filter(sample => (sample.at - noon_of(2)).abs() != 120)
+  expect judge_all(Series.of(kept), table_of(days)).depth == :stays_wet(0.3)
 }
 
 test "a slow stretch of a half-hourly file isn't evidence" {

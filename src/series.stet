@@ -21,6 +21,12 @@ pub spec fn Series.logs(self, minute: Int) -> Bool {
   any reading in @readings { reading.period.start <= minute < reading.period.end }
 }
 
+pub spec fn Series.is_slower_than(self, minutes: Int) -> Bool {
+  every i in 1..@readings.size {
+    @readings[i].period.start - @readings[i - 1].period.start > minutes
+  }
+}
+
 // A slower logger can't show when the tide reached it.
 pub const longest_interval = 60
 

@@ -11,17 +11,24 @@ import ./tides { Metres, Tide, TideTable, Turn }
 pub data Cycle {
   low_water: Turn,
   logged_minutes: Int = 0,
+  // The part of `logged_minutes` that frequent readings stand for.
+  frequent_minutes: Int = 0,
   ebb_swing: Tide? = none,
   flood_swing: Tide? = none,
 }
 
 // Returns each cycle in which something was logged, by the time of its low water.
 pub fn cycles(logged: Series, table: TideTable) -> Map<Minute, Cycle> {
+  claim if logged.is_slower_than(30) {
+    every _, cycle in result { cycle.frequent_minutes == 0 }
+  }
+
   var found = Map<Minute, Cycle>()
   for index, reading in logged.readings {
     low_water = (table.during(reading.period) else continue).low_water
     edit cycle = found.get_or_insert(low_water.at, Cycle { low_water })
     cycle.logged_minutes += reading.period.minutes()
+    if is_frequent(logged.readings, index) { cycle.frequent_minutes += reading.period.minutes() }
 
     swing = swing_from(reading, logged.readings[index + 1..]) else continue
     tide = table.during(swing) else continue
@@ -30,6 +37,19 @@ pub fn cycles(logged: Series, table: TideTable) -> Map<Minute, Cycle> {
   }
 
   found
+}
+
+// Between slower readings, a logger can pass into mild air with no change that counts as sudden.
+const longest_frequent_interval = 30
+
+// A reading's length isn't enough to go by. Where a logger slowed down partway through a file, each
+// reading still stands for just the file's usual interval.
+fn is_frequent(readings: [Reading], index: Int) -> Bool {
+  period = readings[index].period
+  period.minutes() <= longest_frequent_interval and [index - 1, index + 1].any(i => {
+    readings.get(i) is some(neighbour)
+      and (neighbour.period.start - period.start).abs() <= longest_frequent_interval
+  })
 }
 
 // A logger's case takes a few minutes to warm or cool, so a fast logger's readings are compared
@@ -58,13 +78,22 @@ fn is_sudden(change: Celsius, minutes: Int) -> Bool {
   change >= smallest_swing and change >= slowest_swing_a_minute * minutes
 }
 
+// A cycle is about 12½ hours.
+const most_of_a_cycle = 11 * 60
+
 // Whether a logger that dried out in this cycle should have shown it. At night the air is about as
-// warm as the sea, and a swing can't be seen while the logger is off. A cycle is about 12½ hours.
+// warm as the sea, and a swing can't be seen while the logger is off.
 pub fn Cycle.would_show_drying(self) -> Bool {
-  9 <= local_time.hour_of(@low_water.at) < 17 and @logged_minutes >= 11 * 60
+  9 <= local_time.hour_of(@low_water.at) < 17 and @logged_minutes >= most_of_a_cycle
 }
 
 pub fn Cycle.has_swing(self) -> Bool { @ebb_swing is not none or @flood_swing is not none }
 
-// Whether this cycle is evidence that the logger stayed under water.
+// Whether this cycle casts doubt on a drying. It takes more to show that there was none.
 pub fn Cycle.is_calm(self) -> Bool { @would_show_drying() and not @has_swing() }
+
+// Whether this cycle is evidence for or against a plot's staying wet. A swing is evidence from any
+// logger, but the lack of one is only evidence from frequent readings.
+pub fn Cycle.bears_on_staying_wet(self) -> Bool {
+  @would_show_drying() and (@has_swing() or @frequent_minutes >= most_of_a_cycle)
+}
