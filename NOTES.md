@@ -4,6 +4,8 @@
 - **How hot is "hot water"?** The spec gives no figure. It's water above 30 °C, and a reader can ask for another limit.
 - **What does "coolest" mean?** Here it's the fewest minutes of hot water, and then the lowest mean water temperature. Hours in the air are shown beside the rank and don't affect it, so a plot that dries at noon can rank well.
 - **What is a "sudden" swing?** The figures that the inference uses are judgment, and were tried only on simulated loggers. They should be checked against a plot whose height has been measured.
+- **Is a reading that stands for 30 minutes always fast enough?** In a half-hourly file, readings 31 or 32 minutes apart each stand for 30, and would add up to 11 hours of a tide. Rule 7 forbids that evidence, so a reading also needs another within 30 minutes, before or after it.
+- **Should slow, quiet tides stop a plot from being located?** They do, as any quiet tide does, so that a few lifts on an officer's visits aren't taken for dryings. The price is that an hourly logger in mostly mild air leaves its plot `unknown`.
 - **Who may see a farm?** The spec doesn't say. Only the people whom its officers add can, and each of them sees all of its plots.
 
 ## Rules that must always hold
@@ -13,6 +15,7 @@
 4. The service doesn't guess. Where it doesn't know the tide or the plot's depth, the time is uncertain, and a plot that's largely uncertain gets no rank.
 5. An upload is saved whole or not at all, and never changes a temperature that's already saved.
 6. Only a farm's own people see it, and only its officers change it.
+7. No plot is said to stay wet on the word of readings more than 30 minutes apart.
 
 ## Other rules
 - A reading stands for the time until the next, up to the median interval of its file. Longer gaps are unlogged, and seconds are dropped.
@@ -23,7 +26,7 @@
 - A swing is at least 1 °C, and at least 2.4 °C an hour, between readings 10 to 70 minutes apart.
 - A plot is located only if most swings agree within 25 cm, two of them on the ebb and two on the flood, and it had swings on at least half of the daytime low waters that should have dried it.
 - A plot that seems to lie above mean sea level is wholly uncertain, since its clock is probably wrong.
-- A low water counts as quiet only if it's between 09:00 and 17:00, and 11 hours of its tide were logged with no swing. It takes three to show that a plot stays wet.
+- A low water counts as quiet only if it's between 09:00 and 17:00, and 11 hours of its tide were logged with no swing. The time that is missing may be at low water itself.
 - Verdicts come from all of a plot's readings each time, so a later upload can change earlier figures.
 - A plot has no rank if over a third of the shared time is uncertain, or none is submerged. Ties share a rank.
 - A planting includes its first and last days, and runs through today until it's harvested. Plantings may overlap, and each is counted by itself.

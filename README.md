@@ -47,7 +47,7 @@ Anyone may join and found a farm, and is then its officer. A farm's growers can 
 | `GET`, `POST /plots`; `DELETE /plots/:plot` | A plot has a `name`. Its readings and plantings are deleted with it |
 | `GET /comparison?from=&to=` | Ranks all the plots, or those chosen by `&plot=ID&plot=ID`, over up to 366 days |
 | **Under `/farms/:farm/plots/:plot`** | |
-| `POST /readings` | Takes a CSV with the columns `time` and `temperature_c`, logged every 1 to 60 minutes |
+| `POST /readings` | Takes a CSV with the columns `time` and `temperature_c`, logged every 1 to 60 minutes, and best every 30 or faster |
 | `GET /readings?from=&to=` | Each reading and its verdict, for up to 31 days |
 | `DELETE /readings?from=&until=` | Removes the readings taken from one time up to another |
 | `GET /depth` | The `finding` (`dries`, `stays_wet` or `unknown`), the height on the tide table's scale, and the depth below mean sea level |
@@ -63,6 +63,8 @@ In a report, `submerged`, `exposed`, `uncertain` and `unlogged` add up to the wh
 
 A logger's temperature jumps as it leaves the water and as it goes back in. The tide height at which most of those swings happen is the plot's height, give or take 10 cm or more. A reading is **submerged** if the tide stayed above that band, and **exposed** if it stayed below. It's **uncertain** if the tide was in the band or isn't in the table, or if the swings on that tide contradict the table. A plot that can't be located counts as submerged on tides with no swing, down to the lowest daytime low waters that it passed quietly.
 
+**Set loggers to read every 30 minutes or faster.** A slower logger can pass into mild air with no swing, so it can't show that a plot stays wet. That takes three quiet daytime low waters, each with 11 hours of its tide logged by readings that stand for 30 minutes or less. A slower tide with no swing counts neither way, and one with a swing counts against. A plot that isn't located and lacks this evidence is `unknown`: its minutes are uncertain and it has no rank, even if it really lies deep. Files logged every 31 to 60 minutes are still accepted and can locate a plot, and once faster readings show that a plot stays wet, its slower ones are judged by that finding.
+
 A logger that's left indoors has no swings, and can pass for one under water, so remove those readings. A plot has one height, so make a new plot if its logger is moved.
 
 ## What's proved and what's tested
@@ -70,9 +72,14 @@ A logger that's left indoors has no swings, and can pass for one under water, so
 Proved, for calls that finish:
 - No two of a plot's readings share a minute, and its submerged, exposed and uncertain minutes add up to exactly the minutes that it logged in the period.
 - The temperature of a reading that's judged exposed or uncertain has no effect on hot-water time, or on the mean or highest water temperature.
+- A plot whose readings are all more than 30 minutes apart is never found to stay wet. Which tides count when it has both fast and slow readings is only tested.
 - A comparison covers exactly those minutes of the period that all of its plots logged. Each plot is counted on all of them and no others, and of two ranked plots, the one with less hot water is ahead.
 - A farm's saved name, tides, plots, readings and plantings can only be opened for someone with a role on it. This trusts the sign-in and storage libraries.
 
 Checked on every change: that only an officer changes a farm, that a farm keeps an officer, and the quotas.
 
-Only tested: whether the verdicts, depths and drying times are right; reading and merging files; turning dates into periods and figures into JSON; saving each row under the right farm; who can list a farm's people; and surviving crashes. The verdicts were tried on a simulated shore, where, with correct clocks, at most one minute in a thousand was wrongly called submerged, and likewise exposed. **They haven't been tried on real loggers.**
+Only tested: whether the verdicts, depths and drying times are right; reading and merging files; turning dates into periods and figures into JSON; saving each row under the right farm; who can list a farm's people; and surviving crashes.
+
+The verdicts were tried on a simulated shore, where at most one logged minute in a thousand was wrongly called submerged, and likewise exposed. That figure is from 32 runs of 30 days: plots at -1, 0.45, 1 and 1.8 m, logged every 1, 10, 30 or 60 minutes, in two runs of weather. Clocks were correct, loggers stayed in place and left no gaps, and the sea was at 28.5 °C. The air ran from 26.5 °C at night to as much as 40.5 °C at noon, and such hot air is the easiest to tell from water. An uncertain minute isn't counted as wrong, and every minute of the deep plot's hourly runs is uncertain.
+
+The figure isn't a bound for other heights or weather, where a wider trial had up to 1.5 minutes in a thousand wrongly called exposed. With noon air of up to 31, 34 or 37 °C, the tests check only that a plot that dries isn't said to stay wet below its own height. **The verdicts haven't been tried on real loggers.**

@@ -5,6 +5,8 @@
 // - A minute is counted twice, or lost. A `Series` can't overlap, and laws.stet proves the count.
 // - Air enters a water figure. `heat.tally` makes them all, and laws.stet proves that it doesn't.
 // - Plots are ranked over different times. `compare.compare` claims that they aren't.
+// - A slow logger shows that a plot stays wet. `judge.judge_all` claims that slow readings alone
+//   can't, and judge.tests draws plots that have both fast and slow ones.
 // - A stranger reads a farm. Its rows are `Private`, and only access.stet can open them.
 // - Anyone but an officer changes a farm. `State.rules` refuses that, whichever route tries.
 
