@@ -18,7 +18,7 @@
 7. No plot is said to stay wet on the word of readings more than 30 minutes apart.
 
 ## Other rules
-- A reading stands for the time until the next, up to the median interval of its file. Longer gaps are unlogged, and seconds are dropped.
+- A reading stands for the time until the next, up to the median interval of its file. One that's in several files takes the longest time that any gives it. Longer gaps are unlogged, and seconds are dropped.
 - A file gets 400 if it has only one reading, two temperatures for one minute, a blank temperature or one outside 0 to 80 °C, a year outside 2000 to 2099, or a reading more than an hour in the future.
 - A file gets 409 if it contradicts a saved reading, or interleaves with a saved run. A swapped logger may start inside the old one's last interval, and cuts it short.
 - Readings that were removed come back if a file that has them is uploaded again.

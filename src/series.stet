@@ -74,7 +74,8 @@ fn Series.append(edit self, reading: Reading) {
 pub data Clash { at: Minute }
 
 // Returns the readings of both. Those that are in both are kept once, since a logger's download
-// often repeats the one before it.
+// often repeats the one before it. Two files may give such a reading different lengths, and it
+// takes the longer, so that no minute that either logged is lost.
 //
 // Fails if a reading contradicts one in the other series, or falls between two that follow each
 // other there, as another plot's would. It may fall just after the last of a run, because that's
@@ -94,7 +95,8 @@ pub fn Series.merged(self, upload: Series) -> Series {
       fail Clash { at }
     }
 
-    merged.append(if is_saved { saved[0] } else { new[0] })
+    keeps_saved = is_saved and (not is_new or saved[0].period.end >= new[0].period.end)
+    merged.append(if keeps_saved { saved[0] } else { new[0] })
     if is_saved { saved = after_first(saved, edit reserved_until) }
     if is_new { new = after_first(new, edit reserved_until) }
   }

@@ -27,6 +27,19 @@ test "a download that repeats the last one adds only what's new" {
   expect logged([0, 10]).merged(logged([0, 10, 20])) == logged([0, 10, 20])
 }
 
+test "a download logs all of its minutes, though an earlier one had a shorter interval" {
+  (early, whole) = (logged([0, 10, 20, 50]), logged([0, 10, 20, 50, 80, 110]))
+  expect early.spans() == "0-10 10-20 20-30 50-60"
+  expect early.merged(whole).spans() == "0-10 10-20 20-50 50-80 80-110 110-140"
+  expect whole.merged(early) == whole
+}
+
+test "a reading that a mistaken file cut short is whole again after the next download" {
+  mistaken = logged([0, 10]).merged(logged([13, 18], 29.0))
+  corrected = mistaken.without(Period { start: 13, end: 23 })
+  expect corrected.merged(logged([0, 10, 20])).spans() == "0-10 10-20 20-30"
+}
+
 test "a swapped logger takes over from the old one, whichever is uploaded first" {
   (first, second) = (logged([0, 10]), logged([13, 18], 29.0))
   both = first.merged(second)
@@ -67,4 +80,18 @@ test "uploads lose no sample, invent none, and change nothing when repeated" (
 
   expect saved.readings.size == accepted.size
   expect saved.readings.all(reading => accepted.get(reading.period.start) == reading.temperature)
+}
+
+test "two files give the same readings, or clash, in either order" (
+  a: (Start, Interval),
+  b: (Start, Interval),
+) {
+  [first, second] =
+    [a, b].map(((start, interval)) => logged([start, start + interval])) else panic("there are two")
+  both = first.merged(second) catch clash {
+    expect second.merged(first) fails Clash { .. }
+    return
+  }
+
+  expect second.merged(first) == both
 }
