@@ -2,7 +2,7 @@
 import ./heat { minutes_as, tally }
 import ./judge { is_judgment_of, Judged }
 import ./periods { count_minutes, Period, Periods }
-import ./series { Celsius, Series }
+import ./series { Celsius, Reading, Series }
 
 // Every logged minute is counted exactly once: `tally` claims to return these three sums, and they
 // add up to the minutes that were logged. `window` is any period that holds all of `during`.
@@ -26,6 +26,24 @@ pub proof fn each_logged_minute_counts_once(
     minute => during.has(minute) and cover(readings, minute),
     _ => false,
   )
+}
+
+// A minute that was uploaded stays logged, so the law above counts it. The one exception is the
+// rest of a reading during which the other series took over. No minute is logged that neither had.
+pub proof fn uploads_lose_no_minute(saved: Series, upload: Series, minute: Int) {
+  claim if saved.merged(upload) returns merged {
+    (if stands_for(upload, saved, minute) { merged.logs(minute) })
+      and (if stands_for(saved, upload, minute) { merged.logs(minute) })
+      and (if merged.logs(minute) { saved.logs(minute) or upload.logs(minute) })
+  }
+}
+
+// One of `ours` stands for this minute, and none of `theirs` has been taken since.
+spec fn stands_for(ours: Series, theirs: Series, minute: Int) -> Bool {
+  any own in ours.readings {
+    own.period.start <= minute < own.period.end
+      and every other in theirs.readings { not (own.period.start < other.period.start <= minute) }
+  }
 }
 
 // A reading that isn't judged submerged could have had any temperature, and no water figure would

@@ -1,4 +1,6 @@
 // All of one plot's temperature readings, and the minutes that each stands for.
+part proofs/series
+
 import server/store
 import ./periods { Minute, Period, Periods }
 
@@ -21,6 +23,13 @@ pub spec fn Series.logs(self, minute: Int) -> Bool {
   any reading in @readings { reading.period.start <= minute < reading.period.end }
 }
 
+// Whether a reading was taken at this minute, with this temperature.
+pub spec fn Series.has_sample(self, at: Int, temperature: Celsius) -> Bool {
+  any reading in @readings {
+    reading.period.start == at and reading.temperature == temperature
+  }
+}
+
 pub spec fn Series.is_slower_than(self, minutes: Int) -> Bool {
   every i in 1..@readings.size {
     @readings[i].period.start - @readings[i - 1].period.start > minutes
@@ -35,19 +44,56 @@ pub type BadSamples = same_minute(Minute) | too_sparse
 // Each sample stands for the time until the next, but for no longer than the logger's interval. So
 // a stretch when the logger was off stays unlogged.
 pub fn Series.of(samples: [Sample]) -> Series {
+  // No sample is lost or changed, and none is invented.
+  claim if succeeds {
+    every sample in samples { result.has_sample(sample.at, sample.temperature) }
+  }
+
+  claim if succeeds {
+    every reading in result.readings {
+      any sample in samples {
+        sample.at == reading.period.start and sample.temperature == reading.temperature
+      }
+    }
+  }
+
+  // Each lasts for one interval, of an hour at most, unless the next one comes sooner.
+  claim if succeeds {
+    result.readings.last() is some(last) and result.is_spaced_by(last.period.minutes())
+  }
+
   var sorted = samples.sorted_by(sample => sample.at)
   sorted.dedup()
   interval = usual_interval(sorted)
   var series = Series.empty()
-  for Sample { at, temperature } in sorted {
+  for done, Sample { at, temperature } in sorted {
+    invariant series.readings.size == done and series.is_spaced_by(interval)
+    invariant every i in 0..done {
+      series.readings[i].period.start == sorted[i].at
+        and series.readings[i].temperature == sorted[i].temperature
+    }
+
     series.append(Reading { period: Period { start: at, end: at + interval }, temperature })
   }
 
   series
 }
 
+spec fn Series.is_spaced_by(self, interval: Int) -> Bool {
+  interval <= 60 and every i, reading in @readings {
+    reading.period.end
+      == if i + 1 < @readings.size {
+        min(reading.period.start + interval, @readings[i + 1].period.start)
+      } else {
+        reading.period.start + interval
+      }
+  }
+}
+
 // The median time between samples.
 fn usual_interval(sorted: [Sample]) -> Int {
+  claim if succeeds { sorted.size >= 2 and result <= 60 }
+
   var steps = List<Int>()
   for i in 1..sorted.size {
     if sorted[i].at == sorted[i - 1].at { fail BadSamples.same_minute(sorted[i].at) }
@@ -62,6 +108,22 @@ fn usual_interval(sorted: [Sample]) -> Int {
 
 // Adds a later reading, and ends the one before it there if they would overlap.
 fn Series.append(edit self, reading: Reading) {
+  claim @readings.size == (old @readings).size + 1 and @readings[@readings.size - 1] == reading
+  claim every i, earlier in old @readings {
+    @readings[i].period.start == earlier.period.start
+      and @readings[i].temperature == earlier.temperature
+      and @readings[i].period.end
+        == if i == @readings.size - 2 {
+          min(earlier.period.end, reading.period.start)
+        } else {
+          earlier.period.end
+        }
+  }
+
+  claim every other: Reading {
+    if is_kept(old @readings, other) { is_kept(@readings, other) }
+  }
+
   if @readings.last() is some(last) and last.period.end > reading.period.start {
     shorter = Period { start: last.period.start, end: reading.period.start }
     @readings[@readings.size - 1].period = shorter
@@ -81,9 +143,30 @@ pub data Clash { at: Minute }
 // other there, as another plot's would. It may fall just after the last of a run, because that's
 // what happens when a logger is swapped or restarted.
 pub fn Series.merged(self, upload: Series) -> Series {
+  // Nothing is lost, changed or invented, and only a clash is refused.
+  claim if succeeds { result.keeps(self) and result.keeps(upload) }
+  claim if succeeds {
+    every reading in result.readings { @vouches_for(reading) or upload.vouches_for(reading) }
+  }
+
+  claim fails == (@clashes_with(upload) or upload.clashes_with(self))
+
   var merged = Series.empty(), saved = @readings[..], new = upload.readings[..]
   var reserved_until = Int.min_value()
+  spec var ours = 0, theirs = 0
   loop {
+    invariant 0 <= ours <= @readings.size and saved == @readings[ours..]
+    invariant 0 <= theirs <= upload.readings.size and new == upload.readings[theirs..]
+    invariant @is_merged_up_to(ours, upload, theirs, merged, reserved_until)
+    invariant upload.is_merged_up_to(theirs, self, ours, merged, reserved_until)
+    invariant every reading in merged.readings {
+      @vouches_for(reading) or upload.vouches_for(reading)
+    }
+
+    invariant reserved_until == Int.min_value()
+      or @has_run_until(ours, reserved_until)
+      or upload.has_run_until(theirs, reserved_until)
+
     at = match (saved.first(), new.first()) {
       (some(a), some(b)) => min(a.period.start, b.period.start)
       (some(only), none) | (none, some(only)) => only.period.start
@@ -99,7 +182,49 @@ pub fn Series.merged(self, upload: Series) -> Series {
     merged.append(if keeps_saved { saved[0] } else { new[0] })
     if is_saved { saved = after_first(saved, edit reserved_until) }
     if is_new { new = after_first(new, edit reserved_until) }
+    spec ours += Int(is_saved)
+    spec theirs += Int(is_new)
   }
+}
+
+// Each of the other's readings is here with its temperature. It's no shorter, unless the next one
+// here cuts it short.
+pub spec fn Series.keeps(self, other: Series) -> Bool {
+  every reading in other.readings { is_kept(@readings, reading) }
+}
+
+spec fn is_kept(readings: [Reading], reading: Reading) -> Bool {
+  any i, kept in readings {
+    kept.period.start == reading.period.start
+      and kept.temperature == reading.temperature
+      and (kept.period.end >= reading.period.end or is_followed(readings, i))
+  }
+}
+
+// Whether the next reading follows straight on from this one.
+spec fn is_followed(readings: [Reading], index: Int) -> Bool {
+  0 <= index < readings.size - 1 and readings[index].period.end == readings[index + 1].period.start
+}
+
+// Whether this reading is here, or is the start of a longer one that is.
+pub spec fn Series.vouches_for(self, part: Reading) -> Bool {
+  any reading in @readings {
+    reading.period.start == part.period.start
+      and reading.temperature == part.temperature
+      and part.period.end <= reading.period.end
+  }
+}
+
+pub spec fn Series.clashes_with(self, other: Series) -> Bool {
+  any i in 0..@readings.size {
+    any reading in other.readings { @clashes_at(i, reading) }
+  }
+}
+
+spec fn Series.clashes_at(self, index: Int, other: Reading) -> Bool {
+  own = @readings.get(index) else return false
+  (other.period.start == own.period.start and other.temperature != own.temperature)
+    or (is_followed(@readings, index) and own.period.start < other.period.start < own.period.end)
 }
 
 fn starts_at(readings: [Reading], minute: Minute) -> Bool {
@@ -115,8 +240,16 @@ fn after_first(readings: [Reading], edit reserved_until: Minute) -> [Reading] {
 
 // Leaves out the readings that were taken during `period`.
 pub fn Series.without(self, period: Period) -> Series {
+  claim result.readings
+    == @readings.filter(reading => not (period.start <= reading.period.start < period.end))
+
   var rest = Series.empty()
-  for reading in @readings {
+  for done, reading in @readings {
+    invariant rest.readings
+      == @readings[..done].filter(own => not (period.start <= own.period.start < period.end))
+    invariant rest.readings.is_empty()
+      or rest.readings[rest.readings.size - 1].period.end <= @readings[done - 1].period.end
+
     if not period.has(reading.period.start) { rest.append(reading) }
   }
 
