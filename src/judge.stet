@@ -14,6 +14,21 @@ pub data Judgment { depth: Depth, readings: List<Judged> }
 pub fn judge_all(logged: Series, table: TideTable) -> Judgment {
   claim is_judgment_of(result.readings, logged)
 
+  // The service doesn't guess.
+  claim every reading in result.readings {
+    if result.depth is :unknown or not table.knows_all(reading.period) {
+      reading.verdict is :uncertain
+    }
+  }
+
+  // Each other verdict comes from the tide during that reading, and the swings on that tide.
+  claim every reading in result.readings {
+    if table.during(reading.period) is some(tide) {
+      swings.cycles(logged, table).get(tide.low_water.at) is some(cycle)
+        and reading.verdict == verdict_for(result.depth, tide, cycle)
+    }
+  }
+
   // Readings that are all more than 30 minutes apart never show that a plot stays wet.
   claim if logged.is_slower_than(30) { result.depth is not :stays_wet(_) }
 
@@ -43,6 +58,10 @@ pub spec fn is_judgment_of(judged: [Judged], logged: Series) -> Bool {
 // The tide table has to put the whole reading on one side of the water's edge, and what the logger
 // felt on that tide mustn't contradict it.
 fn verdict_for(plot: Depth, tide: Tide, cycle: Cycle) -> Verdict {
+  claim (result is :submerged) == (is_covered(plot, tide) and not casts_doubt(cycle, plot, tide))
+  claim (result is :exposed)
+    == (plot is :dries(band) and tide.highest < band.bottom and not cycle.is_calm())
+
   wet_from = match plot {
     :dries(band) if tide.highest < band.bottom => {
       return if cycle.is_calm() { :uncertain } else { :exposed }
@@ -58,6 +77,24 @@ fn verdict_for(plot: Depth, tide: Tide, cycle: Cycle) -> Verdict {
     :submerged
   } else {
     :uncertain
+  }
+}
+
+// The tide stayed at or above the highest that the logger could lie.
+spec fn is_covered(plot: Depth, tide: Tide) -> Bool {
+  match plot {
+    :dries(band) => band.top <= tide.lowest
+    :stays_wet(height) => height <= tide.lowest
+    :unknown => false
+  }
+}
+
+spec fn casts_doubt(cycle: Cycle, plot: Depth, tide: Tide) -> Bool {
+  any side in [cycle.ebb_swing, cycle.flood_swing] {
+    side is some(swing)
+      and not (plot is :dries(band)
+        and swing.highest < tide.highest
+        and swing.lowest.units <= band.top.units + 500)
   }
 }
 

@@ -32,6 +32,19 @@ test "on a simulated shore, verdicts match where the logger really was" {
   }
 }
 
+test "no reading is submerged while its plot is said to be dry, or exposed while it isn't" {
+  table = shore.tide_table(10)
+  logger = Logger { height: each(0.6, 1.0, 1.8), interval: each(7, 30, 60), days: 10 }
+  judgment = judge_all(logger.record().series, table)
+  :dries(band) = judgment.depth else panic("no drying was found")
+  days = Period { start: shore.first_minute, end: shore.first_minute + 11 * shore.day }
+  dry = table.times_below(band.middle(), days)
+  for Judged { period, verdict, .. } in judgment.readings {
+    if verdict is :submerged { expect dry.minutes_in(period) == 0 }
+    if verdict is :exposed { expect dry.minutes_in(period) == period.minutes() }
+  }
+}
+
 test "readings that the tide table doesn't cover are uncertain" {
   readings = judge_all(Logger { height: 1.0 }.record().series, shore.tide_table(9)).readings
   late = readings.filter(reading => reading.period.start >= shore.first_minute + 10 * shore.day)

@@ -14,33 +14,60 @@ pub const shortest_step = 3 * 60
 const longest_step = 9 * 60
 
 pub type TideTable { pub readonly turns: List<Turn> }
+  // The turns are in order, and at least 3 hours apart.
+  claim every i in 1..@turns.size { @turns[i].at - @turns[i - 1].at >= 180 }
+
 pub TideTable is store.Row, Equal
 
 pub fn TideTable.empty() -> TideTable { TideTable { turns: [] } }
+
+// Whether this minute is between two turns that are at most 9 hours apart.
+pub spec fn TideTable.knows(self, minute: Int) -> Bool {
+  any i in 1..@turns.size {
+    @turns[i - 1].at <= minute < @turns[i].at and @turns[i].at - @turns[i - 1].at <= 540
+  }
+}
+
+pub spec fn TideTable.knows_all(self, period: Period) -> Bool {
+  every minute in period.start..period.end { @knows(minute) }
+}
 
 // Each case holds the time of the turn that's at fault.
 pub type BadTurn = too_close(Minute) | not_alternating(Minute)
 
 // Returns this table with newer turns laid over it.
 pub fn TideTable.updated(self, newer_turns: [Turn]) -> TideTable {
-  newer = TideTable { turns: newer_turns.sorted_by(turn => turn.at) }
-  kept = @turns.filter(turn => not newer.replaces(turn))
-  turns = (kept + newer.turns).sorted_by(turn => turn.at)
+  // Every newer turn is there, and none is invented.
+  claim if succeeds {
+    every turn in newer_turns { result.turns.has(turn) }
+  }
+
+  claim if succeeds {
+    every turn in result.turns { newer_turns.has(turn) or @turns.has(turn) }
+  }
+
+  newer = newer_turns.sorted_by(turn => turn.at)
+  kept = @turns.filter(turn => not is_replaced(turn, newer))
+  turns = (kept + newer).sorted_by(turn => turn.at)
   check_turns(turns)
   TideTable { turns }
 }
 
-// An older turn goes if this table covers its time or comes near it, so that a correction can move
-// a turn. One that falls in a gap stays.
-fn TideTable.replaces(self, older: Turn) -> Bool {
-  next = @turns.partition_point(turn => turn.at < older.at)
-  @step_to(next) is not none
+// An older turn goes if the newer ones cover its time or come near it, so that a correction can
+// move a turn. One that falls in a gap stays.
+fn is_replaced(older: Turn, newer: [Turn]) -> Bool {
+  next = newer.partition_point(turn => turn.at < older.at)
+  step_to(newer, next) is not none
     or [next - 1, next].any(
-      i => @turns.get(i) is some(near) and (near.at - older.at).abs() <= shortest_step
+      i => newer.get(i) is some(near) and (near.at - older.at).abs() <= shortest_step
     )
 }
 
 fn check_turns(turns: [Turn]) {
+  claim if succeeds {
+    every i in 1..turns.size { turns[i].at - turns[i - 1].at >= 180 }
+  }
+
   var was_rising: Bool? = none
   for i in 1..turns.size {
     (earlier, turn) = (turns[i - 1], turns[i])
@@ -63,19 +90,22 @@ fn check_turns(turns: [Turn]) {
 // What the tide did over a short period. Its direction is as of the period's start, and
 // `low_water` is the one that it was then falling to or rising from.
 pub data Tide { lowest: Metres, highest: Metres, is_rising: Bool, low_water: Turn }
+  where lowest <= highest
 
 // Returns none unless the table covers the whole period.
 pub fn TideTable.during(self, period: Period) -> Tide? {
   require period.minutes() <= shortest_step  // So the tide turns at most once.
+  claim (result is not none) == @knows_all(period)
+  claim if result is some(tide) { @turns.has(tide.low_water) }
 
   next = @turns.partition_point(turn => turn.at <= period.start)
-  step = try @step_to(next)
+  step = try step_to(@turns, next)
   start = step.height_at(period.start)
   middle = step.height_at(min(period.end, step.to.at))
   end = if period.end <= step.to.at {
     middle
   } else {
-    (try @step_to(next + 1)).height_at(period.end)
+    (try step_to(@turns, next + 1)).height_at(period.end)
   }
 
   is_rising = step.from.height < step.to.height
@@ -121,12 +151,12 @@ fn Step.period(self) -> Period { Period { start: @from.at, end: @to.at } }
 
 fn TideTable.steps(self) -> List<Step> {
   var steps = List<Step>()
-  for index in 1..@turns.size { steps.push(@step_to(index) else continue) }
+  for index in 1..@turns.size { steps.push(step_to(@turns, index) else continue) }
   steps
 }
 
-fn TideTable.step_to(self, index: Int) -> Step? {
-  step = Step { from: try @turns.get(index - 1), to: try @turns.get(index) }
+fn step_to(turns: [Turn], index: Int) -> Step? {
+  step = Step { from: try turns.get(index - 1), to: try turns.get(index) }
   if step.to.at - step.from.at <= longest_step { step } else { none }
 }
 

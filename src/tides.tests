@@ -19,6 +19,21 @@ test "a period across a turn reaches that turn's height" {
   expect heights(one_tide(), 300, 480) == "0.000 to 0.750"
 }
 
+type Start = Int where 0 <= it <= 540
+type Length = Int where 1 <= it <= 180
+
+test "a period's range is that of the tide at each of its minutes" (start: Start, length: Length) {
+  millimetres = List.filled_by(length + 1, elapsed => {
+    minute = start + elapsed
+    range = if minute < 360 { 4000.0 } else { 3000.0 }
+    (range * (pi * F64(minute - 360) / 720.0).sin().powi(2)).round().to_int()
+      else panic("it's small")
+  })
+
+  tide = one_tide().during(Period { start, end: start + length }) else panic("it's covered")
+  expect tide.lowest.units == millimetres.min() and tide.highest.units == millimetres.max()
+}
+
 test "an ebb and the flood after it share their low water" {
   start = each(0, 359, 360, 719)
   expect one_tide().during(Period { start, end: start + 1 }) is some(tide)
@@ -37,6 +52,16 @@ test "a correction replaces the turns that it's near" {
   expect one_tide().updated([turn(7, 0.2)]).turns == [turn(0, 4.0), turn(7, 0.2), turn(12, 3.0)]
   expect one_tide().updated(one_tide().turns) == one_tide()
   expect one_tide().updated([]) == one_tide()
+}
+
+test "a correction replaces a turn that's 3 hours from it, and no further" {
+  expect one_tide().updated([turn(15, 3.5)]).turns == [turn(0, 4.0), turn(6, 0.0), turn(15, 3.5)]
+  later = Turn { at: 15 * 60 + 1, height: 0.5 }
+  expect one_tide().updated([later]).turns == one_tide().turns + [later]
+}
+
+test "a newer table replaces a turn that it covers, though none of its own is near" {
+  expect one_tide().updated([turn(2, 4.1), turn(10, 0.1)]).turns == [turn(2, 4.1), turn(10, 0.1)]
 }
 
 test "turns that are far apart leave those between them alone" {
