@@ -15,6 +15,8 @@ pub data Band { bottom: Metres, top: Metres } where bottom <= top
 pub fn Band.middle(self) -> Metres { (@bottom + @top).div(2, :half_even) }
 
 pub fn infer(cycles: [Cycle], mean_sea_level: Metres) -> Depth {
+  claim if result is :stays_wet(height) { is_shown_wet(cycles, height) }
+
   if drying_band(cycles) is some(band) {
     // No crop is dry for most of the day. A clock that's six hours out, as in Swahili time, makes
     // it look that way, by swapping high water for low and so air for water.
@@ -22,6 +24,20 @@ pub fn infer(cycles: [Cycle], mean_sea_level: Metres) -> Depth {
   }
 
   if lowest_calm_tide(cycles) is some(height) { :stays_wet(height) } else { :unknown }
+}
+
+// Three quiet low waters were this high or higher, and one of them was exactly this high.
+pub spec fn is_shown_wet(cycles: [Cycle], height: Metres) -> Bool {
+  cycles.count(cycle => is_quiet(cycle) and cycle.low_water.height >= height) >= 3
+    and any cycle in cycles { is_quiet(cycle) and cycle.low_water.height == height }
+}
+
+// Its low water was from 09:00 to 17:00, and frequent readings logged 11 hours of it with no swing.
+pub spec fn is_quiet(cycle: Cycle) -> Bool {
+  9 * 60 <= (cycle.low_water.at + 180).floor_mod(24 * 60) < 17 * 60
+    and cycle.frequent_minutes >= 11 * 60
+    and cycle.ebb_swing is none
+    and cycle.flood_swing is none
 }
 
 // Wind and waves move the water's edge from where the table puts it, usually by less than this.
@@ -81,14 +97,15 @@ fn is_mostly_calm_below(cycles: [Cycle], height: Metres) -> Bool {
 // One overcast day can hide a drying, so a calm low water counts only if the next two above it were
 // calm too, and so were most of the rest above it.
 fn lowest_calm_tide(cycles: [Cycle]) -> Metres? {
-  claim if result is not none {
-    any cycle in cycles { cycle.frequent_minutes > 0 }
-  }
+  claim if result is some(height) { is_shown_wet(cycles, height) }
 
   lows =
     cycles.filter(cycle => cycle.bears_on_staying_wet()).sorted_by(cycle => cycle.low_water.height)
   var lowest: Metres? = none, calm = 0, calm_in_a_row = 0
   for index, cycle in reverse lows {
+    invariant calm_in_a_row <= calm and calm == lows[index..].count(low => is_quiet(low))
+    invariant if lowest is some(height) { is_shown_wet(lows, height) }
+
     if not cycle.is_calm() {
       calm_in_a_row = 0
       continue
@@ -96,7 +113,28 @@ fn lowest_calm_tide(cycles: [Cycle]) -> Metres? {
 
     calm += 1
     calm_in_a_row += 1
-    if calm_in_a_row >= 3 and 2 * calm > lows.size - index { lowest = cycle.low_water.height }
+    if calm_in_a_row >= 3 and 2 * calm > lows.size - index {
+      spec height = cycle.low_water.height
+      prove every low in lows[index..] { low.low_water.height >= height }
+      prove lows[index..].count(low => is_quiet(low)) >= 3
+      prove lows[index..].count(low => is_quiet(low) and low.low_water.height >= height) >= 3
+      prove lows.count(low => is_quiet(low) and low.low_water.height >= height) >= 3
+      lowest = cycle.low_water.height
+    }
+  }
+
+  prove if lowest is some(height) {
+    lows.count(low => is_quiet(low) and low.low_water.height >= height)
+      == cycles
+        .filter(cycle => cycle.bears_on_staying_wet())
+        .count(low => is_quiet(low) and low.low_water.height >= height)
+  }
+
+  prove if lowest is some(height) {
+    cycles.count(low => is_quiet(low) and low.low_water.height >= height)
+      >= cycles
+        .filter(cycle => cycle.bears_on_staying_wet())
+        .count(low => is_quiet(low) and low.low_water.height >= height)
   }
 
   lowest

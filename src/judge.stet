@@ -3,7 +3,7 @@ import ./depth { Depth }
 import ./periods { Period }
 import ./series { Celsius, Series }
 import ./swings { Cycle }
-import ./tides { Metres, Tide, TideTable }
+import ./tides { Metres, Tide, TideTable, Turn }
 
 pub type Verdict = submerged | exposed | uncertain
 
@@ -32,8 +32,19 @@ pub fn judge_all(logged: Series, table: TideTable) -> Judgment {
   // Readings that are all more than 30 minutes apart never show that a plot stays wet.
   claim if logged.is_slower_than(30) { result.depth is not :stays_wet(_) }
 
+  // Nor do a few close ones among them. It takes 11 hours of them on each of three tides, and the
+  // plot isn't said to stay wet any lower than those fell.
+  claim if result.depth is :stays_wet(height) {
+    table.turns.count(low => is_well_logged(low, logged, table) and low.height >= height) >= 3
+      and any low in table.turns { is_well_logged(low, logged, table) and low.height == height }
+  }
+
   cycles = swings.cycles(logged, table)
   inferred = table.mean_level().map(level => depth.infer(cycles.values(), level)) else :unknown
+  proof if inferred is :stays_wet(height) {
+    quiet_cycles_are_tides(cycles.values(), logged, table, height)
+  }
+
   readings = logged.readings.map(reading => {
     verdict = if table.during(reading.period) is some(tide) {
       cycle = cycles.get(tide.low_water.at) else panic("this reading was logged in it")
@@ -46,6 +57,28 @@ pub fn judge_all(logged: Series, table: TideTable) -> Judgment {
   })
 
   Judgment { depth: inferred, readings }
+}
+
+spec fn is_well_logged(low: Turn, logged: Series, table: TideTable) -> Bool {
+  swings.closely_logged(logged, table, low.at) >= 11 * 60
+}
+
+// Different cycles have different low waters, so three quiet ones are three of the table's tides.
+proof fn quiet_cycles_are_tides(cycles: [Cycle], logged: Series, table: TideTable, height: Metres) {
+  require cycles.all_distinct(cycle => cycle.low_water)
+  require every cycle in cycles {
+    table.turns.has(cycle.low_water)
+      and cycle.frequent_minutes <= swings.closely_logged(logged, table, cycle.low_water.at)
+  }
+
+  claim cycles.count(cycle => depth.is_quiet(cycle) and cycle.low_water.height >= height)
+    <= table.turns.count(low => is_well_logged(low, logged, table) and low.height >= height)
+
+  pigeonhole(
+    cycles.filter(cycle => depth.is_quiet(cycle) and cycle.low_water.height >= height),
+    cycle => cycle.low_water,
+    table.turns.filter(low => is_well_logged(low, logged, table) and low.height >= height),
+  )
 }
 
 // Each logged reading has one verdict, and has kept its minutes and its temperature.

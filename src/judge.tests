@@ -202,6 +202,18 @@ test "a slow stretch of a half-hourly file isn't evidence" {
   expect depth_from_one_file(fast + [slow]) == :unknown
 }
 
+test "a close pair on each tide doesn't make an hourly record into evidence" {
+  days = List.filled(3, NoonTide { low: 3, interval: 60, has_swing: false })
+  gap = each(1, 30)
+  var samples = List<Sample>()
+  for day, tide in days {
+    samples.append(tide.samples(day))
+    samples.push(Sample { at: noon_of(day) + gap, temperature: 28.5 })
+  }
+
+  expect judge_all(Series.of(samples), table_of(days)).depth == :unknown
+}
+
 const noon_low = Turn { at: 540, height: 0.3 }
 const drying_plot = Depth.dries(Band { bottom: 0.9, top: 1.1 })
 

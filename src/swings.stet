@@ -23,8 +23,21 @@ pub fn cycles(logged: Series, table: TideTable) -> Map<Minute, Cycle> {
     every _, cycle in result { cycle.frequent_minutes == 0 }
   }
 
+  claim every at, cycle in result {
+    cycle.low_water.at == at
+      and table.turns.has(cycle.low_water)
+      and cycle.frequent_minutes <= closely_logged(logged, table, at)
+  }
+
   var found = Map<Minute, Cycle>()
   for index, reading in logged.readings {
+    invariant every at, cycle in found {
+      cycle.low_water.at == at
+        and table.turns.has(cycle.low_water)
+        and cycle.frequent_minutes
+          <= range_list(0, index).sum(i => close_minutes(logged, i, table, at))
+    }
+
     low_water = (table.during(reading.period) else continue).low_water
     edit cycle = found.get_or_insert(low_water.at, Cycle { low_water })
     cycle.logged_minutes += reading.period.minutes()
@@ -37,6 +50,20 @@ pub fn cycles(logged: Series, table: TideTable) -> Map<Minute, Cycle> {
   }
 
   found
+}
+
+// How many minutes of the tide around this low water were logged by readings that stand for 30
+// minutes or less, and have another within 30 minutes.
+pub spec fn closely_logged(logged: Series, table: TideTable, low_at: Int) -> Int {
+  range_list(0, logged.readings.size).sum(i => close_minutes(logged, i, table, low_at))
+}
+
+spec fn close_minutes(logged: Series, index: Int, table: TideTable, low_at: Int) -> Int {
+  reading = logged.readings.get(index) else return 0
+  (start, end) = (reading.period.start, reading.period.end)
+  is_close = (logged.readings.get(index - 1) is some(before) and start - before.period.start <= 30)
+    or (logged.readings.get(index + 1) is some(after) and after.period.start - start <= 30)
+  if is_close and end - start <= 30 and table.is_on_tide(start, low_at) { end - start } else { 0 }
 }
 
 // Between slower readings, a logger can pass into mild air with no change that counts as sudden.

@@ -32,6 +32,15 @@ pub spec fn TideTable.knows_all(self, period: Period) -> Bool {
   every minute in period.start..period.end { @knows(minute) }
 }
 
+// Whether this minute is on the ebb to the low water at `low_at`, or on the flood from it.
+pub spec fn TideTable.is_on_tide(self, minute: Int, low_at: Int) -> Bool {
+  any i in 1..@turns.size {
+    @turns[i - 1].at <= minute < @turns[i].at
+      and low_at
+        == if @turns[i - 1].height < @turns[i].height { @turns[i - 1].at } else { @turns[i].at }
+  }
+}
+
 // Each case holds the time of the turn that's at fault.
 pub type BadTurn = too_close(Minute) | not_alternating(Minute)
 
@@ -96,7 +105,9 @@ pub data Tide { lowest: Metres, highest: Metres, is_rising: Bool, low_water: Tur
 pub fn TideTable.during(self, period: Period) -> Tide? {
   require period.minutes() <= shortest_step  // So the tide turns at most once.
   claim (result is not none) == @knows_all(period)
-  claim if result is some(tide) { @turns.has(tide.low_water) }
+  claim if result is some(tide) {
+    @turns.has(tide.low_water) and @is_on_tide(period.start, tide.low_water.at)
+  }
 
   next = @turns.partition_point(turn => turn.at <= period.start)
   step = try step_to(@turns, next)
