@@ -59,9 +59,21 @@ fn all_recording(plots: [Series], window: Period) -> Periods {
 // The coolest is 1, and plots that tie share a rank.
 fn rank_among(own: Heat, all: [Heat]) -> Int? {
   claim (result is none) == (own.submerged <= 0 or 2 * own.uncertain > own.submerged + own.exposed)
+  claim if result is some(rank) { rank == 1 + all.count(other => is_ahead(other, own)) }
 
   if not can_be_ranked(own) { return none }
   1 + all.count(other => can_be_ranked(other) and is_cooler(other, own))
+}
+
+// `a` can be ranked, and had less hot water than `b`, or as much and a lower mean temperature.
+spec fn is_ahead(a: Heat, b: Heat) -> Bool {
+  a.submerged > 0
+    and 2 * a.uncertain <= a.submerged + a.exposed
+    and (a.water.hot_minutes < b.water.hot_minutes
+      or (a.water.hot_minutes == b.water.hot_minutes
+        and a.mean_water() is some(a_mean)
+        and b.mean_water() is some(b_mean)
+        and a_mean < b_mean))
 }
 
 // A plot that had less hot water than another always ranks ahead of it.
@@ -69,6 +81,18 @@ pub proof fn less_hot_water_ranks_ahead(all: [Heat], a: Heat, b: Heat) {
   require all.has(a), a.water.hot_minutes < b.water.hot_minutes
   claim if rank_among(a, all) is some(a_rank) and rank_among(b, all) is some(b_rank) {
     a_rank < b_rank
+  }
+}
+
+// Of two plots with as much hot water, the one whose water was cooler on average is ahead. They
+// share a rank only if their means are the same too.
+pub proof fn mean_breaks_a_tie(all: [Heat], a: Heat, b: Heat) {
+  require all.has(a), all.has(b), a.water.hot_minutes == b.water.hot_minutes
+  claim if rank_among(a, all) is some(a_rank) and rank_among(b, all) is some(b_rank) {
+    a.mean_water() is some(a_mean)
+      and b.mean_water() is some(b_mean)
+      and (a_rank < b_rank) == (a_mean < b_mean)
+      and (a_rank == b_rank) == (a_mean == b_mean)
   }
 }
 

@@ -22,6 +22,9 @@ pub fn tally(readings: [Judged], during: Periods, hot_above: Celsius) -> Heat {
   claim result.submerged == readings.sum(reading => minutes_as(:submerged, reading, during))
   claim result.exposed == readings.sum(reading => minutes_as(:exposed, reading, during))
   claim result.uncertain == readings.sum(reading => minutes_as(:uncertain, reading, during))
+  claim result.uncertain_and_hot == readings.sum(reading => {
+    if reading.temperature > hot_above { minutes_as(:uncertain, reading, during) } else { 0 }
+  })
 
   // Only submerged minutes have any weight in a water figure.
   claim result.water.hot_minutes == readings.sum(reading => {
@@ -80,5 +83,12 @@ fn Water.add(edit self, temperature: Celsius, minutes: Int, hot_above: Celsius) 
 pub fn Heat.logged(self) -> Int { @submerged + @exposed + @uncertain }
 
 pub fn Heat.mean_water(self) -> Celsius? {
+  claim (result is none) == (@submerged <= 0)
+
+  // It's the exact mean, to the nearest hundredth of a degree.
+  claim if result is some(mean) {
+    -@submerged <= 2 * (mean.units * @submerged - @water.degree_minutes.units) <= @submerged
+  }
+
   if @submerged > 0 { @water.degree_minutes.div(@submerged, :half_even) } else { none }
 }
