@@ -32,6 +32,14 @@ pub fn officer_for(state: State, tx: Tx, farm: Str) -> Viewer {
 
 // Looks inside a row. One that's missing, or is another farm's, gets 404.
 pub fn Viewer.open<T: Copy + Owned>(self, stored: Private<T>?) -> T {
+  claim if succeeds { contents(stored) is some(held) and identical(held, result) }
+
   row = stored else fail error.not_found()
   row.read(@reader) else fail error.not_found()
+}
+
+// What a row holds, for claims. This never runs, so it lets nobody in.
+pub spec fn contents<T: Copy + Owned>(stored: Private<T>?) -> T? {
+  row = try stored
+  row.read(private_rows.read_as(row.owner))
 }

@@ -21,10 +21,22 @@ pub fn format(minute: Minute) -> Text {
 
 pub fn date_of(moment: Moment) -> Date { time.date(moment + 1m * offset_minutes) }
 
+// Whether this minute's local date is `first`, `last` or one between them.
+pub spec fn is_on_days(minute: Int, first: Date, last: Date) -> Bool {
+  first.day_number() <= (minute + 180).floor_div(1440) <= last.day_number()
+}
+
 pub fn hour_of(minute: Minute) -> Int { (minute + offset_minutes).floor_mod(minutes_a_day) / 60 }
 
 // The whole days from `first` to `last`, including both. Returns none if `last` is earlier.
 pub fn days(first: Date, last: Date) -> Period? {
+  claim (result is none) == (last.day_number() < first.day_number())
+  claim if result is some(period) {
+    every minute: Int {
+      (period.start <= minute < period.end) == is_on_days(minute, first, last)
+    }
+  }
+
   (start, end) = (midnight(first), midnight(last) + minutes_a_day)
   if start < end { Period { start, end } } else { none }
 }

@@ -3,7 +3,7 @@ import json
 import tasks
 import server/access_test { Customer }
 import server/request_search
-import server/scenarios { TestClient, anonymous, as_user, kill, start }
+import server/scenarios { TestClient, anonymous, as_user, kill, start, wait }
 import ./local_time
 import ./series { Celsius }
 import ./shore { Logger }
@@ -254,6 +254,24 @@ test "a planting runs through today until it's harvested" with scenarios {
   })
 }
 
+test "today ends at local midnight, and a planting that's still to come has one day"
+    with scenarios {
+  with_server(() => {
+    asha = sign_up("asha")
+    plantings = "{new_plot(asha)}/plantings"
+    _ = asha.post(plantings, `{"name":"Later","planted_on":"9999-12-31"}`)
+    _ = asha.post(plantings, `{"name":"Now","planted_on":"2027-03-01"}`)
+
+    // A scene starts just after noon, local time.
+    for (delay, days) in [(11h + 50m, 1), (10m, 2)] {
+      wait(delay)
+      report = asha.get(plantings)
+      expect report.int_at("plantings.0.heat.unlogged.minutes") == days * 1440
+      expect report.int_at("plantings.1.heat.unlogged.minutes") == 1440
+    }
+  })
+}
+
 test "plots are compared over the days that all of their loggers ran" with scenarios {
   with_server(() => {
     asha = sign_up("asha")
@@ -389,6 +407,26 @@ test "hourly readings locate a plot whose air is hot enough to swing them" with 
     depth = asha.get("{plot}/depth")
     expect depth.text_at("finding") == "dries" and depth.json_at("height_m") == "1.298"
     expect verdict_minutes(asha, plot) == (2160, 720, 1440)
+  })
+}
+
+test "a planting's report has just its own days, and the limit that was asked for" with scenarios {
+  with_server(() => {
+    asha = sign_up("asha")
+    file = march_log(1, 3, 30, [29.5, 30.5, 29.5])
+    plot = planted_plot(asha, farm_with_noon_lows(asha), "Deep", 2, [file])
+    report = asha.get("{plot}/plantings")
+    expect report.json_at("hot_above_c") == "30.00"
+    expect report.json_at("plantings.0.heat")
+      == [
+        `{"submerged":{"minutes":2880,"hours":48.00},"exposed":{"minutes":0,"hours":0.00},`,
+        `"uncertain":{"minutes":0,"hours":0.00},"unlogged":{"minutes":0,"hours":0.00},`,
+        `"hot_water":{"minutes":120,"hours":2.00},"uncertain_and_hot":{"minutes":0,"hours":0.00},`,
+        `"mean_water_c":28.67,"max_water_c":30.50}`,
+      ].join("")
+
+    expect asha.get("{plot}/plantings?hot_above_c=29").int_at("plantings.0.heat.hot_water.minutes")
+      == 360
   })
 }
 

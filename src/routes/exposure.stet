@@ -24,6 +24,12 @@ pub fn judge_plot(
   farm: Str,
   plot: Str,
 ) -> (Judgment, TideTable) {
+  claim if succeeds {
+    access.contents(state.tides.row(farm)) == result.1
+      and access.contents(state.series.row((farm, plot))) is some(logged)
+      and result.0 == judge.judge_all(logged, result.1)
+  }
+
   viewer = access.viewer_for(state, caller, farm)
   table = viewer.open(state.tides.get(farm))
   (judge.judge_all(viewer.open(state.series.get((farm, plot))), table), table)

@@ -20,6 +20,9 @@ pub fn Days.period(self) -> Period {
 
 // For a reply that grows with the number of days.
 pub fn Days.period_of_at_most(self, most_days: Int) -> Period {
+  claim succeeds == (0 <= @to.day_number() - @from.day_number() < most_days)
+  claim if succeeds { local_time.days(@from, @to) == result }
+
   error.check(
     time.days_between(@from, @to) < most_days,
     "ask for at most {most_days} days at a time",

@@ -8,10 +8,12 @@ import server/verbs { Verbs }
 import /src/access
 import /src/heat
 import /src/judge { Judgment }
+import /src/laws
 import /src/local_time
-import /src/periods { Periods }
-import /src/series { Celsius }
-import /src/state { database, Name, Planting }
+import /src/periods { count_minutes, Periods }
+import /src/series { Celsius, Series }
+import /src/state { database, Name, Planting, State }
+import /src/tides { TideTable }
 import ./exposure
 import ./inputs { HotLimit }
 import ./replies { HeatReply }
@@ -36,28 +38,102 @@ fn list(
   limit: HotLimit,
 ) -> Reports {
   today = local_time.date_of(Clock.now())
-  database.read(request, state => {
-    viewer = access.viewer_for(state, caller, farm)
-    (judgment, _) = exposure.judge_plot(state, caller, farm, plot)
-    var plantings = state.plantings.all()
-      .under((farm, plot))
-      .to_list()
-      .map((((_, _, id), stored)) => {
-        report(id, viewer.open(stored), judgment, limit.hot_above_c, today)
-      })
+  database.read(request, state => reports(state, caller, farm, plot, limit.hot_above_c, today))
+}
 
-    plantings.sort_by(planting => planting.planted_on)
-    Reports { hot_above_c: limit.hot_above_c, plantings }
-  })
+fn reports(
+  state: State,
+  caller: SignedIn<Text>,
+  farm: Str,
+  plot: Str,
+  hot_above: Celsius,
+  today: Date,
+) -> Reports {
+  // Each of the plot's plantings is reported once, from that plot's readings and its farm's tides.
+  claim if succeeds {
+    result.plantings.size == state.plantings.count_under((farm, plot))
+  }
+
+  claim if succeeds { result.hot_above_c == hot_above }
+  claim if succeeds { result.plantings.all_distinct(shown => shown.id) }
+  claim if succeeds {
+    access.contents(state.series.row((farm, plot))) is some(logged)
+      and access.contents(state.tides.row(farm)) is some(table)
+      and every shown in result.plantings {
+        access.contents(state.plantings.row((farm, plot, shown.id))) is some(planting)
+          and shown == report(shown.id, planting, judge.judge_all(logged, table), hot_above, today)
+      }
+  }
+
+  viewer = access.viewer_for(state, caller, farm)
+  (judgment, _) = exposure.judge_plot(state, caller, farm, plot)
+  rows = state.plantings.all().under((farm, plot)).to_list()
+  prove every row in rows { row.0.0 == farm and row.0.1 == plot }
+  prove every row in rows {
+    state.plantings.row((farm, plot, row.0.2)) is some(stored) and identical(stored, row.1)
+  }
+
+  prove rows.all_distinct(row => row.0)
+  prove rows.all_distinct(row => row.0.2)
+  var plantings = List<Report>()
+  for done, ((_, _, id), stored) in rows {
+    invariant plantings.size == done and every i, shown in plantings { shown.id == rows[i].0.2 }
+    invariant every shown in plantings {
+      access.contents(state.plantings.row((farm, plot, shown.id))) is some(planting)
+        and shown == report(shown.id, planting, judgment, hot_above, today)
+    }
+
+    plantings.push(report(id, viewer.open(stored), judgment, hot_above, today))
+  }
+
+  prove plantings.all_distinct(shown => shown.id)
+  plantings.sort_by(planting => planting.planted_on)
+  Reports { hot_above_c: hot_above, plantings }
 }
 
 // A planting that hasn't been harvested runs through today.
 fn report(id: Str, planting: Planting, plot: Judgment, hot_above: Celsius, today: Date) -> Report {
+  claim result.id == id and result.name == planting.name
+  claim result.planted_on == planting.planted_on and result.harvested_on == planting.harvested_on
+  claim local_time.days(planting.planted_on, final_day(planting, today)) is some(days)
+    and result.heat.shows(
+      heat.tally(plot.readings, Periods.of(days), hot_above),
+      days.end - days.start,
+    )
+
   Planting { name, planted_on, harvested_on } = planting
   last_day = harvested_on else (if today < planted_on { planted_on } else { today })
   days = local_time.days(planted_on, last_day) else panic("the last day isn't before the first")
   endured = heat.tally(plot.readings, Periods.of(days), hot_above)
   Report { id, name, planted_on, harvested_on, heat: HeatReply.of(endured, days.minutes()) }
+}
+
+spec fn final_day(planting: Planting, today: Date) -> Date {
+  if planting.harvested_on is some(harvest) { return harvest }
+  if today.day_number() >= planting.planted_on.day_number() { today } else { planting.planted_on }
+}
+
+// A report counts exactly the minutes that the plot logged on the planting's days, in local time.
+pub proof fn a_planting_counts_its_own_days(
+  planting: Planting,
+  logged: Series,
+  table: TideTable,
+  hot_above: Celsius,
+  today: Date,
+) {
+  claim if judge.judge_all(logged, table) returns judgment
+      and report("", planting, judgment, hot_above, today) returns shown {
+    shown.heat.logged_minutes() == count_minutes(
+      planting.planted_on.day_number() * 1440 - 180,
+      final_day(planting, today).day_number() * 1440 + 1260,
+      minute => logged.logs(minute),
+    )
+  }
+
+  if local_time.days(planting.planted_on, final_day(planting, today)) is some(days)
+      and judge.judge_all(logged, table) returns judgment {
+    laws.each_logged_minute_counts_once(logged, judgment.readings, Periods.of(days), days)
+  }
 }
 
 data NewPlanting is Json { name: Name, planted_on: Date, harvested_on: Date? }

@@ -15,12 +15,18 @@ pub fn PeriodReply.of(period: Period) -> PeriodReply {
   }
 }
 
-type Hours = Decimal(2)
+pub type Hours = Decimal(2)
 
 // The minutes are exact, and the hours are rounded.
-data TimeSpent { minutes: Int, hours: Hours }
+pub data TimeSpent { minutes: Int, hours: Hours }
+
+spec fn TimeSpent.lasts(self, minutes: Int) -> Bool {
+  @minutes == minutes and -30 <= 60 * @hours.units - 100 * minutes <= 30
+}
 
 fn TimeSpent.of(minutes: Int) -> TimeSpent {
+  claim result.lasts(minutes)
+
   TimeSpent {
     minutes,
     hours: Hours.from_ratio(minutes, 60, :half_even) else panic("it's under 10,000 years"),
@@ -40,8 +46,26 @@ pub data HeatReply {
 
 pub HeatReply is Json { writes_null = true }
 
+// Each figure is under its own name, and the four kinds of time add up to `all_minutes`.
+pub spec fn HeatReply.shows(self, endured: Heat, all_minutes: Int) -> Bool {
+  @submerged.lasts(endured.submerged)
+    and @exposed.lasts(endured.exposed)
+    and @uncertain.lasts(endured.uncertain)
+    and @unlogged.lasts(all_minutes - @logged_minutes())
+    and @hot_water.lasts(endured.water.hot_minutes)
+    and @uncertain_and_hot.lasts(endured.uncertain_and_hot)
+    and @mean_water_c == endured.mean_water()
+    and @max_water_c == endured.water.hottest
+}
+
+pub spec fn HeatReply.logged_minutes(self) -> Int {
+  @submerged.minutes + @exposed.minutes + @uncertain.minutes
+}
+
 // `all_minutes` is the length of the time that was tallied.
 pub fn HeatReply.of(endured: Heat, all_minutes: Int) -> HeatReply {
+  claim result.shows(endured, all_minutes)
+
   HeatReply {
     submerged: TimeSpent.of(endured.submerged),
     exposed: TimeSpent.of(endured.exposed),
