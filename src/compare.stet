@@ -29,6 +29,15 @@ pub fn compare(
 
   claim every i, endured in result.heats { result.ranks[i] == rank_among(endured, result.heats) }
 
+  // Of two plots that have ranks, the cooler one is ahead.
+  claim every i, a in result.heats {
+    every j, b in result.heats {
+      if result.ranks[i] is some(a_rank) and result.ranks[j] is some(b_rank) {
+        (a_rank < b_rank) == is_ahead(a, b)
+      }
+    }
+  }
+
   // No plot is judged on more time than another, or on less.
   claim every endured in result.heats {
     endured.submerged + endured.exposed + endured.uncertain
@@ -42,6 +51,7 @@ pub fn compare(
     heat.tally(readings, shared, hot_above)
   })
 
+  proof ranks_follow_heat(heats)
   Comparison { shared, heats, ranks: heats.map(own => rank_among(own, heats)) }
 }
 
@@ -66,7 +76,7 @@ fn rank_among(own: Heat, all: [Heat]) -> Int? {
 }
 
 // `a` can be ranked, and had less hot water than `b`, or as much and a lower mean temperature.
-spec fn is_ahead(a: Heat, b: Heat) -> Bool {
+pub spec fn is_ahead(a: Heat, b: Heat) -> Bool {
   a.submerged > 0
     and 2 * a.uncertain <= a.submerged + a.exposed
     and (a.water.hot_minutes < b.water.hot_minutes
@@ -93,6 +103,20 @@ pub proof fn mean_breaks_a_tie(all: [Heat], a: Heat, b: Heat) {
       and b.mean_water() is some(b_mean)
       and (a_rank < b_rank) == (a_mean < b_mean)
       and (a_rank == b_rank) == (a_mean == b_mean)
+  }
+}
+
+proof fn ranks_follow_heat(all: [Heat]) {
+  claim every a in all {
+    every b in all {
+      if rank_among(a, all) is some(a_rank) and rank_among(b, all) is some(b_rank) {
+        (a_rank < b_rank) == is_ahead(a, b)
+      }
+    }
+  } by {
+    if a.water.hot_minutes < b.water.hot_minutes { less_hot_water_ranks_ahead(all, a, b) }
+    if a.water.hot_minutes > b.water.hot_minutes { less_hot_water_ranks_ahead(all, b, a) }
+    if a.water.hot_minutes == b.water.hot_minutes { mean_breaks_a_tie(all, a, b) }
   }
 }
 

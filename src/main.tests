@@ -430,6 +430,35 @@ test "a planting's report has just its own days, and the limit that was asked fo
   })
 }
 
+test "each plot keeps its own rank, in whatever order they're chosen" with scenarios {
+  with_server(() => {
+    asha = sign_up("asha")
+    farm = farm_with_noon_lows(asha)
+    choices = [
+      planted_plot(asha, farm, "Slow", 3, [march_log(1, 3, 60)]),
+      planted_plot(asha, farm, "Hot", 3, [march_log(1, 3, 30, [29.5, 30.5, 29.5])]),
+      planted_plot(asha, farm, "Warm", 4, [march_log(1, 4, 30, [29.5, 30.0, 29.5])]),
+      planted_plot(asha, farm, "Cool", 3, [march_log(1, 3, 30)]),
+    ].map(plot => plot.replace("{farm}/plots/", "&plot="))
+
+    for first in 0..choices.size {
+      query = "{march}{choices[first..].join("")}{choices[..first].join("")}"
+      standings = json.parse(asha.get("{farm}/comparison?{query}").body)
+      rows = standings.at("plots").items().map(plot => {
+        days = plot.at("recorded_minutes").int() / shore.day
+        "{plot.at("rank").json()} {plot.at("name").text()} {days}"
+      })
+
+      expect rows == ["1 Cool 3", "2 Warm 4", "3 Hot 3", "null Slow 3"]
+    }
+
+    // The limit decides the ranks: this plot's mean is above Warm's, but it never passes 29.5.
+    _ = planted_plot(asha, farm, "Even", 3, [march_log(1, 3, 30, [29.5, 29.5, 29.5, 29.5])])
+    expect asha.get("{farm}/comparison?{march}&hot_above_c=29.5").text_at("plots.1.name") == "Even"
+    expect asha.get("{farm}/comparison?{march}").text_at("plots.1.name") == "Warm"
+  })
+}
+
 test "another farm's officer can't read this one's tides, or compare its plots" with scenarios {
   with_server(() => {
     (asha, juma) = (sign_up("asha"), sign_up("juma"))
