@@ -30,6 +30,15 @@ pub spec fn Series.has_sample(self, at: Int, temperature: Celsius) -> Bool {
   }
 }
 
+// No reading that's in both has two temperatures.
+pub spec fn Series.agrees_with(self, other: Series) -> Bool {
+  every own in @readings {
+    every theirs in other.readings {
+      if own.period.start == theirs.period.start { own.temperature == theirs.temperature }
+    }
+  }
+}
+
 pub spec fn Series.is_slower_than(self, minutes: Int) -> Bool {
   every i in 1..@readings.size {
     @readings[i].period.start - @readings[i - 1].period.start > minutes
@@ -144,7 +153,10 @@ pub data Clash { at: Minute }
 // what happens when a logger is swapped or restarted.
 pub fn Series.merged(self, upload: Series) -> Series {
   // Nothing is lost, changed or invented, and only a clash is refused.
-  claim if succeeds { result.keeps(self) and result.keeps(upload) }
+  claim if succeeds {
+    result.keeps(self) and result.keeps(upload) and result.agrees_with(self)
+  }
+
   claim if succeeds {
     every reading in result.readings { @vouches_for(reading) or upload.vouches_for(reading) }
   }
@@ -240,6 +252,7 @@ fn after_first(readings: [Reading], edit reserved_until: Minute) -> [Reading] {
 
 // Leaves out the readings that were taken during `period`.
 pub fn Series.without(self, period: Period) -> Series {
+  claim result.agrees_with(self)
   claim result.readings
     == @readings.filter(reading => not (period.start <= reading.period.start < period.end))
 

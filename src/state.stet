@@ -4,6 +4,7 @@ import time { Date }
 import server/private_rows { Private }
 import server/saved_state { Tx }
 import server/store
+import ./access
 import ./series { Series }
 import ./tides { TideTable }
 
@@ -70,6 +71,20 @@ fn State.may_change(self, farm: Str, member: Str) -> Bool {
   not @farms.has(farm) or @role(farm, member) == :officer
 }
 
+fn is_owned_by<T>(farm: Str, row: Private<T>?) -> Bool {
+  if row is some(saved) { saved.owner == farm } else { true }
+}
+
+// A change may add readings to a plot or remove some, but any that stays keeps its temperature.
+spec fn State.keeps_temperatures_of(self, before: State) -> Bool {
+  every key: (Text, Text) {
+    if access.contents(before.series.row(key)) is some(earlier)
+        and access.contents(@series.row(key)) is some(later) {
+      later.agrees_with(earlier)
+    }
+  }
+}
+
 pub State is saved_state.Stored {
   keeps_members = true
 
@@ -89,7 +104,23 @@ pub State is saved_state.Stored {
         before.plantings,
         (key, _, _) => before.may_change(key.0, tx.user_id),
       )
-    tx.guard_rule("only a farm's officers change it", by_officer)
+    kept_by_officer = tx.keeps_rule("only a farm's officers change it", by_officer)
+    proved require kept_by_officer
+
+    // A row's owner decides who can open it.
+    owned_by_farm = farms.all_changes(before.farms, (farm, _, row) => is_owned_by(farm, row))
+      and tides.all_changes(before.tides, (farm, _, row) => is_owned_by(farm, row))
+      and plots.all_changes(before.plots, (key, _, row) => is_owned_by(key.0, row))
+      and series.all_changes(before.series, (key, _, row) => is_owned_by(key.0, row))
+      and plantings.all_changes(before.plantings, (key, _, row) => is_owned_by(key.0, row))
+    kept_owned_by_farm =
+      tx.keeps_rule("a row belongs to the farm that it's saved under", owned_by_farm)
+    proved require kept_owned_by_farm
+
+    // This is only proved, since testing it would read all of a plot's readings again.
+    if not tx.skips_proof {
+      proved require after.keeps_temperatures_of(before)
+    }
 
     tx.guard_rule(
       "a farm keeps an officer",
@@ -130,12 +161,13 @@ pub State is saved_state.Stored {
       message: "A plot can have at most 200 plantings.",
     )
 
-    tx.guard_rule(
+    kept_removed_together = tx.keeps_rule(
       "a plot's readings and plantings are removed with it",
       plots.all_changes(before.plots, (key, _, _) => {
         plots.has(key) or (not series.has(key) and plantings.count_under(key) == 0)
       }),
     )
+    proved require kept_removed_together
 
     tx.guard_rule(
       "a member founds at most 20 farms",

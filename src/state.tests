@@ -1,5 +1,6 @@
 // These tests break each rule in `State.rules` on purpose. The routes never do, so nothing else
 // would notice if a rule were weakened or removed.
+import ./series { Sample }
 
 // Returns whether the rules let `member` make this edit to a State with one farm, Paje, where Asha
 // is the officer and Mwana is a grower. It has one plot, with one planting.
@@ -8,6 +9,7 @@ fn is_allowed(member: Str, make_edit: fn(edit State)) -> Bool {
   add_farm(edit before, "paje", "asha")
   before.roles.put(("paje", "mwana"), :grower)
   add_plot(edit before, 1)
+  before.series.put(("paje", "1"), Private("paje", Series.empty()))
   add_planting(edit before, 1)
   var after = copy before, tx = saved_state.fake_tx(member, Moment.epoch())
   make_edit(edit after)
@@ -43,6 +45,24 @@ test "only a farm's officers change it" {
   expect is_allowed(member, state => add_planting(edit state, 0)) == is_officer
 }
 
+test "a row belongs to the farm that it's saved under" {
+  owner = each("paje", "uroa")
+  is_own = owner == "paje"
+  farm = Private(owner, Farm { name: "Renamed", founder: "asha" })
+  expect is_allowed("asha", state => state.farms.put("paje", farm)) == is_own
+  tides = Private(owner, TideTable.empty())
+  expect is_allowed("asha", state => state.tides.put("paje", tides)) == is_own
+  plot = Private(owner, Plot { name: "Renamed" })
+  expect is_allowed("asha", state => state.plots.put(("paje", "1"), plot)) == is_own
+  series = Private(owner, Series.empty())
+  expect is_allowed("asha", state => state.series.put(("paje", "1"), series)) == is_own
+  planting = Planting { name: "Spinosum", planted_on: Date.from_day_number(0), harvested_on: none }
+  expect is_allowed(
+    "asha",
+    state => state.plantings.put(("paje", "1", "1"), Private(owner, planting)),
+  ) == is_own
+}
+
 test "a member founds at most 20 farms" {
   expect is_allowed("asha", state => for i in 1..20 { add_farm(edit state, "{i}", "asha") })
   expect not is_allowed("asha", state => for i in 1..21 { add_farm(edit state, "{i}", "asha") })
@@ -74,5 +94,32 @@ test "a plot has at most 200 plantings" {
 }
 
 test "a plot can't be removed without its plantings" {
-  expect not is_allowed("asha", state => state.plots.remove(("paje", "1")))
+  expect not is_allowed("asha", state => {
+    state.plots.remove(("paje", "1"))
+    state.series.remove(("paje", "1"))
+  })
+}
+
+test "nor without its readings" {
+  keeps_readings = each(false, true)
+  expect is_allowed("asha", state => {
+    state.plots.remove(("paje", "1"))
+    state.plantings.remove(("paje", "1", "1"))
+    if not keeps_readings { state.series.remove(("paje", "1")) }
+  }) == not keeps_readings
+}
+
+fn readings(count: Int) -> Private<Series> {
+  Private("paje", Series.of(List.filled_by(count, at => Sample { at, temperature: 28.0 })))
+}
+
+test "a farm has at most 10,000,000 readings" {
+  set_time_limit(120s)
+  (on_each_plot, one_more) = (readings(100_000), readings(100_001))
+  for is_over in [false, true] {
+    expect is_allowed("asha", state => {
+      for plot in 0..100 { state.series.put(("paje", "{plot}"), on_each_plot) }
+      if is_over { state.series.put(("paje", "0"), one_more) }
+    }) == not is_over
+  }
 }

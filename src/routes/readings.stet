@@ -3,11 +3,13 @@ import error
 import json { Json }
 import server/http { Request, Response, SignedIn }
 import server/private_rows { Private }
+import server/saved_state { Tx }
 import server/verbs { Verbs }
 import /src/access
 import /src/local_time
 import /src/periods { Minute, Period }
-import /src/state { database }
+import /src/series { Series }
+import /src/state { database, State }
 import /src/uploads
 import ./inputs
 
@@ -30,17 +32,42 @@ fn upload(
 ) -> Response {
   now = local_time.minute_of(Clock.now())
   sent = request.compute(() => uploads.read_series(file.bytes, now))
-  database.write(request, caller, (state, tx) => {
-    saved = access.officer_for(state, tx, farm).open(state.series.get((farm, plot)))
-    merged = saved.merged(sent) catch clash {
-      at = local_time.moment_of(clash.at)
-      fail error.conflict("this plot has other readings for {at}", code: "readings_clash")
-    }
+  database.write(
+    request,
+    caller,
+    (state, tx) => http.json_of(200, save(edit state, tx, farm, plot, sent)),
+  )
+}
 
-    added = merged.readings.size - saved.readings.size
-    state.series.put((farm, plot), Private(farm, merged))
-    http.json_of(200, Uploaded { added, already_saved: sent.readings.size - added })
-  })
+fn save(edit state: State, tx: Tx, farm: Str, plot: Str, sent: Series) -> Uploaded {
+  // An upload is saved whole or not at all, and only to this plot.
+  claim if succeeds {
+    access.contents((old state).series.row((farm, plot))) is some(saved)
+      and access.contents(state.series.row((farm, plot))) is some(both)
+      and saved.merged(sent) returns merged
+      and both == merged
+  }
+
+  claim if fails { identical(state, old state) }
+  claim state.series.differs_only_at((old state).series, (farm, plot))
+
+  // An officer's upload is refused only if it clashes. `State.rules` then applies the quotas.
+  claim if (old state).role(farm, tx.user_id) == :officer
+      and (old state).series.row((farm, plot)) is some(row)
+      and row.owner == farm
+      and access.contents(some(row)) is some(saved) {
+    fails == (saved.clashes_with(sent) or sent.clashes_with(saved))
+  }
+
+  saved = access.officer_for(state, tx, farm).open(state.series.get((farm, plot)))
+  merged = saved.merged(sent) catch clash {
+    at = local_time.moment_of(clash.at)
+    fail error.conflict("this plot has other readings for {at}", code: "readings_clash")
+  }
+
+  added = merged.readings.size - saved.readings.size
+  state.series.put((farm, plot), Private(farm, merged))
+  Uploaded { added, already_saved: sent.readings.size - added }
 }
 
 // These are times and not dates, so that an officer can cut out a boat ride.
