@@ -17,6 +17,10 @@ pub fn viewer_for(state: State, caller: http.SignedIn<Text>, farm: Str) -> Viewe
   Viewer { reader: private_rows.read_as(farm), role }
 }
 
+// Each route that reads a farm claims that a stranger gets this refusal. It's the same whatever is
+// saved, so it gives nothing away.
+pub spec fn is_no_farm(refusal: error.Error) -> Bool { identical(refusal, error.not_found()) }
+
 // Begins a change to a farm. A grower gets 403.
 pub fn officer_for(state: State, tx: Tx, farm: Str) -> Viewer {
   claim succeeds == (state.role(farm, tx.user_id) == :officer)

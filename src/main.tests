@@ -4,6 +4,7 @@ import tasks
 import server/access_test { Customer }
 import server/request_search
 import server/scenarios { TestClient, anonymous, as_user, kill, start, wait }
+import server/two_worlds
 import ./local_time
 import ./series { Celsius }
 import ./shore { Logger }
@@ -470,6 +471,32 @@ test "another farm's officer can't read this one's tides, or compare its plots" 
     }
 
     expect juma.get("{uroa}/comparison?{query}").status() == 404
+  })
+}
+
+// The scene is small, since every word in a reply is then tried in every input of every route.
+test "an outsider can't tell that a farm exists, or what one holds" with scenarios {
+  set_time_limit(10m)
+  two_worlds.run(with_server, worlds => {
+    (asha, juma) = (sign_up("asha"), sign_up("juma"))
+    farm = create(asha, "/farms", "Paje")
+    plot = create(asha, "{farm}/plots", "Reef")
+    own_seat = give_role(asha, farm, "asha", "officer")
+    _ = worlds.secretly(owner: asha, outsiders: [juma], () => {
+      expect asha.post("{farm}/tides", one_ebb, :text).status() == 200
+      expect asha.post("{plot}/readings", short_log([0, 10]), :text).status() == 200
+      _ = create(asha, "{farm}/plots", "Paje")
+      asha.post("/farms", `{"name":"Paje"}`)
+    })
+
+    // The test can't make these up. The uploads would clash with the secret ones.
+    _ = juma.post("{plot}/readings", short_log([0, 10], 29), :text)
+    _ = juma.post("{farm}/tides", "time,height_m\n2026-03-01 15:00,0.1\n", :text)
+    _ = juma.delete("{plot}/readings?{all_year}")
+    _ = juma.delete(own_seat)
+    for page in ["{farm}/tides", "{farm}/comparison", "{plot}/readings", "{plot}/drying"] {
+      _ = juma.get("{page}?{march}")
+    }
   })
 }
 

@@ -3,7 +3,7 @@ import error
 import json { Json }
 import server/http { Request, SignedIn }
 import server/verbs { Verbs }
-import /src/access
+import /src/access { is_no_farm }
 import /src/compare
 import /src/periods { count_minutes, Period }
 import /src/series { Celsius, Series }
@@ -57,6 +57,8 @@ fn compare_plots(
   window: Period,
   hot_above: Celsius,
 ) -> ComparisonReply {
+  claim if state.role(farm, caller.id) is none { fails error.Error(e) and is_no_farm(e) }
+
   // The reply is for the chosen plots, each under its own name and with its own readings.
   claim if succeeds {
     ids = chosen.ids(state, farm)

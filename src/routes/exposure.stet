@@ -1,9 +1,10 @@
 // The routes that show what's inferred about a plot. Nothing inferred is saved, so a new upload or
 // a corrected tide table takes effect at once.
+import error
 import json { Json }
 import server/http { Request, SignedIn }
 import server/verbs { Verbs }
-import /src/access
+import /src/access { is_no_farm }
 import /src/judge { Judgment }
 import /src/local_time
 import /src/series { Celsius }
@@ -43,6 +44,8 @@ data StaysWet { below_height_m: Metres, min_mean_depth_m: Metres }
 
 fn show_depth(caller: SignedIn<Text>, request: Request, farm: Str, plot: Str) -> DepthReply {
   database.read(request, state => {
+    claim if state.role(farm, caller.id) is none { fails error.Error(e) and is_no_farm(e) }
+
     (judgment, table) = judge_plot(state, caller, farm, plot)
     mean_level = table.mean_level() else return DepthReply.unknown
     match judgment.depth {
@@ -72,6 +75,8 @@ fn list_drying(
 ) -> DryingReply {
   window = days.period_of_at_most(366)
   database.read(request, state => {
+    claim if state.role(farm, caller.id) is none { fails error.Error(e) and is_no_farm(e) }
+
     (judgment, table) = judge_plot(state, caller, farm, plot)
     DryingReply {
       dry: if judgment.depth is :dries(band) {
@@ -96,6 +101,8 @@ fn list_readings(
 ) -> ReadingsReply {
   window = days.period_of_at_most(31)
   database.read(request, state => {
+    claim if state.role(farm, caller.id) is none { fails error.Error(e) and is_no_farm(e) }
+
     (judgment, _) = judge_plot(state, caller, farm, plot)
     taken = judgment.readings.filter(reading => window.has(reading.period.start))
     readings = taken.map(reading => ReadingReply {

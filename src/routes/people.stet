@@ -3,7 +3,7 @@ import error
 import json { Json }
 import server/http { Request, Response, SignedIn }
 import server/verbs { Verbs }
-import /src/access
+import /src/access { is_no_farm }
 import /src/state { database, Role }
 
 pub fn add_routes(edit router: http.Router<Text>) {
@@ -17,6 +17,8 @@ data People is Json { people: List<Person> }
 
 fn list(caller: SignedIn<Text>, request: Request, farm: Str) -> People {
   roles = database.read(request, state => {
+    claim if state.role(farm, caller.id) is none { fails error.Error(e) and is_no_farm(e) }
+
     _ = access.viewer_for(state, caller, farm)
     state.roles.all().under(farm).to_list()
   })

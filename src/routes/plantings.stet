@@ -5,7 +5,7 @@ import time { Date }
 import server/http { Created, Reply, Request, Response, SignedIn }
 import server/private_rows { Private }
 import server/verbs { Verbs }
-import /src/access
+import /src/access { is_no_farm }
 import /src/heat
 import /src/judge { Judgment }
 import /src/laws
@@ -49,6 +49,8 @@ fn reports(
   hot_above: Celsius,
   today: Date,
 ) -> Reports {
+  claim if state.role(farm, caller.id) is none { fails error.Error(e) and is_no_farm(e) }
+
   // Each of the plot's plantings is reported once, from that plot's readings and its farm's tides.
   claim if succeeds {
     result.plantings.size == state.plantings.count_under((farm, plot))

@@ -4,7 +4,7 @@ import json { Json }
 import server/http { Created, Reply, Request, Response, SignedIn }
 import server/private_rows { Private }
 import server/verbs { Verbs }
-import /src/access
+import /src/access { is_no_farm }
 import /src/series { Series }
 import /src/state { database, Name, Plot }
 
@@ -19,6 +19,8 @@ data PlotsReply is Json { plots: List<PlotReply> }
 
 fn list(caller: SignedIn<Text>, request: Request, farm: Str) -> PlotsReply {
   database.read(request, state => {
+    claim if state.role(farm, caller.id) is none { fails error.Error(e) and is_no_farm(e) }
+
     viewer = access.viewer_for(state, caller, farm)
     rows = state.plots.all().under(farm).to_list()
     PlotsReply {

@@ -4,7 +4,7 @@ import json { Json }
 import server/http { Request, Response, SignedIn }
 import server/private_rows { Private }
 import server/verbs { Verbs }
-import /src/access
+import /src/access { is_no_farm }
 import /src/local_time
 import /src/state { database }
 import /src/tides { BadTurn, Metres, TideTable }
@@ -23,6 +23,8 @@ data TidesReply is Json { tides: List<TurnReply> }
 fn list(caller: SignedIn<Text>, request: Request, farm: Str, days: Days) -> TidesReply {
   period = days.period()
   database.read(request, state => {
+    claim if state.role(farm, caller.id) is none { fails error.Error(e) and is_no_farm(e) }
+
     table = access.viewer_for(state, caller, farm).open(state.tides.get(farm))
     turns = table.turns.filter(turn => period.has(turn.at))
     TidesReply {
