@@ -62,6 +62,20 @@ test "swings that disagree, or come only with the flood, locate nothing" {
     == :unknown
 }
 
+test "it takes two swings on the ebb and two on the flood" {
+  (both, ebb_only, flood_only) = (cycle(0.3, 1.0, 1.0), cycle(0.3, 1.0), cycle(0.3, flood: 1.0))
+  expect infer([both, ebb_only, flood_only], mean_level) is :dries(_)
+  expect infer([both, ebb_only, ebb_only], mean_level) == :unknown
+  expect infer([both, flood_only, flood_only], mean_level) == :unknown
+}
+
+test "swings agree within 25 cm, above or below" {
+  (height, agrees): (Metres, Bool) =
+    each((0.749, false), (0.75, true), (1.25, true), (1.251, false))
+  lows = [cycle(0.3, 1.0, 1.0), cycle(0.3, 1.0, height)]
+  expect (infer(lows, mean_level) is :dries(_)) == agrees
+}
+
 test "a logger that's lifted out on a few visits isn't taken to dry" {
   lows = List.filled(2, cycle(0.3, 0.6, 0.6)) + List.filled(5, cycle(0.4))
   expect infer(lows, mean_level) == :stays_wet(0.4)

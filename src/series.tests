@@ -10,6 +10,10 @@ test "a reading lasts for the logger's interval, or until the next" {
   expect logged([0, 10, 20, 500, 510, 513]).spans() == "0-10 10-20 20-30 500-510 510-513 513-523"
 }
 
+test "of two middle intervals, the shorter is the logger's" {
+  expect logged([0, 30, 40]).spans() == "0-10 30-40 40-50"
+}
+
 test "samples may be out of order or repeated" {
   expect logged([20, 0, 10, 20]) == logged([0, 10, 20])
 }

@@ -46,3 +46,17 @@ test "a quiet night, or a partly logged day, doesn't show that the logger stayed
   expect not cycle_of(10, noon + 720, _ => 28.0).is_calm()
   expect not Cycle { ..cycle_of(10, noon, _ => 28.0), logged_minutes: 600 }.is_calm()
 }
+
+test "a swing is between readings 10 to 70 minutes apart" {
+  (gap, is_swing) = each((9, false), (10, true), (70, true), (71, false))
+  first = Reading { period: Period { start: 0, end: 1 }, temperature: 28.0 }
+  next = Reading { period: Period { start: gap, end: gap + 1 }, temperature: each(20.0, 36.0) }
+  expect (swing_from(first, [next]) is not none) == is_swing
+}
+
+test "a quiet low water counts from 09:00 until 17:00, with 11 hours of its tide logged" {
+  (since_noon, is_daytime) = each((-181, false), (-180, true), (299, true), (300, false))
+  logged_minutes = each(659, 660)
+  cycle = Cycle { low_water: Turn { at: noon + since_noon, height: 0.0 }, logged_minutes }
+  expect cycle.is_calm() == (is_daytime and logged_minutes == 660)
+}

@@ -73,6 +73,18 @@ test "a table that isn't of high and low waters is refused" {
   expect one_tide().updated([turn(18, each(3.0, 3.5))]) fails :not_alternating(1080)
 }
 
+test "turns may be 3 hours apart, and the tide is known across 9" {
+  (step, is_known) = each((180, true), (540, true), (541, false))
+  tides = TideTable.empty().updated([turn(0, 4.0), Turn { at: step, height: 0.0 }])
+  expect (heights(tides, 0, 10) != "unknown") == is_known
+  expect one_tide().updated([turn(30, 1.0), Turn { at: 1979, height: 2.0 }]) fails :too_close(1979)
+}
+
+test "turns have to alternate across 9 hours, but not across a gap" {
+  expect one_tide().updated([turn(21, 3.5)]) fails :not_alternating(1260)
+  expect one_tide().updated([turn(22, 0.5), turn(28, 3.5)]).turns.size == 5
+}
+
 test "drying times run across low water, and stop at the window's edge" {
   day = Period { start: 0, end: 1440 }
   expect one_tide().times_below(0.75, day).list == [Period { start: 258, end: 480 }]

@@ -17,6 +17,8 @@ test "a bad tide table is refused, with the line at fault" {
     ("time,height_m\n", "the file has no rows"),
     ("time,height_m\n1/3/26,1", "line 2: time must be like 2026-03-01 06:10"),
     ("time,height_m\n1970-01-01 00:00,1", "line 2: the year must be from 2000 to 2099"),
+    ("time,height_m\n2100-01-01 00:00,1", "line 2: the year must be from 2000 to 2099"),
+    ("time,height_m\n2026-03-01 06:10,-20.1", "line 2: height_m must be from -20 to 20"),
     ("time,height_m\n2026-03-01 06:10,", "line 2: height_m must be a number"),
     ("time,height_m\n2026-03-01 06:10,410", "line 2: height_m must be from -20 to 20"),
   )
@@ -31,9 +33,16 @@ test "a logger's temperatures are rounded to hundredths" {
   expect series.readings.map(reading => "{reading.temperature}") == ["28.06", "29.00"]
 }
 
+test "a reading may be 0 or 80 °C, and an hour in the future" {
+  file = "time,temperature_c\n2000-01-02 00:00,0\n2000-01-02 01:00,80"
+  expect read_series(file, now).readings.size == 2
+}
+
 test "a bad logger file is refused" {
   (row, reason) = each(
     ("2000-01-01 00:10,-888.88", "line 3: temperature_c must be from 0 to 80"),
+    ("2000-01-01 00:10,-0.01", "line 3: temperature_c must be from 0 to 80"),
+    ("2000-01-01 00:10,80.01", "line 3: temperature_c must be from 0 to 80"),
     ("2000-01-01 00:10,84.2", "line 3: temperature_c must be from 0 to 80"),
     ("2000-01-02 01:01,28", "line 3: the time is in the future"),
     ("2000-01-01 00:00:30,29", "the minute at 1999-12-31T21:00:00.000Z has two temperatures"),
