@@ -150,6 +150,47 @@ test "overlapping uploads save each reading once, whatever fails" with scenarios
   })
 }
 
+// The readings that a plot has for 2 March 2026, as "00:10 28".
+fn saved_readings(reader: TestClient, readings: Str) -> List<Text> {
+  reply = json.parse(reader.get("{readings}?from=2026-03-02&to=2026-03-02").body)
+  reply.at("readings").items().map(reading => {
+    "{reading.at("time").text()[11..16]} {reading.at("temperature_c").float()}"
+  })
+}
+
+test "a file that goes wrong on its last line saves none of the others" with scenarios {
+  with_server(() => {
+    asha = sign_up("asha")
+    readings = "{new_plot(asha)}/readings"
+    expect asha.post(readings, short_log([30, 40]), :text).status() == 200
+    for (temperature, status) in [("29", 409), ("", 400)] {
+      file = "{short_log([0, 10, 20])}2026-03-02 00:30,{temperature}\n"
+      expect asha.post(readings, file, :text).status() == status
+      expect saved_readings(asha, readings) == ["00:30 28", "00:40 28"]
+    }
+  })
+}
+
+test "of two clashing files that are sent at once, just one is saved, and whole" with scenarios {
+  with_server(() => {
+    asha = sign_up("asha")
+    readings = "{new_plot(asha)}/readings"
+    files = [short_log([0, 10], 28), short_log([10, 20], 29)]
+    outcomes = ["00:00 28, 00:10 28", "00:10 29, 00:20 29"]
+    replies = simulate(() => tasks.map_index(2, i => asha.post(readings, files[i], :text)))
+
+    // A file whose reply was lost may or may not have been saved, so each is sent again.
+    statuses = files.map(file => asha.post(readings, file, :text).status())
+    expect statuses.sorted() == [200, 409]
+    for i, reply in replies {
+      if reply.end is :status(200) { expect statuses[i] == 200 }
+      if statuses[i] == 200 {
+        expect saved_readings(asha, readings).join(", ") == outcomes[i]
+      }
+    }
+  })
+}
+
 // Makes a farm on the simulated shore, with tides for the first week of March 2026.
 fn farm_with_tides(officer: TestClient) -> Text {
   farm = create(officer, "/farms", "Paje")
@@ -408,6 +449,17 @@ test "hourly readings locate a plot whose air is hot enough to swing them" with 
     depth = asha.get("{plot}/depth")
     expect depth.text_at("finding") == "dries" and depth.json_at("height_m") == "1.298"
     expect verdict_minutes(asha, plot) == (2160, 720, 1440)
+  })
+}
+
+test "a planting counts all of a later download, though the logger had been faster" with scenarios {
+  with_server(() => {
+    asha = sign_up("asha")
+    fast = march_log(1, 1, 10)
+    downloads =
+      [2, 6].map(last => fast + march_log(2, last, 30).trim_prefix("time,temperature_c\n"))
+    plot = planted_plot(asha, farm_with_noon_lows(asha), "Deep", 6, downloads)
+    expect verdict_minutes(asha, plot) == (6 * shore.day, 0, 0)
   })
 }
 

@@ -33,6 +33,35 @@ test "a logger's temperatures are rounded to hundredths" {
   expect series.readings.map(reading => "{reading.temperature}") == ["28.06", "29.00"]
 }
 
+type Step = Int where 1 <= it <= 60
+type Hundredths = Int where 0 <= it <= 8_000
+type TimeStyle = local | with_seconds | utc
+type Lines = List<(Step, Hundredths, TimeStyle)> where it.size >= 2
+
+fn TimeStyle.write(self, at: Minute) -> Text {
+  match self {
+    :local => local_time.format(at).first_bytes(16).replace("T", " ")
+    :with_seconds => "{local_time.format(at).first_bytes(16)}:59"
+    :utc => "{local_time.moment_of(at)}"
+  }
+}
+
+test "every line of a file becomes one reading, with its own time and temperature" (
+  lines: Lines,
+  is_newest_first: Bool,
+) {
+  var at = this_century.start, rows = List<Text>(), expected = List<(Minute, Int)>()
+  for (step, hundredths, style) in lines {
+    at += step
+    rows.push("{hundredths / 100}.{(hundredths % 100).zero_pad(2)},\"a, note\",{style.write(at)}")
+    expected.push((at, hundredths))
+  }
+
+  if is_newest_first { rows.reverse() }
+  readings = read_series("temperature_c,note,time\n{rows.join("\n")}", at).readings
+  expect readings.map(reading => (reading.period.start, reading.temperature.units)) == expected
+}
+
 test "a reading may be 0 or 80 °C, and an hour in the future" {
   file = "time,temperature_c\n2000-01-02 00:00,0\n2000-01-02 01:00,80"
   expect read_series(file, now).readings.size == 2
