@@ -114,28 +114,31 @@ fn lowest_calm_tide(cycles: [Cycle]) -> Metres? {
     calm += 1
     calm_in_a_row += 1
     if calm_in_a_row >= 3 and 2 * calm > lows.size - index {
-      spec height = cycle.low_water.height
-      prove every low in lows[index..] { low.low_water.height >= height }
-      prove lows[index..].count(low => is_quiet(low)) >= 3
-      prove lows[index..].count(low => is_quiet(low) and low.low_water.height >= height) >= 3
-      prove lows.count(low => is_quiet(low) and low.low_water.height >= height) >= 3
+      proof lowest_of_three_is_shown_wet(lows, index)
       lowest = cycle.low_water.height
     }
   }
 
-  prove if lowest is some(height) {
-    lows.count(low => is_quiet(low) and low.low_water.height >= height)
-      == cycles
-        .filter(cycle => cycle.bears_on_staying_wet())
-        .count(low => is_quiet(low) and low.low_water.height >= height)
-  }
-
-  prove if lowest is some(height) {
-    cycles.count(low => is_quiet(low) and low.low_water.height >= height)
-      >= cycles
-        .filter(cycle => cycle.bears_on_staying_wet())
-        .count(low => is_quiet(low) and low.low_water.height >= height)
-  }
-
+  proof if lowest is some(height) { evidence_is_in_cycles(cycles, lows, height) }
   lowest
+}
+
+proof fn lowest_of_three_is_shown_wet(lows: [Cycle], index: Int) {
+  require 0 <= index < lows.size,
+    is_quiet(lows[index]),
+    lows[index..].count(low => is_quiet(low)) >= 3
+  require every low in lows[index..] { low.low_water.height >= lows[index].low_water.height }
+  claim is_shown_wet(lows, lows[index].low_water.height)
+
+  height = lows[index].low_water.height
+  prove lows[index..].count(low => is_quiet(low) and low.low_water.height >= height) >= 3
+  prove lows == lows[..index] + lows[index..]
+}
+
+proof fn evidence_is_in_cycles(cycles: [Cycle], lows: [Cycle], height: Metres) {
+  require is_permutation(lows, cycles.filter(cycle => cycle.bears_on_staying_wet())),
+    is_shown_wet(lows, height)
+  claim is_shown_wet(cycles, height)
+
+  prove is_shown_wet(cycles.filter(cycle => cycle.bears_on_staying_wet()), height)
 }

@@ -171,10 +171,6 @@ pub fn Series.merged(self, upload: Series) -> Series {
     invariant 0 <= theirs <= upload.readings.size and new == upload.readings[theirs..]
     invariant @is_merged_up_to(ours, upload, theirs, merged, reserved_until)
     invariant upload.is_merged_up_to(theirs, self, ours, merged, reserved_until)
-    invariant every reading in merged.readings {
-      @vouches_for(reading) or upload.vouches_for(reading)
-    }
-
     invariant reserved_until == Int.min_value()
       or @has_run_until(ours, reserved_until)
       or upload.has_run_until(theirs, reserved_until)

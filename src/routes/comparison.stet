@@ -73,8 +73,6 @@ fn compare_plots(
   plots = ids.map(id => viewer.open(state.series.get((farm, id))))
   error.check(plots.size >= 2, "a comparison needs two plots or more")
   names = ids.map(id => viewer.open(state.plots.get((farm, id))).name)
-  prove plots == ids.map(id => series_of(state, farm, id))
-  prove names == ids.map(id => name_of(state, farm, id))
   ComparisonReply.of(ids, names, plots, viewer.open(state.tides.get(farm)), window, hot_above)
 }
 

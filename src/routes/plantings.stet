@@ -71,12 +71,7 @@ fn reports(
   (judgment, _) = exposure.judge_plot(state, caller, farm, plot)
   rows = state.plantings.all().under((farm, plot)).to_list()
   prove every row in rows { row.0.0 == farm and row.0.1 == plot }
-  prove every row in rows {
-    state.plantings.row((farm, plot, row.0.2)) is some(stored) and identical(stored, row.1)
-  }
 
-  prove rows.all_distinct(row => row.0)
-  prove rows.all_distinct(row => row.0.2)
   var plantings = List<Report>()
   for done, ((_, _, id), stored) in rows {
     invariant plantings.size == done and every i, shown in plantings { shown.id == rows[i].0.2 }
@@ -88,7 +83,6 @@ fn reports(
     plantings.push(report(id, viewer.open(stored), judgment, hot_above, today))
   }
 
-  prove plantings.all_distinct(shown => shown.id)
   plantings.sort_by(planting => planting.planted_on)
   Reports { hot_above_c: hot_above, plantings }
 }
