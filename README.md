@@ -69,16 +69,23 @@ A logger that's left indoors has no swings, and can pass for one under water, so
 
 ## What's proved and what's tested
 
-Proved, for calls that finish:
-- No two of a plot's readings share a minute, and its submerged, exposed and uncertain minutes add up to exactly the minutes that it logged in the period.
-- The temperature of a reading that's judged exposed or uncertain has no effect on hot-water time, or on the mean or highest water temperature.
-- A plot whose readings are all more than 30 minutes apart is never found to stay wet. Which tides count when it has both fast and slow readings is only tested.
-- A comparison covers exactly those minutes of the period that all of its plots logged. Each plot is counted on all of them and no others, and of two ranked plots, the one with less hot water is ahead.
-- A farm's saved name, tides, plots, readings and plantings can only be opened for someone with a role on it. This trusts the sign-in and storage libraries.
+These are proved, for calls that finish. The proofs trust the libraries for sign-in, storage and JSON.
 
-Checked on every change: that only an officer changes a farm, that a farm keeps an officer, and the quotas.
+| What's proved | Where the proof stops, and only tests go on |
+|-|-|
+| **Uploads.** Each time and temperature read from a file becomes a reading, and no others do. An upload is saved whole or not at all. Merging it with the saved readings fails only if they clash, and keeps every reading of both. It loses no logged minute, except the rest of a reading that the other logger cuts short | Reading the CSV, choosing the file's interval, and surviving a crash |
+| **Saved readings.** No route changes a saved reading's temperature, and no two of a plot's readings share a minute. Removing a stretch leaves the other readings as they were | Reading the times of the stretch from the request |
+| **Verdicts.** A reading is uncertain if the plot's depth is unknown, or the tide table leaves out any minute of it. Otherwise it's submerged or exposed exactly when the tide was wholly on that side of the plot's band, and the swings on that tide, or the lack of them, don't contradict it | The tide's height between turns, finding the swings, and the plot's depth. So **whether a verdict is true is only tested** |
+| **Staying wet.** It takes three tides, each with 11 hours logged by readings that stand for 30 minutes or less and have another within 30. A plot isn't said to stay wet any lower than such tides fell | That those tides were free of swings, and that enough evidence does get the finding |
+| **Water figures.** The temperature of a reading that's judged exposed or uncertain has no effect on hot-water time, or on the mean or highest water temperature | |
+| **Plantings.** The reply has each of the plot's plantings once. Its submerged, exposed and uncertain minutes add up to exactly those that the plot logged on its local days, and `unlogged` is the rest. Each figure is under the right name, and hours and means are rounded to the nearest hundredth | Today's date, passing on `hot_above_c`, and the order of the list |
+| **Comparisons.** The reply has each chosen plot once, with its own name, figures and rank, and the coolest first. Each is counted on exactly those minutes of the period that all of them logged. Less hot water ranks ahead, then a lower mean, and equal plots share a rank. A plot has no rank exactly when it's over a third uncertain, or was never submerged | Passing on the dates and `hot_above_c`, and the fields `recorded_minutes` and `shared_periods` |
+| **Changes.** No route lets anyone but an officer change a farm, saves a row as another farm's, or removes a plot without its readings and plantings | That an officer's valid request is accepted |
+| **Privacy.** A farm's saved name, tides, plots, readings and plantings can only be opened for someone with a role on it. Anyone else who gets as far as reading its data, its people included, gets the same 404 whatever is saved | That `GET /farms` and a refused write give nothing away. Nothing checks how long a reply takes |
 
-Only tested: whether the verdicts, depths and drying times are right; reading and merging files; turning dates into periods and figures into JSON; saving each row under the right farm; who can list a farm's people; and surviving crashes.
+Checked on every change, and not proved: that a farm keeps an officer, and the quotas.
+
+Also only tested: reading a tide table, which of the saved tides it replaces, and the replies for tides, depth, drying times and single readings.
 
 The verdicts were tried on a simulated shore, where at most one logged minute in a thousand was wrongly called submerged, and likewise exposed. That figure is from 32 runs of 30 days: plots at -1, 0.45, 1 and 1.8 m, logged every 1, 10, 30 or 60 minutes, in two runs of weather. Clocks were correct, loggers stayed in place and left no gaps, and the sea was at 28.5 °C. The air ran from 26.5 °C at night to as much as 40.5 °C at noon, and such hot air is the easiest to tell from water. An uncertain minute isn't counted as wrong, and every minute of the deep plot's hourly runs is uncertain.
 

@@ -3,12 +3,17 @@
 //
 // What must never happen, and what stops it:
 // - A minute is counted twice, or lost. A `Series` can't overlap, and laws.stet proves the count.
+// - An upload is half saved, or changes a saved temperature. `readings.save` and `Series.merged`
+//   claim that it's whole, and `State.rules` proves that no route changes a temperature.
+// - A verdict is guessed. `judge.judge_all` claims that it's uncertain without a tide or a depth.
 // - Air enters a water figure. `heat.tally` makes them all, and laws.stet proves that it doesn't.
-// - Plots are ranked over different times. `compare.compare` claims that they aren't.
-// - A slow logger shows that a plot stays wet. `judge.judge_all` claims that slow readings alone
-//   can't, and judge.tests draws plots that have both fast and slow ones.
-// - A stranger reads a farm. Its rows are `Private`, and only access.stet can open them.
-// - Anyone but an officer changes a farm. `State.rules` refuses that, whichever route tries.
+// - Plots are ranked over different times. `compare.compare` claims that they aren't, and
+//   routes/comparison.stet that each rank goes to the right plot.
+// - A slow logger shows that a plot stays wet. `judge.judge_all` claims that it takes three tides
+//   of close readings.
+// - A stranger reads a farm. Its rows are `Private`, and only access.stet can open them. Each read
+//   claims that a stranger gets the same 404.
+// - Anyone but an officer changes a farm. `State.rules` proves that no route allows that.
 
 import cores
 import settings
