@@ -452,6 +452,31 @@ test "hourly readings locate a plot whose air is hot enough to swing them" with 
   })
 }
 
+// A logger's file with a reading at each of these minutes, counted from the start of March.
+fn log_at(minutes: [Int], temperature_at: fn(Int) -> Celsius) -> Text {
+  rows = minutes.map(minute => {
+    "{local_time.format(shore.first_minute + minute)},{temperature_at(minute)}\n"
+  })
+
+  "time,temperature_c\n{rows.join("")}"
+}
+
+test "a fast logger finds the drying that a half-hourly one does" with scenarios {
+  interval = each(30, 10, 5)
+  with_server(() => {
+    asha = sign_up("asha")
+
+    // It's dry from 10:00 to 14:00, and warms and cools by 0.8 °C in 10 minutes.
+    file = log_at(List.filled_by(3 * shore.day / interval, i => i * interval), minute => {
+      Celsius.units(2850 + 8 * (120 - (minute % shore.day - 720).abs()).clamp(0, 90))
+    })
+
+    plot = planted_plot(asha, farm_with_noon_lows(asha), "Flat", 3, [file])
+    expect asha.get("{plot}/depth").text_at("finding") == "dries"
+    expect asha.get("{plot}/plantings").int_at("plantings.0.heat.hot_water.minutes") == 0
+  })
+}
+
 test "a planting counts all of a later download, though the logger had been faster" with scenarios {
   with_server(() => {
     asha = sign_up("asha")
