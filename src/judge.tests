@@ -91,8 +91,9 @@ test "hot air isn't taken for water when a logger is moved up the shore" {
 test "a simulated plot that dries isn't said to stay wet there, however mild the air" {
   logger = Logger {
     height: each(0.6, 1.0, 1.8),
-    interval: each(15, 30, 40, 60),
+    interval: each(5, 10, 15, 30, 40, 60),
     noon_air: each(31.0, 34.0, 37.0),
+    lag: each(4.0, 15.0),
   }
 
   judgment = judge_all(logger.record().series, shore.tide_table(30))

@@ -40,6 +40,8 @@ pub data Logger {
   sea: F64 = 28.5,
   // What a dry logger reads at noon on the clearest day.
   noon_air: F64 = 40.5,
+  // About how many minutes its case takes to follow what's around it.
+  lag: F64 = 4.0,
   seed: u64 = 1,
 }
 
@@ -64,7 +66,7 @@ pub fn Logger.record(self) -> Recording {
     // Shallow water warms most, and the logger's case lags behind what's around it.
     water += (@sea + sun * (1.0 + 4.0 * (-max(depth, 0.0)).exp()) - water) / 45.0
     around = if depth < 0.0 { 26.5 + (@noon_air - 26.5) * sun } else { water }
-    sensor += (around - sensor) / 4.0
+    sensor += (around - sensor) / @lag
 
     if depth < 0.0 { dry_minutes.add(at) }
     if elapsed % @interval == 0 {

@@ -1,19 +1,25 @@
+import ./series { Sample }
+
 // Minute 0 is 03:00, so this tide is high at 06:00 and 18:00, and low at noon.
 const noon = 540
 
-fn cycle_of(interval: Int, low_at: Minute, temperature_at: fn(Int) -> Celsius) -> Cycle {
+fn cycle_from(samples: [Sample], low_at: Minute) -> Cycle {
   table = TideTable.empty().updated([
     Turn { at: low_at - 360, height: 4.0 },
     Turn { at: low_at, height: 0.0 },
     Turn { at: low_at + 360, height: 4.0 },
   ])
 
-  var samples = List<series.Sample>()
+  cycles(Series.of(samples), table).get(low_at) else panic("the cycle was logged")
+}
+
+fn cycle_of(interval: Int, low_at: Minute, temperature_at: fn(Int) -> Celsius) -> Cycle {
+  var samples = List<Sample>()
   for since_low in -360..360 by interval {
-    samples.push(series.Sample { at: low_at + since_low, temperature: temperature_at(since_low) })
+    samples.push(Sample { at: low_at + since_low, temperature: temperature_at(since_low) })
   }
 
-  cycles(Series.of(samples), table).get(low_at) else panic("the cycle was logged")
+  cycle_from(samples, low_at)
 }
 
 test "the swings at the water's edge are kept, and not those of a passing cloud" {
@@ -35,6 +41,33 @@ test "water that warms by 1.8 °C an hour has no swing" {
 test "a fast logger's swing is seen, though each of its steps is small" {
   cycle = cycle_of(1, noon, since_low => Celsius.units(2800 + 30 * (since_low + 120).clamp(0, 10)))
   expect cycle.ebb_swing is not none and cycle.flood_swing is none
+}
+
+type Interval = Int where 1 <= it <= 60
+type Count = Int where 1 <= it <= 30
+type HundredthsAMinute = Int where -12 <= it <= 12
+
+// Some readings over which the temperature changes steadily.
+data Trend { interval: Interval, count: Count, rate: HundredthsAMinute }
+type Trends = List<Trend> where it.size >= 1
+
+test "a tide has a swing exactly when some two of its readings differ suddenly" (trends: Trends) {
+  var last = Sample { at: noon - 360, temperature: 40.0 }
+  var samples: List<Sample> = [last]
+  for Trend { interval, count, rate } in trends {
+    for _ in 0..count {
+      last.at += interval
+      last.temperature += Celsius.units(rate * interval)
+      if last.at <= noon + 300 { samples.push(last) }
+    }
+  }
+
+  is_due = samples.any(a => samples.any(b => {
+    (minutes, hundredths) = (b.at - a.at, (b.temperature - a.temperature).units.abs())
+    10 <= minutes <= 70 and hundredths >= 100 and 60 * hundredths >= 240 * minutes
+  }))
+
+  expect cycle_from(samples, noon).has_swing() == is_due
 }
 
 test "a swing is 1 °C, and more over a long interval" {
