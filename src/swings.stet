@@ -42,9 +42,11 @@ pub fn cycles(logged: Series, table: TideTable) -> Map<Minute, Cycle> {
     edit cycle = found.get_or_insert(low_water.at, Cycle { low_water })
     cycle.logged_minutes += reading.period.minutes()
     if is_frequent(logged.readings, index) { cycle.frequent_minutes += reading.period.minutes() }
+  }
 
-    swing = swing_from(reading, logged.readings[index + 1..]) else continue
+  for swing in find_swings(logged.readings) {
     tide = table.during(swing) else continue
+    edit cycle = found.get(tide.low_water.at) else panic("its first reading was logged in it")
     edit kept = if tide.is_rising { cycle.flood_swing } else { cycle.ebb_swing }
     if not (kept is some(other) and other.highest >= tide.highest) { kept = tide }
   }
@@ -79,22 +81,36 @@ fn is_frequent(readings: [Reading], index: Int) -> Bool {
   })
 }
 
-// A logger's case takes a few minutes to warm or cool, so a fast logger's readings are compared
-// across this many minutes, and not with their neighbours.
+// Returns when the temperature swung, as narrowly as the readings show it. A swing that overlaps a
+// shorter one before it is left out. That's the logger's case settling, after the water's edge has
+// passed.
+fn find_swings(readings: [Reading]) -> List<Period> {
+  // No swing that's still to be found starts before the reading at `first`.
+  var found = List<Period>(), first = 0
+  for index, later in readings {
+    while later.period.start - readings[first].period.start > longest_swing { first += 1 }
+    recent = readings[first..index]
+    nearest = recent.find_last_where(earlier => is_swing(earlier, later)) else continue
+    swing = Period { start: recent[nearest].period.start, end: later.period.start }
+    first += nearest + 1
+
+    is_settling =
+      found.last() is some(last) and swing.start < last.end and swing.minutes() > last.minutes()
+    if not is_settling { found.push(swing) }
+  }
+
+  found
+}
+
+// A logger's case takes a while to warm or cool, so a fast logger's readings are compared across
+// this many minutes, and not just with their neighbours.
 const shortest_swing = 10
 const longest_swing = series.longest_interval + shortest_swing
 
-// If the temperature swung just after this reading, returns when.
-fn swing_from(reading: Reading, later: [Reading]) -> Period? {
-  start = reading.period.start
-  next = try later.first_where(other => other.period.start - start >= shortest_swing)
-  period = Period { start, end: next.period.start }
-  change = (next.temperature - reading.temperature).abs()
-  if period.minutes() <= longest_swing and is_sudden(change, period.minutes()) {
-    period
-  } else {
-    none
-  }
+fn is_swing(earlier: Reading, later: Reading) -> Bool {
+  minutes = later.period.start - earlier.period.start
+  shortest_swing <= minutes <= longest_swing
+    and is_sudden((later.temperature - earlier.temperature).abs(), minutes)
 }
 
 // The sun can warm shallow water by 2 °C in an hour, so a swing has to be faster than that.

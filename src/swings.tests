@@ -43,6 +43,14 @@ test "a fast logger's swing is seen, though each of its steps is small" {
   expect cycle.ebb_swing is not none and cycle.flood_swing is none
 }
 
+test "a logger that's settling after the flood doesn't raise the water's edge" {
+  cycle = cycle_of(1, noon, since_low => {
+    Celsius.units(if since_low < 111 { 3600 } else { 2800 + 8 * max(125 - since_low, 0) })
+  })
+
+  expect cycle.flood_swing?.highest == 1.0
+}
+
 type Interval = Int where 1 <= it <= 60
 type Count = Int where 1 <= it <= 30
 type HundredthsAMinute = Int where -12 <= it <= 12
@@ -81,10 +89,10 @@ test "a quiet night, or a partly logged day, doesn't show that the logger stayed
 }
 
 test "a swing is between readings 10 to 70 minutes apart" {
-  (gap, is_swing) = each((9, false), (10, true), (70, true), (71, false))
+  (gap, count) = each((9, 0), (10, 1), (70, 1), (71, 0))
   first = Reading { period: Period { start: 0, end: 1 }, temperature: 28.0 }
   next = Reading { period: Period { start: gap, end: gap + 1 }, temperature: each(20.0, 36.0) }
-  expect (swing_from(first, [next]) is not none) == is_swing
+  expect find_swings([first, next]).size == count
 }
 
 test "a quiet low water counts from 09:00 until 17:00, with 11 hours of its tide logged" {
