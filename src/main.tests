@@ -477,6 +477,24 @@ test "a fast logger finds the drying that a half-hourly one does" with scenarios
   })
 }
 
+test "a logger that's collected at high water doesn't end its file with hot water" with scenarios {
+  with_server(() => {
+    asha = sign_up("asha")
+
+    // Its last two readings are on the boat, at 06:00 and 06:30 on 4 March.
+    collected = 3 * shore.day + 360
+    file = log_at(List.filled_by(collected / 30 + 2, i => i * 30), minute => if minute < collected {
+      28.5
+    } else {
+      39.0
+    })
+
+    plot = planted_plot(asha, farm_with_noon_lows(asha), "Deep", 4, [file])
+    expect asha.get("{plot}/depth").body == wet_depth
+    expect asha.get("{plot}/plantings").json_at("plantings.0.heat.max_water_c") == "28.50"
+  })
+}
+
 test "a planting counts all of a later download, though the logger had been faster" with scenarios {
   with_server(() => {
     asha = sign_up("asha")
