@@ -215,6 +215,35 @@ test "a close pair on each tide doesn't make an hourly record into evidence" {
   expect judge_all(Series.of(samples), table_of(days)).depth == :unknown
 }
 
+type Offset = Int where -70 <= it <= 70
+
+test "neither side of a jump in deep water is submerged, wherever a tide or the table ends" (
+  interval: Interval,
+  since_high: Offset,
+  knows_before: Bool,
+  knows_after: Bool,
+  plot_dries: Bool,
+) {
+  // Three days give the plot a depth, and it jumps near a high water on the sixth.
+  earlier = Logger { height: if plot_dries { 1.0 } else { -1.0 }, days: 3 }.record().series
+  high = noon_of(5)
+  var turns: List<Turn> = [Turn { at: high, height: 3.9 }]
+  if knows_before { turns.push(Turn { at: high - 360, height: 0.3 }) }
+  if knows_after { turns.push(Turn { at: high + 360, height: 0.3 }) }
+
+  run = Series.of(List.filled_by(21, i => {
+    Sample {
+      at: high + since_high + (i - 10) * interval,
+      temperature: if i < 10 { 28.5 } else { 39.0 },
+    }
+  }))
+
+  judgment = judge_all(earlier.merged(run), shore.tide_table(3).updated(turns))
+  expect judgment.depth is not :unknown
+  either_side = judgment.readings[earlier.readings.size..][9..11]
+  expect either_side.all(reading => reading.verdict is :uncertain)
+}
+
 const noon_low = Turn { at: 540, height: 0.3 }
 const drying_plot = Depth.dries(Band { bottom: 0.9, top: 1.1 })
 
