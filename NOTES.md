@@ -24,7 +24,7 @@
 - A file gets 409 if it contradicts a saved reading, or interleaves with a saved run. A swapped logger may start inside the old one's last interval, and cuts it short.
 - Readings that were removed come back if a file that has them is uploaded again.
 - High and low waters must alternate, at least 3 hours apart, so a table of hourly heights is refused. Across more than 9 hours the tide is unknown. A new table replaces the saved tides that it covers or comes within 3 hours of.
-- A swing is at least 1 °C, and at least 2.4 °C an hour, between any two readings 10 to 70 minutes apart.
+- A swing is at least 1 °C, and at least 2.4 °C an hour, between any two readings 10 to 70 minutes apart. One that crosses a high water counts on both tides.
 - A plot is located only if most swings agree within 25 cm, two of them on the ebb and two on the flood, and it had swings on at least half of the daytime low waters that should have dried it.
 - A plot that seems to lie above mean sea level is wholly uncertain, since its clock is probably wrong.
 - A low water counts as quiet only if it's between 09:00 and 17:00, and 11 hours of its tide were logged with no swing. The time that is missing may be at low water itself.

@@ -44,14 +44,24 @@ pub fn cycles(logged: Series, table: TideTable) -> Map<Minute, Cycle> {
     if is_frequent(logged.readings, index) { cycle.frequent_minutes += reading.period.minutes() }
   }
 
+  // A swing can cross a high water, or an end of the table. It counts on each reading's own tide.
   for swing in find_swings(logged.readings) {
-    tide = table.during(swing) else continue
-    edit cycle = found.get(tide.low_water.at) else panic("its first reading was logged in it")
-    edit kept = if tide.is_rising { cycle.flood_swing } else { cycle.ebb_swing }
-    if not (kept is some(other) and other.highest >= tide.highest) { kept = tide }
+    throughout = table.during(swing.period())
+    for reading in [swing.earlier, swing.later] {
+      own = table.during(reading.period) else continue
+      edit cycle = found.get(own.low_water.at) else panic("this reading was logged in it")
+      cycle.add_swing(
+        if throughout is some(tide) and tide.low_water == own.low_water { tide } else { own }
+      )
+    }
   }
 
   found
+}
+
+fn Cycle.add_swing(edit self, tide: Tide) {
+  edit kept = if tide.is_rising { @flood_swing } else { @ebb_swing }
+  if not (kept is some(other) and other.highest >= tide.highest) { kept = tide }
 }
 
 // How many minutes of the tide around this low water were logged by readings that stand for 30
@@ -81,22 +91,28 @@ fn is_frequent(readings: [Reading], index: Int) -> Bool {
   })
 }
 
-// Returns when the temperature swung, as narrowly as the readings show it. A swing that overlaps a
-// shorter one before it is left out. That's the logger's case settling, after the water's edge has
-// passed.
-fn find_swings(readings: [Reading]) -> List<Period> {
+data Swing { earlier: Reading, later: Reading }
+
+fn Swing.period(self) -> Period {
+  Period { start: @earlier.period.start, end: @later.period.start }
+}
+
+// A logger's case goes on settling, ever more slowly, after the water's edge has passed.
+fn Swing.is_tail_of(self, previous: Swing) -> Bool {
+  @period().start < previous.period().end and @period().minutes() > previous.period().minutes()
+}
+
+// Returns each swing as narrowly as the readings show it, and without its tail.
+fn find_swings(readings: [Reading]) -> List<Swing> {
   // No swing that's still to be found starts before the reading at `first`.
-  var found = List<Period>(), first = 0
+  var found = List<Swing>(), first = 0
   for index, later in readings {
     while later.period.start - readings[first].period.start > longest_swing { first += 1 }
     recent = readings[first..index]
     nearest = recent.find_last_where(earlier => is_swing(earlier, later)) else continue
-    swing = Period { start: recent[nearest].period.start, end: later.period.start }
+    swing = Swing { earlier: recent[nearest], later }
+    if not (found.last() is some(previous) and swing.is_tail_of(previous)) { found.push(swing) }
     first += nearest + 1
-
-    is_settling =
-      found.last() is some(last) and swing.start < last.end and swing.minutes() > last.minutes()
-    if not is_settling { found.push(swing) }
   }
 
   found
