@@ -70,13 +70,20 @@ fn has_hot_air_as_water(logged: Series) -> Bool {
   readings.any(reading => reading.temperature > 33.5 and reading.verdict is :submerged)
 }
 
-test "hot air isn't taken for water when a logger's clock is wrong" {
-  hours_out = each(-3, -1, 1, 3, 6, 12)
-  samples = Logger { height: each(0.6, 1.0, 1.8) }.record().series.readings.map(reading => {
+fn with_wrong_clock(logger: Logger, hours_out: Int) -> Series {
+  Series.of(logger.record().series.readings.map(reading => {
     Sample { at: reading.period.start + 60 * hours_out, temperature: reading.temperature }
-  })
+  }))
+}
 
-  expect not has_hot_air_as_water(Series.of(samples))
+test "hot air isn't taken for water when a logger's clock is wrong" {
+  logger = Logger { height: each(0.6, 1.0, 1.8) }
+  expect not has_hot_air_as_water(with_wrong_clock(logger, each(-3, -1, 1, 3, 6, 12)))
+}
+
+test "nor when Swahili time puts a high plot only just above mean sea level" {
+  logger = Logger { height: 1.95, interval: each(10, 30) }
+  expect not has_hot_air_as_water(with_wrong_clock(logger, each(-6, 6)))
 }
 
 test "hot air isn't taken for water when a logger is moved up the shore" {
