@@ -29,6 +29,11 @@ pub fn judge_all(logged: Series, table: TideTable) -> Judgment {
     }
   }
 
+  // No plot is placed above mean sea level, where a wrong clock would have swapped air and water.
+  claim if result.depth is :dries(band) {
+    table.mean_level() is some(level) and band.middle() <= level
+  }
+
   // Readings that are all more than 30 minutes apart never show that a plot stays wet.
   claim if logged.is_slower_than(30) { result.depth is not :stays_wet(_) }
 
