@@ -15,12 +15,13 @@ pub data Band { bottom: Metres, top: Metres } where bottom <= top
 pub fn Band.middle(self) -> Metres { (@bottom + @top).div(2, :half_even) }
 
 pub fn infer(cycles: [Cycle], mean_sea_level: Metres) -> Depth {
+  claim if result is :dries(band) { band.middle() <= mean_sea_level }
   claim if result is :stays_wet(height) { is_shown_wet(cycles, height) }
 
   if drying_band(cycles) is some(band) {
     // No crop is dry for most of the day. A clock that's six hours out, as in Swahili time, makes
     // it look that way, by swapping high water for low and so air for water.
-    return if band.bottom > mean_sea_level { :unknown } else { :dries(band) }
+    return if band.middle() > mean_sea_level { :unknown } else { :dries(band) }
   }
 
   if lowest_calm_tide(cycles) is some(height) { :stays_wet(height) } else { :unknown }

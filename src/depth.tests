@@ -51,8 +51,8 @@ test "two dryings locate a logger, and a stray swing doesn't move it" {
 }
 
 test "a plot that seems to be above mean sea level isn't believed" {
-  expect infer(List.filled(2, cycle(0.3, 2.2, 2.2)), mean_level) is :dries(_)
-  expect infer(List.filled(2, cycle(0.3, 2.201, 2.201)), mean_level) == :unknown
+  expect infer(List.filled(2, cycle(0.3, 2.1, 2.1)), mean_level) is :dries(_)
+  expect infer(List.filled(2, cycle(0.3, 2.101, 2.101)), mean_level) == :unknown
 }
 
 test "swings that disagree, or come only with the flood, locate nothing" {
