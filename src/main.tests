@@ -506,6 +506,17 @@ test "a planting counts all of a later download, though the logger had been fast
   })
 }
 
+test "a logger that was sped up has the same hours in one file as in two" with scenarios {
+  with_server(() => {
+    asha = sign_up("asha")
+    farm = farm_with_noon_lows(asha)
+    (slow, fast) = (march_log(1, 5, 30), march_log(6, 6, 5))
+    apart = planted_plot(asha, farm, "Two", 6, [slow, fast])
+    together = planted_plot(asha, farm, "One", 6, [slow + fast.trim_prefix("time,temperature_c\n")])
+    for plot in [apart, together] { expect verdict_minutes(asha, plot) == (6 * shore.day, 0, 0) }
+  })
+}
+
 test "a planting's report has just its own days, and the limit that was asked for" with scenarios {
   with_server(() => {
     asha = sign_up("asha")
