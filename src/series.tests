@@ -14,6 +14,22 @@ test "of two middle intervals, the shorter is the logger's" {
   expect logged([0, 30, 40]).spans() == "0-10 30-40 40-50"
 }
 
+type Seconds = Int where 60 <= it <= 3_600
+type Steps = Int where 3 <= it <= 20
+type Paces = List<(Seconds, Steps)> where it.size >= 1
+
+test "a logger that never stopped leaves no gap, whatever intervals it was set to" (paces: Paces) {
+  var second = 0, times: List<Minute> = [0]
+  for (interval, steps) in paces {
+    for _ in 0..steps {
+      second += interval
+      times.push(second / 60)
+    }
+  }
+
+  expect logged(times).recording().list.size == 1
+}
+
 test "samples may be out of order or repeated" {
   expect logged([20, 0, 10, 20]) == logged([0, 10, 20])
 }
