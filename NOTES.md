@@ -4,7 +4,7 @@
 - **How hot is "hot water"?** The spec gives no figure. It's water above 30 °C, and a reader can ask for another limit.
 - **What does "coolest" mean?** Here it's the fewest minutes of hot water, and then the lowest mean water temperature. Hours in the air are shown beside the rank and don't affect it, so a plot that dries at noon can rank well.
 - **What is a "sudden" swing?** The figures that the inference uses are judgment, and were tried only on simulated loggers. They should be checked against a plot whose height has been measured.
-- **Is a reading that stands for 30 minutes always fast enough?** In a half-hourly file, readings 31 or 32 minutes apart each stand for 30, and would add up to 11 hours of a tide. Rule 7 forbids that evidence, so a reading also needs another within 30 minutes, before or after it.
+- **Is a reading that stands for 30 minutes always fast enough?** In a half-hourly file, readings that are unevenly 31 to 33 minutes apart each stand for 30, and would add up to 11 hours of a tide. Rule 7 forbids that evidence, so a reading also needs another within 30 minutes, before or after it.
 - **Should slow, quiet tides stop a plot from being located?** They do, as any quiet tide does, so that a few lifts on an officer's visits aren't taken for dryings. The price is that an hourly logger in mostly mild air leaves its plot `unknown`.
 - **How long is a reading that two files give different lengths?** The longer, so that no logged minute is lost and the order of uploads doesn't matter. The price is that a later file with a slower interval can stretch a saved reading into a gap, by up to that interval.
 - **Who may see a farm?** The spec doesn't say. Only the people whom its officers add can, and each of them sees all of its plots.
@@ -19,7 +19,7 @@
 7. No plot is said to stay wet on the word of readings more than 30 minutes apart.
 
 ## Other rules
-- A reading stands for the time until the next, up to the median interval of its file, or the longest such interval if it's in several. Longer gaps are unlogged, and seconds are dropped.
+- A reading stands for the time until the next wherever the logger kept a steady pace: three steps in a row, of an hour at most and within a minute of each other. Elsewhere it stands for no more than its file's median interval, and the rest of the gap is unlogged. One that's in several files takes the longest length. Seconds are dropped.
 - A file gets 400 if it has only one reading, two temperatures for one minute, a blank temperature or one outside 0 to 80 °C, a year outside 2000 to 2099, or a reading more than an hour in the future.
 - A file gets 409 if it contradicts a saved reading, or interleaves with a saved run. A swapped logger may start inside the old one's last interval, and cuts it short.
 - Readings that were removed come back if a file that has them is uploaded again.

@@ -144,8 +144,6 @@ fn depth_from_daily_files(days: [NoonTide]) -> Depth {
   judge_all(logged, table_of(days)).depth
 }
 
-// In one file, no reading stands for longer than the file's usual interval, however far off the
-// next one is.
 fn depth_from_one_file(days: [NoonTide]) -> Depth {
   var samples = List<Sample>()
   for day, tide in days { samples.append(tide.samples(day)) }
@@ -208,6 +206,17 @@ test "a slow stretch of a half-hourly file isn't evidence" {
   fast = List.filled(2, NoonTide { low: 3, interval: 30, has_swing: false })
   slow = NoonTide { low: 3, interval: each(31..=60), has_swing: false }
   expect depth_from_one_file(fast + [slow]) == :unknown
+}
+
+test "nor is an uneven one, whose readings each stand for 30 minutes" {
+  days = List.filled(3, NoonTide { low: 3, interval: 30, has_swing: false })
+
+  // These are 31, 31 and 33 minutes apart, over and over.
+  uneven =
+    List.filled_by(22, i => Sample { at: noon_of(2) - 360 + 31 * i + i / 3 * 2, temperature: 28.5 })
+  logged = Series.of(days[0].samples(0) + days[1].samples(1) + uneven)
+  expect logged.readings.all(reading => reading.period.minutes() == 30)
+  expect judge_all(logged, table_of(days)).depth == :unknown
 }
 
 test "a close pair on each tide doesn't make an hourly record into evidence" {

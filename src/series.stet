@@ -50,8 +50,8 @@ pub const longest_interval = 60
 
 pub type BadSamples = same_minute(Minute) | too_sparse
 
-// Each sample stands for the time until the next, but for no longer than the logger's interval. So
-// a stretch when the logger was off stays unlogged.
+// While the logger keeps a steady pace, each sample stands for the time until the next. Elsewhere
+// it stands for no longer than the usual interval, so a stretch when it was off stays unlogged.
 pub fn Series.of(samples: [Sample]) -> Series {
   // No sample is lost or changed, and none is invented.
   claim if succeeds {
@@ -66,7 +66,8 @@ pub fn Series.of(samples: [Sample]) -> Series {
     }
   }
 
-  // Each lasts for one interval, of an hour at most, unless the next one comes sooner.
+  // A steady run has no gaps. Any other reading lasts for one interval, of an hour at most, unless
+  // the next one comes sooner.
   claim if succeeds {
     result.readings.last() is some(last) and result.is_spaced_by(last.period.minutes())
   }
@@ -74,29 +75,57 @@ pub fn Series.of(samples: [Sample]) -> Series {
   var sorted = samples.sorted_by(sample => sample.at)
   sorted.dedup()
   interval = usual_interval(sorted)
+  times = sorted.map(sample => sample.at)
   var series = Series.empty()
   for done, Sample { at, temperature } in sorted {
-    invariant series.readings.size == done and series.is_spaced_by(interval)
-    invariant every i in 0..done {
-      series.readings[i].period.start == sorted[i].at
-        and series.readings[i].temperature == sorted[i].temperature
+    invariant series.readings.size == done and every i, reading in series.readings {
+      reading.period.start == times[i] and reading.temperature == sorted[i].temperature
     }
 
-    series.append(Reading { period: Period { start: at, end: at + interval }, temperature })
+    invariant every i, reading in series.readings {
+      end = if is_steady(times, i) { times[i + 1] } else { times[i] + interval }
+      reading.period.end == if i + 1 < done { min(end, times[i + 1]) } else { end }
+    }
+
+    end = if keeps_pace(times, done) { times[done + 1] } else { at + interval }
+    series.append(Reading { period: Period { start: at, end }, temperature })
   }
 
+  prove series.readings.map(reading => reading.period.start) == times
   series
 }
 
 spec fn Series.is_spaced_by(self, interval: Int) -> Bool {
-  interval <= 60 and every i, reading in @readings {
-    reading.period.end
-      == if i + 1 < @readings.size {
-        min(reading.period.start + interval, @readings[i + 1].period.start)
-      } else {
-        reading.period.start + interval
-      }
+  times = @readings.map(reading => reading.period.start)
+  interval <= 60 and every i in 0..times.size - 1 {
+    @readings[i].period.end
+      == if is_steady(times, i) { times[i + 1] } else { min(times[i] + interval, times[i + 1]) }
   }
+}
+
+// The step from this time is one of three in a row that are an hour at most, and within a minute of
+// each other.
+spec fn is_steady(times: [Int], index: Int) -> Bool {
+  starts_run(times, index - 2) or starts_run(times, index - 1) or starts_run(times, index)
+}
+
+spec fn starts_run(times: [Int], i: Int) -> Bool {
+  if not (0 <= i < times.size - 3) { return false }
+  (a, b, c) = (times[i + 1] - times[i], times[i + 2] - times[i + 1], times[i + 3] - times[i + 2])
+  a <= 60 and b <= 60 and c <= 60 and -1 <= a - b <= 1 and -1 <= b - c <= 1 and -1 <= a - c <= 1
+}
+
+// A steady logger's steps can differ by a minute, since seconds are dropped.
+fn keeps_pace(times: [Minute], index: Int) -> Bool {
+  claim result == is_steady(times, index)
+
+  for first in max(index - 2, 0)..=index {
+    [a, b, c, d, ..] = times[first..] else break
+    (shortest, longest) = (min(b - a, min(c - b, d - c)), max(b - a, max(c - b, d - c)))
+    if longest <= longest_interval and longest - shortest <= 1 { return true }
+  }
+
+  false
 }
 
 // The median time between samples.

@@ -30,6 +30,19 @@ test "a logger that never stopped leaves no gap, whatever intervals it was set t
   expect logged(times).recording().list.size == 1
 }
 
+test "a slower pace takes three steps within a minute of each other, and of an hour at most" {
+  (later, gaps): (List<Minute>, Int) = each(
+    ([80, 110], 2),
+    ([80, 110, 141], 0),
+    ([80, 110, 142], 3),
+    ([110, 170, 230], 0),
+    ([110, 170, 231], 3),
+  )
+
+  usual: List<Minute> = [0, 10, 20, 30, 40, 50]
+  expect logged(usual + later).recording().list.size == gaps + 1
+}
+
 test "samples may be out of order or repeated" {
   expect logged([20, 0, 10, 20]) == logged([0, 10, 20])
 }

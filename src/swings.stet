@@ -81,8 +81,8 @@ spec fn close_minutes(logged: Series, index: Int, table: TideTable, low_at: Int)
 // Between slower readings, a logger can pass into mild air with no change that counts as sudden.
 const longest_frequent_interval = 30
 
-// A reading's length isn't enough to go by. Where a logger slowed down partway through a file, each
-// reading still stands for just the file's usual interval.
+// A reading's length isn't enough to go by. Where a file's readings are slow and uneven, each still
+// stands for just its usual interval.
 fn is_frequent(readings: [Reading], index: Int) -> Bool {
   period = readings[index].period
   period.minutes() <= longest_frequent_interval and [index - 1, index + 1].any(i => {
