@@ -114,7 +114,7 @@ proof fn ranks_follow_heat(all: [Heat]) {
       }
     }
   } by {
-    // One of the two had less hot water, or they tie.
+    // One of the two had less hot water, or they tie. The second case is just for the reader.
     if a.water.hot_minutes < b.water.hot_minutes { less_hot_water_ranks_ahead(all, a, b) }
     if a.water.hot_minutes > b.water.hot_minutes { less_hot_water_ranks_ahead(all, b, a) }
     if a.water.hot_minutes == b.water.hot_minutes { mean_breaks_a_tie(all, a, b) }

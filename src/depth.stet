@@ -133,13 +133,10 @@ proof fn lowest_of_three_is_shown_wet(lows: [Cycle], index: Int) {
 
   height = lows[index].low_water.height
   prove lows[index..].count(low => is_quiet(low) and low.low_water.height >= height) >= 3
-  prove lows == lows[..index] + lows[index..]
 }
 
 proof fn evidence_is_in_cycles(cycles: [Cycle], lows: [Cycle], height: Metres) {
   require is_permutation(lows, cycles.filter(cycle => cycle.bears_on_staying_wet())),
     is_shown_wet(lows, height)
   claim is_shown_wet(cycles, height)
-
-  prove is_shown_wet(cycles.filter(cycle => cycle.bears_on_staying_wet()), height)
 }
