@@ -65,7 +65,9 @@ A logger's temperature jumps as it leaves the water and as it goes back in. The 
 
 **Set loggers to read every 30 minutes or faster.** A slower logger can pass into mild air with no swing, so it can't show that a plot stays wet. That takes three quiet daytime low waters, each with 11 hours of its tide logged by readings that stand for 30 minutes or less. A slower tide with no swing counts neither way, and one with a swing counts against. A plot that isn't located and lacks this evidence is `unknown`: its minutes are uncertain and it has no rank, even if it really lies deep. Files logged every 31 to 60 minutes are still accepted and can locate a plot, and once faster readings show that a plot stays wet, its slower ones are judged by that finding.
 
-A logger that's left indoors has no swings, and can pass for one under water, so remove those readings. A plot has one height, so make a new plot if its logger is moved.
+A logger in a thick housing swings more gently, so set it to every 10 minutes or faster.
+
+A logger that's left on a boat or indoors has no more swings, and from the next high water it can pass for one under water. So **remove the readings from before it was set out and after it was collected,** and do that again if a later file repeats them. A plot has one height, so make a new plot if its logger is moved.
 
 ## What's proved and what's tested
 
@@ -73,9 +75,9 @@ These are proved, for calls that finish. The proofs trust the libraries for sign
 
 | What's proved | Where the proof stops, and only tests go on |
 |-|-|
-| **Uploads.** Each time and temperature read from a file becomes a reading, and no others do. An upload is saved whole or not at all. Merging it with the saved readings fails only if they clash, and keeps every reading of both. It loses no logged minute, except the rest of a reading that the other logger cuts short | Reading the CSV, choosing the file's interval, and surviving a crash |
+| **Uploads.** Each time and temperature read from a file becomes a reading, and no others do. A file has no gap where its logger kept a steady pace. An upload is saved whole or not at all. Merging it with the saved readings fails only if they clash, and keeps every reading of both. It loses no logged minute, except the rest of a reading that the other logger cuts short | Reading the CSV, that a good file is accepted, choosing its usual interval, and surviving a crash |
 | **Saved readings.** No route changes a saved reading's temperature, and no two of a plot's readings share a minute. Removing a stretch leaves the other readings as they were | That the route passes on the stretch that was asked for, and saves what's left |
-| **Verdicts.** A reading is uncertain if the plot's depth is unknown, or the tide table leaves out any minute of it. Otherwise it's submerged or exposed exactly when the tide was wholly on that side of the plot, and the swings on that tide, or the lack of them, don't contradict it | The tide's height between turns, finding the swings and the quiet tides, and the plot's depth. So **whether a verdict is true is only tested** |
+| **Verdicts.** A reading is uncertain if the plot's depth is unknown, or the tide table leaves out any minute of it. Otherwise it's submerged or exposed exactly when the tide was wholly on that side of the plot, and the swings on that tide, or the lack of them, don't contradict it. No plot is located above the mean sea level that's worked out from the table | The tide's height between turns, its mean level, finding the swings and the quiet tides, and the plot's depth. So **whether a verdict is true is only tested** |
 | **Staying wet.** It takes three tides, each with 11 hours logged by readings that stand for 30 minutes or less and have another within 30. A plot isn't said to stay wet any lower than such tides fell | That those tides were free of swings, and that enough evidence does get the finding |
 | **Water figures.** The temperature of a reading that's judged exposed or uncertain has no effect on hot-water time, or on the mean or highest water temperature | This takes the verdicts as given. A temperature can still make a swing, and so change them |
 | **Plantings.** The reply has each of the plot's plantings once. Its submerged, exposed and uncertain minutes add up to exactly those that the plot logged on its local days, and `unlogged` is the rest. Each figure is under the right name, and hours and means are rounded to the nearest hundredth | Today's date, passing on `hot_above_c`, and the order of the list |
@@ -85,8 +87,8 @@ These are proved, for calls that finish. The proofs trust the libraries for sign
 
 Checked on every change, and not proved: that a farm keeps an officer, and the quotas.
 
-Also only tested: reading a tide table, which of the saved tides it replaces, and the replies for tides, depth, drying times and single readings.
+Also only tested: that a farm's own people get an answer to a valid read, reading a tide table, which of the saved tides it replaces, and the replies for tides, depth, drying times and single readings.
 
-The verdicts were tried on a simulated shore, where at most one logged minute in a thousand was wrongly called submerged, and likewise exposed. That figure is from 32 runs of 30 days: plots at -1, 0.45, 1 and 1.8 m, logged every 1, 10, 30 or 60 minutes, in two runs of weather. Clocks were correct, loggers stayed in place and left no gaps, and the sea was at 28.5 °C. The air ran from 26.5 °C at night to as much as 40.5 °C at noon, and such hot air is the easiest to tell from water. An uncertain minute isn't counted as wrong, and every minute of the deep plot's hourly runs is uncertain.
+The verdicts were tried on a simulated shore, where at most one logged minute in a thousand was wrongly called submerged, and likewise exposed. That figure is from 32 runs of 30 days: plots at -1, 0.45, 1 and 1.8 m, logged every 1, 10, 30 or 60 minutes, in two runs of weather. Clocks were correct, loggers lagged by 4 minutes, stayed in place and left no gaps, and the sea was at 28.5 °C. The air ran from 26.5 °C at night to as much as 40.5 °C at noon, and such hot air is the easiest to tell from water. An uncertain minute isn't counted as wrong, and every minute of the deep plot's hourly runs is uncertain.
 
-The figure isn't a bound for other heights or weather, where a wider trial had up to 1.5 minutes in a thousand wrongly called exposed. With noon air of up to 31, 34 or 37 °C, the tests check only that a plot that dries isn't said to stay wet below its own height. **The verdicts haven't been tried on real loggers.**
+The figure isn't a bound for other heights, weather or loggers. A wider trial had up to 4 minutes in a thousand wrongly called exposed, and a clock that was an hour out had up to 40 wrongly called submerged. A logger that lagged by 30 minutes, and read every 15 to 30, could miss its dryings altogether. With noon air of up to 31, 34 or 37 °C, and a lag of 4 or 15 minutes, the tests check only that a plot that dries isn't said to stay wet below its own height. **The verdicts haven't been tried on real loggers.**
