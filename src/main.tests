@@ -566,6 +566,70 @@ test "each plot keeps its own rank, in whatever order they're chosen" with scena
   })
 }
 
+// A file with a reading every 10 minutes, for this many days from the start of March.
+fn ten_minute_log(days: Int, temperature_at: fn(Int) -> Celsius) -> Text {
+  log_at(List.filled_by(days * 144, i => i * 10), temperature_at)
+}
+
+// Four days at `usual`, but for `count` readings of `hot` from noon on the 4th.
+fn hot_spell_log(usual: Celsius, hot: Celsius, count: Int) -> Text {
+  noon = 3 * shore.day + 720
+  ten_minute_log(4, minute => if noon <= minute < noon + 10 * count { hot } else { usual })
+}
+
+// Each plot's rank and name, its minutes of hot water and of uncertain heat, and its mean.
+fn standings_to_the_4th(reader: TestClient, farm: Str) -> List<Text> {
+  reply = json.parse(reader.get("{farm}/comparison?from=2026-03-01&to=2026-03-04").body)
+  reply.at("plots").items().map(plot => {
+    heat = plot.at("heat")
+    [hot, doubtful, uncertain] = ["hot_water", "uncertain_and_hot", "uncertain"].map(
+      kind => heat.at(kind).at("minutes").int()
+    ) else panic("there are three")
+    figures = "{hot} hot, {doubtful} of {uncertain} uncertain, {heat.at("mean_water_c").json()}"
+    "{plot.at("rank").json()} {plot.at("name").text()}: {figures}"
+  })
+}
+
+test "two uncertain hours at 33 °C rank behind ten minutes of hot water" with scenarios {
+  with_server(() => {
+    asha = sign_up("asha")
+    farm = farm_with_noon_lows(asha)
+    for _ in 0..2 {
+      _ = planted_plot(asha, farm, "Pool", 4, [hot_spell_log(29.8, 33.0, 12)])
+    }
+
+    _ = planted_plot(asha, farm, "Channel", 4, [hot_spell_log(29.5, 30.1, 1)])
+    expect standings_to_the_4th(asha, farm) == [
+      "1 Channel: 10 hot, 0 of 0 uncertain, 29.50",
+      "2 Pool: 0 hot, 120 of 720 uncertain, 29.80",
+      "2 Pool: 0 hot, 120 of 720 uncertain, 29.80",
+    ]
+  })
+}
+
+test "of two plots that may have been hot for as long, less hot water is ahead" with scenarios {
+  (count, first, second) = each(
+    (
+      11,
+      "1 Channel: 110 hot, 0 of 0 uncertain, 29.51",
+      "2 Pool: 0 hot, 120 of 720 uncertain, 29.80",
+    ),
+    (
+      12,
+      "1 Pool: 0 hot, 120 of 720 uncertain, 29.80",
+      "2 Channel: 120 hot, 0 of 0 uncertain, 29.51",
+    ),
+  )
+
+  with_server(() => {
+    asha = sign_up("asha")
+    farm = farm_with_noon_lows(asha)
+    _ = planted_plot(asha, farm, "Pool", 4, [hot_spell_log(29.8, 33.0, 12)])
+    _ = planted_plot(asha, farm, "Channel", 4, [hot_spell_log(29.5, 30.1, count)])
+    expect standings_to_the_4th(asha, farm) == [first, second]
+  })
+}
+
 test "another farm's officer can't read this one's tides, or compare its plots" with scenarios {
   with_server(() => {
     (asha, juma) = (sign_up("asha"), sign_up("juma"))
