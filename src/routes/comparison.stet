@@ -129,6 +129,16 @@ fn ComparisonReply.of(
     == count_minutes(window.start, window.end, minute => every plot in plots { plot.logs(minute) })
   claim every standing in result.plots { standing.heat.logged_minutes() == result.shared_minutes }
 
+  // Doubt can't hide heat: no plot is ahead of one that may have been in hot water for less time.
+  claim every a in result.plots {
+    every b in result.plots {
+      if a.rank is some(a_rank) and b.rank is some(b_rank) and a_rank <= b_rank {
+        a.heat.hot_water.minutes + a.heat.uncertain_and_hot.minutes
+          <= b.heat.hot_water.minutes + b.heat.uncertain_and_hot.minutes
+      }
+    }
+  }
+
   // The ranks agree with the figures that are shown beside them, and the coolest plots come first.
   claim every a in result.plots {
     every b in result.plots {
