@@ -2,8 +2,6 @@
 
 ## Open questions
 - **How hot is "hot water"?** The spec gives no figure. It's water above 30 °C, and a reader can ask for another limit.
-- **What does "coolest" mean?** Here it's the fewest minutes of hot water, and then the lowest mean water temperature. Hours in the air are shown beside the rank and don't affect it, so a plot that dries at noon can rank well.
-- **Should a plot be ranked if its uncertain heat could change the order?** It is, up to a third uncertain. So a warm pool whose hottest tides ended in a swing ranked first, with 460 minutes `uncertain_and_hot`, ahead of a plot with 10 minutes of hot water. The alternative is to withhold such a rank, or share it.
 - **How far should doubt about a lifted logger reach?** Just through the tide on which it swung. One that was collected 40 minutes before a high water gave 80 minutes of "water" at 39 °C after it, and a ride out to the plot does the same. The alternative is to doubt everything between a swing in deep water and the next one, or the file's end, which could cost weeks for one cold shower.
 - **Should removed readings stay removed?** They come back if a file that has them is uploaded again, so a logger's next full download restores a boat ride that was cut out. Remembering the cut would need a way to undo it.
 - **Is every 30 minutes fast enough for a logger in a thick housing?** Rule 7 takes it to be. With a simulated lag of 30 minutes, 18 of 30 plots that dry were said to stay wet when logged half-hourly, and none when logged every 10 minutes. The alternative is a limit of 10.
@@ -24,6 +22,7 @@
 5. An upload is saved whole or not at all, and never changes a temperature that's already saved.
 6. Only a farm's own people see it, and only its officers change it.
 7. No plot is said to stay wet on the word of readings more than 30 minutes apart.
+8. A plot never ranks ahead of a ranked plot that had fewer minutes of `hot_water` plus `uncertain_and_hot`.
 
 ## Other rules
 - A reading stands for the time until the next wherever the logger kept a steady pace: three steps in a row, of an hour at most and within a minute of each other. Elsewhere it stands for no more than its file's median interval, and the rest of the gap is unlogged. One that's in several files takes the longest length. Seconds are dropped.
@@ -35,7 +34,7 @@
 - A plot whose inferred height is above mean sea level is `unknown` and wholly uncertain, since its clock is probably wrong.
 - A low water counts as quiet only if it's between 09:00 and 17:00, and 11 hours of its tide were logged with no swing.
 - Verdicts come from all of a plot's readings each time, so a later upload can change earlier figures.
-- A plot has no rank if over a third of the shared time is uncertain, or none is submerged. Ties share a rank.
+- A plot has no rank if over a third of the shared time is uncertain, or none is submerged.
 - A planting includes its first and last days, and runs through today until it's harvested. Plantings may overlap, and each is counted by itself.
 - Account names can't have an @. An officer adds people without asking them, and neither accounts nor farms can be deleted.
 - Quotas: 8 MiB a file; 200 bytes for the name of a farm, plot or planting; 20 farms a founder; 1,000 people, 500 plots and 10,000,000 readings a farm; 600,000 readings and 200 plantings a plot.

@@ -57,7 +57,9 @@ Anyone may join and found a farm, and is then its officer. A farm's growers can 
 
 `from` and `to` are dates, and both days are included. Dates and times, such as `2026-03-01T06:10`, are East Africa Time, unless a time is in RFC 3339 form with its own offset. Plantings and comparisons take `hot_above_c`, which is 30 by default.
 
-In a report, `submerged`, `exposed`, `uncertain` and `unlogged` add up to the whole period. `hot_water` is part of `submerged`. `uncertain_and_hot` is part of `uncertain`, and is how much hot water may have gone uncounted, so check it before you trust a close ranking.
+In a report, `submerged`, `exposed`, `uncertain` and `unlogged` add up to the whole period. `hot_water` is part of `submerged`. `uncertain_and_hot` is part of `uncertain`, and is how much hot water may have gone uncounted.
+
+A comparison ranks plots by the fewest minutes that may have been hot water: `hot_water` plus `uncertain_and_hot`, over the time that they share. A tie goes to less `hot_water`, and then to the lower `mean_water_c`. Plots that are equal on all three share a rank. **This can be hard on a plot whose uncertain heat was really air.** Hours that were judged `exposed` don't count against a plot.
 
 ## How it decides
 
@@ -81,7 +83,7 @@ These are proved, for calls that finish. The proofs trust the libraries for sign
 | **Staying wet.** It takes three tides, each with 11 hours logged by readings that stand for 30 minutes or less and have another within 30. A plot isn't said to stay wet any lower than such tides fell | That those tides were free of swings, and that enough evidence does get the finding |
 | **Water figures.** The temperature of a reading that's judged exposed or uncertain has no effect on hot-water time, or on the mean or highest water temperature | This takes the verdicts as given. A temperature can still make a swing, and so change them |
 | **Plantings.** The reply has each of the plot's plantings once. Its submerged, exposed and uncertain minutes add up to exactly those that the plot logged on its local days, and `unlogged` is the rest. Each figure is under the right name, and hours and means are rounded to the nearest hundredth | Today's date, passing on `hot_above_c`, and the order of the list |
-| **Comparisons.** The reply has each chosen plot once, with its own name, figures and rank, and the coolest first. Each is counted on exactly those minutes of the period that all of them logged. Less hot water ranks ahead, then a lower mean, and equal plots share a rank. A plot has no rank exactly when it's over a third uncertain, or was never submerged | Passing on the dates and `hot_above_c`, and the fields `recorded_minutes` and `shared_periods` |
+| **Comparisons.** The reply has each chosen plot once, with its own name, figures and rank, and the coolest first. Each is counted on exactly those minutes of the period that all of them logged. Less `hot_water` plus `uncertain_and_hot` always ranks ahead, then less `hot_water`, then a lower mean, and equal plots share a rank. A plot has no rank exactly when it's over a third uncertain, or was never submerged | Passing on the dates and `hot_above_c`, and the fields `recorded_minutes` and `shared_periods` |
 | **Changes.** No route lets anyone but an officer change a farm, saves a row as another farm's, or removes a plot without its readings and plantings | That an officer's valid request is accepted |
 | **Privacy.** A farm's saved name, tides, plots, readings and plantings can only be opened for someone with a role on it. Anyone else who's signed in gets the same 404 from a well-formed read of it or its people, whatever is saved | That `GET /farms` and a refused write give nothing away. Nothing checks how long a reply takes |
 

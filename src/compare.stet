@@ -75,29 +75,43 @@ fn rank_among(own: Heat, all: [Heat]) -> Int? {
   1 + all.count(other => can_be_ranked(other) and is_cooler(other, own))
 }
 
-// `a` can be ranked, and had less hot water than `b`, or as much and a lower mean temperature.
+// `a` can be ranked, and may have been hot for less time than `b`. A tie goes to less hot water,
+// and then to the lower mean temperature.
 pub spec fn is_ahead(a: Heat, b: Heat) -> Bool {
+  wins_tie = a.water.hot_minutes < b.water.hot_minutes
+    or (a.water.hot_minutes == b.water.hot_minutes
+      and a.mean_water() is some(a_mean)
+      and b.mean_water() is some(b_mean)
+      and a_mean < b_mean)
   a.submerged > 0
     and 2 * a.uncertain <= a.submerged + a.exposed
-    and (a.water.hot_minutes < b.water.hot_minutes
-      or (a.water.hot_minutes == b.water.hot_minutes
-        and a.mean_water() is some(a_mean)
-        and b.mean_water() is some(b_mean)
-        and a_mean < b_mean))
+    and (maybe_hot(a) < maybe_hot(b) or (maybe_hot(a) == maybe_hot(b) and wins_tie))
 }
 
-// A plot that had less hot water than another always ranks ahead of it.
-pub proof fn less_hot_water_ranks_ahead(all: [Heat], a: Heat, b: Heat) {
-  require all.has(a), a.water.hot_minutes < b.water.hot_minutes
+// The minutes that may have been hot water.
+spec fn maybe_hot(plot: Heat) -> Int { plot.water.hot_minutes + plot.uncertain_and_hot }
+
+// A plot that may have been hot for less time than another always ranks ahead of it.
+pub proof fn less_possible_heat_ranks_ahead(all: [Heat], a: Heat, b: Heat) {
+  require all.has(a), maybe_hot(a) < maybe_hot(b)
   claim if rank_among(a, all) is some(a_rank) and rank_among(b, all) is some(b_rank) {
     a_rank < b_rank
   }
 }
 
-// Of two plots with as much hot water, the one whose water was cooler on average is ahead. They
+// Of two plots that may have been hot for as long, the one with less hot water is ahead.
+pub proof fn hot_water_breaks_a_tie(all: [Heat], a: Heat, b: Heat) {
+  require all.has(a), maybe_hot(a) == maybe_hot(b), a.water.hot_minutes < b.water.hot_minutes
+  claim if rank_among(a, all) is some(a_rank) and rank_among(b, all) is some(b_rank) {
+    a_rank < b_rank
+  }
+}
+
+// Of two plots that are equal on both, the one whose water was cooler on average is ahead. They
 // share a rank only if their means are the same too.
 pub proof fn mean_breaks_a_tie(all: [Heat], a: Heat, b: Heat) {
-  require all.has(a), all.has(b), a.water.hot_minutes == b.water.hot_minutes
+  require all.has(a), all.has(b)
+  require maybe_hot(a) == maybe_hot(b), a.water.hot_minutes == b.water.hot_minutes
   claim if rank_among(a, all) is some(a_rank) and rank_among(b, all) is some(b_rank) {
     a.mean_water() is some(a_mean)
       and b.mean_water() is some(b_mean)
@@ -114,17 +128,29 @@ proof fn ranks_follow_heat(all: [Heat]) {
       }
     }
   } by {
-    // One of the two had less hot water, or they tie. The second case is just for the reader.
-    if a.water.hot_minutes < b.water.hot_minutes { less_hot_water_ranks_ahead(all, a, b) }
-    if a.water.hot_minutes > b.water.hot_minutes { less_hot_water_ranks_ahead(all, b, a) }
-    if a.water.hot_minutes == b.water.hot_minutes { mean_breaks_a_tie(all, a, b) }
+    // Each of the three figures decides in turn.
+    if maybe_hot(a) < maybe_hot(b) {
+      less_possible_heat_ranks_ahead(all, a, b)
+    } else if maybe_hot(a) > maybe_hot(b) {
+      less_possible_heat_ranks_ahead(all, b, a)
+    } else if a.water.hot_minutes < b.water.hot_minutes {
+      hot_water_breaks_a_tie(all, a, b)
+    } else if a.water.hot_minutes > b.water.hot_minutes {
+      hot_water_breaks_a_tie(all, b, a)
+    } else {
+      mean_breaks_a_tie(all, a, b)
+    }
   }
 }
 
-// Uncertain time adds no hot water, so a plot with too much of it would seem cool.
+// With more uncertain time than this, a rank would be a guess.
 fn can_be_ranked(plot: Heat) -> Bool { plot.submerged > 0 and 3 * plot.uncertain <= plot.logged() }
 
 fn is_cooler(a: Heat, b: Heat) -> Bool {
+  // Uncertain heat counts, since the hottest water is the likeliest to be in doubt.
+  a_at_worst = a.water.hot_minutes + a.uncertain_and_hot
+  b_at_worst = b.water.hot_minutes + b.uncertain_and_hot
+  if a_at_worst != b_at_worst { return a_at_worst < b_at_worst }
   if a.water.hot_minutes != b.water.hot_minutes { return a.water.hot_minutes < b.water.hot_minutes }
   a.mean_water() is some(a_mean) and b.mean_water() is some(b_mean) and a_mean < b_mean
 }

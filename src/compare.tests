@@ -44,6 +44,19 @@ test "plots are ranked by hot water, then by mean temperature, and ties share a 
   expect all.map(own => rank_among(own, all)) == [some(4), some(2), some(1), some(2)]
 }
 
+test "uncertain heat counts with hot water, and other uncertain time doesn't" {
+  all = [
+    Heat { ..endured(0, 27.0, uncertain: 90), uncertain_and_hot: 21 },
+    endured(20, 27.0),
+    Heat { ..endured(5, 29.0, uncertain: 90), uncertain_and_hot: 15 },
+    Heat { ..endured(5, 29.0, uncertain: 15), uncertain_and_hot: 15 },
+    Heat { ..endured(5, 28.0, uncertain: 90), uncertain_and_hot: 15 },
+    endured(19, 29.5, uncertain: 100),
+  ]
+  expect all.map(own => rank_among(own, all))
+    == [some(6), some(5), some(3), some(3), some(2), some(1)]
+}
+
 test "a plot that's over a third uncertain, or never under water, has no rank and displaces none" {
   all = [endured(0, 27.0, uncertain: 101), Heat { exposed: 300 }, endured(50, 30.0, uncertain: 100)]
   expect all.map(own => rank_among(own, all)) == [none, none, some(1)]

@@ -133,8 +133,7 @@ fn ComparisonReply.of(
   claim every a in result.plots {
     every b in result.plots {
       if a.rank is some(a_rank) and b.rank is some(b_rank) and a_rank <= b_rank {
-        a.heat.hot_water.minutes + a.heat.uncertain_and_hot.minutes
-          <= b.heat.hot_water.minutes + b.heat.uncertain_and_hot.minutes
+        maybe_hot(a.heat) <= maybe_hot(b.heat)
       }
     }
   }
@@ -191,7 +190,12 @@ fn ComparisonReply.of(
   }
 }
 
+spec fn maybe_hot(shown: HeatReply) -> Int {
+  shown.hot_water.minutes + shown.uncertain_and_hot.minutes
+}
+
 spec fn looks_cooler(a: HeatReply, b: HeatReply) -> Bool {
+  if maybe_hot(a) != maybe_hot(b) { return maybe_hot(a) < maybe_hot(b) }
   if a.hot_water.minutes != b.hot_water.minutes { return a.hot_water.minutes < b.hot_water.minutes }
   a.mean_water_c is some(a_mean) and b.mean_water_c is some(b_mean) and a_mean < b_mean
 }
