@@ -630,6 +630,24 @@ test "of two plots that may have been hot for as long, less hot water is ahead" 
   })
 }
 
+// The query for a stretch of 1 March, between two times such as "02:00".
+fn on_the_1st(from: Str, until: Str) -> Text { "from=2026-03-01T{from}&until=2026-03-01T{until}" }
+
+test "a logger's next full download doesn't put back what was removed" with scenarios {
+  with_server(() => {
+    asha = sign_up("asha")
+    plot = planted_plot(asha, farm_with_noon_lows(asha), "Deep", 5, [march_log(1, 4, 10)])
+    expect asha.delete("{plot}/readings?{on_the_1st("00:00", "02:00")}").int_at("removed") == 12
+
+    kill()
+    start([])
+    five_days = march_log(1, 5, 10)
+    expect asha.post("{plot}/readings", five_days, :text).body
+      == `{"added":144,"already_saved":564,"left_out":12}`
+    expect asha.get("{plot}/plantings").int_at("plantings.0.heat.unlogged.minutes") == 120
+  })
+}
+
 test "another farm's officer can't read this one's tides, or compare its plots" with scenarios {
   with_server(() => {
     (asha, juma) = (sign_up("asha"), sign_up("juma"))
