@@ -648,6 +648,51 @@ test "a logger's next full download doesn't put back what was removed" with scen
   })
 }
 
+type HalfHour = Int where 0 <= it < 30
+
+// What can happen to the first hour of 2 March. Two numbers give a start and a length.
+type Step = upload(HalfHour, HalfHour) | remove(HalfHour, HalfHour) | restart
+type Steps = List<Step> where it.size <= 12
+
+// The query for the minutes of that hour from `first` through `last`.
+fn in_first_hour(first: Int, last: Int) -> Text {
+  "from=2026-03-02T00:{first.zero_pad(2)}&until=2026-03-02T00:{(last + 1).zero_pad(2)}"
+}
+
+test "a plot holds just what was uploaded and not removed, in any order" (steps: Steps)
+    with scenarios {
+  with_server(() => {
+    asha = sign_up("asha")
+    plot = new_plot(asha)
+    var held = Set<Int>(), removed = Set<Int>()
+    for step in steps {
+      match step {
+        :upload(first, length) => {
+          minutes = List.filled_by(2 + length / 5, i => 5 * (first / 5 + i))
+          reply = asha.post("{plot}/readings", short_log(minutes), :text)
+          new = minutes.filter(minute => not held.has(minute) and not removed.has(minute))
+          expect reply.int_at("added") == new.size
+          expect reply.int_at("already_saved") == minutes.count(minute => held.has(minute))
+          held.extend(new)
+        }
+        :remove(first, length) => {
+          reply = asha.delete("{plot}/readings?{in_first_hour(first, first + length)}")
+          for minute in first..=first + length { removed.add(minute) }
+          expect reply.int_at("removed") == held.intersection(removed).size
+          held = held.difference(removed)
+        }
+        :restart => {
+          kill()
+          start([])
+        }
+      }
+
+      expect saved_readings(asha, "{plot}/readings")
+        == held.keys().sorted().map(minute => "00:{minute.zero_pad(2)} 28")
+    }
+  })
+}
+
 test "another farm's officer can't read this one's tides, or compare its plots" with scenarios {
   with_server(() => {
     (asha, juma) = (sign_up("asha"), sign_up("juma"))
