@@ -16,11 +16,17 @@ pub fn Period.overlap(self, other: Period) -> Period? {
   if start < end { Period { start, end } } else { none }
 }
 
-// A set of minutes, kept as periods that are in order and don't overlap.
+fn Period.part_before(self, minute: Minute) -> Period? {
+  if @start < minute { Period { start: @start, end: min(@end, minute) } } else { none }
+}
+
+fn Period.part_from(self, minute: Minute) -> Period? {
+  if minute < @end { Period { start: max(@start, minute), end: @end } } else { none }
+}
+
+// A set of minutes, kept as periods that are in order, and don't overlap or touch.
 pub type Periods { pub readonly list: List<Period> }
-  claim every j in 0..@list.size {
-    every i in 0..j { @list[i].end <= @list[j].start }
-  }
+  claim every i in 1..@list.size { @list[i - 1].end < @list[i].start }
 
 pub spec fn Periods.has(self, minute: Int) -> Bool {
   any period in @list { period.start <= minute < period.end }
@@ -42,6 +48,55 @@ pub fn Periods.append(edit self, period: Period) {
   } else {
     @list.push(period)
   }
+}
+
+pub fn Periods.including(self, added: Period) -> Periods {
+  claim every minute: Int {
+    result.has(minute) == (@has(minute) or added.start <= minute < added.end)
+  }
+
+  var all = Periods.empty()
+  for done, own in @list {
+    invariant every minute: Int {
+      all.has(minute) == (minute < added.start and @has_in_first(done, minute))
+    }
+
+    all.append(own.part_before(added.start) else continue)
+  }
+
+  all.append(added)
+  for done, own in @list {
+    invariant every minute: Int {
+      all.has(minute)
+        == if minute < added.start {
+          @has(minute)
+        } else {
+          minute < added.end or @has_in_first(done, minute)
+        }
+    }
+
+    all.append(own.part_from(added.end) else continue)
+  }
+
+  all
+}
+
+spec fn Periods.has_in_first(self, count: Int, minute: Int) -> Bool {
+  any i, period in @list { i < count and period.start <= minute < period.end }
+}
+
+pub fn Periods.without(self, cut: Period) -> Periods {
+  claim every minute: Int {
+    result.has(minute) == (@has(minute) and not (cut.start <= minute < cut.end))
+  }
+
+  var rest = Periods.empty()
+  for own in @list {
+    if own.part_before(cut.start) is some(part) { rest.append(part) }
+    if own.part_from(cut.end) is some(part) { rest.append(part) }
+  }
+
+  rest
 }
 
 pub fn Periods.minutes(self) -> Int { @list.sum(period => period.minutes()) }

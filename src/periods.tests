@@ -17,3 +17,13 @@ test "sets of minutes agree with a flag for each minute" (flags: List<(Bool, Boo
     expect shared.minutes_in(period) == both[start..].first_items(5).count(is_set => is_set)
   }
 }
+
+test "an added period joins those that it touches, and a cut can split one" {
+  flags = [false, true, true, true, false, true, false, false, true, false]
+  start = each(0..flags.size)
+  period = Period { start, end: each(start + 1..=flags.size) }
+  expect flagged(flags).including(period)
+    == flagged(List.filled_by(flags.size, i => flags[i] or period.has(i)))
+  expect flagged(flags).without(period)
+    == flagged(List.filled_by(flags.size, i => flags[i] and not period.has(i)))
+}
