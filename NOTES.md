@@ -3,7 +3,6 @@
 ## Open questions
 - **How hot is "hot water"?** The spec gives no figure. It's water above 30 °C, and a reader can ask for another limit.
 - **How far should doubt about a lifted logger reach?** Just through the tide on which it swung. One that was collected 40 minutes before a high water gave 80 minutes of "water" at 39 °C after it, and a ride out to the plot does the same. The alternative is to doubt everything between a swing in deep water and the next one, or the file's end, which could cost weeks for one cold shower.
-- **Should removed readings stay removed?** They come back if a file that has them is uploaded again, so a logger's next full download restores a boat ride that was cut out. Remembering the cut would need a way to undo it.
 - **Is every 30 minutes fast enough for a logger in a thick housing?** Rule 7 takes it to be. With a simulated lag of 30 minutes, 18 of 30 plots that dry were said to stay wet when logged half-hourly, and none when logged every 10 minutes. The alternative is a limit of 10.
 - **Must a quiet tide have been logged at low water itself?** It needn't, so a plot can be said to stay wet a few centimetres lower than its logger saw, or further if the tides are long. The alternative is to require those minutes among the 11 hours.
 - **Should a plot near mean sea level be believed?** It is, up to that level. But a clock that's six hours out mirrors a plot about it, so one that really lies within 5 cm of it, or higher, can still have its air and water swapped. The alternative is to disbelieve any plot whose band reaches it.
@@ -19,15 +18,17 @@
 2. A reading judged to be in air never enters a water temperature figure. Nor does an uncertain one.
 3. Plots are ranked only over periods when all the compared loggers were recording.
 4. The service doesn't guess. Where it doesn't know the tide or the plot's depth, the time is uncertain, and a plot that's largely uncertain gets no rank.
-5. An upload is saved whole or not at all, and never changes a temperature that's already saved.
+5. An upload is saved whole or not at all, but for the readings that rule 9 leaves out. It never changes a temperature that's already saved.
 6. Only a farm's own people see it, and only its officers change it.
 7. No plot is said to stay wet on the word of readings more than 30 minutes apart.
 8. A plot never ranks ahead of a ranked plot that had fewer minutes of `hot_water` plus `uncertain_and_hot`.
+9. No plot holds a reading that was taken in one of its remembered stretches, whatever the order of uploads, removals and restarts.
 
 ## Other rules
 - A reading stands for the time until the next wherever the logger kept a steady pace: three steps in a row, of an hour at most and within a minute of each other. Elsewhere it stands for no more than its file's median interval, and the rest of the gap is unlogged. One that's in several files takes the longest length. Seconds are dropped.
 - A file gets 400 if it has only one reading, two temperatures for one minute, a blank temperature or one outside 0 to 80 °C, a year outside 2000 to 2099, or a reading more than an hour in the future.
 - A file gets 409 if it contradicts a saved reading, or interleaves with a saved run. A swapped logger may start inside the old one's last interval, and cuts it short.
+- A reading that's left out of an upload can still get its file a 400, and still sets the other readings' lengths, but can't cause a 409. One that was taken just before a removed stretch keeps its whole length.
 - High and low waters must alternate, at least 3 hours apart, so a table of hourly heights is refused. Across more than 9 hours the tide is unknown. A new table replaces the saved tides that it covers or comes within 3 hours of.
 - A swing is at least 1 °C, and at least 2.4 °C an hour, between any two readings 10 to 70 minutes apart. One that crosses a high water counts on both tides.
 - A plot is located only if most swings agree within 25 cm, two of them on the ebb and two on the flood, and it had swings on at least half of the daytime low waters that should have dried it.

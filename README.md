@@ -44,12 +44,12 @@ Anyone may join and found a farm, and is then its officer. A farm's growers can 
 | `GET`, `POST /people`; `DELETE /people/:id` | Gives the account with that `name` the `role` of `grower` or `officer`, or takes it away |
 | `POST /tides` | Takes a CSV of high and low waters, with the columns `time` and `height_m` |
 | `GET /tides?from=&to=`; `DELETE /tides` | Shows the tide table, or clears all of it |
-| `GET`, `POST /plots`; `DELETE /plots/:plot` | A plot has a `name`. Its readings and plantings are deleted with it |
+| `GET`, `POST /plots`; `DELETE /plots/:plot` | A plot has a `name`. Its readings, remembered stretches and plantings are deleted with it |
 | `GET /comparison?from=&to=` | Ranks all the plots, or those chosen by `&plot=ID&plot=ID`, over up to 366 days |
 | **Under `/farms/:farm/plots/:plot`** | |
-| `POST /readings` | Takes a CSV with the columns `time` and `temperature_c`, logged every 1 to 60 minutes, and best every 30 or faster |
+| `POST /readings` | Takes a CSV with the columns `time` and `temperature_c`, logged every 1 to 60 minutes, and best every 30 or faster. The reply's `added`, `already_saved` and `left_out` add up to the file's distinct readings |
 | `GET /readings?from=&to=` | Each reading and its verdict, for up to 31 days |
-| `DELETE /readings?from=&until=` | Removes the readings taken from one time up to another |
+| `DELETE /readings?from=&until=` | Removes the readings taken from one time up to, but not at, another. The plot remembers that stretch, even if nothing was in it, and later uploads leave it out |
 | `GET /depth` | The `finding` (`dries`, `stays_wet` or `unknown`), the height on the tide table's scale, and the depth below mean sea level |
 | `GET /drying?from=&to=` | When the plot is dry, past or future, for up to 366 days. `dry` is null unless the finding is `dries` |
 | `GET /plantings` | Each planting's hours and water temperatures |
@@ -69,7 +69,7 @@ A logger's temperature jumps as it leaves the water and as it goes back in. The 
 
 A logger in a thick housing swings more gently, so set it to every 10 minutes or faster.
 
-A logger that's left on a boat or indoors has no more swings, and from the next high water it can pass for one under water. So **remove the readings from before it was set out and after it was collected,** and do that again if a later file repeats them. A plot has one height, so make a new plot if its logger is moved.
+A logger that's left on a boat or indoors has no more swings, and from the next high water it can pass for one under water. So **remove the readings from before it was set out and after it was collected.** They stay out, even if a later file repeats them. A plot has one height, so make a new plot if its logger is moved.
 
 ## What's proved and what's tested
 

@@ -11,7 +11,7 @@ fn compared(plots: [Series]) -> Comparison {
 
 test "a logger that missed a hot spell doesn't make its plot seem cool" {
   before_spell = Logger { height: -1.0, sea: 28.0, days: 15 }.record().series
-  in_spell = Logger { height: -1.0, sea: 32.0 }.record().series.without(days(0, 15))
+  in_spell = Logger { height: -1.0, sea: 32.0 }.record().series.without(Periods.of(days(0, 15)))
   warmer_but_stopped = Logger { height: -1.0, sea: 29.5, days: 15 }.record().series
 
   comparison = compared([before_spell.merged(in_spell), warmer_but_stopped])
@@ -23,14 +23,15 @@ test "a logger that missed a hot spell doesn't make its plot seem cool" {
 test "a gap in any one logger is left out for all, to the minute" {
   hourly = Logger { height: -1.0, interval: 60 }.record().series
   gap = Period { start: first_minute + 70, end: first_minute + 140 }
-  with_gap = Logger { height: 1.0, interval: 7 }.record().series.without(gap)
-  comparison = compared([hourly, with_gap, hourly.without(days(5, 6))])
+  with_gap = Logger { height: 1.0, interval: 7 }.record().series.without(Periods.of(gap))
+  comparison = compared([hourly, with_gap, hourly.without(Periods.of(days(5, 6)))])
   expect comparison.heats.all(plot => plot.logged() == 29 * day - 70)
 }
 
 test "loggers that never ran together aren't ranked" {
   whole = Logger { height: -1.0 }.record().series
-  comparison = compared([whole.without(days(0, 15)), whole.without(days(15, 30))])
+  comparison =
+    compared([whole.without(Periods.of(days(0, 15))), whole.without(Periods.of(days(15, 30)))])
   expect comparison.shared.list == [] and comparison.ranks.all(rank => rank is none)
 }
 

@@ -1,5 +1,5 @@
 import ./depth { Band }
-import ./periods { Minute }
+import ./periods { Minute, Periods }
 import ./series { Sample }
 import ./shore { Logger }
 import ./tides { Turn }
@@ -89,7 +89,7 @@ test "nor when Swahili time puts a high plot only just above mean sea level" {
 test "hot air isn't taken for water when a logger is moved up the shore" {
   days = each(10, 20, 27)
   before_move = Period { start: shore.first_minute, end: shore.first_minute + days * shore.day }
-  higher = Logger { height: each(1.0, 1.8) }.record().series.without(before_move)
+  higher = Logger { height: each(1.0, 1.8) }.record().series.without(Periods.of(before_move))
   expect not has_hot_air_as_water(
     Logger { height: each(-1.0, 0.6), days }.record().series.merged(higher)
   )

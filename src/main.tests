@@ -125,12 +125,12 @@ test "a clashing file saves nothing until the old readings are removed" with sce
     readings = "{new_plot(asha)}/readings"
     expect asha.post(readings, short_log([0, 10]), :text).int_at("added") == 2
     expect asha.post(readings, short_log([0, 10, 20]), :text).body
-      == `{"added":1,"already_saved":2}`
+      == `{"added":1,"already_saved":2,"left_out":0}`
     expect asha.post(readings, short_log([20, 30], 29), :text).status() == 409
 
     expect asha.delete("{readings}?from=2026-03-02T00:10&until=2026-03-02T01:00").int_at("removed")
       == 2
-    expect asha.post(readings, short_log([20, 30], 29), :text).int_at("added") == 2
+    expect asha.post(readings, short_log([20, 30], 29), :text).int_at("left_out") == 2
   })
 }
 
@@ -648,6 +648,73 @@ test "a logger's next full download doesn't put back what was removed" with scen
   })
 }
 
+const all_of_the_1st = "from=2026-03-01T00:00&until=2026-03-02T00:00"
+
+test "an empty stretch is remembered, and a file that's left out is still checked" with scenarios {
+  with_server(() => {
+    asha = sign_up("asha")
+    plots = "{create(asha, "/farms", "Paje")}/plots"
+    readings = "{create(asha, plots, "Reef")}/readings"
+    expect asha.delete("{readings}?{all_of_the_1st}").int_at("removed") == 0
+    reply = asha.post(readings, march_log(1, 1, 10), :text)
+    expect reply.status() == 200 and reply.body == `{"added":0,"already_saved":0,"left_out":144}`
+    too_hot = ten_minute_log(1, minute => if minute == 720 { 81.0 } else { 28.5 })
+    expect asha.post(readings, too_hot, :text).status() == 400
+
+    neighbour = create(asha, plots, "Flat")
+    expect asha.post("{neighbour}/readings", march_log(1, 1, 10), :text).int_at("added") == 144
+  })
+}
+
+test "a reading takes its length from the whole file, and a repeat counts once" with scenarios {
+  with_server(() => {
+    asha = sign_up("asha")
+    readings = "{new_plot(asha)}/readings"
+    _ = asha.delete("{readings}?{in_first_hour(5, 49)}")
+    expect asha.post(readings, short_log([0, 10, 10, 20, 30, 40, 50]), :text).body
+      == `{"added":2,"already_saved":0,"left_out":4}`
+    saved = asha.get("{readings}?{march}")
+    for i in 0..2 { expect saved.int_at("readings.{i}.minutes") == 10 }
+  })
+}
+
+test "a reading that's left out can't cause a clash" with scenarios {
+  // One falls inside the saved run, or makes a run that the saved one falls inside.
+  (minutes, removed): (List<Int>, Int) = each(([12, 42], 12), ([0, 30], 30))
+  with_server(() => {
+    asha = sign_up("asha")
+    readings = "{new_plot(asha)}/readings"
+    _ = asha.post(readings, short_log([10, 15]), :text)
+    expect asha.post(readings, short_log(minutes, 29), :text).status() == 409
+    expect asha.delete("{readings}?{in_first_hour(removed, removed)}").int_at("removed") == 0
+    expect asha.post(readings, short_log(minutes, 29), :text).body
+      == `{"added":1,"already_saved":0,"left_out":1}`
+  })
+}
+
+test "a removal holds whether it lands before, between or after uploads" with scenarios {
+  with_server(() => {
+    asha = sign_up("asha")
+    readings = "{new_plot(asha)}/readings"
+    files = [short_log([0, 10, 20]), short_log([10, 20, 30])]
+    removal = "{readings}?{in_first_hour(10, 20)}"
+    replies = simulate(() => tasks.map_index(3, i => {
+      if files.get(i) is some(file) {
+        asha.post(readings, file, :text)
+      } else {
+        asha.delete(removal)
+      }
+    }))
+
+    if replies[2].end is not :status(200) { expect asha.delete(removal).status() == 200 }
+    for file in files {
+      expect asha.post(readings, file, :text).int_at("left_out") == 2
+    }
+
+    expect saved_readings(asha, readings) == ["00:00 28", "00:30 28"]
+  })
+}
+
 type HalfHour = Int where 0 <= it < 30
 
 // What can happen to the first hour of 2 March. Two numbers give a start and a length.
@@ -673,6 +740,7 @@ test "a plot holds just what was uploaded and not removed, in any order" (steps:
           new = minutes.filter(minute => not held.has(minute) and not removed.has(minute))
           expect reply.int_at("added") == new.size
           expect reply.int_at("already_saved") == minutes.count(minute => held.has(minute))
+          expect reply.int_at("left_out") == minutes.count(minute => removed.has(minute))
           held.extend(new)
         }
         :remove(first, length) => {

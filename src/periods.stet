@@ -1,4 +1,5 @@
 // Stretches of time, in whole minutes.
+import server/store
 
 // Minutes since the start of 1970, in UTC.
 pub type Minute = Int
@@ -28,8 +29,16 @@ fn Period.part_from(self, minute: Minute) -> Period? {
 pub type Periods { pub readonly list: List<Period> }
   claim every i in 1..@list.size { @list[i - 1].end < @list[i].start }
 
+pub Periods is store.Row, Equal
+
 pub spec fn Periods.has(self, minute: Int) -> Bool {
   any period in @list { period.start <= minute < period.end }
+}
+
+pub fn Periods.contains(self, minute: Minute) -> Bool {
+  claim result == @has(minute)
+
+  @list.get(@list.partition_point(own => own.end <= minute)) is some(next) and next.has(minute)
 }
 
 pub fn Periods.empty() -> Periods { Periods { list: [] } }

@@ -275,20 +275,18 @@ fn after_first(readings: [Reading], edit reserved_until: Minute) -> [Reading] {
   readings[1..]
 }
 
-// Leaves out the readings that were taken during `period`.
-pub fn Series.without(self, period: Period) -> Series {
+// Leaves out the readings that were taken in these minutes.
+pub fn Series.without(self, removed: Periods) -> Series {
   claim result.agrees_with(self)
-  claim result.readings
-    == @readings.filter(reading => not (period.start <= reading.period.start < period.end))
+  claim result.readings == @readings.filter(reading => not removed.has(reading.period.start))
 
   var rest = Series.empty()
   for done, reading in @readings {
-    invariant rest.readings
-      == @readings[..done].filter(own => not (period.start <= own.period.start < period.end))
+    invariant rest.readings == @readings[..done].filter(own => not removed.has(own.period.start))
     invariant rest.readings.is_empty()
       or rest.readings[rest.readings.size - 1].period.end <= @readings[done - 1].period.end
 
-    if not period.has(reading.period.start) { rest.append(reading) }
+    if not removed.contains(reading.period.start) { rest.append(reading) }
   }
 
   rest

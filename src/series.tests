@@ -69,7 +69,7 @@ test "a download logs all of its minutes, though an earlier one had a shorter in
 
 test "a reading that a mistaken file cut short is whole again after the next download" {
   mistaken = logged([0, 10]).merged(logged([13, 18], 29.0))
-  corrected = mistaken.without(Period { start: 13, end: 23 })
+  corrected = mistaken.without(Periods.of(Period { start: 13, end: 23 }))
   expect corrected.merged(logged([0, 10, 20])).spans() == "0-10 10-20 20-30"
 }
 
@@ -89,7 +89,8 @@ test "another logger's file for the same time is refused" {
 }
 
 test "readings are removed by the time when they were taken" {
-  expect logged([0, 10, 20, 30]).without(Period { start: 5, end: 30 }).spans() == "0-10 30-40"
+  expect logged([0, 10, 20, 30]).without(Periods.of(Period { start: 5, end: 30 })).spans()
+    == "0-10 30-40"
 }
 
 type Start = Int where 0 <= it <= 200

@@ -5,6 +5,7 @@ import server/private_rows { Private }
 import server/saved_state { Tx }
 import server/store
 import ./access
+import ./periods { Periods }
 import ./series { Series }
 import ./tides { TideTable }
 
@@ -56,6 +57,8 @@ pub type State {
   pub plots: store.Table<(Text, Text), Private<Plot>> = store.Table(),
   pub series: store.Table<(Text, Text), Private<Series>, store.InMemory, SeriesIndexes> =
     store.Table(),
+  // The stretches that uploads leave out. A plot has no row here until it needs one.
+  pub removals: store.Table<(Text, Text), Private<Periods>> = store.Table(),
   // By farm, plot and planting.
   pub plantings: store.Table<(Text, Text, Text), Private<Planting>> = store.Table(),
 }
@@ -65,6 +68,10 @@ pub State is store.Tables
 pub const database = saved_state.Database<State>.new()
 
 pub fn State.role(self, farm: Str, member: Str) -> Role? { @roles.get((farm, member)) }
+
+pub spec fn State.removed_from(self, plot: (Text, Text)) -> Periods {
+  access.contents(@removals.row(plot)) else Periods.empty()
+}
 
 // Anyone may found a farm, and from then on only its officers may change it.
 fn State.may_change(self, farm: Str, member: Str) -> Bool {
@@ -90,7 +97,7 @@ pub State is saved_state.Stored {
 
   fn rules(before: State, after: State, edit tx: Tx) {
     // A new table won't compile until it's listed here.
-    State { farms, roles, tides, plots, series, plantings } = after
+    State { farms, roles, tides, plots, series, removals, plantings } = after
 
     by_officer = farms.all_changes(
       before.farms,
@@ -100,6 +107,7 @@ pub State is saved_state.Stored {
       and tides.all_changes(before.tides, (farm, _, _) => before.may_change(farm, tx.user_id))
       and plots.all_changes(before.plots, (key, _, _) => before.may_change(key.0, tx.user_id))
       and series.all_changes(before.series, (key, _, _) => before.may_change(key.0, tx.user_id))
+      and removals.all_changes(before.removals, (key, _, _) => before.may_change(key.0, tx.user_id))
       and plantings.all_changes(
         before.plantings,
         (key, _, _) => before.may_change(key.0, tx.user_id),
@@ -112,6 +120,7 @@ pub State is saved_state.Stored {
       and tides.all_changes(before.tides, (farm, _, row) => is_owned_by(farm, row))
       and plots.all_changes(before.plots, (key, _, row) => is_owned_by(key.0, row))
       and series.all_changes(before.series, (key, _, row) => is_owned_by(key.0, row))
+      and removals.all_changes(before.removals, (key, _, row) => is_owned_by(key.0, row))
       and plantings.all_changes(before.plantings, (key, _, row) => is_owned_by(key.0, row))
     kept_owned_by_farm =
       tx.keeps_rule("a row belongs to the farm that it's saved under", owned_by_farm)
@@ -162,9 +171,10 @@ pub State is saved_state.Stored {
     )
 
     kept_removed_together = tx.keeps_rule(
-      "a plot's readings and plantings are removed with it",
+      "a plot's readings, stretches and plantings are removed with it",
       plots.all_changes(before.plots, (key, _, _) => {
-        plots.has(key) or (not series.has(key) and plantings.count_under(key) == 0)
+        plots.has(key)
+          or (not series.has(key) and not removals.has(key) and plantings.count_under(key) == 0)
       }),
     )
     proved require kept_removed_together

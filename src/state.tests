@@ -42,6 +42,8 @@ test "only a farm's officers change it" {
   expect is_allowed(member, state => add_plot(edit state, 0)) == is_officer
   series = Private("paje", Series.empty())
   expect is_allowed(member, state => state.series.put(("paje", "0"), series)) == is_officer
+  removed = Private("paje", Periods.empty())
+  expect is_allowed(member, state => state.removals.put(("paje", "1"), removed)) == is_officer
   expect is_allowed(member, state => add_planting(edit state, 0)) == is_officer
 }
 
@@ -56,6 +58,8 @@ test "a row belongs to the farm that it's saved under" {
   expect is_allowed("asha", state => state.plots.put(("paje", "1"), plot)) == is_own
   series = Private(owner, Series.empty())
   expect is_allowed("asha", state => state.series.put(("paje", "1"), series)) == is_own
+  removed = Private(owner, Periods.empty())
+  expect is_allowed("asha", state => state.removals.put(("paje", "1"), removed)) == is_own
   planting = Planting { name: "Spinosum", planted_on: Date.from_day_number(0), harvested_on: none }
   expect is_allowed(
     "asha",
@@ -107,6 +111,15 @@ test "nor without its readings" {
     state.plantings.remove(("paje", "1", "1"))
     if not keeps_readings { state.series.remove(("paje", "1")) }
   }) == not keeps_readings
+}
+
+test "nor without its stretches" {
+  expect not is_allowed("asha", state => {
+    state.plots.remove(("paje", "1"))
+    state.plantings.remove(("paje", "1", "1"))
+    state.series.remove(("paje", "1"))
+    state.removals.put(("paje", "1"), Private("paje", Periods.empty()))
+  })
 }
 
 fn readings(count: Int) -> Private<Series> {

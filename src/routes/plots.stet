@@ -47,6 +47,7 @@ fn remove(caller: SignedIn<Text>, request: Request, farm: Str, plot: Str) -> Res
     if not state.plots.has((farm, plot)) { fail error.not_found() }
     state.plots.remove((farm, plot))
     state.series.remove((farm, plot))
+    state.removals.remove((farm, plot))
     _ = state.plantings.remove_range(:under((farm, plot)))
     http.empty(204)
   })

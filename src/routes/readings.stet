@@ -7,11 +7,12 @@ import server/saved_state { Tx }
 import server/verbs { Verbs }
 import /src/access
 import /src/local_time
-import /src/periods { Minute, Period }
+import /src/periods { Minute, Period, Periods }
 import /src/series { Series }
 import /src/state { database, State }
 import /src/uploads
 import ./inputs
+import ./removals
 
 pub fn add_routes(edit router: http.Router<Text>) {
   router.with(inputs.upload_limits, group => {
@@ -21,7 +22,7 @@ pub fn add_routes(edit router: http.Router<Text>) {
   router.write("DELETE /farms/:farm/plots/:plot/readings", remove)
 }
 
-data Uploaded is Json { added: Int, already_saved: Int }
+data Uploaded is Json { added: Int, already_saved: Int, left_out: Int }
 
 fn upload(
   caller: SignedIn<Text>,
@@ -40,34 +41,44 @@ fn upload(
 }
 
 fn save(edit state: State, tx: Tx, farm: Str, plot: Str, sent: Series) -> Uploaded {
-  // An upload is saved whole or not at all, and only to this plot.
+  // All of an upload that's outside the removed stretches is saved, or none, and only to this plot.
   claim if succeeds {
     access.contents((old state).series.row((farm, plot))) is some(saved)
       and access.contents(state.series.row((farm, plot))) is some(both)
-      and saved.merged(sent) returns merged
+      and saved.merged(sent.without((old state).removed_from((farm, plot)))) returns merged
       and both == merged
   }
 
   claim if fails { identical(state, old state) }
   claim state.series.differs_only_at((old state).series, (farm, plot))
 
-  // An officer's upload is refused only if it clashes. `State.rules` then applies the quotas.
+  // An officer's upload is refused only if that part clashes. `State.rules` then applies the
+  // quotas.
   claim if (old state).role(farm, tx.user_id) == :officer
       and (old state).series.row((farm, plot)) is some(row)
       and row.owner == farm
+      and not ((old state).removals.row((farm, plot)) is some(stretches)
+        and stretches.owner != farm)
       and access.contents(some(row)) is some(saved) {
-    fails == (saved.clashes_with(sent) or sent.clashes_with(saved))
+    wanted = sent.without((old state).removed_from((farm, plot)))
+    fails == (saved.clashes_with(wanted) or wanted.clashes_with(saved))
   }
 
-  saved = access.officer_for(state, tx, farm).open(state.series.get((farm, plot)))
-  merged = saved.merged(sent) catch clash {
+  officer = access.officer_for(state, tx, farm)
+  saved = officer.open(state.series.get((farm, plot)))
+  wanted = sent.without(removals.of_plot(state, officer, farm, plot))
+  merged = saved.merged(wanted) catch clash {
     at = local_time.moment_of(clash.at)
     fail error.conflict("this plot has other readings for {at}", code: "readings_clash")
   }
 
   added = merged.readings.size - saved.readings.size
   state.series.put((farm, plot), Private(farm, merged))
-  Uploaded { added, already_saved: sent.readings.size - added }
+  Uploaded {
+    added,
+    already_saved: wanted.readings.size - added,
+    left_out: sent.readings.size - wanted.readings.size,
+  }
 }
 
 // These are times and not dates, so that an officer can cut out a boat ride.
@@ -83,11 +94,15 @@ fn remove(
 ) -> Response {
   (start, end) = (read_time(between.from), read_time(between.until))
   error.check(start < end, "`until` must be after `from`")
+  stretch = Period { start, end }
   database.write(request, caller, (state, tx) => {
-    saved = access.officer_for(state, tx, farm).open(state.series.get((farm, plot)))
-    rest = saved.without(Period { start, end })
+    officer = access.officer_for(state, tx, farm)
+    saved = officer.open(state.series.get((farm, plot)))
+    remembered = removals.of_plot(state, officer, farm, plot)
+    rest = saved.without(Periods.of(stretch))
     removed = saved.readings.size - rest.readings.size
     state.series.put((farm, plot), Private(farm, rest))
+    state.removals.put((farm, plot), Private(farm, remembered.including(stretch)))
     http.json_of(200, Removed { removed })
   })
 }
