@@ -50,6 +50,8 @@ Anyone may join and found a farm, and is then its officer. A farm's growers can 
 | `POST /readings` | Takes a CSV with the columns `time` and `temperature_c`, logged every 1 to 60 minutes, and best every 30 or faster. The reply's `added`, `already_saved` and `left_out` add up to the file's distinct readings |
 | `GET /readings?from=&to=` | Each reading and its verdict, for up to 31 days |
 | `DELETE /readings?from=&until=` | Removes the readings taken from one time up to, but not at, another. The plot remembers that stretch, even if nothing was in it, and later uploads leave it out |
+| `GET /removals` | The remembered stretches, earliest first, each with `from`, `until` and `minutes`. Those that touch or overlap become one |
+| `DELETE /removals?from=&until=` | Forgets just those minutes, which may split a stretch. It restores nothing until a file is uploaded |
 | `GET /depth` | The `finding` (`dries`, `stays_wet` or `unknown`), the height on the tide table's scale, and the depth below mean sea level |
 | `GET /drying?from=&to=` | When the plot is dry, past or future, for up to 366 days. `dry` is null unless the finding is `dries` |
 | `GET /plantings` | Each planting's hours and water temperatures |
@@ -70,6 +72,17 @@ A logger's temperature jumps as it leaves the water and as it goes back in. The 
 A logger in a thick housing swings more gently, so set it to every 10 minutes or faster.
 
 A logger that's left on a boat or indoors has no more swings, and from the next high water it can pass for one under water. So **remove the readings from before it was set out and after it was collected.** They stay out, even if a later file repeats them. A plot has one height, so make a new plot if its logger is moved.
+
+**To replace a wrong file,** remove its readings, forget that stretch, and then upload the right one. Without the second step, the new readings in that stretch are `left_out` too.
+
+```sh
+wrong='from=2026-03-01T00:00&until=2026-03-08T00:00'
+call -X DELETE "$plot/readings?$wrong"
+call -X DELETE "$plot/removals?$wrong"
+upload sample/flat.csv $plot/readings
+```
+
+That also forgets any boat ride that was cut out of those days, so note them from `GET /removals` first, and remove them again.
 
 ## What's proved and what's tested
 

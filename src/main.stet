@@ -31,6 +31,7 @@ import ./routes/people
 import ./routes/tide_tables
 import ./routes/plots
 import ./routes/readings
+import ./routes/removals
 import ./routes/exposure
 import ./routes/plantings
 import ./routes/comparison
@@ -47,6 +48,7 @@ fn add_routes(edit router: http.Router<Text>) {
   tide_tables.add_routes(edit router)
   plots.add_routes(edit router)
   readings.add_routes(edit router)
+  removals.add_routes(edit router)
   exposure.add_routes(edit router)
   plantings.add_routes(edit router)
   comparison.add_routes(edit router)

@@ -119,10 +119,11 @@ fn new_plot(officer: TestClient) -> Text {
 
 const all_year = "from=2026-01-01T00:00&until=2027-01-01T00:00"
 
-test "a clashing file saves nothing until the old readings are removed" with scenarios {
+test "a clashing file saves nothing until the old one is removed and forgotten" with scenarios {
   with_server(() => {
     asha = sign_up("asha")
-    readings = "{new_plot(asha)}/readings"
+    plot = new_plot(asha)
+    readings = "{plot}/readings"
     expect asha.post(readings, short_log([0, 10]), :text).int_at("added") == 2
     expect asha.post(readings, short_log([0, 10, 20]), :text).body
       == `{"added":1,"already_saved":2,"left_out":0}`
@@ -131,6 +132,8 @@ test "a clashing file saves nothing until the old readings are removed" with sce
     expect asha.delete("{readings}?from=2026-03-02T00:10&until=2026-03-02T01:00").int_at("removed")
       == 2
     expect asha.post(readings, short_log([20, 30], 29), :text).int_at("left_out") == 2
+    expect asha.delete("{plot}/removals?{all_year}").status() == 204
+    expect asha.post(readings, short_log([20, 30], 29), :text).int_at("added") == 2
   })
 }
 
@@ -633,7 +636,14 @@ test "of two plots that may have been hot for as long, less hot water is ahead" 
 // The query for a stretch of 1 March, between two times such as "02:00".
 fn on_the_1st(from: Str, until: Str) -> Text { "from=2026-03-01T{from}&until=2026-03-01T{until}" }
 
-test "a logger's next full download doesn't put back what was removed" with scenarios {
+// A plot's stretches, each as its time of day and its minutes, such as "01:30 90".
+fn stretches(reader: TestClient, plot: Str) -> List<Text> {
+  json.parse(reader.get("{plot}/removals").body).at("removals").items().map(stretch => {
+    "{stretch.at("from").text()[11..16]} {stretch.at("minutes").int()}"
+  })
+}
+
+test "a full download doesn't put back what was removed, until that's forgotten" with scenarios {
   with_server(() => {
     asha = sign_up("asha")
     plot = planted_plot(asha, farm_with_noon_lows(asha), "Deep", 5, [march_log(1, 4, 10)])
@@ -645,6 +655,14 @@ test "a logger's next full download doesn't put back what was removed" with scen
     expect asha.post("{plot}/readings", five_days, :text).body
       == `{"added":144,"already_saved":564,"left_out":12}`
     expect asha.get("{plot}/plantings").int_at("plantings.0.heat.unlogged.minutes") == 120
+
+    expect asha.delete("{plot}/readings?{on_the_1st("02:00", "03:00")}").int_at("removed") == 6
+    expect asha.get("{plot}/removals").json_at("removals")
+      == `[{"from":"2026-03-01T00:00:00+03:00","until":"2026-03-01T03:00:00+03:00","minutes":180}]`
+    expect asha.delete("{plot}/removals?{on_the_1st("01:00", "01:30")}").status() == 204
+    expect stretches(asha, plot) == ["00:00 60", "01:30 90"]
+    expect asha.post("{plot}/readings", five_days, :text).body
+      == `{"added":3,"already_saved":702,"left_out":15}`
   })
 }
 
@@ -663,6 +681,35 @@ test "an empty stretch is remembered, and a file that's left out is still checke
 
     neighbour = create(asha, plots, "Flat")
     expect asha.post("{neighbour}/readings", march_log(1, 1, 10), :text).int_at("added") == 144
+  })
+}
+
+test "a grower reads a plot's stretches, and only its officer can forget one" with scenarios {
+  with_server(() => {
+    (asha, mwana, juma) = (sign_up("asha"), sign_up("mwana"), sign_up("juma"))
+    farm = create(asha, "/farms", "Paje")
+    _ = give_role(asha, farm, "mwana", "grower")
+    plot = create(asha, "{farm}/plots", "Reef")
+    (removals, whole_day) = ("{plot}/removals", "{plot}/removals?{all_of_the_1st}")
+    expect mwana.get(removals).body == `{"removals":[]}`
+    expect asha.delete(whole_day).status() == 204
+    _ = asha.delete("{plot}/readings?{all_of_the_1st}")
+
+    expect mwana.get(removals).status() == 200 and mwana.delete(whole_day).status() == 403
+    expect juma.get(removals).status() == 404 and juma.delete(whole_day).status() == 404
+    for query in [
+      on_the_1st("06:00", "06:00"),
+      on_the_1st("07:00", "06:00"),
+      on_the_1st("06:00", "noon"),
+      "from=2026-03-01T06:00",
+    ] {
+      expect asha.delete("{removals}?{query}").status() == 400
+    }
+
+    expect stretches(mwana, plot) == ["00:00 1440"]
+
+    expect asha.delete(plot).status() == 204
+    expect asha.get(removals).status() == 404 and asha.delete(whole_day).status() == 404
   })
 }
 
@@ -718,12 +765,26 @@ test "a removal holds whether it lands before, between or after uploads" with sc
 type HalfHour = Int where 0 <= it < 30
 
 // What can happen to the first hour of 2 March. Two numbers give a start and a length.
-type Step = upload(HalfHour, HalfHour) | remove(HalfHour, HalfHour) | restart
+type Step =
+  | upload(HalfHour, HalfHour)
+  | remove(HalfHour, HalfHour)
+  | forget(HalfHour, HalfHour)
+  | restart
+
 type Steps = List<Step> where it.size <= 12
 
 // The query for the minutes of that hour from `first` through `last`.
 fn in_first_hour(first: Int, last: Int) -> Text {
   "from=2026-03-02T00:{first.zero_pad(2)}&until=2026-03-02T00:{(last + 1).zero_pad(2)}"
+}
+
+// Each unbroken run of these minutes, as `stretches` shows it.
+fn runs_of(minutes: Set<Int>) -> List<Text> {
+  minutes.keys().sorted().filter(minute => not minutes.has(minute - 1)).map(first => {
+    var length = 1
+    while minutes.has(first + length) { length += 1 }
+    "00:{first.zero_pad(2)} {length}"
+  })
 }
 
 test "a plot holds just what was uploaded and not removed, in any order" (steps: Steps)
@@ -749,6 +810,11 @@ test "a plot holds just what was uploaded and not removed, in any order" (steps:
           expect reply.int_at("removed") == held.intersection(removed).size
           held = held.difference(removed)
         }
+        :forget(first, length) => {
+          expect asha.delete("{plot}/removals?{in_first_hour(first, first + length)}").status()
+            == 204
+          removed.retain(minute => not (first <= minute <= first + length))
+        }
         :restart => {
           kill()
           start([])
@@ -757,6 +823,7 @@ test "a plot holds just what was uploaded and not removed, in any order" (steps:
 
       expect saved_readings(asha, "{plot}/readings")
         == held.keys().sorted().map(minute => "00:{minute.zero_pad(2)} 28")
+      expect stretches(asha, plot) == runs_of(removed)
     }
   })
 }
@@ -786,6 +853,7 @@ test "an outsider can't tell that a farm exists, or what one holds" with scenari
     _ = worlds.secretly(owner: asha, outsiders: [juma], () => {
       expect asha.post("{farm}/tides", one_ebb, :text).status() == 200
       expect asha.post("{plot}/readings", short_log([0, 10]), :text).status() == 200
+      expect asha.delete("{plot}/readings?{all_of_the_1st}").status() == 200
       _ = create(asha, "{farm}/plots", "Paje")
       asha.post("/farms", `{"name":"Paje"}`)
     })
@@ -794,6 +862,7 @@ test "an outsider can't tell that a farm exists, or what one holds" with scenari
     _ = juma.post("{plot}/readings", short_log([0, 10], 29), :text)
     _ = juma.post("{farm}/tides", "time,height_m\n2026-03-01 15:00,0.1\n", :text)
     _ = juma.delete("{plot}/readings?{all_year}")
+    _ = juma.delete("{plot}/removals?{all_year}")
     _ = juma.delete(own_seat)
     for page in ["{farm}/tides", "{farm}/comparison", "{plot}/readings", "{plot}/drying"] {
       _ = juma.get("{page}?{march}")
@@ -811,6 +880,7 @@ fn set_up_customer(name: Str) -> Customer {
   _ = officer.get("{farm}/tides?{march}")
   plot = create(officer, "{farm}/plots", "{name}'s plot")
   _ = officer.delete("{plot}/readings?{all_year}")
+  _ = officer.delete("{plot}/removals?{in_first_hour(0, 30)}")
   _ = officer.post("{plot}/readings", short_log([0, 10]), :text)
   for page in ["readings", "drying"] { _ = officer.get("{plot}/{page}?{march}") }
   planting = json.object().put("name", "{name}'s crop").put("planted_on", "2026-03-01").finish()

@@ -3,7 +3,7 @@ import error
 import time { Date }
 import server/http
 import /src/local_time
-import /src/periods { Period }
+import /src/periods { Minute, Period }
 import /src/series { Celsius }
 
 // The limits of a route that takes a CSV file.
@@ -28,4 +28,17 @@ pub fn Days.period_of_at_most(self, most_days: Int) -> Period {
     "ask for at most {most_days} days at a time",
   )
   @period()
+}
+
+// These are times and not dates, so that an officer can cut out a boat ride.
+pub data Between is http.Query { from: Text, until: Text }
+
+pub fn Between.period(self) -> Period {
+  (start, end) = (read_time(@from), read_time(@until))
+  error.check(start < end, "`until` must be after `from`")
+  Period { start, end }
+}
+
+fn read_time(text: Str) -> Minute {
+  local_time.parse(text) else fail error.bad_request("a time must be like 2026-03-01T06:10")
 }

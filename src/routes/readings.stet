@@ -7,11 +7,11 @@ import server/saved_state { Tx }
 import server/verbs { Verbs }
 import /src/access
 import /src/local_time
-import /src/periods { Minute, Period, Periods }
+import /src/periods { Periods }
 import /src/series { Series }
 import /src/state { database, State }
 import /src/uploads
-import ./inputs
+import ./inputs { Between }
 import ./removals
 
 pub fn add_routes(edit router: http.Router<Text>) {
@@ -81,8 +81,6 @@ fn save(edit state: State, tx: Tx, farm: Str, plot: Str, sent: Series) -> Upload
   }
 }
 
-// These are times and not dates, so that an officer can cut out a boat ride.
-data Between is http.Query { from: Text, until: Text }
 data Removed is Json { removed: Int }
 
 fn remove(
@@ -92,9 +90,7 @@ fn remove(
   plot: Str,
   between: Between,
 ) -> Response {
-  (start, end) = (read_time(between.from), read_time(between.until))
-  error.check(start < end, "`until` must be after `from`")
-  stretch = Period { start, end }
+  stretch = between.period()
   database.write(request, caller, (state, tx) => {
     officer = access.officer_for(state, tx, farm)
     saved = officer.open(state.series.get((farm, plot)))
@@ -105,8 +101,4 @@ fn remove(
     state.removals.put((farm, plot), Private(farm, remembered.including(stretch)))
     http.json_of(200, Removed { removed })
   })
-}
-
-fn read_time(text: Str) -> Minute {
-  local_time.parse(text) else fail error.bad_request("a time must be like 2026-03-01T06:10")
 }
