@@ -38,4 +38,4 @@
 - A plot has no rank if over a third of the shared time is uncertain, or none is submerged.
 - A planting includes its first and last days, and runs through today until it's harvested. Plantings may overlap, and each is counted by itself.
 - Account names can't have an @. An officer adds people without asking them, and neither accounts nor farms can be deleted.
-- Quotas: 8 MiB a file; 200 bytes for the name of a farm, plot or planting; 20 farms a founder; 1,000 people, 500 plots and 10,000,000 readings a farm; 600,000 readings and 200 plantings a plot.
+- Quotas: 8 MiB a file; 200 bytes for the name of a farm, plot or planting; 20 farms a founder; 1,000 people, 500 plots and 10,000,000 readings a farm; 600,000 readings, 1,000 remembered stretches and 200 plantings a plot. Removing or forgetting a stretch gets 409, and changes nothing, if it would leave more.

@@ -762,6 +762,39 @@ test "a removal holds whether it lands before, between or after uploads" with sc
   })
 }
 
+// The query for a stretch, in minutes from the start of March.
+fn between(start: Int, end: Int) -> Text {
+  [from, until] = [start, end].map(minute => local_time.moment_of(shore.first_minute + minute))
+    else panic("there are two")
+  "from={from}&until={until}"
+}
+
+test "a request that would leave over 1,000 stretches changes nothing" with scenarios {
+  with_server(() => {
+    asha = sign_up("asha")
+    plot = new_plot(asha)
+    (readings, removals) = ("{plot}/readings", "{plot}/removals")
+    _ = asha.post(readings, short_log([0, 10]), :text)
+    for i in -1_000..0 {
+      expect asha.delete("{readings}?{between(4 * i, 4 * i + 3)}").status() == 200
+    }
+
+    full = asha.get(removals)
+    expect full.int_at("removals.size") == 1_000
+
+    (one_more, split) = ("{readings}?{in_first_hour(0, 0)}", "{removals}?{between(-3, -2)}")
+    for path in [one_more, split] { expect asha.delete(path).status() == 409 }
+    expect asha.get(removals).body == full.body
+    expect saved_readings(asha, readings) == ["00:00 28", "00:10 28"]
+
+    // One can still be shortened, and joining two makes room.
+    expect asha.delete("{removals}?{between(-2, -1)}").status() == 204
+    expect asha.delete("{readings}?{between(-5, -4)}").status() == 200
+    expect asha.delete(one_more).int_at("removed") == 1
+    expect asha.get(removals).int_at("removals.size") == 1_000
+  })
+}
+
 type HalfHour = Int where 0 <= it < 30
 
 // What can happen to the first hour of 2 March. Two numbers give a start and a length.

@@ -47,6 +47,15 @@ pub SeriesIndexes is store.Indexes<(Text, Text), Private<Series>> {
   }
 }
 
+// This counts stretches, for their quota.
+pub data RemovalIndexes { plot: store.Index<Text> }
+
+pub RemovalIndexes is store.Indexes<(Text, Text), Private<Periods>> {
+  fn add_keys(edit self, key: (Text, Text), stored: Private<Periods>) {
+    @plot.add_amount(key.1, stored.read_for_index(@plot).list.size)
+  }
+}
+
 // Every key begins with a farm's id, and that farm is the owner of each `Private` row.
 pub type State {
   pub farms: store.Table<Text, Private<Farm>, store.InMemory, FarmIndexes> = store.Table(),
@@ -58,7 +67,8 @@ pub type State {
   pub series: store.Table<(Text, Text), Private<Series>, store.InMemory, SeriesIndexes> =
     store.Table(),
   // The stretches that uploads leave out. A plot has no row here until it needs one.
-  pub removals: store.Table<(Text, Text), Private<Periods>> = store.Table(),
+  pub removals: store.Table<(Text, Text), Private<Periods>, store.InMemory, RemovalIndexes> =
+    store.Table(),
   // By farm, plot and planting.
   pub plantings: store.Table<(Text, Text, Text), Private<Planting>> = store.Table(),
 }
@@ -159,6 +169,15 @@ pub State is saved_state.Stored {
           and series.sum_by(it => it.farm, farm) <= 10_000_000
       }),
       message: "A plot can hold at most 600,000 readings, and a farm 10,000,000.",
+    )
+
+    tx.guard_rule(
+      "a plot remembers at most 1,000 stretches",
+      removals.all_changes(
+        before.removals,
+        ((_, plot), _, _) => removals.sum_by(it => it.plot, plot) <= 1_000,
+      ),
+      message: "A plot can remember at most 1,000 removed stretches.",
     )
 
     tx.guard_rule(
