@@ -90,15 +90,16 @@ These are proved, for calls that finish. The proofs trust the libraries for sign
 
 | What's proved | Where the proof stops, and only tests go on |
 |-|-|
-| **Uploads.** Each time and temperature read from a file becomes a reading, and no others do. A file has no gap where its logger kept a steady pace. An upload is saved whole or not at all. Merging it with the saved readings fails only if they clash, and keeps every reading of both. It loses no logged minute, except the rest of a reading that the other logger cuts short | Reading the CSV, that a good file is accepted, choosing its usual interval, and surviving a crash |
+| **Uploads.** Each time and temperature read from a file becomes a reading, and no others do. A file has no gap where its logger kept a steady pace. The part of an upload that's outside the plot's remembered stretches is saved whole or not at all. Merging it with the saved readings fails only if they clash, and keeps every reading of both. It loses no logged minute, except the rest of a reading that the other logger cuts short | Reading the CSV, that a good file is accepted, choosing its usual interval, each count in the reply, and surviving a crash |
 | **Saved readings.** No route changes a saved reading's temperature, and no two of a plot's readings share a minute. Removing a stretch leaves the other readings as they were | That the route passes on the stretch that was asked for, and saves what's left |
+| **Removals.** No route leaves a plot with a reading that was taken in one of its remembered stretches. Stretches are in order and never touch, and adding or forgetting one changes just its own minutes | That the routes remember or forget the stretch that was asked for, that stretches survive a restart, and the reply that lists them |
 | **Verdicts.** A reading is uncertain if the plot's depth is unknown, or the tide table leaves out any minute of it. Otherwise it's submerged or exposed exactly when the tide was wholly on that side of the plot, and the swings on that tide, or the lack of them, don't contradict it. No plot is located above the mean sea level that's worked out from the table | The tide's height between turns, its mean level, finding the swings and the quiet tides, and the plot's depth. So **whether a verdict is true is only tested** |
 | **Staying wet.** It takes three tides, each with 11 hours logged by readings that stand for 30 minutes or less and have another within 30. A plot isn't said to stay wet any lower than such tides fell | That those tides were free of swings, and that enough evidence does get the finding |
 | **Water figures.** The temperature of a reading that's judged exposed or uncertain has no effect on hot-water time, or on the mean or highest water temperature | This takes the verdicts as given. A temperature can still make a swing, and so change them |
 | **Plantings.** The reply has each of the plot's plantings once. Its submerged, exposed and uncertain minutes add up to exactly those that the plot logged on its local days, and `unlogged` is the rest. Each figure is under the right name, and hours and means are rounded to the nearest hundredth | Today's date, passing on `hot_above_c`, and the order of the list |
 | **Comparisons.** The reply has each chosen plot once, with its own name, figures and rank, and the coolest first. Each is counted on exactly those minutes of the period that all of them logged. Less `hot_water` plus `uncertain_and_hot` always ranks ahead, then less `hot_water`, then a lower mean, and equal plots share a rank. A plot has no rank exactly when it's over a third uncertain, or was never submerged | Passing on the dates and `hot_above_c`, and the fields `recorded_minutes` and `shared_periods` |
-| **Changes.** No route lets anyone but an officer change a farm, saves a row as another farm's, or removes a plot without its readings and plantings | That an officer's valid request is accepted |
-| **Privacy.** A farm's saved name, tides, plots, readings and plantings can only be opened for someone with a role on it. Anyone else who's signed in gets the same 404 from a well-formed read of it or its people, whatever is saved | That `GET /farms` and a refused write give nothing away. Nothing checks how long a reply takes |
+| **Changes.** No route lets anyone but an officer change a farm, saves a row as another farm's, or removes a plot without its readings, stretches and plantings | That an officer's valid request is accepted |
+| **Privacy.** A farm's saved name, tides, plots, readings, stretches and plantings can only be opened for someone with a role on it. Anyone else who's signed in gets the same 404 from a well-formed read of it or its people, whatever is saved | That `GET /farms` and a refused write give nothing away. Nothing checks how long a reply takes |
 
 Checked on every change, and not proved: that a farm keeps an officer, and the quotas.
 

@@ -5,6 +5,8 @@
 // - A minute is counted twice, or lost. A `Series` can't overlap, and laws.stet proves the count.
 // - An upload is half saved, or changes a saved temperature. `readings.save` and `Series.merged`
 //   claim that it's whole, and `State.rules` proves that no route changes a temperature.
+// - A removed reading comes back. `State.rules` proves that no route leaves one in a stretch that
+//   its plot remembers.
 // - A verdict is guessed. `judge.judge_all` claims that it's uncertain without a tide or a depth.
 // - Air enters a water figure. `heat.tally` makes them all, and laws.stet proves that it doesn't.
 // - Plots are ranked over different times. `compare.compare` claims that they aren't, and

@@ -102,6 +102,21 @@ spec fn State.keeps_temperatures_of(self, before: State) -> Bool {
   }
 }
 
+// No plot holds a reading that was taken in one of its remembered stretches.
+spec fn State.keeps_removed_out(self) -> Bool {
+  every key: (Text, Text) {
+    if access.contents(@series.row(key)) is some(logged) {
+      every reading in logged.readings { not @removed_from(key).has(reading.period.start) }
+    }
+  }
+}
+
+// So it's true of a new server, and of data that was saved before stretches were remembered.
+pub proof fn holds_with_no_stretches(state: State) {
+  require every key: (Text, Text) { state.removals.row(key) is none }
+  claim state.keeps_removed_out()
+}
+
 pub State is saved_state.Stored {
   keeps_members = true
 
@@ -136,9 +151,10 @@ pub State is saved_state.Stored {
       tx.keeps_rule("a row belongs to the farm that it's saved under", owned_by_farm)
     proved require kept_owned_by_farm
 
-    // This is only proved, since testing it would read all of a plot's readings again.
+    // These are only proved, since testing them would read all of a plot's readings again.
     if not tx.skips_proof {
       proved require after.keeps_temperatures_of(before)
+      proved require if before.keeps_removed_out() { after.keeps_removed_out() }
     }
 
     tx.guard_rule(

@@ -52,6 +52,11 @@ fn save(edit state: State, tx: Tx, farm: Str, plot: Str, sent: Series) -> Upload
   claim if fails { identical(state, old state) }
   claim state.series.differs_only_at((old state).series, (farm, plot))
 
+  // The reply accounts for every reading that was sent.
+  claim if succeeds {
+    result.added + result.already_saved + result.left_out == sent.readings.size
+  }
+
   // An officer's upload is refused only if that part clashes. `State.rules` then applies the
   // quotas.
   claim if (old state).role(farm, tx.user_id) == :officer
