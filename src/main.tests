@@ -464,6 +464,18 @@ fn log_at(minutes: [Int], temperature_at: fn(Int) -> Celsius) -> Text {
   "time,temperature_c\n{rows.join("")}"
 }
 
+test "a plot isn't said to stay wet through a low water that its logger missed" with scenarios {
+  // Four readings are missing, from this many minutes after the third day's low water.
+  (since_low, expected) = each((-30, unknown_depth), (-40, wet_depth), (10, wet_depth))
+  with_server(() => {
+    asha = sign_up("asha")
+    stopped = 2 * shore.day + 720 + since_low
+    minutes = List.filled_by(3 * 144, i => i * 10).filter(at => not (stopped <= at < stopped + 40))
+    plot = planted_plot(asha, farm_with_noon_lows(asha), "Deep", 3, [log_at(minutes, _ => 28.5)])
+    expect asha.get("{plot}/depth").body == expected
+  })
+}
+
 test "a fast logger finds the drying that a half-hourly one does" with scenarios {
   interval = each(30, 10, 5)
   with_server(() => {
