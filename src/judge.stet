@@ -44,6 +44,11 @@ pub fn judge_all(logged: Series, table: TideTable) -> Judgment {
       and any low in table.turns { is_well_logged(low, logged, table) and low.height == height }
   }
 
+  // No plot is said to stay wet lower than a low water that its logger was recording at.
+  claim if result.depth is :stays_wet(height) {
+    any low in table.turns { logged.logs(low.at) and low.height == height }
+  }
+
   cycles = swings.cycles(logged, table)
   inferred = table.mean_level().map(level => depth.infer(cycles.values(), level)) else :unknown
   proof if inferred is :stays_wet(height) {

@@ -202,6 +202,31 @@ test "a half-hourly logger may miss two readings in a tide" {
   expect judge_all(Series.of(kept), table_of(days)).depth == :stays_wet(0.3)
 }
 
+type NearLow = Int where -25 <= it <= 5
+type Outage = Int where 0 <= it <= 30
+
+// Each day's low water, when its logger stopped, and for how many minutes.
+type StoppedDays = List<(LowWater, NearLow, Outage)> where 1 <= it.size <= 12
+
+test "a quiet tide counts if its low water was logged, and otherwise neither way" (
+  stopped: StoppedDays,
+) {
+  interval = each(1, 7, 30)
+  days = stopped.map(((low, _, _)) => NoonTide { low, interval, has_swing: false })
+  var samples = List<Sample>()
+  for day, (_, since_low, minutes) in stopped {
+    off = noon_of(day) + since_low
+    samples.append(days[day].samples(day).filter(sample => not (off <= sample.at < off + minutes)))
+  }
+
+  (logged, table) = (Series.of(samples), table_of(days))
+  noon_lows = table.turns.filter(turn => (turn.at - noon_of(0)) % shore.day == 0)
+  seen = noon_lows.filter(low => logged.readings.any(reading => reading.period.has(low.at)))
+  heights = seen.map(low => low.height).sorted()
+  expect judge_all(logged, table).depth
+    == if heights.size >= 3 { :stays_wet(heights[0]) } else { :unknown }
+}
+
 test "a slow stretch of a half-hourly file isn't evidence" {
   fast = List.filled(2, NoonTide { low: 3, interval: 30, has_swing: false })
   slow = NoonTide { low: 3, interval: each(31..=60), has_swing: false }
