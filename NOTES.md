@@ -4,7 +4,6 @@
 - **How hot is "hot water"?** The spec gives no figure. It's water above 30 °C, and a reader can ask for another limit.
 - **How far should doubt about a lifted logger reach?** Just through the tide on which it swung. One that was collected 40 minutes before a high water gave 80 minutes of "water" at 39 °C after it, and a ride out to the plot does the same. The alternative is to doubt everything between a swing in deep water and the next one, or the file's end, which could cost weeks for one cold shower.
 - **Is every 30 minutes fast enough for a logger in a thick housing?** Rule 7 takes it to be. With a simulated lag of 30 minutes, 18 of 30 plots that dry were said to stay wet when logged half-hourly, and none when logged every 10 minutes. The alternative is a limit of 10.
-- **Must a quiet tide have been logged at low water itself?** It needn't, so a plot can be said to stay wet a few centimetres lower than its logger saw, or further if the tides are long. The alternative is to require those minutes among the 11 hours.
 - **Should a plot near mean sea level be believed?** It is, up to that level. But a clock that's six hours out mirrors a plot about it, so one that really lies within 5 cm of it, or higher, can still have its air and water swapped. The alternative is to disbelieve any plot whose band reaches it.
 - **What is a "sudden" swing?** The figures that the inference uses are judgment, and were tried only on simulated loggers. They should be checked against a plot whose height has been measured.
 - **Is a reading that stands for 30 minutes always fast enough?** In a half-hourly file, readings that are unevenly 31 to 33 minutes apart each stand for 30, and would add up to 11 hours of a tide. Rule 7 forbids that evidence, so a reading also needs another within 30 minutes, before or after it.
@@ -23,6 +22,7 @@
 7. No plot is said to stay wet on the word of readings more than 30 minutes apart.
 8. A plot never ranks ahead of a ranked plot that had fewer minutes of `hot_water` plus `uncertain_and_hot`.
 9. No plot holds a reading that was taken in one of its remembered stretches, whatever the order of uploads, removals and restarts.
+10. No plot is said to stay wet lower than a low water that its logger was recording at.
 
 ## Other rules
 - A reading stands for the time until the next wherever the logger kept a steady pace: three steps in a row, of an hour at most and within a minute of each other. Elsewhere it stands for no more than its file's median interval, and the rest of the gap is unlogged. One that's in several files takes the longest length. Seconds are dropped.

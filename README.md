@@ -67,7 +67,7 @@ A comparison ranks plots by the fewest minutes that may have been hot water: `ho
 
 A logger's temperature jumps as it leaves the water and as it goes back in. The tide height at which most of those swings happen is the plot's height, give or take 10 cm or more. A reading is **submerged** if the tide stayed above that band, and **exposed** if it stayed below. It's **uncertain** if the tide was in the band or isn't in the table, or if the swings on that tide contradict the table. A plot that can't be located counts as submerged on tides with no swing, down to the lowest daytime low waters that it passed quietly.
 
-**Set loggers to read every 30 minutes or faster.** A slower logger can pass into mild air with no swing, so it can't show that a plot stays wet. That takes three quiet daytime low waters, each with 11 hours of its tide logged by readings that stand for 30 minutes or less. A slower tide with no swing counts neither way, and one with a swing counts against. A plot that isn't located and lacks this evidence is `unknown`: its minutes are uncertain and it has no rank, even if it really lies deep. Files logged every 31 to 60 minutes are still accepted and can locate a plot, and once faster readings show that a plot stays wet, its slower ones are judged by that finding.
+**Set loggers to read every 30 minutes or faster.** A slower logger can pass into mild air with no swing, so it can't show that a plot stays wet. That takes three quiet daytime low waters, each with 11 hours of its tide logged by readings that stand for 30 minutes or less, including the minute of low water itself. Any other tide with no swing counts neither way, and one with a swing counts against. A plot that isn't located and lacks this evidence is `unknown`: its minutes are uncertain and it has no rank, even if it really lies deep. Files logged every 31 to 60 minutes are still accepted and can locate a plot, and once faster readings show that a plot stays wet, its slower ones are judged by that finding.
 
 A logger in a thick housing swings more gently, so set it to every 10 minutes or faster.
 
@@ -94,7 +94,7 @@ These are proved, for calls that finish. The proofs trust the libraries for sign
 | **Saved readings.** No route changes a saved reading's temperature, and no two of a plot's readings share a minute. Removing a stretch leaves the other readings as they were | That the route passes on the stretch that was asked for, and saves what's left |
 | **Removals.** No route leaves a plot with a reading that was taken in one of its remembered stretches. Stretches are in order and never touch, and adding or forgetting one changes just its own minutes | That the routes remember or forget the stretch that was asked for, that stretches survive a restart, and the reply that lists them |
 | **Verdicts.** A reading is uncertain if the plot's depth is unknown, or the tide table leaves out any minute of it. Otherwise it's submerged or exposed exactly when the tide was wholly on that side of the plot, and the swings on that tide, or the lack of them, don't contradict it. No plot is located above the mean sea level that's worked out from the table | The tide's height between turns, its mean level, finding the swings and the quiet tides, and the plot's depth. So **whether a verdict is true is only tested** |
-| **Staying wet.** It takes three tides, each with 11 hours logged by readings that stand for 30 minutes or less and have another within 30. A plot isn't said to stay wet any lower than such tides fell | That those tides were free of swings, and that enough evidence does get the finding |
+| **Staying wet.** It takes three tides, each with 11 hours logged by readings that stand for 30 minutes or less and have another within 30. Those hours include the minute of low water. A plot isn't said to stay wet any lower than such tides fell | That those tides were free of swings, and that enough evidence does get the finding |
 | **Water figures.** The temperature of a reading that's judged exposed or uncertain has no effect on hot-water time, or on the mean or highest water temperature | This takes the verdicts as given. A temperature can still make a swing, and so change them |
 | **Plantings.** The reply has each of the plot's plantings once. Its submerged, exposed and uncertain minutes add up to exactly those that the plot logged on its local days, and `unlogged` is the rest. Each figure is under the right name, and hours and means are rounded to the nearest hundredth | Today's date, passing on `hot_above_c`, and the order of the list |
 | **Comparisons.** The reply has each chosen plot once, with its own name, figures and rank, and the coolest first. Each is counted on exactly those minutes of the period that all of them logged. Less `hot_water` plus `uncertain_and_hot` always ranks ahead, then less `hot_water`, then a lower mean, and equal plots share a rank. A plot has no rank exactly when it's over a third uncertain, or was never submerged | Passing on the dates and `hot_above_c`, and the fields `recorded_minutes` and `shared_periods` |

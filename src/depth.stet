@@ -33,10 +33,12 @@ pub spec fn is_shown_wet(cycles: [Cycle], height: Metres) -> Bool {
     and any cycle in cycles { is_quiet(cycle) and cycle.low_water.height == height }
 }
 
-// Its low water was from 09:00 to 17:00, and frequent readings logged 11 hours of it with no swing.
+// Its low water was from 09:00 to 17:00, and frequent readings logged 11 hours of it with no swing,
+// including the minute of low water.
 pub spec fn is_quiet(cycle: Cycle) -> Bool {
   9 * 60 <= (cycle.low_water.at + 180).floor_mod(24 * 60) < 17 * 60
     and cycle.frequent_minutes >= 11 * 60
+    and cycle.saw_low_water
     and cycle.ebb_swing is none
     and cycle.flood_swing is none
 }

@@ -38,6 +38,7 @@ fn cycle(low: Metres, ebb: Metres? = none, flood: Metres? = none) -> Cycle {
     low_water,
     logged_minutes: 745,
     frequent_minutes: 745,
+    saw_low_water: true,
     ebb_swing: ebb.map(at => Tide { lowest: at, highest: at, is_rising: false, low_water }),
     flood_swing: flood.map(at => Tide { lowest: at, highest: at, is_rising: true, low_water }),
   }
@@ -84,6 +85,13 @@ test "a logger that's lifted out on a few visits isn't taken to dry" {
 test "slowly logged calm low waters still cast doubt on a drying" {
   slow = Cycle { ..cycle(0.4), frequent_minutes: 0 }
   expect infer(List.filled(2, cycle(0.3, 0.6, 0.6)) + List.filled(5, slow), mean_level) == :unknown
+}
+
+test "a tide whose low water was missed still casts doubt, on a drying or on staying wet" {
+  quiet = Cycle { ..cycle(0.4), saw_low_water: false }
+  expect infer(List.filled(2, cycle(0.3, 0.6, 0.6)) + List.filled(5, quiet), mean_level) == :unknown
+  swung = Cycle { ..cycle(0.8, flood: 1.0), saw_low_water: false }
+  expect infer(List.filled(3, swung) + List.filled(3, cycle(0.3)), mean_level) == :unknown
 }
 
 test "one calm low water below a drying doesn't show that the plot stays wet there" {

@@ -37,8 +37,8 @@ pub fn judge_all(logged: Series, table: TideTable) -> Judgment {
   // Readings that are all more than 30 minutes apart never show that a plot stays wet.
   claim if logged.is_slower_than(30) { result.depth is not :stays_wet(_) }
 
-  // Nor do a few close ones among them. It takes 11 hours of them on each of three tides, and the
-  // plot isn't said to stay wet any lower than those fell.
+  // Nor do a few close ones among them. It takes 11 hours of them on each of three tides, including
+  // its low water, and the plot isn't said to stay wet any lower than those fell.
   claim if result.depth is :stays_wet(height) {
     table.turns.count(low => is_well_logged(low, logged, table) and low.height >= height) >= 3
       and any low in table.turns { is_well_logged(low, logged, table) and low.height == height }
@@ -71,6 +71,7 @@ pub fn judge_all(logged: Series, table: TideTable) -> Judgment {
 
 spec fn is_well_logged(low: Turn, logged: Series, table: TideTable) -> Bool {
   swings.closely_logged(logged, table, low.at) >= 11 * 60
+    and swings.is_low_closely_logged(logged, table, low.at)
 }
 
 // Different cycles have different low waters, so three quiet ones are three of the table's tides.
@@ -79,6 +80,9 @@ proof fn quiet_cycles_are_tides(cycles: [Cycle], logged: Series, table: TideTabl
   require every cycle in cycles {
     table.turns.has(cycle.low_water)
       and cycle.frequent_minutes <= swings.closely_logged(logged, table, cycle.low_water.at)
+      and (if cycle.saw_low_water {
+        swings.is_low_closely_logged(logged, table, cycle.low_water.at)
+      })
   }
 
   claim cycles.count(cycle => depth.is_quiet(cycle) and cycle.low_water.height >= height)

@@ -227,6 +227,21 @@ test "a quiet tide counts if its low water was logged, and otherwise neither way
     == if heights.size >= 3 { :stays_wet(heights[0]) } else { :unknown }
 }
 
+test "it isn't enough for a slow reading to cover low water" {
+  days = List.filled(3, NoonTide { low: 3, interval: 30, has_swing: false })
+  (since_low, expected) = each(
+    (-60, Depth.stays_wet(0.3)),
+    (-30, Depth.unknown),
+    (0, Depth.unknown),
+    (30, Depth.stays_wet(0.3)),
+  )
+  slow_at = noon_of(2) + since_low
+  samples = days[0].samples(0) + days[1].samples(1) + days[2].samples(2)
+  fast = Series.of(samples.filter(sample => sample.at != slow_at + 30))
+  hourly = Series.of([slow_at, slow_at + 60].map(at => Sample { at, temperature: 28.5 }))
+  expect judge_all(fast.merged(hourly), table_of(days)).depth == expected
+}
+
 test "a slow stretch of a half-hourly file isn't evidence" {
   fast = List.filled(2, NoonTide { low: 3, interval: 30, has_swing: false })
   slow = NoonTide { low: 3, interval: each(31..=60), has_swing: false }

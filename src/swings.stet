@@ -13,6 +13,8 @@ pub data Cycle {
   logged_minutes: Int = 0,
   // The part of `logged_minutes` that frequent readings stand for.
   frequent_minutes: Int = 0,
+  // Whether the minute of low water is one of those.
+  saw_low_water: Bool = false,
   ebb_swing: Tide? = none,
   flood_swing: Tide? = none,
 }
@@ -27,6 +29,7 @@ pub fn cycles(logged: Series, table: TideTable) -> Map<Minute, Cycle> {
     cycle.low_water.at == at
       and table.turns.has(cycle.low_water)
       and cycle.frequent_minutes <= closely_logged(logged, table, at)
+      and (if cycle.saw_low_water { is_low_closely_logged(logged, table, at) })
   }
 
   var found = Map<Minute, Cycle>()
@@ -36,12 +39,16 @@ pub fn cycles(logged: Series, table: TideTable) -> Map<Minute, Cycle> {
         and table.turns.has(cycle.low_water)
         and cycle.frequent_minutes
           <= range_list(0, index).sum(i => close_minutes(logged, i, table, at))
+        and (if cycle.saw_low_water { is_low_closely_logged(logged, table, at) })
     }
 
     low_water = (table.during(reading.period) else continue).low_water
     edit cycle = found.get_or_insert(low_water.at, Cycle { low_water })
     cycle.logged_minutes += reading.period.minutes()
-    if is_frequent(logged.readings, index) { cycle.frequent_minutes += reading.period.minutes() }
+    if is_frequent(logged.readings, index) {
+      cycle.frequent_minutes += reading.period.minutes()
+      if reading.period.has(low_water.at) { cycle.saw_low_water = true }
+    }
   }
 
   // A swing can cross a high water, or an end of the table. It counts on each reading's own tide.
@@ -68,6 +75,14 @@ fn Cycle.add_swing(edit self, tide: Tide) {
 // minutes or less, and have another within 30 minutes.
 pub spec fn closely_logged(logged: Series, table: TideTable, low_at: Int) -> Int {
   range_list(0, logged.readings.size).sum(i => close_minutes(logged, i, table, low_at))
+}
+
+// Whether the minute of low water is one of those.
+pub spec fn is_low_closely_logged(logged: Series, table: TideTable, low_at: Int) -> Bool {
+  any i, reading in logged.readings {
+    reading.period.start <= low_at < reading.period.end
+      and close_minutes(logged, i, table, low_at) > 0
+  }
 }
 
 spec fn close_minutes(logged: Series, index: Int, table: TideTable, low_at: Int) -> Int {
@@ -152,7 +167,8 @@ pub fn Cycle.has_swing(self) -> Bool { @ebb_swing is not none or @flood_swing is
 pub fn Cycle.is_calm(self) -> Bool { @would_show_drying() and not @has_swing() }
 
 // Whether this cycle is evidence for or against a plot's staying wet. A swing is evidence from any
-// logger, but the lack of one is only evidence from frequent readings.
+// logger, but the lack of one is only evidence from frequent readings that include low water.
 pub fn Cycle.bears_on_staying_wet(self) -> Bool {
-  @would_show_drying() and (@has_swing() or @frequent_minutes >= most_of_a_cycle)
+  @would_show_drying()
+    and (@has_swing() or (@frequent_minutes >= most_of_a_cycle and @saw_low_water))
 }
