@@ -9,6 +9,8 @@ An HTTP service that separates underwater from exposed logger readings on tidal 
 
 It listens on `HOST` and `PORT` (127.0.0.1 and 8080), and keeps its data in the folder `DATA` (data/).
 
+**Keep it on a trusted network.** Anyone who can reach the server can join and use up its memory. The quotas don't prevent that, since one account's 20 full farms take about 5 GB.
+
 This loads the made-up files in sample/, and reads the results:
 
 ```sh
@@ -34,7 +36,7 @@ call "$farm/comparison?from=2026-03-01&to=2026-03-07"
 
 ## Routes
 
-Anyone may join and found a farm, and is then its officer. A farm's growers can read all of it, and only its officers can change it.
+Anyone may join and found a farm, and is then its officer. The people whom its officers add can read all of it, and only its officers can change it.
 
 | Route | What it does |
 |-|-|
@@ -57,7 +59,7 @@ Anyone may join and found a farm, and is then its officer. A farm's growers can 
 | `GET /plantings` | Each planting's hours and water temperatures |
 | `POST /plantings`; `PUT`, `DELETE /plantings/:id` | A planting has a `name`, `planted_on` and, once it's over, `harvested_on` |
 
-`from` and `to` are dates, and both days are included. Dates and times, such as `2026-03-01T06:10`, are East Africa Time, unless a time is in RFC 3339 form with its own offset. Plantings and comparisons take `hot_above_c`, which is 30 by default.
+`from` and `to` are dates, and both days are included. Dates and times, such as `2026-03-01T06:10`, are East Africa Time, unless a time is in RFC 3339 form with its own offset. Water is hot above 30 °C, and plantings and comparisons take `hot_above_c` for another limit.
 
 In a report, `submerged`, `exposed`, `uncertain` and `unlogged` add up to the whole period. `hot_water` is part of `submerged`. `uncertain_and_hot` is part of `uncertain`, and is how much hot water may have gone uncounted.
 
@@ -70,6 +72,8 @@ A logger's temperature jumps as it leaves the water and as it goes back in. The 
 **Set loggers to read every 30 minutes or faster.** A slower logger can pass into mild air with no swing, so it can't show that a plot stays wet. That takes three quiet daytime low waters, each with 11 hours of its tide logged by readings that stand for 30 minutes or less, including the minute of low water itself. Any other tide with no swing counts neither way, and one with a swing counts against. A plot that isn't located and lacks this evidence is `unknown`: its minutes are uncertain and it has no rank, even if it really lies deep. Files logged every 31 to 60 minutes are still accepted and can locate a plot, and once faster readings show that a plot stays wet, its slower ones are judged by that finding.
 
 A logger in a thick housing swings more gently, so set it to every 10 minutes or faster.
+
+**Check each logger's clock.** A wrong clock can swap air and water on a plot that's near or above mean sea level, as when it's six hours out on Swahili time.
 
 A logger that's left on a boat or indoors has no more swings, and from the next high water it can pass for one under water. So **remove the readings from before it was set out and after it was collected.** They stay out, even if a later file repeats them. A plot has one height, so make a new plot if its logger is moved.
 
