@@ -1,4 +1,4 @@
-// Fills two plots to their quota in the built server, kills it, and checks what it then reports.
+// Fills plots to their quotas in the built server, kills it, and checks what it then reports.
 // The program's path is in PROGRAM, and the address for it to serve is in URL.
 import exec
 import json { Json }
@@ -58,6 +58,19 @@ fn add_full_plot(api: web.Client, farm: Str, name: Str, temperature: Int) {
   if not (sent is :response(reply) and reply.status == 409) { panic("a plot went over its quota") }
 }
 
+// Removes every other minute of the first 2,000, and returns the plot's id.
+fn add_plot_with_most_stretches(api: web.Client, farm: Str) -> Text {
+  plot = api.post_json<Created>("/farms/{farm}/plots", `{"name":"Cut"}`).id
+  for i in 0..1_000 {
+    (from, until) = (time_at(2 * i), time_at(2 * i + 1))
+    _ = api.request("/farms/{farm}/plots/{plot}/readings?from={from}&until={until}", web.Request {
+      method: "DELETE",
+    })
+  }
+
+  plot
+}
+
 fn main() {
   url = settings.url("URL") else panic("URL isn't set")
   var api = web.Client { site: web.site(url) }, server = start()
@@ -67,6 +80,8 @@ fn main() {
   upload(api, "/farms/{farm}/tides", tide_file())
   add_full_plot(api, farm, "Warm", 31)
   add_full_plot(api, farm, "Cool", 28)
+  other_farm = api.post_json<Created>("/farms", `{"name":"Uroa"}`).id
+  cut = add_plot_with_most_stretches(api, other_farm)
 
   _ = exec.stop(server, :kill, 0s)
   server = start()
@@ -77,6 +92,10 @@ fn main() {
     hot_minutes = plot.at("heat").at("hot_water").at("minutes").int()
     if hot_minutes != hot_days * 1440 { panic("the hot minutes are miscounted") }
   }
+
+  largest = logger_file(0, 419_000, 28)
+  counts = api.post("/farms/{other_farm}/plots/{cut}/readings", :bytes("text/csv", largest))
+  if json.parse(counts.body).at("left_out").int() != 1_000 { panic("removed readings came back") }
 
   // On Windows, :term is a kill.
   stopped = exec.stop(server, :term, 10s)
