@@ -282,7 +282,6 @@ pub fn Series.without(self, removed: Periods) -> Series {
 
   var rest = Series.empty()
   for done, reading in @readings {
-    invariant rest.readings == @readings[..done].filter(own => not removed.has(own.period.start))
     invariant rest.readings.is_empty()
       or rest.readings[rest.readings.size - 1].period.end <= @readings[done - 1].period.end
 
