@@ -75,7 +75,7 @@ A logger in a thick housing swings more gently, so set it to every 10 minutes or
 
 **Check each logger's clock.** A wrong clock can swap air and water on a plot that's near or above mean sea level, as when it's six hours out on Swahili time.
 
-A logger that's left on a boat or indoors has no more swings, and from the next high water it can pass for one under water. So **remove the readings from before it was set out and after it was collected.** They stay out, even if a later file repeats them. A plot has one height, so make a new plot if its logger is moved.
+A logger that's left on a boat or indoors has no more swings, and from the next high water it can pass for one under water. So **remove the readings from before it was set out and after it was collected.** They stay out, even if a later file repeats them, so end the stretch by the time that a logger is set out again. A plot has one height, so make a new plot if its logger is moved.
 
 **To replace a wrong file,** remove its readings, forget that stretch, and then upload the right one. Without the second step, the new readings in that stretch are `left_out` too.
 
