@@ -14,6 +14,9 @@ None.
 8. A plot never ranks ahead of a ranked plot that had fewer minutes of `hot_water` plus `uncertain_and_hot`.
 9. No plot holds a reading that was taken in one of its remembered stretches, whatever the order of uploads, removals and restarts.
 10. No plot is said to stay wet lower than a low water that its logger was recording at.
+11. No minute of a sighting is ever counted as submerged, or enters a water temperature figure.
+12. A plot that has a sighting is never said to stay wet.
+13. A plot with no sightings is judged by its own readings and the farm's tide table alone, whatever other plots have, and whatever it once had.
 
 ## Other rules
 - A reading stands for the time until the next wherever the logger kept a steady pace: three steps in a row, of an hour at most and within a minute of each other. Elsewhere it stands for no more than its file's median interval, and the rest of the gap is unlogged. One that's in several files takes the longest length, even if that stretches it into a gap. Seconds are dropped.
@@ -22,12 +25,16 @@ None.
 - A reading that's left out of an upload can still get its file a 400, and still sets the other readings' lengths, but can't cause a 409. One that was taken just before a removed stretch keeps its whole length.
 - High and low waters must alternate, at least 3 hours apart, so a table of hourly heights is refused. Across more than 9 hours the tide is unknown. A new table replaces the saved tides that it covers or comes within 3 hours of.
 - A swing is at least 1 °C, and at least 2.4 °C an hour, between any two readings 10 to 70 minutes apart. One that crosses a high water counts on both tides. Even in deep water, it puts no other tide in doubt.
-- A plot is located only if most swings agree within 25 cm, two of them on the ebb and two on the flood, and it had swings on at least half of the daytime low waters that should have dried it. A quiet one counts against that however slowly it was logged, and even if low water itself was missed.
-- A plot whose inferred height is above mean sea level is `unknown` and wholly uncertain, since its clock is probably wrong. Any other is believed, even if its band reaches that level.
-- A low water counts as quiet only if it's between 09:00 and 17:00, and 11 hours of its tide were logged with no swing.
+- Without a usable sighting, a plot is located only if most swings agree within 25 cm, two of them on the ebb and two on the flood, and it had swings on at least half of the daytime low waters that should have dried it. A quiet one counts against that however slowly it was logged, and even if low water itself was missed.
+- A plot whose swings put it above mean sea level is `unknown` and wholly uncertain, since its clock is probably wrong. Any other is believed, even if its band reaches that level.
+- A sighting gets 400 if either time has a year outside 2000 to 2099, or is more than an hour in the future. Seconds are dropped before its length is checked. One that's both invalid and overlapping gets 400.
+- A sighting's middle is halfway through it, rounded down to a minute. Its height is the mean of the table's heights at its two times, each less its own delay. Those are in whole millimetres, and a half goes to the even one. One that's exactly at mean sea level is usable.
+- A plot's delay is the median of its usable sightings' delays, and the lesser of two middle ones. A disputed plot keeps its delay.
+- The swings that can dispute a sighting are the highest on each ebb and each flood of the plot's own tide, from all of its readings.
+- A low water counts as quiet only if it's between 09:00 and 17:00 on the plot's own tide, and 11 hours of its tide were logged with no swing.
 - To show that a plot stays wet, a reading also needs another within 30 minutes, before or after it. The limit is the same for every housing.
-- Verdicts come from all of a plot's readings each time, so a later upload can change earlier figures.
+- Verdicts come from all of a plot's readings and sightings each time, so a later upload or sighting can change earlier figures.
 - A plot has no rank if over a third of the shared time is uncertain, or none is submerged.
 - A planting includes its first and last days, and runs through today until it's harvested. Plantings may overlap, and each is counted by itself.
 - Account names can't have an @. An officer adds people without asking them, and neither accounts nor farms can be deleted.
-- Quotas: 8 MiB a file; 200 bytes for the name of a farm, plot or planting; 20 farms a founder; 1,000 people, 500 plots and 10,000,000 readings a farm; 600,000 readings, 1,000 remembered stretches and 200 plantings a plot. Removing or forgetting a stretch gets 409, and changes nothing, if it would leave more.
+- Quotas: 8 MiB a file; 200 bytes for the name of a farm, plot or planting; 20 farms a founder; 1,000 people, 500 plots and 10,000,000 readings a farm; 600,000 readings, 1,000 remembered stretches, 100 sightings and 200 plantings a plot. Removing or forgetting a stretch gets 409, and changes nothing, if it would leave more.
