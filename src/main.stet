@@ -34,6 +34,7 @@ import ./routes/tide_tables
 import ./routes/plots
 import ./routes/readings
 import ./routes/removals
+import ./routes/sighting_log
 import ./routes/exposure
 import ./routes/plantings
 import ./routes/comparison
@@ -51,6 +52,7 @@ fn add_routes(edit router: http.Router<Text>) {
   plots.add_routes(edit router)
   readings.add_routes(edit router)
   removals.add_routes(edit router)
+  sighting_log.add_routes(edit router)
   exposure.add_routes(edit router)
   plantings.add_routes(edit router)
   comparison.add_routes(edit router)

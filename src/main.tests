@@ -873,6 +873,126 @@ test "a plot holds just what was uploaded and not removed, in any order" (steps:
   })
 }
 
+// The body of a sighting on this day of March, between two times such as "11:00".
+fn sighting(day: Int, left_at: Str, returned_at: Str) -> Text {
+  date = "2026-03-{day.zero_pad(2)}"
+  json.object()
+    .put("left_at", "{date}T{left_at}")
+    .put("returned_at", "{date}T{returned_at}")
+    .finish()
+}
+
+// Records a sighting, and returns its path.
+fn sight(officer: TestClient, plot: Str, day: Int, left_at: Str, returned_at: Str) -> Text {
+  reply = officer.post("{plot}/sightings", sighting(day, left_at, returned_at))
+  expect reply.status() == 201
+  "{plot}/sightings/{reply.text_at("id")}"
+}
+
+// A plot's sightings, each as its day and times, such as "02T11:00 15:00".
+fn sighted_times(reader: TestClient, plot: Str) -> List<Text> {
+  json.parse(reader.get("{plot}/sightings").body).at("sightings").items().map(seen => {
+    "{seen.at("left_at").text()[8..16]} {seen.at("returned_at").text()[11..16]}"
+  })
+}
+
+test "a sighting lasts 30 minutes to 6 hours, and shares no minute with another" with scenarios {
+  with_server(() => {
+    asha = sign_up("asha")
+    plot = new_plot(asha)
+    _ = sight(asha, plot, 2, "11:00", "15:00")
+    for (body, status) in [
+      (sighting(2, "14:59", "15:30"), 409),
+      (sighting(2, "15:00", "15:30"), 201),
+      (sighting(3, "11:00", "11:29"), 400),
+      (sighting(3, "09:00", "15:01"), 400),
+      (sighting(1, "09:00", "15:00"), 201),
+      (sighting(2, "11:00", "11:29"), 400),
+      // A scene starts just after noon on this day.
+      (`{"left_at":"2027-03-01 12:00","returned_at":"2027-03-01 13:10"}`, 400),
+      (`{"left_at":"2027-03-01 12:00","returned_at":"2027-03-01 13:00"}`, 201),
+    ] {
+      expect asha.post("{plot}/sightings", body).status() == status
+    }
+
+    kill()
+    start([])
+    expect sighted_times(asha, plot)
+      == ["01T09:00 15:00", "02T11:00 15:00", "02T15:00 15:30", "01T12:00 13:00"]
+  })
+}
+
+test "a grower reads a plot's sightings, and only its officer changes them" with scenarios {
+  with_server(() => {
+    (asha, mwana, juma) = (sign_up("asha"), sign_up("mwana"), sign_up("juma"))
+    farm = create(asha, "/farms", "Paje")
+    _ = give_role(asha, farm, "mwana", "grower")
+    plot = create(asha, "{farm}/plots", "Reef")
+    seen = sight(asha, plot, 2, "11:00", "15:00")
+    for (caller, reading, writing) in [(mwana, 200, 403), (juma, 404, 404)] {
+      expect caller.get("{plot}/sightings").status() == reading
+      expect caller.post("{plot}/sightings", sighting(3, "11:00", "15:00")).status() == writing
+      expect caller.delete(seen).status() == writing
+    }
+
+    expect asha.delete(seen).status() == 204
+    expect asha.delete(seen).status() == 404
+    expect mwana.get("{plot}/sightings").body == `{"sightings":[]}`
+  })
+}
+
+test "sightings belong to one plot, outlast its readings, and go with it" with scenarios {
+  with_server(() => {
+    asha = sign_up("asha")
+    plots = "{create(asha, "/farms", "Paje")}/plots"
+    (reef, flat) = (create(asha, plots, "Reef"), create(asha, plots, "Flat"))
+    seen = sight(asha, reef, 2, "11:00", "15:00")
+    _ = sight(asha, flat, 2, "12:00", "14:00")
+    expect asha.delete(seen.replace(reef, flat)).status() == 404
+    expect asha.delete("{reef}/readings?{all_year}").status() == 200
+    expect sighted_times(asha, reef) == ["02T11:00 15:00"]
+
+    expect asha.delete(reef).status() == 204
+    expect asha.get("{reef}/sightings").status() == 404 and asha.delete(seen).status() == 404
+    expect asha.post("{reef}/sightings", sighting(3, "11:00", "15:00")).status() == 404
+    expect sighted_times(asha, flat) == ["02T12:00 14:00"]
+  })
+}
+
+test "of two overlapping sightings that are sent at once, just one is saved" with scenarios {
+  with_server(() => {
+    asha = sign_up("asha")
+    plot = new_plot(asha)
+    bodies = [sighting(2, "11:00", "15:00"), sighting(2, "14:59", "16:00")]
+    replies = simulate(() => tasks.map_index(2, i => asha.post("{plot}/sightings", bodies[i])))
+
+    // One whose reply was lost may or may not have been saved, so each is sent again.
+    for body in bodies { _ = asha.post("{plot}/sightings", body) }
+    saved = sighted_times(asha, plot)
+    expect saved.size == 1
+    for i, times in ["02T11:00 15:00", "02T14:59 16:00"] {
+      if replies[i].end is :status(201) { expect saved == [times] }
+    }
+  })
+}
+
+test "of two sightings that would each be a plot's 100th, one gets 409" with scenarios {
+  with_server(() => {
+    asha = sign_up("asha")
+    plot = new_plot(asha)
+    for i in 0..99 {
+      _ = sight(asha, plot, 1 + i / 10, "1{i % 10}:00", "1{i % 10}:30")
+    }
+
+    statuses = simulate(only: [], () => tasks.map_index(2, i => {
+      asha.post("{plot}/sightings", sighting(20 + i, "11:00", "15:00")).status()
+    }))
+
+    expect statuses.sorted() == [201, 409]
+    expect sighted_times(asha, plot).size == 100
+  })
+}
+
 test "another farm's officer can't read this one's tides, or compare its plots" with scenarios {
   with_server(() => {
     (asha, juma) = (sign_up("asha"), sign_up("juma"))
@@ -899,6 +1019,7 @@ test "an outsider can't tell that a farm exists, or what one holds" with scenari
       expect asha.post("{farm}/tides", one_ebb, :text).status() == 200
       expect asha.post("{plot}/readings", short_log([0, 10]), :text).status() == 200
       expect asha.delete("{plot}/readings?{all_of_the_1st}").status() == 200
+      _ = sight(asha, plot, 2, "11:00", "15:00")
       _ = create(asha, "{farm}/plots", "Paje")
       asha.post("/farms", `{"name":"Paje"}`)
     })
@@ -908,6 +1029,7 @@ test "an outsider can't tell that a farm exists, or what one holds" with scenari
     _ = juma.post("{farm}/tides", "time,height_m\n2026-03-01 15:00,0.1\n", :text)
     _ = juma.delete("{plot}/readings?{all_year}")
     _ = juma.delete("{plot}/removals?{all_year}")
+    _ = juma.post("{plot}/sightings", sighting(2, "12:00", "14:00"))
     _ = juma.delete(own_seat)
     for page in ["{farm}/tides", "{farm}/comparison", "{plot}/readings", "{plot}/drying"] {
       _ = juma.get("{page}?{march}")
@@ -927,6 +1049,8 @@ fn set_up_customer(name: Str) -> Customer {
   _ = officer.delete("{plot}/readings?{all_year}")
   _ = officer.delete("{plot}/removals?{in_first_hour(0, 30)}")
   _ = officer.post("{plot}/readings", short_log([0, 10]), :text)
+  _ = officer.delete(sight(officer, plot, 3, "11:00", "15:00"))
+  _ = sight(officer, plot, 2, "11:00", "15:00")
   for page in ["readings", "drying"] { _ = officer.get("{plot}/{page}?{march}") }
   planting = json.object().put("name", "{name}'s crop").put("planted_on", "2026-03-01").finish()
   _ = officer.post("{plot}/plantings", planting)

@@ -7,6 +7,7 @@ import server/store
 import ./access
 import ./periods { Periods }
 import ./series { Series }
+import ./sightings { Sightings }
 import ./tides { TideTable }
 
 pub type Name = Text where it.size <= 200, not it.is_blank(), "can't be blank"
@@ -69,6 +70,8 @@ pub type State {
   // The stretches that uploads leave out. A plot has no row here until it needs one.
   pub removals: store.Table<(Text, Text), Private<Periods>, store.InMemory, RemovalIndexes> =
     store.Table(),
+  // A plot has no row here until its first sighting.
+  pub sightings: store.Table<(Text, Text), Private<Sightings>> = store.Table(),
   // By farm, plot and planting.
   pub plantings: store.Table<(Text, Text, Text), Private<Planting>> = store.Table(),
 }
@@ -81,6 +84,10 @@ pub fn State.role(self, farm: Str, member: Str) -> Role? { @roles.get((farm, mem
 
 pub spec fn State.removed_from(self, plot: (Text, Text)) -> Periods {
   access.contents(@removals.row(plot)) else Periods.empty()
+}
+
+pub spec fn State.seen_at(self, plot: (Text, Text)) -> Sightings {
+  access.contents(@sightings.row(plot)) else Sightings.empty()
 }
 
 // Anyone may found a farm, and from then on only its officers may change it.
@@ -122,7 +129,7 @@ pub State is saved_state.Stored {
 
   fn rules(before: State, after: State, edit tx: Tx) {
     // A new table won't compile until it's listed here.
-    State { farms, roles, tides, plots, series, removals, plantings } = after
+    State { farms, roles, tides, plots, series, removals, sightings, plantings } = after
 
     by_officer = farms.all_changes(
       before.farms,
@@ -133,6 +140,10 @@ pub State is saved_state.Stored {
       and plots.all_changes(before.plots, (key, _, _) => before.may_change(key.0, tx.user_id))
       and series.all_changes(before.series, (key, _, _) => before.may_change(key.0, tx.user_id))
       and removals.all_changes(before.removals, (key, _, _) => before.may_change(key.0, tx.user_id))
+      and sightings.all_changes(
+        before.sightings,
+        (key, _, _) => before.may_change(key.0, tx.user_id),
+      )
       and plantings.all_changes(
         before.plantings,
         (key, _, _) => before.may_change(key.0, tx.user_id),
@@ -146,6 +157,7 @@ pub State is saved_state.Stored {
       and plots.all_changes(before.plots, (key, _, row) => is_owned_by(key.0, row))
       and series.all_changes(before.series, (key, _, row) => is_owned_by(key.0, row))
       and removals.all_changes(before.removals, (key, _, row) => is_owned_by(key.0, row))
+      and sightings.all_changes(before.sightings, (key, _, row) => is_owned_by(key.0, row))
       and plantings.all_changes(before.plantings, (key, _, row) => is_owned_by(key.0, row))
     kept_owned_by_farm =
       tx.keeps_rule("a row belongs to the farm that it's saved under", owned_by_farm)
@@ -206,10 +218,13 @@ pub State is saved_state.Stored {
     )
 
     kept_removed_together = tx.keeps_rule(
-      "a plot's readings, stretches and plantings are removed with it",
+      "a plot's readings, stretches, sightings and plantings are removed with it",
       plots.all_changes(before.plots, (key, _, _) => {
         plots.has(key)
-          or (not series.has(key) and not removals.has(key) and plantings.count_under(key) == 0)
+          or (not series.has(key)
+            and not removals.has(key)
+            and not sightings.has(key)
+            and plantings.count_under(key) == 0)
       }),
     )
     proved require kept_removed_together

@@ -44,6 +44,8 @@ test "only a farm's officers change it" {
   expect is_allowed(member, state => state.series.put(("paje", "0"), series)) == is_officer
   removed = Private("paje", Periods.empty())
   expect is_allowed(member, state => state.removals.put(("paje", "1"), removed)) == is_officer
+  seen = Private("paje", Sightings.empty())
+  expect is_allowed(member, state => state.sightings.put(("paje", "1"), seen)) == is_officer
   expect is_allowed(member, state => add_planting(edit state, 0)) == is_officer
 }
 
@@ -60,6 +62,8 @@ test "a row belongs to the farm that it's saved under" {
   expect is_allowed("asha", state => state.series.put(("paje", "1"), series)) == is_own
   removed = Private(owner, Periods.empty())
   expect is_allowed("asha", state => state.removals.put(("paje", "1"), removed)) == is_own
+  seen = Private(owner, Sightings.empty())
+  expect is_allowed("asha", state => state.sightings.put(("paje", "1"), seen)) == is_own
   planting = Planting { name: "Spinosum", planted_on: Date.from_day_number(0), harvested_on: none }
   expect is_allowed(
     "asha",
@@ -119,6 +123,15 @@ test "nor without its stretches" {
     state.plantings.remove(("paje", "1", "1"))
     state.series.remove(("paje", "1"))
     state.removals.put(("paje", "1"), Private("paje", Periods.empty()))
+  })
+}
+
+test "nor without its sightings" {
+  expect not is_allowed("asha", state => {
+    state.plots.remove(("paje", "1"))
+    state.plantings.remove(("paje", "1", "1"))
+    state.series.remove(("paje", "1"))
+    state.sightings.put(("paje", "1"), Private("paje", Sightings.empty()))
   })
 }
 

@@ -1,9 +1,11 @@
-// Reads the CSV files that an officer uploads. Any fault is a 400 that says where it is.
+// Reads the CSV files and the sightings that an officer sends. Any fault is a 400 that says where
+// it is.
 import csv
 import error
 import ./local_time
 import ./periods { Minute, Period }
 import ./series { Celsius, Sample, Series }
+import ./sightings { longest_sighting, shortest_sighting }
 import ./tides { Metres, Turn }
 
 // The years 2000 to 2099. A time outside them comes from a slip, or a clock that was never set.
@@ -36,6 +38,23 @@ pub fn read_series(file: [u8], now: Minute) -> Series {
         error.bad_request("a file needs two readings or more, at most an hour apart as a rule")
     }
   }
+}
+
+pub fn read_sighting(left_at: Str, returned_at: Str, now: Minute) -> Period {
+  (start, end) = (read_time("left_at", left_at, now), read_time("returned_at", returned_at, now))
+  error.check(
+    shortest_sighting <= end - start <= longest_sighting,
+    "returned_at must be 30 minutes to 6 hours after left_at",
+  )
+  Period { start, end }
+}
+
+fn read_time(field: Literal, text: Str, now: Minute) -> Minute {
+  at = local_time.parse(text.trim())
+    else fail error.bad_request("{field} must be like 2026-03-01 06:10")
+  error.check(this_century.has(at), "{field}: the year must be from 2000 to 2099")
+  error.check(at <= now + clock_allowance, "{field} is in the future")
+  at
 }
 
 data Row { line: Int, at: Minute, value: F64 }

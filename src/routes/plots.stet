@@ -48,6 +48,7 @@ fn remove(caller: SignedIn<Text>, request: Request, farm: Str, plot: Str) -> Res
     state.plots.remove((farm, plot))
     state.series.remove((farm, plot))
     state.removals.remove((farm, plot))
+    state.sightings.remove((farm, plot))
     _ = state.plantings.remove_range(:under((farm, plot)))
     http.empty(204)
   })

@@ -1,0 +1,79 @@
+// The routes for the times when an officer saw a plot dry.
+import error
+import json { Json }
+import server/http { Created, Reply, Request, Response, SignedIn }
+import server/private_rows { Private }
+import server/verbs { Verbs }
+import /src/access { is_no_farm, Viewer }
+import /src/local_time
+import /src/sightings { Refusal, Sighting, Sightings }
+import /src/state { database, State }
+import /src/uploads
+
+pub fn add_routes(edit router: http.Router<Text>) {
+  router.read("GET /farms/:farm/plots/:plot/sightings", list)
+  router.write("POST /farms/:farm/plots/:plot/sightings", create)
+  router.write("DELETE /farms/:farm/plots/:plot/sightings/:id", remove)
+}
+
+pub fn of_plot(state: State, viewer: Viewer, farm: Str, plot: Str) -> Sightings {
+  claim if succeeds { result == state.seen_at((farm, plot)) }
+
+  if not state.plots.has((farm, plot)) { fail error.not_found() }
+  row = state.sightings.get((farm, plot)) else return Sightings.empty()
+  viewer.open(row)
+}
+
+data SightingReply is Json { id: Text, left_at: Text, returned_at: Text }
+data SightingsReply is Json { sightings: List<SightingReply> }
+
+fn list(caller: SignedIn<Text>, request: Request, farm: Str, plot: Str) -> SightingsReply {
+  database.read(request, state => {
+    claim if state.role(farm, caller.id) is none { fails error.Error(e) and is_no_farm(e) }
+
+    seen = of_plot(state, access.viewer_for(state, caller, farm), farm, plot)
+    SightingsReply {
+      sightings: seen.list.map(sighting => SightingReply {
+        id: sighting.id,
+        left_at: local_time.format(sighting.period.start),
+        returned_at: local_time.format(sighting.period.end),
+      }),
+    }
+  })
+}
+
+data NewSighting is Json { left_at: Text, returned_at: Text }
+data Added is Json { id: Text }
+
+fn create(
+  caller: SignedIn<Text>,
+  request: Request,
+  farm: Str,
+  plot: Str,
+  new: NewSighting,
+) -> Response {
+  database.write(request, caller, (state, tx) => {
+    saved = of_plot(state, access.officer_for(state, tx, farm), farm, plot)
+    period = uploads.read_sighting(new.left_at, new.returned_at, local_time.minute_of(tx.now))
+    id = tx.new_id()
+    seen = saved.including(Sighting { id, period }) catch refusal { fail conflict(refusal) }
+    state.sightings.put((farm, plot), Private(farm, seen))
+    Created(Added { id }).respond()
+  })
+}
+
+fn conflict(refusal: Refusal) -> error.Error {
+  match refusal {
+    :overlaps =>
+      error.conflict("this plot has another sighting in that time", code: "sightings_overlap")
+    :too_many => error.conflict("a plot can have at most 100 sightings", code: "too_many_sightings")
+  }
+}
+
+fn remove(caller: SignedIn<Text>, request: Request, farm: Str, plot: Str, id: Str) -> Response {
+  database.write(request, caller, (state, tx) => {
+    saved = of_plot(state, access.officer_for(state, tx, farm), farm, plot)
+    state.sightings.put((farm, plot), Private(farm, error.found(saved.without(id))))
+    http.empty(204)
+  })
+}
