@@ -346,14 +346,18 @@ test "plots are compared over the days that all of their loggers ran" with scena
 // Tides for 1 to 6 March, with lows of 0.3 m at 00:00 and 12:00, and highs of 3.9 m between them.
 fn farm_with_noon_lows(officer: TestClient) -> Text {
   farm = create(officer, "/farms", "Paje")
+  upload_noon_lows(officer, farm, 6)
+  farm
+}
+
+fn upload_noon_lows(officer: TestClient, farm: Str, days: Int) {
   var file = "time,height_m\n"
-  for turn in 0..=24 {
+  for turn in 0..=4 * days {
     height = if turn % 2 == 0 { "0.3" } else { "3.9" }
     file.add("{local_time.format(shore.first_minute + 360 * turn)},{height}\n")
   }
 
   expect officer.post("{farm}/tides", file, :text).status() == 200
-  farm
 }
 
 // A logger's file for these days of March. It reads 28.5, or `from_eleven` in the hours from 11:00.
@@ -990,6 +994,41 @@ test "of two sightings that would each be a plot's 100th, one gets 409" with sce
 
     expect statuses.sorted() == [201, 409]
     expect sighted_times(asha, plot).size == 100
+  })
+}
+
+// Each sighting's delay and height, such as "60 1.200".
+fn sighted_figures(reader: TestClient, plot: Str) -> List<Text> {
+  json.parse(reader.get("{plot}/sightings").body).at("sightings").items().map(seen => {
+    "{seen.at("delay_minutes").json()} {seen.at("height_m").json()}"
+  })
+}
+
+test "a sighting's figures come from the farm's tide table as it is now" with scenarios {
+  with_server(() => {
+    asha = sign_up("asha")
+    farm = farm_with_noon_lows(asha)
+    plot = create(asha, "{farm}/plots", "Lagoon")
+    id = asha.post("{plot}/sightings", sighting(2, "11:00", "15:00")).text_at("id")
+    expect asha.get("{plot}/sightings").json_at("sightings.0")
+      == [
+        `{"id":"`,
+        id,
+        `","left_at":"2026-03-02T11:00:00+03:00",`,
+        `"returned_at":"2026-03-02T15:00:00+03:00","delay_minutes":60,"height_m":1.200}`,
+      ].join("")
+
+    _ = sight(asha, plot, 9, "11:00", "15:00")
+    _ = sight(asha, plot, 4, "11:40", "13:41")
+    _ = sight(asha, plot, 3, "18:05", "18:35")
+    _ = sight(asha, plot, 3, "11:00", "14:00")
+    expect sighted_figures(asha, plot)
+      == ["60 1.200", "30 0.827", "null null", "40 0.545", "null null"]
+
+    upload_noon_lows(asha, farm, 9)
+    expect sighted_figures(asha, plot).last() == "60 1.200"
+    expect asha.delete("{farm}/tides").status() == 204
+    expect sighted_figures(asha, plot).count(figures => figures == "null null") == 5
   })
 }
 

@@ -1,6 +1,7 @@
-// The times when an officer saw a plot's logger out of the water.
+// The times when an officer saw a plot's logger out of the water, and what they say about it.
 import server/store
 import ./periods { Period }
+import ./tides { Metres, TideTable }
 
 pub const shortest_sighting = 30
 pub const longest_sighting = 6 * 60
@@ -54,4 +55,41 @@ pub fn Sightings.without(self, id: Str) -> Sightings? {
 
   list = @list.filter(own => own.id != id)
   if list.size < @list.size { Sightings { list } } else { none }
+}
+
+// What a usable sighting says: how many minutes after the table's tide the plot's comes, and how
+// high its logger lies.
+pub data Estimate { delay: Int, height: Metres }
+
+// One for each sighting, in order. It's none for a sighting that's unusable.
+pub fn Sightings.estimates(self, table: TideTable) -> List<Estimate?> {
+  claim result.size == @list.size
+  claim every estimate in result {
+    if estimate is some(usable) {
+      -60 <= usable.delay <= 120 and table.mean_level() is some(level) and usable.height <= level
+    }
+  }
+
+  // Working out the mean level reads the whole table.
+  if @list.is_empty() { return [] }
+  mean_level = table.mean_level()
+  @list.map(own => own.estimate(table, try mean_level))
+}
+
+const least_delay = -60
+const most_delay = 120
+
+// A plot is dry for as long before its own low water as after it.
+fn Sighting.estimate(self, table: TideTable, mean_level: Metres) -> Estimate? {
+  middle = @period.start + @period.minutes() / 2
+  low_water =
+    try table.low_water_in(Period { start: middle - most_delay, end: middle - least_delay + 1 })
+  delay = middle - low_water.at
+
+  // Each end is now within 3 hours of low water, and no turn is nearer to it than that. So if the
+  // table has both ends, it covers all that's between them.
+  left = try table.height_at(@period.start - delay)
+  returned = try table.height_at(@period.end - delay)
+  height = (left + returned).div(2, :half_even)
+  if height <= mean_level { Estimate { delay, height } } else { none }
 }

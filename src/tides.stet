@@ -128,6 +128,28 @@ pub fn TideTable.during(self, period: Period) -> Tide? {
   }
 }
 
+// The height at the start of this minute, which may be the last that the table reaches.
+pub fn TideTable.height_at(self, minute: Minute) -> Metres? {
+  next = @turns.partition_point(turn => turn.at < minute)
+  if @turns.get(next) is some(turn) and turn.at == minute { return turn.height }
+  (try step_to(@turns, next)).height_at(minute)
+}
+
+// The first low water in `window` that the tide is known to rise from.
+pub fn TideTable.low_water_in(self, window: Period) -> Turn? {
+  claim if result is some(low) { @turns.has(low) and window.start <= low.at < window.end }
+
+  for index in @turns.partition_point(turn => turn.at < window.start)..@turns.size {
+    turn = @turns[index]
+    if turn.at >= window.end { break }
+    if step_to(@turns, index + 1) is some(step) and step.from.height < step.to.height {
+      return turn
+    }
+  }
+
+  none
+}
+
 // The mean level of the sea over the time that the table covers, or none if it covers none.
 pub fn TideTable.mean_level(self) -> Metres? {
   steps = @steps()

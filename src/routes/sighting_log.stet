@@ -8,6 +8,7 @@ import /src/access { is_no_farm, Viewer }
 import /src/local_time
 import /src/sightings { Refusal, Sighting, Sightings }
 import /src/state { database, State }
+import /src/tides { Metres }
 import /src/uploads
 
 pub fn add_routes(edit router: http.Router<Text>) {
@@ -24,21 +25,38 @@ pub fn of_plot(state: State, viewer: Viewer, farm: Str, plot: Str) -> Sightings 
   viewer.open(row)
 }
 
-data SightingReply is Json { id: Text, left_at: Text, returned_at: Text }
+// Both figures are null if the sighting is unusable.
+data SightingReply {
+  id: Text,
+  left_at: Text,
+  returned_at: Text,
+  delay_minutes: Int?,
+  height_m: Metres?,
+}
+
+SightingReply is Json { writes_null = true }
+
 data SightingsReply is Json { sightings: List<SightingReply> }
 
 fn list(caller: SignedIn<Text>, request: Request, farm: Str, plot: Str) -> SightingsReply {
   database.read(request, state => {
     claim if state.role(farm, caller.id) is none { fails error.Error(e) and is_no_farm(e) }
 
-    seen = of_plot(state, access.viewer_for(state, caller, farm), farm, plot)
-    SightingsReply {
-      sightings: seen.list.map(sighting => SightingReply {
-        id: sighting.id,
-        left_at: local_time.format(sighting.period.start),
-        returned_at: local_time.format(sighting.period.end),
-      }),
+    viewer = access.viewer_for(state, caller, farm)
+    seen = of_plot(state, viewer, farm, plot)
+    estimates = seen.estimates(viewer.open(state.tides.get(farm)))
+    var shown = List<SightingReply>()
+    for i, Sighting { id, period } in seen.list {
+      shown.push(SightingReply {
+        id,
+        left_at: local_time.format(period.start),
+        returned_at: local_time.format(period.end),
+        delay_minutes: estimates[i]?.delay,
+        height_m: estimates[i]?.height,
+      })
     }
+
+    SightingsReply { sightings: shown }
   })
 }
 
