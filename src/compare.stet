@@ -4,17 +4,22 @@ import ./judge
 import ./laws
 import ./periods { count_minutes, Period, Periods }
 import ./series { Celsius, Series }
+import ./sightings { Sightings }
 import ./tides { TideTable }
 
 // `heats` and `ranks` are in the order that the plots were given.
 pub data Comparison { shared: Periods, heats: List<Heat>, ranks: List<Int?> }
 
+// `seen` has each plot's sightings.
 pub fn compare(
   plots: [Series],
+  seen: [Sightings],
   table: TideTable,
   window: Period,
   hot_above: Celsius,
 ) -> Comparison {
+  require seen.size == plots.size
+
   // The shared time is just those minutes of the window that every plot logged.
   claim every minute: Int {
     result.shared.has(minute)
@@ -24,7 +29,8 @@ pub fn compare(
   // Each plot's figures are for that time, and its rank comes from those figures alone.
   claim result.heats.size == plots.size and result.ranks.size == plots.size
   claim every i, plot in plots {
-    result.heats[i] == heat.tally(judge.judge_all(plot, table).readings, result.shared, hot_above)
+    result.heats[i]
+      == heat.tally(judge.judge_all(plot, seen[i], table).readings, result.shared, hot_above)
   }
 
   claim every i, endured in result.heats { result.ranks[i] == rank_among(endured, result.heats) }
@@ -45,9 +51,9 @@ pub fn compare(
   }
 
   shared = all_recording(plots, window)
-  heats = plots.map(plot => {
-    readings = judge.judge_all(plot, table).readings
-    proof laws.each_logged_minute_counts_once(plot, readings, shared, window)
+  heats = List.filled_by(plots.size, i => {
+    readings = judge.judge_all(plots[i], seen[i], table).readings
+    proof laws.each_logged_minute_counts_once(plots[i], readings, shared, window)
     heat.tally(readings, shared, hot_above)
   })
 

@@ -6,7 +6,7 @@ fn days(first: Int, end: Int) -> Period {
 }
 
 fn compared(plots: [Series]) -> Comparison {
-  compare(plots, shore.tide_table(30), days(0, 30), 30.0)
+  compare(plots, plots.map(_ => Sightings.empty()), shore.tide_table(30), days(0, 30), 30.0)
 }
 
 test "a logger that missed a hot spell doesn't make its plot seem cool" {

@@ -2,6 +2,7 @@
 import ./depth { Depth }
 import ./periods { Period }
 import ./series { Celsius, Series }
+import ./sightings { Sightings }
 import ./swings { Cycle }
 import ./tides { Metres, Tide, TideTable, Turn }
 
@@ -11,7 +12,7 @@ pub data Judged { period: Period, temperature: Celsius, verdict: Verdict }
 
 pub data Judgment { depth: Depth, readings: List<Judged> }
 
-pub fn judge_all(logged: Series, table: TideTable) -> Judgment {
+pub fn judge_all(logged: Series, seen: Sightings, table: TideTable) -> Judgment {
   claim is_judgment_of(result.readings, logged)
 
   // The service doesn't guess.
@@ -21,11 +22,26 @@ pub fn judge_all(logged: Series, table: TideTable) -> Judgment {
     }
   }
 
+  // No minute that an officer saw dry is submerged, and a plot that was seen dry doesn't stay wet.
+  claim every reading in result.readings {
+    if reading.verdict is :submerged {
+      every minute in reading.period.start..reading.period.end { not seen.has(minute) }
+    }
+  }
+
+  claim if result.depth is :stays_wet(_) { seen.list.is_empty() }
+
   // Each other verdict comes from the tide during that reading, and the swings on that tide.
   claim every reading in result.readings {
     if table.during(reading.period) is some(tide) {
       swings.cycles(logged, table).get(tide.low_water.at) is some(cycle)
-        and reading.verdict == verdict_for(result.depth, tide, cycle)
+        and reading.verdict
+          == if verdict_for(result.depth, tide, cycle) is :submerged
+              and seen.overlap(reading.period) {
+                Verdict.uncertain
+              } else {
+                verdict_for(result.depth, tide, cycle)
+              }
     }
   }
 
@@ -50,7 +66,7 @@ pub fn judge_all(logged: Series, table: TideTable) -> Judgment {
   }
 
   cycles = swings.cycles(logged, table)
-  inferred = table.mean_level().map(level => depth.infer(cycles.values(), level)) else :unknown
+  inferred = table.mean_level().map(level => find_depth(cycles.values(), seen, level)) else :unknown
   proof if inferred is :stays_wet(height) {
     quiet_cycles_are_tides(cycles.values(), logged, table, height)
   }
@@ -58,7 +74,12 @@ pub fn judge_all(logged: Series, table: TideTable) -> Judgment {
   readings = logged.readings.map(reading => {
     verdict = if table.during(reading.period) is some(tide) {
       cycle = cycles.get(tide.low_water.at) else panic("this reading was logged in it")
-      verdict_for(inferred, tide, cycle)
+      by_tide = verdict_for(inferred, tide, cycle)
+      if by_tide is :submerged and seen.overlap(reading.period) {
+        Verdict.uncertain
+      } else {
+        by_tide
+      }
     } else {
       Verdict.uncertain
     }
@@ -67,6 +88,11 @@ pub fn judge_all(logged: Series, table: TideTable) -> Judgment {
   })
 
   Judgment { depth: inferred, readings }
+}
+
+fn find_depth(cycles: [Cycle], seen: Sightings, mean_sea_level: Metres) -> Depth {
+  inferred = depth.infer(cycles, mean_sea_level)
+  if inferred is :stays_wet(_) and not seen.list.is_empty() { :unknown } else { inferred }
 }
 
 spec fn is_well_logged(low: Turn, logged: Series, table: TideTable) -> Bool {

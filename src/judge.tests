@@ -4,6 +4,10 @@ import ./series { Sample }
 import ./shore { Logger }
 import ./tides { Turn }
 
+fn judge_unseen(logged: Series, table: TideTable) -> Judgment {
+  judge_all(logged, Sightings.empty(), table)
+}
+
 test "on a simulated shore, verdicts match where the logger really was" {
   // The water's edge can pass four times a day, and each time puts about two hourly readings in
   // doubt, which is a third of the day.
@@ -11,7 +15,10 @@ test "on a simulated shore, verdicts match where the logger really was" {
   height = each(-1.0, 0.45, 1.0, 1.8)
   recording = Logger { height, interval, seed: each(3, 4) }.record()
   var uncertain = 0, wrongly_submerged = 0, wrongly_exposed = 0
-  for Judged { period, verdict, .. } in judge_all(recording.series, shore.tide_table(30)).readings {
+  for Judged { period, verdict, .. } in judge_unseen(
+    recording.series,
+    shore.tide_table(30),
+  ).readings {
     for minute in period.start..period.end {
       was_dry = recording.dry_minutes.has(minute)
       match verdict {
@@ -35,7 +42,7 @@ test "on a simulated shore, verdicts match where the logger really was" {
 test "no reading is submerged while its plot is said to be dry, or exposed while it isn't" {
   table = shore.tide_table(10)
   logger = Logger { height: each(0.6, 1.0, 1.8), interval: each(7, 30, 60), days: 10 }
-  judgment = judge_all(logger.record().series, table)
+  judgment = judge_unseen(logger.record().series, table)
   :dries(band) = judgment.depth else panic("no drying was found")
   days = Period { start: shore.first_minute, end: shore.first_minute + 11 * shore.day }
   dry = table.times_below(band.middle(), days)
@@ -46,7 +53,7 @@ test "no reading is submerged while its plot is said to be dry, or exposed while
 }
 
 test "readings that the tide table doesn't cover are uncertain" {
-  readings = judge_all(Logger { height: 1.0 }.record().series, shore.tide_table(9)).readings
+  readings = judge_unseen(Logger { height: 1.0 }.record().series, shore.tide_table(9)).readings
   late = readings.filter(reading => reading.period.start >= shore.first_minute + 10 * shore.day)
   expect late.size == 20 * 144 and late.all(reading => reading.verdict is :uncertain)
 }
@@ -58,7 +65,7 @@ test "an hour on a boat at high water isn't taken for hot water" {
     Sample { at, temperature: if lifted.has(at) { 39.0 } else { reading.temperature } }
   })
 
-  readings = judge_all(Series.of(samples), shore.tide_table(30)).readings
+  readings = judge_unseen(Series.of(samples), shore.tide_table(30)).readings
   expect readings.count(reading => reading.temperature == 39.0 and reading.verdict is :uncertain)
     == 6
 }
@@ -66,7 +73,7 @@ test "an hour on a boat at high water isn't taken for hot water" {
 // The simulated water never passes 33.5 °C, so anything hotter is air.
 fn has_hot_air_as_water(logged: Series) -> Bool {
   expect logged.readings.any(reading => reading.temperature > 33.5)
-  readings = judge_all(logged, shore.tide_table(30)).readings
+  readings = judge_unseen(logged, shore.tide_table(30)).readings
   readings.any(reading => reading.temperature > 33.5 and reading.verdict is :submerged)
 }
 
@@ -103,7 +110,7 @@ test "a simulated plot that dries isn't said to stay wet there, however mild the
     lag: each(4.0, 15.0),
   }
 
-  judgment = judge_all(logger.record().series, shore.tide_table(30))
+  judgment = judge_unseen(logger.record().series, shore.tide_table(30))
   expect not (judgment.depth is :stays_wet(height) and F64(height.units) / 1000.0 < logger.height)
 }
 
@@ -141,13 +148,13 @@ fn NoonTide.samples(self, day: Int) -> List<Sample> {
 fn depth_from_daily_files(days: [NoonTide]) -> Depth {
   var logged = Series.empty()
   for day, tide in days { logged = logged.merged(Series.of(tide.samples(day))) }
-  judge_all(logged, table_of(days)).depth
+  judge_unseen(logged, table_of(days)).depth
 }
 
 fn depth_from_one_file(days: [NoonTide]) -> Depth {
   var samples = List<Sample>()
   for day, tide in days { samples.append(tide.samples(day)) }
-  judge_all(Series.of(samples), table_of(days)).depth
+  judge_unseen(Series.of(samples), table_of(days)).depth
 }
 
 type NoonTides = List<NoonTide> where 1 <= it.size <= 12
@@ -191,15 +198,15 @@ test "a tide is evidence from 11 hours of frequent readings, whatever logged the
   swapped_at = noon_of(2) - 360 + 30 * frequent_readings
   hourly = [swapped_at, swapped_at + 60].map(at => Sample { at, temperature: 28.5 })
   logged = Series.of(samples)
-  expect judge_all(logged, table_of(days)).depth == expected
-  expect judge_all(logged.merged(Series.of(hourly)), table_of(days)).depth == expected
+  expect judge_unseen(logged, table_of(days)).depth == expected
+  expect judge_unseen(logged.merged(Series.of(hourly)), table_of(days)).depth == expected
 }
 
 test "a half-hourly logger may miss two readings in a tide" {
   days = List.filled(3, NoonTide { low: 3, interval: 30, has_swing: false })
   samples = days[0].samples(0) + days[1].samples(1) + days[2].samples(2)
   kept = samples.filter(sample => (sample.at - noon_of(2)).abs() != 120)
-  expect judge_all(Series.of(kept), table_of(days)).depth == :stays_wet(0.3)
+  expect judge_unseen(Series.of(kept), table_of(days)).depth == :stays_wet(0.3)
 }
 
 type NearLow = Int where -25 <= it <= 5
@@ -223,7 +230,7 @@ test "a quiet tide counts if its low water was logged, and otherwise neither way
   noon_lows = table.turns.filter(turn => (turn.at - noon_of(0)) % shore.day == 0)
   seen = noon_lows.filter(low => logged.readings.any(reading => reading.period.has(low.at)))
   heights = seen.map(low => low.height).sorted()
-  expect judge_all(logged, table).depth
+  expect judge_unseen(logged, table).depth
     == if heights.size >= 3 { :stays_wet(heights[0]) } else { :unknown }
 }
 
@@ -239,7 +246,7 @@ test "it isn't enough for a slow reading to cover low water" {
   samples = days[0].samples(0) + days[1].samples(1) + days[2].samples(2)
   fast = Series.of(samples.filter(sample => sample.at != slow_at + 30))
   hourly = Series.of([slow_at, slow_at + 60].map(at => Sample { at, temperature: 28.5 }))
-  expect judge_all(fast.merged(hourly), table_of(days)).depth == expected
+  expect judge_unseen(fast.merged(hourly), table_of(days)).depth == expected
 }
 
 test "a slow stretch of a half-hourly file isn't evidence" {
@@ -256,7 +263,7 @@ test "nor is an uneven one, whose readings each stand for 30 minutes" {
     List.filled_by(22, i => Sample { at: noon_of(2) - 360 + 31 * i + i / 3 * 2, temperature: 28.5 })
   logged = Series.of(days[0].samples(0) + days[1].samples(1) + uneven)
   expect logged.readings.all(reading => reading.period.minutes() == 30)
-  expect judge_all(logged, table_of(days)).depth == :unknown
+  expect judge_unseen(logged, table_of(days)).depth == :unknown
 }
 
 test "a close pair on each tide doesn't make an hourly record into evidence" {
@@ -268,7 +275,7 @@ test "a close pair on each tide doesn't make an hourly record into evidence" {
     samples.push(Sample { at: noon_of(day) + gap, temperature: 28.5 })
   }
 
-  expect judge_all(Series.of(samples), table_of(days)).depth == :unknown
+  expect judge_unseen(Series.of(samples), table_of(days)).depth == :unknown
 }
 
 type Offset = Int where -70 <= it <= 70
@@ -294,7 +301,7 @@ test "neither side of a jump in deep water is submerged, wherever a tide or the 
     }
   }))
 
-  judgment = judge_all(earlier.merged(run), shore.tide_table(3).updated(turns))
+  judgment = judge_unseen(earlier.merged(run), shore.tide_table(3).updated(turns))
   expect judgment.depth is not :unknown
   either_side = judgment.readings[earlier.readings.size..][9..11]
   expect either_side.all(reading => reading.verdict is :uncertain)

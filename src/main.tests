@@ -1032,6 +1032,54 @@ test "a sighting's figures come from the farm's tide table as it is now" with sc
   })
 }
 
+// Makes a plot with this file, and a planting from 2 to 4 March.
+fn plot_from_the_2nd(officer: TestClient, farm: Str, name: Str, file: Str) -> Text {
+  plot = create(officer, "{farm}/plots", name)
+  expect officer.post("{plot}/readings", file, :text).status() == 200
+  planting = `{"name":"A","planted_on":"2026-03-02","harvested_on":"2026-03-04"}`
+  expect officer.post("{plot}/plantings", planting).status() == 201
+  plot
+}
+
+test "an unusable sighting leaves a located plot as it was, but for its own readings"
+    with scenarios {
+  with_server(() => {
+    asha = sign_up("asha")
+    file = march_log(1, 3, 60, [36.0, 36.0, 36.0, 36.0])
+    plot = planted_plot(asha, farm_with_noon_lows(asha), "Flat", 3, [file])
+    before = asha.get("{plot}/depth").body
+
+    // It meets the reading at 17:00, and shares one minute with that at 19:00.
+    _ = sight(asha, plot, 2, "18:00", "19:01")
+    expect asha.get("{plot}/depth").body == before
+    expect verdict_minutes(asha, plot) == (2160 - 120, 720, 1440 + 120)
+  })
+}
+
+test "even an unusable sighting stops its own plot from staying wet, until it's deleted"
+    with scenarios {
+  with_server(() => {
+    asha = sign_up("asha")
+    farm = farm_with_noon_lows(asha)
+    [channel, other] = ["Channel", "Other"].map(
+      name => plot_from_the_2nd(asha, farm, name, march_log(1, 4, 10))
+    ) else panic("there are two")
+    expect asha.get("{channel}/depth").body == wet_depth
+
+    seen = sight(asha, channel, 9, "11:00", "15:00")
+    expect sighted_figures(asha, channel) == ["null null"]
+    expect asha.get("{channel}/depth").body == unknown_depth
+    expect asha.get("{other}/depth").body == wet_depth
+    expect standings_to_the_4th(asha, farm) == [
+      "1 Other: 0 hot, 0 of 0 uncertain, 28.50",
+      "null Channel: 0 hot, 0 of 5760 uncertain, null",
+    ]
+
+    expect asha.delete(seen).status() == 204
+    expect asha.get("{channel}/depth").body == wet_depth
+  })
+}
+
 test "another farm's officer can't read this one's tides, or compare its plots" with scenarios {
   with_server(() => {
     (asha, juma) = (sign_up("asha"), sign_up("juma"))

@@ -20,6 +20,10 @@ pub Sightings is store.Row, Equal
 
 pub fn Sightings.empty() -> Sightings { Sightings { list: [] } }
 
+pub spec fn Sightings.has(self, minute: Int) -> Bool {
+  any own in @list { own.period.start <= minute < own.period.end }
+}
+
 // Whether any of them shares a minute with this period.
 pub fn Sightings.overlap(self, period: Period) -> Bool {
   claim result == any own in @list {

@@ -7,10 +7,12 @@ import /src/access { is_no_farm }
 import /src/compare
 import /src/periods { count_minutes, Period }
 import /src/series { Celsius, Series }
+import /src/sightings { Sightings }
 import /src/state { database, Name, State }
 import /src/tides { TideTable }
 import ./inputs { Days, HotLimit }
 import ./replies { HeatReply, PeriodReply }
+import ./sighting_log
 
 pub fn add_routes(edit router: http.Router<Text>) {
   // It may copy all of a farm's readings.
@@ -59,13 +61,15 @@ fn compare_plots(
 ) -> ComparisonReply {
   claim if state.role(farm, caller.id) is none { fails error.Error(e) and is_no_farm(e) }
 
-  // The reply is for the chosen plots, each under its own name and with its own readings.
+  // The reply is for the chosen plots, each under its own name and with its own readings and
+  // sightings.
   claim if succeeds {
     ids = chosen.ids(state, farm)
     names = ids.map(id => name_of(state, farm, id))
     plots = ids.map(id => series_of(state, farm, id))
+    seen = ids.map(id => state.seen_at((farm, id)))
     access.contents(state.tides.row(farm)) is some(table)
-      and result == ComparisonReply.of(ids, names, plots, table, window, hot_above)
+      and result == ComparisonReply.of(ids, names, plots, seen, table, window, hot_above)
   }
 
   viewer = access.viewer_for(state, caller, farm)
@@ -73,7 +77,8 @@ fn compare_plots(
   plots = ids.map(id => viewer.open(state.series.get((farm, id))))
   error.check(plots.size >= 2, "a comparison needs two plots or more")
   names = ids.map(id => viewer.open(state.plots.get((farm, id))).name)
-  ComparisonReply.of(ids, names, plots, viewer.open(state.tides.get(farm)), window, hot_above)
+  seen = ids.map(id => sighting_log.of_plot(state, viewer, farm, id))
+  ComparisonReply.of(ids, names, plots, seen, viewer.open(state.tides.get(farm)), window, hot_above)
 }
 
 fn Chosen.ids(self, state: State, farm: Str) -> List<Text> {
@@ -102,16 +107,17 @@ fn ComparisonReply.of(
   ids: [Text],
   names: [Name],
   plots: [Series],
+  seen: [Sightings],
   table: TideTable,
   window: Period,
   hot_above: Celsius,
 ) -> ComparisonReply {
-  require ids.size == plots.size, names.size == plots.size
+  require ids.size == plots.size, names.size == plots.size, seen.size == plots.size
 
   // Each plot is listed once, with the rank and the figures that came from its own readings.
   claim is_permutation(result.plots.map(standing => standing.id), ids)
   claim {
-    comparison = compare.compare(plots, table, window, hot_above)
+    comparison = compare.compare(plots, seen, table, window, hot_above)
     every standing in result.plots {
       any i, id in ids {
         standing.id == id
@@ -153,7 +159,7 @@ fn ComparisonReply.of(
     }
   }
 
-  comparison = compare.compare(plots, table, window, hot_above)
+  comparison = compare.compare(plots, seen, table, window, hot_above)
   shared_minutes = comparison.shared.minutes_in(window)
   var standings = List<Standing>()
   for i, id in ids {

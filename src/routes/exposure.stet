@@ -12,6 +12,7 @@ import /src/state { database, State }
 import /src/tides { Metres, TideTable }
 import ./inputs { Days }
 import ./replies { PeriodReply }
+import ./sighting_log
 
 pub fn add_routes(edit router: http.Router<Text>) {
   router.read("GET /farms/:farm/plots/:plot/depth", show_depth)
@@ -28,12 +29,13 @@ pub fn judge_plot(
   claim if succeeds {
     access.contents(state.tides.row(farm)) == result.1
       and access.contents(state.series.row((farm, plot))) is some(logged)
-      and result.0 == judge.judge_all(logged, result.1)
+      and result.0 == judge.judge_all(logged, state.seen_at((farm, plot)), result.1)
   }
 
   viewer = access.viewer_for(state, caller, farm)
   table = viewer.open(state.tides.get(farm))
-  (judge.judge_all(viewer.open(state.series.get((farm, plot))), table), table)
+  seen = sighting_log.of_plot(state, viewer, farm, plot)
+  (judge.judge_all(viewer.open(state.series.get((farm, plot))), seen, table), table)
 }
 
 type DepthReply = dries(Dries) | stays_wet(StaysWet) | unknown

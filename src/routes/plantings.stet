@@ -12,6 +12,7 @@ import /src/laws
 import /src/local_time
 import /src/periods { count_minutes, Periods }
 import /src/series { Celsius, Series }
+import /src/sightings { Sightings }
 import /src/state { database, Name, Planting, State }
 import /src/tides { TideTable }
 import ./exposure
@@ -51,7 +52,8 @@ fn reports(
 ) -> Reports {
   claim if state.role(farm, caller.id) is none { fails error.Error(e) and is_no_farm(e) }
 
-  // Each of the plot's plantings is reported once, from that plot's readings and its farm's tides.
+  // Each of the plot's plantings is reported once, from that plot's readings and sightings, and its
+  // farm's tides.
   claim if succeeds {
     result.plantings.size == state.plantings.count_under((farm, plot))
   }
@@ -63,7 +65,13 @@ fn reports(
       and access.contents(state.tides.row(farm)) is some(table)
       and every shown in result.plantings {
         access.contents(state.plantings.row((farm, plot, shown.id))) is some(planting)
-          and shown == report(shown.id, planting, judge.judge_all(logged, table), hot_above, today)
+          and shown == report(
+            shown.id,
+            planting,
+            judge.judge_all(logged, state.seen_at((farm, plot)), table),
+            hot_above,
+            today,
+          )
       }
   }
 
@@ -113,11 +121,12 @@ spec fn final_day(planting: Planting, today: Date) -> Date {
 pub proof fn a_planting_counts_its_own_days(
   planting: Planting,
   logged: Series,
+  seen: Sightings,
   table: TideTable,
   hot_above: Celsius,
   today: Date,
 ) {
-  claim if judge.judge_all(logged, table) returns judgment
+  claim if judge.judge_all(logged, seen, table) returns judgment
       and report("", planting, judgment, hot_above, today) returns shown {
     shown.heat.logged_minutes() == count_minutes(
       planting.planted_on.day_number() * 1440 - 180,
@@ -127,7 +136,7 @@ pub proof fn a_planting_counts_its_own_days(
   }
 
   if local_time.days(planting.planted_on, final_day(planting, today)) is some(days)
-      and judge.judge_all(logged, table) returns judgment {
+      and judge.judge_all(logged, seen, table) returns judgment {
     laws.each_logged_minute_counts_once(logged, judgment.readings, Periods.of(days), days)
   }
 }
