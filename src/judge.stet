@@ -10,14 +10,15 @@ pub type Verdict = submerged | exposed | uncertain
 
 pub data Judged { period: Period, temperature: Celsius, verdict: Verdict }
 
-pub data Judgment { depth: Depth, readings: List<Judged> }
+// The plot's own tide is the farm's table, later by `tide_delay` minutes.
+pub data Judgment { depth: Depth, tide_delay: Int, readings: List<Judged> }
 
 pub fn judge_all(logged: Series, seen: Sightings, table: TideTable) -> Judgment {
   claim is_judgment_of(result.readings, logged)
 
   // The service doesn't guess.
   claim every reading in result.readings {
-    if result.depth is :unknown or not table.knows_all(reading.period) {
+    if result.depth is :unknown or not table.later_by(result.tide_delay).knows_all(reading.period) {
       reading.verdict is :uncertain
     }
   }
@@ -31,10 +32,12 @@ pub fn judge_all(logged: Series, seen: Sightings, table: TideTable) -> Judgment 
 
   claim if result.depth is :stays_wet(_) { seen.list.is_empty() }
 
-  // Each other verdict comes from the tide during that reading, and the swings on that tide.
+  // Each other verdict comes from the plot's own tide during that reading, and the swings on that
+  // tide.
   claim every reading in result.readings {
-    if table.during(reading.period) is some(tide) {
-      swings.cycles(logged, table).get(tide.low_water.at) is some(cycle)
+    own_tide = table.later_by(result.tide_delay)
+    if own_tide.during(reading.period) is some(tide) {
+      swings.cycles(logged, own_tide).get(tide.low_water.at) is some(cycle)
         and reading.verdict
           == if verdict_for(result.depth, tide, cycle) is :submerged
               and seen.overlap(reading.period) {
@@ -65,14 +68,16 @@ pub fn judge_all(logged: Series, seen: Sightings, table: TideTable) -> Judgment 
     any low in table.turns { logged.logs(low.at) and low.height == height }
   }
 
-  cycles = swings.cycles(logged, table)
+  tide_delay = sightings.tide_delay(seen.usable(table))
+  own_tide = table.later_by(tide_delay)
+  cycles = swings.cycles(logged, own_tide)
   inferred = table.mean_level().map(level => find_depth(cycles.values(), seen, level)) else :unknown
   proof if inferred is :stays_wet(height) {
     quiet_cycles_are_tides(cycles.values(), logged, table, height)
   }
 
   readings = logged.readings.map(reading => {
-    verdict = if table.during(reading.period) is some(tide) {
+    verdict = if own_tide.during(reading.period) is some(tide) {
       cycle = cycles.get(tide.low_water.at) else panic("this reading was logged in it")
       by_tide = verdict_for(inferred, tide, cycle)
       if by_tide is :submerged and seen.overlap(reading.period) {
@@ -87,7 +92,7 @@ pub fn judge_all(logged: Series, seen: Sightings, table: TideTable) -> Judgment 
     Judged { period: reading.period, temperature: reading.temperature, verdict }
   })
 
-  Judgment { depth: inferred, readings }
+  Judgment { depth: inferred, tide_delay, readings }
 }
 
 fn find_depth(cycles: [Cycle], seen: Sightings, mean_sea_level: Metres) -> Depth {

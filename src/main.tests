@@ -245,7 +245,7 @@ test "drying times aren't given for a plot that hasn't been located" with scenar
     asha = sign_up("asha")
     empty = new_plot(asha)
     deep = logged_plot(asha, farm_with_tides(asha), "Deep", Logger { height: -1.0, days: 7 })
-    expect asha.get("{empty}/depth").body == `{"finding":"unknown"}`
+    expect asha.get("{empty}/depth").body == unknown_depth
     expect asha.get("{deep}/depth").json_at("below_height_m") == "0.300"
     for plot in [empty, deep] {
       expect asha.get("{plot}/drying?{march}").json_at("dry") == "null"
@@ -397,8 +397,10 @@ fn verdict_minutes(reader: TestClient, plot: Str) -> (Int, Int, Int) {
   )
 }
 
-const unknown_depth = `{"finding":"unknown"}`
-const wet_depth = `{"finding":"stays_wet","below_height_m":0.300,"min_mean_depth_m":1.800}`
+const unknown_depth = `{"finding":"unknown","tide_delay_minutes":0}`
+
+const wet_depth =
+  `{"finding":"stays_wet","tide_delay_minutes":0,"below_height_m":0.300,"min_mean_depth_m":1.800}`
 
 test "mild air that's logged hourly isn't hot water, and earns no rank" with scenarios {
   with_server(() => {
@@ -1077,6 +1079,29 @@ test "even an unusable sighting stops its own plot from staying wet, until it's 
 
     expect asha.delete(seen).status() == 204
     expect asha.get("{channel}/depth").body == wet_depth
+  })
+}
+
+// Its tide is an hour late, and it's in air at 35 °C from 11:00 to 15:00.
+fn lagoon_log() -> Text { march_log(1, 4, 10, [35.0, 35.0, 35.0, 35.0]) }
+
+test "a plot's own tide is later by its sightings' delay, and the farm's table isn't"
+    with scenarios {
+  with_server(() => {
+    asha = sign_up("asha")
+    farm = farm_with_noon_lows(asha)
+    tides = asha.get("{farm}/tides?{march}").body
+    lagoon = plot_from_the_2nd(asha, farm, "Lagoon", lagoon_log())
+    _ = sight(asha, lagoon, 2, "11:00", "15:00")
+    expect asha.get("{lagoon}/depth").int_at("tide_delay_minutes") == 60
+    expect asha.get("{lagoon}/readings?{first_day}").text_at("readings.{14 * 6}.verdict")
+      == "exposed"
+    for (day, minutes) in [(1, 60), (6, 0), (7, 1380)] {
+      drying = asha.get("{lagoon}/drying?from=2026-03-0{day}&to=2026-03-0{day}")
+      expect drying.int_at("minutes_without_tides") == minutes
+    }
+
+    expect asha.get("{farm}/tides?{march}").body == tides
   })
 }
 

@@ -80,6 +80,10 @@ pub fn Sightings.estimates(self, table: TideTable) -> List<Estimate?> {
   @list.map(own => own.estimate(table, try mean_level))
 }
 
+pub fn Sightings.usable(self, table: TideTable) -> List<Estimate> {
+  @estimates(table).filter_map(estimate => estimate)
+}
+
 const least_delay = -60
 const most_delay = 120
 
@@ -96,4 +100,11 @@ fn Sighting.estimate(self, table: TideTable, mean_level: Metres) -> Estimate? {
   returned = try table.height_at(@period.end - delay)
   height = (left + returned).div(2, :half_even)
   if height <= mean_level { Estimate { delay, height } } else { none }
+}
+
+// How many minutes after the table's a plot's own tide comes. It's the median, and the lesser of
+// two middle ones.
+pub fn tide_delay(usable: [Estimate]) -> Int {
+  if usable.is_empty() { return 0 }
+  usable.map(estimate => estimate.delay).sorted()[(usable.size - 1) / 2]
 }

@@ -113,3 +113,15 @@ test "a sighting says what a plain search of the table does" (drawn: DrawnTurns,
     expect estimate_of(start, start + length, table) == plain_estimate(start, start + length, table)
   }
 }
+
+test "a plot's delay is the median, and the lesser of two middle ones" {
+  (delays, expected): (List<Int>, Int) = each(
+    ([], 0),
+    ([-20], -20),
+    ([60, 30], 30),
+    ([10, -30], -30),
+    ([60, 30, 40], 40),
+    ([120, 5, 0, 7], 5),
+  )
+  expect tide_delay(delays.map(delay => Estimate { delay, height: 1.0 })) == expected
+}

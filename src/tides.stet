@@ -96,6 +96,15 @@ fn check_turns(turns: [Turn]) {
   }
 }
 
+// The same tides, this many minutes later.
+pub fn TideTable.later_by(self, delay: Int) -> TideTable {
+  claim result.turns.size == @turns.size and every i, turn in @turns {
+    result.turns[i].at == turn.at + delay and result.turns[i].height == turn.height
+  }
+
+  TideTable { turns: @turns.map(turn => Turn { at: turn.at + delay, height: turn.height }) }
+}
+
 // What the tide did over a short period. Its direction is as of the period's start, and
 // `low_water` is the one that it was then falling to or rising from.
 pub data Tide { lowest: Metres, highest: Metres, is_rising: Bool, low_water: Turn }

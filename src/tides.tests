@@ -93,5 +93,13 @@ test "drying times run across low water, and stop at the window's edge" {
   expect one_tide().coverage(day).list == [Period { start: 0, end: 720 }]
 }
 
+test "a later tide has the same heights, and is known for as long" {
+  delay = each(-60, 0, 120)
+  later = one_tide().later_by(delay)
+  expect heights(later, 300 + delay, 480 + delay) == "0.000 to 0.750"
+  expect later.coverage(Period { start: -1440, end: 1440 }).list
+    == [Period { start: delay, end: 720 + delay }]
+}
+
 expect one_tide().mean_level() == 1.75
 expect TideTable.empty().mean_level() is none

@@ -1,10 +1,12 @@
 // The routes that show what's inferred about a plot. Nothing inferred is saved, so a new upload or
 // a corrected tide table takes effect at once.
 import error
+import format { Flat }
 import json { Json }
 import server/http { Request, SignedIn }
 import server/verbs { Verbs }
 import /src/access { is_no_farm }
+import /src/depth { Depth }
 import /src/judge { Judgment }
 import /src/local_time
 import /src/series { Celsius }
@@ -38,8 +40,10 @@ pub fn judge_plot(
   (judge.judge_all(viewer.open(state.series.get((farm, plot))), seen, table), table)
 }
 
-type DepthReply = dries(Dries) | stays_wet(StaysWet) | unknown
-DepthReply is Json { tag = :member("finding") }
+data DepthReply is Json { finding: Flat<Finding>, tide_delay_minutes: Int }
+
+type Finding = dries(Dries) | stays_wet(StaysWet) | unknown
+Finding is Json { tag = :member("finding") }
 
 data Dries { height_m: Metres, min_height_m: Metres, max_height_m: Metres, mean_depth_m: Metres }
 data StaysWet { below_height_m: Metres, min_mean_depth_m: Metres }
@@ -49,19 +53,26 @@ fn show_depth(caller: SignedIn<Text>, request: Request, farm: Str, plot: Str) ->
     claim if state.role(farm, caller.id) is none { fails error.Error(e) and is_no_farm(e) }
 
     (judgment, table) = judge_plot(state, caller, farm, plot)
-    mean_level = table.mean_level() else return DepthReply.unknown
-    match judgment.depth {
-      :dries(band) => DepthReply.dries(Dries {
-        height_m: band.middle(),
-        min_height_m: band.bottom,
-        max_height_m: band.top,
-        mean_depth_m: mean_level - band.middle(),
-      })
-      :stays_wet(height) =>
-        :stays_wet(StaysWet { below_height_m: height, min_mean_depth_m: mean_level - height })
-      :unknown => :unknown
+    DepthReply {
+      finding: Flat(Finding.of(judgment.depth, table)),
+      tide_delay_minutes: judgment.tide_delay,
     }
   })
+}
+
+fn Finding.of(found: Depth, table: TideTable) -> Finding {
+  mean_level = table.mean_level() else return :unknown
+  match found {
+    :dries(band) => :dries(Dries {
+      height_m: band.middle(),
+      min_height_m: band.bottom,
+      max_height_m: band.top,
+      mean_depth_m: mean_level - band.middle(),
+    })
+    :stays_wet(height) =>
+      :stays_wet(StaysWet { below_height_m: height, min_mean_depth_m: mean_level - height })
+    :unknown => :unknown
+  }
 }
 
 // `dry` is null if the plot's height isn't known. An empty list would say that it doesn't dry.
@@ -80,13 +91,14 @@ fn list_drying(
     claim if state.role(farm, caller.id) is none { fails error.Error(e) and is_no_farm(e) }
 
     (judgment, table) = judge_plot(state, caller, farm, plot)
+    own_tide = table.later_by(judgment.tide_delay)
     DryingReply {
       dry: if judgment.depth is :dries(band) {
-        table.times_below(band.middle(), window).list.map(PeriodReply.of)
+        own_tide.times_below(band.middle(), window).list.map(PeriodReply.of)
       } else {
         none
       },
-      minutes_without_tides: window.minutes() - table.coverage(window).minutes(),
+      minutes_without_tides: window.minutes() - own_tide.coverage(window).minutes(),
     }
   })
 }
