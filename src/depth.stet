@@ -1,4 +1,5 @@
-// Infers how high a plot's logger lies, from where the tide stood when its temperature swung.
+// Infers how high a plot's logger lies, from where the tide stood when an officer saw the water's
+// edge pass it, or else when its temperature swung.
 import ./swings { Cycle }
 import ./tides { Metres, Tide }
 
@@ -45,6 +46,11 @@ pub spec fn is_quiet(cycle: Cycle) -> Bool {
 
 // Wind and waves move the water's edge from where the table puts it, usually by less than this.
 const margin: Metres = 0.10
+
+// Takes the heights of a plot's usable sightings, and returns none if it has none.
+pub fn sighted_band(heights: [Metres]) -> Band? {
+  Band { bottom: (try heights.min()) - margin, top: (try heights.max()) + margin }
+}
 
 fn drying_band(cycles: [Cycle]) -> Band? {
   all = cycles.filter_map(cycle => cycle.ebb_swing) + cycles.filter_map(cycle => cycle.flood_swing)

@@ -2,7 +2,7 @@
 import ./depth { Depth }
 import ./periods { Period }
 import ./series { Celsius, Series }
-import ./sightings { Sightings }
+import ./sightings { Estimate, Sightings }
 import ./swings { Cycle }
 import ./tides { Metres, Tide, TideTable, Turn }
 
@@ -68,10 +68,12 @@ pub fn judge_all(logged: Series, seen: Sightings, table: TideTable) -> Judgment 
     any low in table.turns { logged.logs(low.at) and low.height == height }
   }
 
-  tide_delay = sightings.tide_delay(seen.usable(table))
+  usable = seen.usable(table)
+  tide_delay = sightings.tide_delay(usable)
   own_tide = table.later_by(tide_delay)
   cycles = swings.cycles(logged, own_tide)
-  inferred = table.mean_level().map(level => find_depth(cycles.values(), seen, level)) else :unknown
+  inferred =
+    table.mean_level().map(level => find_depth(cycles.values(), seen, usable, level)) else :unknown
   proof if inferred is :stays_wet(height) {
     quiet_cycles_are_tides(cycles.values(), logged, table, height)
   }
@@ -95,7 +97,16 @@ pub fn judge_all(logged: Series, seen: Sightings, table: TideTable) -> Judgment 
   Judgment { depth: inferred, tide_delay, readings }
 }
 
-fn find_depth(cycles: [Cycle], seen: Sightings, mean_sea_level: Metres) -> Depth {
+fn find_depth(
+  cycles: [Cycle],
+  seen: Sightings,
+  usable: [Estimate],
+  mean_sea_level: Metres,
+) -> Depth {
+  if depth.sighted_band(usable.map(estimate => estimate.height)) is some(band) {
+    return :dries(band)
+  }
+
   inferred = depth.infer(cycles, mean_sea_level)
   if inferred is :stays_wet(_) and not seen.list.is_empty() { :unknown } else { inferred }
 }

@@ -1105,6 +1105,133 @@ test "a plot's own tide is later by its sightings' delay, and the farm's table i
   })
 }
 
+// A plot's finding and its delay, with its band if it has one.
+fn finding_of(reader: TestClient, plot: Str) -> Text {
+  depth = reader.get("{plot}/depth")
+  (finding, delay) = (depth.text_at("finding"), depth.int_at("tide_delay_minutes"))
+  if finding != "dries" { return "{finding}, {delay} late" }
+  "dries from {depth.json_at("min_height_m")} to {depth.json_at("max_height_m")}, {delay} late"
+}
+
+test "one sighting locates a lagoon whose tide is an hour late" with scenarios {
+  with_server(() => {
+    asha = sign_up("asha")
+    lagoon = plot_from_the_2nd(asha, farm_with_noon_lows(asha), "Lagoon", lagoon_log())
+    expect asha.get("{lagoon}/depth").body == unknown_depth
+    expect verdict_minutes(asha, lagoon) == (0, 0, 4320)
+
+    _ = sight(asha, lagoon, 2, "11:00", "15:00")
+    for _ in 0..2 {
+      expect sighted_figures(asha, lagoon) == ["60 1.200"]
+      expect finding_of(asha, lagoon) == "dries from 1.100 to 1.300, 60 late"
+      expect asha.get("{lagoon}/depth").json_at("height_m") == "1.200"
+      expect verdict_minutes(asha, lagoon) == (2760, 1320, 240)
+      report = asha.get("{lagoon}/plantings")
+      expect report.int_at("plantings.0.heat.hot_water.minutes") == 0
+      expect report.int_at("plantings.0.heat.uncertain_and_hot.minutes") == 60
+      expect asha.get("{lagoon}/drying?from=2026-03-05&to=2026-03-05").json_at("dry.1")
+        == `{"from":"2026-03-05T11:01:00+03:00","until":"2026-03-05T15:00:00+03:00","minutes":239}`
+      expect asha.get("{lagoon}/drying?{first_day}").int_at("minutes_without_tides") == 60
+
+      kill()
+      start([])
+    }
+  })
+}
+
+test "a lagoon is compared with a channel over the same minutes, each on its own tide"
+    with scenarios {
+  with_server(() => {
+    asha = sign_up("asha")
+    farm = farm_with_noon_lows(asha)
+    lagoon = plot_from_the_2nd(asha, farm, "Lagoon", lagoon_log())
+    channel = plot_from_the_2nd(asha, farm, "Channel", march_log(1, 4, 10))
+    _ = sight(asha, lagoon, 2, "11:00", "15:00")
+    both = asha.get("{farm}/comparison?from=2026-03-02&to=2026-03-04")
+    expect both.int_at("shared_minutes") == 4320
+    for i, (name, submerged) in [("Channel", 4320), ("Lagoon", 2760)] {
+      expect both.text_at("plots.{i}.name") == name and both.int_at("plots.{i}.rank") == i + 1
+      expect both.int_at("plots.{i}.heat.submerged.minutes") == submerged
+    }
+
+    expect asha.get("{channel}/depth").body == wet_depth
+  })
+}
+
+test "a sighting at high water changes only its own readings, and both can be undone"
+    with scenarios {
+  with_server(() => {
+    asha = sign_up("asha")
+    lagoon = plot_from_the_2nd(asha, farm_with_noon_lows(asha), "Lagoon", lagoon_log())
+    before = asha.get("{lagoon}/readings?{march}").body
+    seen = [sight(asha, lagoon, 2, "11:00", "15:00"), sight(asha, lagoon, 3, "18:05", "18:35")]
+    expect sighted_figures(asha, lagoon) == ["60 1.200", "null null"]
+    expect finding_of(asha, lagoon) == "dries from 1.100 to 1.300, 60 late"
+    expect verdict_minutes(asha, lagoon) == (2720, 1320, 280)
+    readings = asha.get("{lagoon}/readings?from=2026-03-03&to=2026-03-03")
+    for i in -1..=4 {
+      expect readings.text_at("readings.{18 * 6 + i}.verdict")
+        == if 0 <= i < 4 { "uncertain" } else { "submerged" }
+    }
+
+    for path in seen { expect asha.delete(path).status() == 204 }
+    expect asha.get("{lagoon}/depth").body == unknown_depth
+    expect asha.get("{lagoon}/readings?{march}").body == before
+  })
+}
+
+test "a plot with no readings dries in a band around all of its sightings" with scenarios {
+  with_server(() => {
+    asha = sign_up("asha")
+    plot = create(asha, "{farm_with_noon_lows(asha)}/plots", "New")
+    _ = sight(asha, plot, 2, "11:00", "15:00")
+    _ = sight(asha, plot, 3, "11:00", "14:00")
+    expect finding_of(asha, plot) == "dries from 0.727 to 1.300, 30 late"
+    _ = sight(asha, plot, 4, "11:40", "13:41")
+    expect finding_of(asha, plot) == "dries from 0.445 to 1.300, 40 late"
+  })
+}
+
+test "a sighting locates an hourly logger that never swings" with scenarios {
+  with_server(() => {
+    asha = sign_up("asha")
+    file = log_at(List.filled_by(4 * 24, i => 60 * i), minute => {
+      if 600 <= minute % shore.day <= 780 { 30.5 } else { 28.5 }
+    })
+
+    plot = plot_from_the_2nd(asha, farm_with_noon_lows(asha), "Flat", file)
+    expect asha.get("{plot}/depth").body == unknown_depth
+    _ = sight(asha, plot, 2, "10:00", "14:00")
+    expect finding_of(asha, plot) == "dries from 1.100 to 1.300, 0 late"
+    expect verdict_minutes(asha, plot) == (2160, 360, 1800)
+  })
+}
+
+test "a sighting's band takes the place of the one that the swings give" with scenarios {
+  with_server(() => {
+    asha = sign_up("asha")
+    file = march_log(1, 3, 60, [36.0, 36.0, 36.0, 36.0])
+    plot = planted_plot(asha, farm_with_noon_lows(asha), "Flat", 3, [file])
+    expect asha.get("{plot}/depth").json_at("height_m") == "1.298"
+    _ = sight(asha, plot, 2, "10:00", "14:00")
+    expect finding_of(asha, plot) == "dries from 1.100 to 1.300, 0 late"
+  })
+}
+
+test "a sighting locates a quiet plot once the tide table reaches it" with scenarios {
+  with_server(() => {
+    asha = sign_up("asha")
+    farm = farm_with_noon_lows(asha)
+    channel = plot_from_the_2nd(asha, farm, "Channel", march_log(1, 4, 10))
+    seen = sight(asha, channel, 9, "11:00", "15:00")
+    expect asha.get("{channel}/depth").body == unknown_depth
+    upload_noon_lows(asha, farm, 9)
+    expect finding_of(asha, channel) == "dries from 1.100 to 1.300, 60 late"
+    expect asha.delete(seen).status() == 204
+    expect asha.get("{channel}/depth").body == wet_depth
+  })
+}
+
 test "another farm's officer can't read this one's tides, or compare its plots" with scenarios {
   with_server(() => {
     (asha, juma) = (sign_up("asha"), sign_up("juma"))
