@@ -9,6 +9,8 @@ pub type Depth =
   | dries(Band)
   // It hasn't been located, but it stayed under water on tides that fell as low as this.
   | stays_wet(Metres)
+  // Its logger contradicts its sightings, so its depth is unknown.
+  | disputed
   | unknown
 
 pub data Band { bottom: Metres, top: Metres } where bottom <= top
@@ -53,7 +55,7 @@ pub fn sighted_band(heights: [Metres]) -> Band? {
 }
 
 fn drying_band(cycles: [Cycle]) -> Band? {
-  all = cycles.filter_map(cycle => cycle.ebb_swing) + cycles.filter_map(cycle => cycle.flood_swing)
+  all = swings_of(cycles)
   best = try most_crossed(all)
   if not swings_agree(all, best.middle()) { return none }
 
@@ -65,6 +67,10 @@ fn drying_band(cycles: [Cycle]) -> Band? {
   }
 
   if is_mostly_calm_below(cycles, band.bottom) { none } else { band }
+}
+
+fn swings_of(cycles: [Cycle]) -> List<Tide> {
+  cycles.filter_map(cycle => cycle.ebb_swing) + cycles.filter_map(cycle => cycle.flood_swing)
 }
 
 // Each swing is a vote for the heights that the tide passed meanwhile. Returns the band that holds
@@ -94,6 +100,16 @@ fn swings_agree(swings: [Tide], height: Metres) -> Bool {
   near = swings.filter(swing => swing.lowest - agreement <= height <= swing.highest + agreement)
   on_floods = near.count(swing => swing.is_rising)
   on_floods >= 2 and near.size - on_floods >= 2 and 2 * near.size > swings.size
+}
+
+// Whether the logger puts the water's edge somewhere else, as it does when its clock is wrong.
+pub fn swings_dispute(cycles: [Cycle], band: Band) -> Bool {
+  all = swings_of(cycles)
+  far = all.count(swing => {
+    swing.highest < band.bottom - agreement or swing.lowest > band.top + agreement
+  })
+
+  all.size >= 4 and 2 * far > all.size
 }
 
 // If it is, the swings had another cause, such as an officer who lifts the logger out on each

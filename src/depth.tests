@@ -103,3 +103,36 @@ test "nor do three, if most of the higher ones had swings" {
   lows = List.filled(3, cycle(0.8, flood: 1.0)) + List.filled(3, cycle(0.3))
   expect infer(lows, mean_level) == :unknown
 }
+
+const sighted = Band { bottom: 1.1, top: 1.3 }
+
+test "a swing disputes a band only from wholly more than 25 cm outside it" {
+  (lowest, highest, is_far): (Metres, Metres, Bool) = each(
+    (0.5, 0.849, true),
+    (0.5, 0.85, false),
+    (0.5, 2.0, false),
+    (1.55, 2.0, false),
+    (1.551, 2.0, true),
+  )
+
+  quiet = cycle(0.3)
+  ebb_swing = Tide { lowest, highest, is_rising: false, low_water: quiet.low_water }
+  expect swings_dispute(List.filled(4, Cycle { ..quiet, ebb_swing }), sighted) == is_far
+}
+
+test "a dispute takes four swings, and over half of them" {
+  (far, near, is_disputed) = each(
+    (0, 0, false),
+    (3, 0, false),
+    (4, 0, true),
+    (3, 1, true),
+    (2, 2, false),
+    (3, 2, true),
+    (3, 3, false),
+  )
+
+  // Ebbs and floods add up, and so do swings above the band and below it.
+  cycles =
+    List.filled_by(far, i => if i % 2 == 0 { cycle(0.3, 2.0) } else { cycle(0.3, flood: 0.5) })
+  expect swings_dispute(cycles + List.filled(near, cycle(0.3, 1.2)), sighted) == is_disputed
+}

@@ -18,7 +18,8 @@ pub fn judge_all(logged: Series, seen: Sightings, table: TideTable) -> Judgment 
 
   // The service doesn't guess.
   claim every reading in result.readings {
-    if result.depth is :unknown or not table.later_by(result.tide_delay).knows_all(reading.period) {
+    if result.depth is :disputed | :unknown
+        or not table.later_by(result.tide_delay).knows_all(reading.period) {
       reading.verdict is :uncertain
     }
   }
@@ -104,7 +105,7 @@ fn find_depth(
   mean_sea_level: Metres,
 ) -> Depth {
   if depth.sighted_band(usable.map(estimate => estimate.height)) is some(band) {
-    return :dries(band)
+    return if depth.swings_dispute(cycles, band) { :disputed } else { :dries(band) }
   }
 
   inferred = depth.infer(cycles, mean_sea_level)
@@ -159,7 +160,7 @@ fn verdict_for(plot: Depth, tide: Tide, cycle: Cycle) -> Verdict {
     // With no water's edge to explain a swing, there's no telling which side of it was air.
     :stays_wet(_) if cycle.has_swing() => return :uncertain
     :stays_wet(height) => height
-    :unknown => return :uncertain
+    :disputed | :unknown => return :uncertain
   }
 
   if tide.lowest >= wet_from and not may_be_in_air(tide, cycle, wet_from) {
@@ -174,7 +175,7 @@ spec fn is_covered(plot: Depth, tide: Tide) -> Bool {
   match plot {
     :dries(band) => band.top <= tide.lowest
     :stays_wet(height) => height <= tide.lowest
-    :unknown => false
+    :disputed | :unknown => false
   }
 }
 

@@ -397,10 +397,10 @@ fn verdict_minutes(reader: TestClient, plot: Str) -> (Int, Int, Int) {
   )
 }
 
-const unknown_depth = `{"finding":"unknown","tide_delay_minutes":0}`
+const unknown_depth = `{"finding":"unknown","tide_delay_minutes":0,"disputed":false}`
 
-const wet_depth =
-  `{"finding":"stays_wet","tide_delay_minutes":0,"below_height_m":0.300,"min_mean_depth_m":1.800}`
+const wet_depth = `{"finding":"stays_wet","tide_delay_minutes":0,"disputed":false,`
+  + `"below_height_m":0.300,"min_mean_depth_m":1.800}`
 
 test "mild air that's logged hourly isn't hot water, and earns no rank" with scenarios {
   with_server(() => {
@@ -1124,7 +1124,8 @@ test "one sighting locates a lagoon whose tide is an hour late" with scenarios {
     for _ in 0..2 {
       expect sighted_figures(asha, lagoon) == ["60 1.200"]
       expect finding_of(asha, lagoon) == "dries from 1.100 to 1.300, 60 late"
-      expect asha.get("{lagoon}/depth").json_at("height_m") == "1.200"
+      depth = asha.get("{lagoon}/depth")
+      expect depth.json_at("height_m") == "1.200" and depth.json_at("disputed") == "false"
       expect verdict_minutes(asha, lagoon) == (2760, 1320, 240)
       report = asha.get("{lagoon}/plantings")
       expect report.int_at("plantings.0.heat.hot_water.minutes") == 0
@@ -1229,6 +1230,24 @@ test "a sighting locates a quiet plot once the tide table reaches it" with scena
     expect finding_of(asha, channel) == "dries from 1.100 to 1.300, 60 late"
     expect asha.delete(seen).status() == 204
     expect asha.get("{channel}/depth").body == wet_depth
+  })
+}
+
+test "a plot whose logger contradicts its sighting is disputed, and keeps its delay"
+    with scenarios {
+  with_server(() => {
+    asha = sign_up("asha")
+    plot = plot_from_the_2nd(asha, farm_with_noon_lows(asha), "Lagoon", lagoon_log())
+    _ = sight(asha, plot, 2, "12:00", "14:00")
+    expect sighted_figures(asha, plot) == ["60 0.541"]
+    expect asha.get("{plot}/depth").body
+      == `{"finding":"unknown","tide_delay_minutes":60,"disputed":true}`
+    expect verdict_minutes(asha, plot) == (0, 0, 4320)
+    expect asha.get("{plot}/drying?{first_day}").body == `{"dry":null,"minutes_without_tides":60}`
+
+    // Without the readings, nothing contradicts the officer.
+    expect asha.delete("{plot}/readings?{all_year}").status() == 200
+    expect finding_of(asha, plot) == "dries from 0.441 to 0.641, 60 late"
   })
 }
 

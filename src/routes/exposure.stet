@@ -40,7 +40,7 @@ pub fn judge_plot(
   (judge.judge_all(viewer.open(state.series.get((farm, plot))), seen, table), table)
 }
 
-data DepthReply is Json { finding: Flat<Finding>, tide_delay_minutes: Int }
+data DepthReply is Json { finding: Flat<Finding>, tide_delay_minutes: Int, disputed: Bool }
 
 type Finding = dries(Dries) | stays_wet(StaysWet) | unknown
 Finding is Json { tag = :member("finding") }
@@ -56,6 +56,7 @@ fn show_depth(caller: SignedIn<Text>, request: Request, farm: Str, plot: Str) ->
     DepthReply {
       finding: Flat(Finding.of(judgment.depth, table)),
       tide_delay_minutes: judgment.tide_delay,
+      disputed: judgment.depth is :disputed,
     }
   })
 }
@@ -71,7 +72,7 @@ fn Finding.of(found: Depth, table: TideTable) -> Finding {
     })
     :stays_wet(height) =>
       :stays_wet(StaysWet { below_height_m: height, min_mean_depth_m: mean_level - height })
-    :unknown => :unknown
+    :disputed | :unknown => :unknown
   }
 }
 
