@@ -1,24 +1,18 @@
 import ./depth { Band }
 import ./periods { Minute, Periods }
 import ./series { Sample }
-import ./shore { Logger }
+import ./shore { Logger, Recording }
+import ./sightings { Sighting }
 import ./tides { Turn }
 
 fn judge_unseen(logged: Series, table: TideTable) -> Judgment {
   judge_all(logged, Sightings.empty(), table)
 }
 
-test "on a simulated shore, verdicts match where the logger really was" {
-  // The water's edge can pass four times a day, and each time puts about two hourly readings in
-  // doubt, which is a third of the day.
-  (interval, most_uncertain_percent) = each((1, 10), (10, 12), (30, 20), (60, 35))
-  height = each(-1.0, 0.45, 1.0, 1.8)
-  recording = Logger { height, interval, seed: each(3, 4) }.record()
+// The minutes that were wrongly called submerged, wrongly called exposed, and left uncertain.
+fn mistakes(judgment: Judgment, recording: Recording) -> (Int, Int, Int) {
   var uncertain = 0, wrongly_submerged = 0, wrongly_exposed = 0
-  for Judged { period, verdict, .. } in judge_unseen(
-    recording.series,
-    shore.tide_table(30),
-  ).readings {
+  for Judged { period, verdict, .. } in judgment.readings {
     for minute in period.start..period.end {
       was_dry = recording.dry_minutes.has(minute)
       match verdict {
@@ -28,6 +22,18 @@ test "on a simulated shore, verdicts match where the logger really was" {
       }
     }
   }
+
+  (wrongly_submerged, wrongly_exposed, uncertain)
+}
+
+test "on a simulated shore, verdicts match where the logger really was" {
+  // The water's edge can pass four times a day, and each time puts about two hourly readings in
+  // doubt, which is a third of the day.
+  (interval, most_uncertain_percent) = each((1, 10), (10, 12), (30, 20), (60, 35))
+  height = each(-1.0, 0.45, 1.0, 1.8)
+  recording = Logger { height, interval, seed: each(3, 4) }.record()
+  (wrongly_submerged, wrongly_exposed, uncertain) =
+    mistakes(judge_unseen(recording.series, shore.tide_table(30)), recording)
 
   // That's one minute in a thousand.
   expect wrongly_submerged <= 43
@@ -334,4 +340,34 @@ test "a reading is uncertain if the logger contradicts the tide table" {
   expect verdict_for(drying_plot, ebb(1.3, 1.4), dried_early) == :uncertain
   expect verdict_for(drying_plot, ebb(0.3, 0.4), dried_early) == :exposed
   expect verdict_for(:stays_wet(1.5), ebb(3.0, 3.1), dried_early) == :uncertain
+}
+
+// What an officer would note on this day, when spring tides dry the logger around noon.
+fn seen_on(day: Int, recording: Recording) -> Sightings {
+  dry = recording.dry_minutes.keys().filter(minute => (minute - noon_of(day)).abs() < 330)
+  period = Period { start: dry[0], end: dry[dry.size - 1] + 1 }
+  Sightings.empty().including(Sighting { id: "1", period })
+}
+
+test "on a simulated shore whose tide is early or late, one sighting puts the verdicts right" {
+  (interval, most_uncertain_percent) = each((10, 12), (60, 35))
+  tide_delay = each(-30, 0, 30, 90)
+  recording =
+    Logger { height: each(0.6, 1.0, 1.8), interval, tide_delay, seed: each(3, 4) }.record()
+  judgment = judge_all(recording.series, seen_on(1, recording), shore.tide_table(30))
+  expect (judgment.tide_delay - tide_delay).abs() <= 5
+  (wrongly_submerged, wrongly_exposed, uncertain) = mistakes(judgment, recording)
+
+  // That's two minutes in a thousand, since one sighting has that day's weather in it.
+  expect wrongly_submerged <= 86
+  expect wrongly_exposed <= 86
+  expect uncertain * 100 <= most_uncertain_percent * 30 * shore.day
+}
+
+test "a sighting is disputed by a logger whose clock is three or six hours out" {
+  logger = Logger { height: each(0.6, 1.0, 1.8), interval: each(10, 60) }
+  logged = with_wrong_clock(logger, each(-6, -3, 3, 6))
+  judgment = judge_all(logged, seen_on(1, logger.record()), shore.tide_table(30))
+  expect judgment.depth == :disputed
+  expect judgment.readings.all(reading => reading.verdict is :uncertain)
 }

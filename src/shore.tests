@@ -42,6 +42,8 @@ pub data Logger {
   noon_air: F64 = 40.5,
   // About how many minutes its case takes to follow what's around it.
   lag: F64 = 4.0,
+  // How many minutes after the table's its tide comes.
+  tide_delay: Int = 0,
   seed: u64 = 1,
 }
 
@@ -60,7 +62,7 @@ pub fn Logger.record(self) -> Recording {
     surge += 0.002 * rng.normal() - surge / 1000.0
 
     at = first_minute + elapsed
-    depth = predicted_tide(at) + surge - @height
+    depth = predicted_tide(at - @tide_delay) + surge - @height
     sun = max(0.0, -(tau * F64(elapsed % day) / F64(day)).cos()) * clearness * cloud
 
     // Shallow water warms most, and the logger's case lags behind what's around it.
