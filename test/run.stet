@@ -44,7 +44,8 @@ fn logger_file(first: Int, end: Int, temperature: Int) -> Text {
 
 fn upload(api: web.Client, path: Url, file: Str) { _ = api.post(path, :bytes("text/csv", file)) }
 
-fn add_full_plot(api: web.Client, farm: Str, name: Str, temperature: Int) {
+// Returns the plot's id.
+fn add_full_plot(api: web.Client, farm: Str, name: Str, temperature: Int) -> Text {
   plot = api.post_json<Created>("/farms/{farm}/plots", json.object().put("name", name).finish()).id
 
   // The first of these is just under the limit on a request's size.
@@ -56,6 +57,17 @@ fn add_full_plot(api: web.Client, farm: Str, name: Str, temperature: Int) {
   request = web.Request { method: "POST", body: :bytes("text/csv", one_more) }
   sent = api.send("/farms/{farm}/plots/{plot}/readings", request)
   if not (sent is :response(reply) and reply.status == 409) { panic("a plot went over its quota") }
+  plot
+}
+
+// Each lasts four hours, around a tide that's 45 minutes late.
+fn add_most_sightings(api: web.Client, farm: Str, plot: Str) {
+  for i in 0..100 {
+    middle = 372 * (14 * i + 1) + 45
+    times =
+      json.object().put("left_at", time_at(middle - 120)).put("returned_at", time_at(middle + 120))
+    _ = api.post_json<Created>("/farms/{farm}/plots/{plot}/sightings", times.finish())
+  }
 }
 
 // Removes every other minute of the first 2,000, and returns the plot's id.
@@ -78,8 +90,8 @@ fn main() {
   api.auth = web.bearer_from_secret(copy token, url)
   farm = api.post_json<Created>("/farms", `{"name":"Paje"}`).id
   upload(api, "/farms/{farm}/tides", tide_file())
-  add_full_plot(api, farm, "Warm", 31)
-  add_full_plot(api, farm, "Cool", 28)
+  warm = add_full_plot(api, farm, "Warm", 31)
+  _ = add_full_plot(api, farm, "Cool", 28)
   other_farm = api.post_json<Created>("/farms", `{"name":"Uroa"}`).id
   cut = add_plot_with_most_stretches(api, other_farm)
 
@@ -92,6 +104,13 @@ fn main() {
     hot_minutes = plot.at("heat").at("hot_water").at("minutes").int()
     if hot_minutes != hot_days * 1440 { panic("the hot minutes are miscounted") }
   }
+
+  add_most_sightings(api, farm, warm)
+  depth = json.parse(api.get("/farms/{farm}/plots/{warm}/depth").body)
+  if depth.at("tide_delay_minutes").int() != 45 { panic("the plot's tide has the wrong delay") }
+  sighted = json.parse(api.get("/farms/{farm}/comparison?from=2024-01-01&to=2024-12-31").body)
+  hot_minutes = sighted.at("plots").item(1).at("heat").at("hot_water").at("minutes").int()
+  if not (0 < hot_minutes <= 366 * 1440 - 100 * 240) { panic("sighted minutes count as water") }
 
   largest = logger_file(0, 419_000, 28)
   counts = api.post("/farms/{other_farm}/plots/{cut}/readings", :bytes("text/csv", largest))
