@@ -71,7 +71,9 @@ pub fn judge_all(logged: Series, seen: Sightings, table: TideTable) -> Judgment 
 
   usable = seen.usable(table)
   tide_delay = sightings.tide_delay(usable)
-  own_tide = table.later_by(tide_delay)
+
+  // A comparison would otherwise copy the table for every plot.
+  own_tide = if tide_delay == 0 { table } else { table.later_by(tide_delay) }
   cycles = swings.cycles(logged, own_tide)
   inferred =
     table.mean_level().map(level => find_depth(cycles.values(), seen, usable, level)) else :unknown
