@@ -51,6 +51,17 @@ const margin: Metres = 0.10
 
 // Takes the heights of a plot's usable sightings, and returns none if it has none.
 pub fn sighted_band(heights: [Metres]) -> Band? {
+  claim (result is none) == heights.is_empty()
+
+  // It reaches 10 cm beyond them each way, and no further.
+  claim if result is some(band) {
+    (every height in heights {
+      band.bottom.units + 100 <= height.units <= band.top.units - 100
+    })
+      and (any height in heights { height.units == band.bottom.units + 100 })
+      and (any height in heights { height.units == band.top.units - 100 })
+  }
+
   Band { bottom: (try heights.min()) - margin, top: (try heights.max()) + margin }
 }
 

@@ -17,10 +17,11 @@ pub fn judge_all(logged: Series, seen: Sightings, table: TideTable) -> Judgment 
   claim is_judgment_of(result.readings, logged)
 
   // The service doesn't guess.
-  claim every reading in result.readings {
-    if result.depth is :disputed | :unknown
-        or not table.later_by(result.tide_delay).knows_all(reading.period) {
-      reading.verdict is :uncertain
+  claim if table.later_by(result.tide_delay) returns own_tide {
+    every reading in result.readings {
+      if result.depth is :disputed | :unknown or not own_tide.knows_all(reading.period) {
+        reading.verdict is :uncertain
+      }
     }
   }
 
@@ -35,23 +36,30 @@ pub fn judge_all(logged: Series, seen: Sightings, table: TideTable) -> Judgment 
 
   // Each other verdict comes from the plot's own tide during that reading, and the swings on that
   // tide.
-  claim every reading in result.readings {
-    own_tide = table.later_by(result.tide_delay)
-    if own_tide.during(reading.period) is some(tide) {
-      swings.cycles(logged, own_tide).get(tide.low_water.at) is some(cycle)
-        and reading.verdict
-          == if verdict_for(result.depth, tide, cycle) is :submerged
-              and seen.overlap(reading.period) {
-                Verdict.uncertain
-              } else {
-                verdict_for(result.depth, tide, cycle)
-              }
+  claim if table.later_by(result.tide_delay) returns own_tide {
+    every reading in result.readings {
+      if own_tide.during(reading.period) is some(tide) {
+        swings.cycles(logged, own_tide).get(tide.low_water.at) is some(cycle)
+          and reading.verdict
+            == unless_seen(verdict_for(result.depth, tide, cycle), reading.period, seen)
+      }
     }
   }
 
+  // Usable sightings give the plot its delay, and its band unless its logger disputes that.
+  claim result.tide_delay == sightings.tide_delay(seen.usable(table))
+  claim if depth.sighted_band(seen.usable(table).map(estimate => estimate.height)) is some(band) {
+    result.depth is :disputed or result.depth == :dries(band)
+  } else {
+    result.depth is not :disputed
+  }
+
+  // A plot with no sightings goes by its swings alone, on the farm's table as it is.
+  claim if seen.list.is_empty() { is_by_swings_alone(result, logged, table) }
+
   // No plot is placed above mean sea level, where a wrong clock would have swapped air and water.
-  claim if result.depth is :dries(band) {
-    table.mean_level() is some(level) and band.middle() <= level
+  claim if result.depth is :dries(band) and band.middle() returns middle {
+    table.mean_level() is some(level) and middle <= level
   }
 
   // Readings that are all more than 30 minutes apart never show that a plot stays wet.
@@ -74,9 +82,11 @@ pub fn judge_all(logged: Series, seen: Sightings, table: TideTable) -> Judgment 
 
   // A comparison would otherwise copy the table for every plot.
   own_tide = if tide_delay == 0 { table } else { table.later_by(tide_delay) }
+  prove if table.later_by(tide_delay) returns later { identical(own_tide, later) }
   cycles = swings.cycles(logged, own_tide)
   inferred =
     table.mean_level().map(level => find_depth(cycles.values(), seen, usable, level)) else :unknown
+  prove if inferred is :stays_wet(_) { tide_delay == 0 }
   proof if inferred is :stays_wet(height) {
     quiet_cycles_are_tides(cycles.values(), logged, table, height)
   }
@@ -84,12 +94,7 @@ pub fn judge_all(logged: Series, seen: Sightings, table: TideTable) -> Judgment 
   readings = logged.readings.map(reading => {
     verdict = if own_tide.during(reading.period) is some(tide) {
       cycle = cycles.get(tide.low_water.at) else panic("this reading was logged in it")
-      by_tide = verdict_for(inferred, tide, cycle)
-      if by_tide is :submerged and seen.overlap(reading.period) {
-        Verdict.uncertain
-      } else {
-        by_tide
-      }
+      unless_seen(verdict_for(inferred, tide, cycle), reading.period, seen)
     } else {
       Verdict.uncertain
     }
@@ -100,18 +105,70 @@ pub fn judge_all(logged: Series, seen: Sightings, table: TideTable) -> Judgment 
   Judgment { depth: inferred, tide_delay, readings }
 }
 
+// What an officer saw outweighs the tide table, but only so far as to leave a reading in doubt.
+fn unless_seen(by_tide: Verdict, period: Period, seen: Sightings) -> Verdict {
+  claim result
+    == if by_tide is :submerged and any minute in period.start..period.end { seen.has(minute) } {
+      Verdict.uncertain
+    } else {
+      by_tide
+    }
+
+  prove every own in seen.list {
+    if own.period.start < period.end and period.start < own.period.end {
+      seen.has(max(own.period.start, period.start))
+    }
+  }
+
+  if by_tide is :submerged and seen.overlap(period) { :uncertain } else { by_tide }
+}
+
 fn find_depth(
   cycles: [Cycle],
   seen: Sightings,
   usable: [Estimate],
   mean_sea_level: Metres,
 ) -> Depth {
+  require every estimate in usable { estimate.height <= mean_sea_level }
+  claim if result is :dries(band) and band.middle() returns middle { middle <= mean_sea_level }
+  claim if depth.sighted_band(usable.map(estimate => estimate.height)) is some(band) {
+    result is :disputed or result == :dries(band)
+  } else {
+    result is not :disputed
+  }
+
+  claim if seen.list.is_empty() and usable.is_empty() {
+    result == depth.infer(cycles, mean_sea_level)
+  }
+
+  claim if result is :stays_wet(height) {
+    seen.list.is_empty() and depth.is_shown_wet(cycles, height)
+  }
+
   if depth.sighted_band(usable.map(estimate => estimate.height)) is some(band) {
     return if depth.swings_dispute(cycles, band) { :disputed } else { :dries(band) }
   }
 
   inferred = depth.infer(cycles, mean_sea_level)
   if inferred is :stays_wet(_) and not seen.list.is_empty() { :unknown } else { inferred }
+}
+
+spec fn is_by_swings_alone(judgment: Judgment, logged: Series, table: TideTable) -> Bool {
+  cycles = swings.cycles(logged, table)
+  inferred = if table.mean_level() is some(level) {
+    depth.infer(cycles.values(), level)
+  } else {
+    Depth.unknown
+  }
+
+  judgment.tide_delay == 0 and judgment.depth == inferred and every reading in judgment.readings {
+    if table.during(reading.period) is some(tide) {
+      cycles.get(tide.low_water.at) is some(cycle)
+        and reading.verdict == verdict_for(inferred, tide, cycle)
+    } else {
+      reading.verdict is :uncertain
+    }
+  }
 }
 
 spec fn is_well_logged(low: Turn, logged: Series, table: TideTable) -> Bool {

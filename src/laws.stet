@@ -3,6 +3,8 @@ import ./heat { minutes_as, tally }
 import ./judge { is_judgment_of, Judged }
 import ./periods { count_minutes, Period, Periods }
 import ./series { Celsius, Reading, Series }
+import ./sightings { Sightings }
+import ./tides { TideTable }
 
 // Every logged minute is counted exactly once: `tally` claims to return these three sums, and they
 // add up to the minutes that were logged. `window` is any period that holds all of `during`.
@@ -63,6 +65,39 @@ pub proof fn air_never_enters_water_figures(
 
   claim tally(a, during, hot_above).water == tally(b, during, hot_above).water
   claim tally(a, during, hot_above).mean_water() == tally(b, during, hot_above).mean_water()
+}
+
+// Whether a report's time takes in the minutes of sightings or leaves them out, it has the same
+// submerged minutes and the same water figures.
+pub proof fn sighted_minutes_are_never_water(
+  plot: Series,
+  seen: Sightings,
+  table: TideTable,
+  a: Periods,
+  b: Periods,
+  hot_above: Celsius,
+) {
+  require every minute: Int { seen.has(minute) or a.has(minute) == b.has(minute) }
+  claim if judge.judge_all(plot, seen, table) returns judgment {
+    (in_a, in_b) = (tally(judgment.readings, a, hot_above), tally(judgment.readings, b, hot_above))
+    in_a.submerged == in_b.submerged and in_a.water == in_b.water
+  }
+
+  if judge.judge_all(plot, seen, table) returns judgment {
+    prove every reading in judgment.readings {
+      minutes_as(:submerged, reading, a) == minutes_as(:submerged, reading, b)
+    } by {
+      if reading.verdict is :submerged {
+        counts_add(
+          reading.period.start,
+          reading.period.end,
+          minute => a.has(minute),
+          minute => b.has(minute),
+          _ => false,
+        )
+      }
+    }
+  }
 }
 
 spec fn is_within(during: Periods, window: Period) -> Bool {

@@ -81,6 +81,11 @@ pub fn Sightings.estimates(self, table: TideTable) -> List<Estimate?> {
 }
 
 pub fn Sightings.usable(self, table: TideTable) -> List<Estimate> {
+  claim result.size <= @list.size
+  claim every estimate in result {
+    table.mean_level() is some(level) and estimate.height <= level
+  }
+
   @estimates(table).filter_map(estimate => estimate)
 }
 

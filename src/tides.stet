@@ -102,6 +102,8 @@ pub fn TideTable.later_by(self, delay: Int) -> TideTable {
     result.turns[i].at == turn.at + delay and result.turns[i].height == turn.height
   }
 
+  claim if delay == 0 { identical(result, self) }
+
   TideTable { turns: @turns.map(turn => Turn { at: turn.at + delay, height: turn.height }) }
 }
 
