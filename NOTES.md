@@ -26,7 +26,7 @@ None.
 - High and low waters must alternate, at least 3 hours apart, so a table of hourly heights is refused. Across more than 9 hours the tide is unknown. A new table replaces the saved tides that it covers or comes within 3 hours of.
 - A swing is at least 1 °C, and at least 2.4 °C an hour, between any two readings 10 to 70 minutes apart. One that crosses a high water counts on both tides. Even in deep water, it puts no other tide in doubt.
 - Without a usable sighting, a plot is located only if most swings agree within 25 cm, two of them on the ebb and two on the flood, and it had swings on at least half of the daytime low waters that should have dried it. A quiet one counts against that however slowly it was logged, and even if low water itself was missed.
-- A plot whose swings put it above mean sea level is `unknown` and wholly uncertain, since its clock is probably wrong. Any other is believed, even if its band reaches that level.
+- A plot with no usable sighting, whose swings put it above mean sea level, is `unknown` and wholly uncertain, since its clock is probably wrong. Any other is believed, even if its band reaches that level.
 - A sighting gets 400 if either time has a year outside 2000 to 2099, or is more than an hour in the future. Seconds are dropped before its length is checked. One that's both invalid and overlapping gets 400.
 - A sighting's middle is halfway through it, rounded down to a minute. Its height is the mean of the table's heights at its two times, each less its own delay. Those are in whole millimetres, and a half goes to the even one. One that's exactly at mean sea level is usable.
 - A plot's delay is the median of its usable sightings' delays, and the lesser of two middle ones. A disputed plot keeps its delay.

@@ -46,7 +46,7 @@ Anyone may join and found a farm, and is then its officer. The people whom its o
 | `GET`, `POST /people`; `DELETE /people/:id` | Gives the account with that `name` the `role` of `grower` or `officer`, or takes it away |
 | `POST /tides` | Takes a CSV of high and low waters, with the columns `time` and `height_m` |
 | `GET /tides?from=&to=`; `DELETE /tides` | Shows the tide table, or clears all of it |
-| `GET`, `POST /plots`; `DELETE /plots/:plot` | A plot has a `name`. Its readings, remembered stretches and plantings are deleted with it |
+| `GET`, `POST /plots`; `DELETE /plots/:plot` | A plot has a `name`. Its readings, remembered stretches, sightings and plantings are deleted with it |
 | `GET /comparison?from=&to=` | Ranks all the plots, or those chosen by `&plot=ID&plot=ID`, over up to 366 days |
 | **Under `/farms/:farm/plots/:plot`** | |
 | `POST /readings` | Takes a CSV with the columns `time` and `temperature_c`, logged every 1 to 60 minutes, and best every 30 or faster. The reply's `added`, `already_saved` and `left_out` add up to the file's distinct readings |
@@ -54,8 +54,10 @@ Anyone may join and found a farm, and is then its officer. The people whom its o
 | `DELETE /readings?from=&until=` | Removes the readings taken from one time up to, but not at, another. The plot remembers that stretch, even if nothing was in it, and later uploads leave it out |
 | `GET /removals` | The remembered stretches, earliest first, each with `from`, `until` and `minutes`. Those that touch or overlap become one |
 | `DELETE /removals?from=&until=` | Forgets just those minutes, which may split a stretch. It restores nothing until a file is uploaded |
-| `GET /depth` | The `finding` (`dries`, `stays_wet` or `unknown`), the height on the tide table's scale, and the depth below mean sea level |
-| `GET /drying?from=&to=` | When the plot is dry, past or future, for up to 366 days. `dry` is null unless the finding is `dries` |
+| `POST /sightings` | Records that the water left the logger at `left_at` and came back at `returned_at`, 30 minutes to 6 hours later, and returns an `id`. It gets 409 if it shares a minute with another of the plot's, or would be its 101st |
+| `GET /sightings`; `DELETE /sightings/:id` | Lists them, earliest first, each with `id`, `left_at`, `returned_at`, `delay_minutes` and `height_m`, or deletes one. Removing readings leaves them alone |
+| `GET /depth` | The `finding` (`dries`, `stays_wet` or `unknown`), the height on the tide table's scale, and the depth below mean sea level. It always has `tide_delay_minutes` and `disputed` |
+| `GET /drying?from=&to=` | When the plot is dry on its own tide, past or future, for up to 366 days. `dry` is null unless the finding is `dries` |
 | `GET /plantings` | Each planting's hours and water temperatures |
 | `POST /plantings`; `PUT`, `DELETE /plantings/:id` | A planting has a `name`, `planted_on` and, once it's over, `harvested_on` |
 
@@ -67,7 +69,7 @@ A comparison ranks plots by the fewest minutes that may have been hot water: `ho
 
 ## How it decides
 
-A logger's temperature jumps as it leaves the water and as it goes back in. The tide height at which most of those swings happen is the plot's height, give or take 10 cm or more. A reading is **submerged** if the tide stayed above that band, and **exposed** if it stayed below. It's **uncertain** if the tide was in the band or isn't in the table, or if the swings on that tide contradict the table. A plot that can't be located counts as submerged on tides with no swing, down to the lowest daytime low waters that it passed quietly.
+A logger's temperature jumps as it leaves the water and as it goes back in. Unless it has a usable [sighting](#sightings), the tide height at which most of those swings happen is the plot's height, give or take 10 cm or more. A reading is **submerged** if the tide stayed above that band, and **exposed** if it stayed below. It's **uncertain** if the tide was in the band or isn't in the table, or if the swings on that tide contradict the table. A plot that can't be located, and has no sighting, counts as submerged on tides with no swing, down to the lowest daytime low waters that it passed quietly.
 
 **Set loggers to read every 30 minutes or faster.** A slower logger can pass into mild air with no swing, so it can't show that a plot stays wet. That takes three quiet daytime low waters, each with 11 hours of its tide logged by readings that stand for 30 minutes or less, including the minute of low water itself. Any other tide with no swing counts neither way, and one with a swing counts against. A plot that isn't located and lacks this evidence is `unknown`: its minutes are uncertain and it has no rank, even if it really lies deep. Files logged every 31 to 60 minutes are still accepted and can locate a plot, and once faster readings show that a plot stays wet, its slower ones are judged by that finding.
 
@@ -88,6 +90,27 @@ upload sample/flat.csv $plot/readings
 
 That also forgets any boat ride that was cut out of those days, so note them from `GET /removals` first, and remove them again.
 
+## Sightings
+
+A lagoon's tide can run later than the port's table. **A plot without a sighting is assumed to follow the table on time, so air can pass for water.** A sighting also locates a plot whose logger is too slow to show swings.
+
+**To take one,** be at the plot as the tide falls, best on a calm day. Note the time when the water leaves the logger itself, and the time when it covers it again. Use a clock that you know is right, and leave the logger where it is. Then record both:
+
+```sh
+call $plot/sightings --json '{"left_at":"2026-03-02T09:40","returned_at":"2026-03-02T12:20"}'
+call $plot/sightings
+call $plot/depth
+```
+
+- **What one says.** Its delay is the minutes from the table's low water to its middle. Its height is where the table's tide stood at its two times, once they're moved back by that delay. Both are worked out afresh from the farm's table. It's unusable, and both are null, if the delay isn't from -60 to 120, the table doesn't cover it, or the height is above mean sea level.
+- **The plot's own tide** is the table, later by the median delay of its usable sightings. Verdicts, swings, drying times and `minutes_without_tides` all use that. Readings keep their times.
+- **The finding.** With a usable sighting the plot `dries`, in a band from 10 cm below the lowest such height to 10 cm above the highest. So one mistaken sighting widens the band until it's deleted.
+- **Any sighting,** even an unusable one, makes a reading that shares a minute with it uncertain, if it would have been submerged. It also turns a finding of `stays_wet` into `unknown`.
+
+The logger can contradict the officer. If it has four swings or more, taking the highest on each ebb and each flood, and over half lie wholly more than 25 cm outside the band, the plot is `disputed` and its finding is `unknown`. Check the logger's clock and the sighting's times.
+
+**Not every wrong clock is disputed.** On the simulated shore, one that was 12 hours out wasn't, and nor was an hourly logger's that was an hour out. A logger with fewer than four swings never is. Its readings are then judged at the wrong times, so air can pass for water.
+
 ## What's proved and what's tested
 
 These are proved, for calls that finish. The proofs trust the libraries for sign-in, storage and JSON.
@@ -97,18 +120,21 @@ These are proved, for calls that finish. The proofs trust the libraries for sign
 | **Uploads.** Each time and temperature read from a file becomes a reading, and no others do. A file has no gap where its logger kept a steady pace. The part of an upload that's outside the plot's remembered stretches is saved whole or not at all. Merging it with the saved readings fails only if they clash, and keeps every reading of both. It loses no logged minute, except the rest of a reading that the other logger cuts short | Reading the CSV, that a good file is accepted, choosing its usual interval, each count in the reply, and surviving a crash |
 | **Saved readings.** No route changes a saved reading's temperature, and no two of a plot's readings share a minute. Removing a stretch leaves the other readings as they were | That the route passes on the stretch that was asked for, and saves what's left |
 | **Removals.** No route leaves a plot with a reading that was taken in one of its remembered stretches. Stretches are in order and never touch, and adding or forgetting one changes just its own minutes | That the routes remember or forget the stretch that was asked for, that stretches survive a restart, and the reply that lists them |
-| **Verdicts.** A reading is uncertain if the plot's depth is unknown, or the tide table leaves out any minute of it. Otherwise it's submerged or exposed exactly when the tide was wholly on that side of the plot, and the swings on that tide, or the lack of them, don't contradict it. No plot is located above the mean sea level that's worked out from the table | The tide's height between turns, its mean level, finding the swings and the quiet tides, and the plot's depth. So **whether a verdict is true is only tested** |
+| **Verdicts.** A reading is uncertain if the plot's depth is unknown or disputed, or the plot's own tide leaves out any minute of it. Otherwise it's submerged or exposed exactly when that tide was wholly on that side of the plot, and the swings on that tide, or the lack of them, don't contradict it, except that a sighting makes a submerged one uncertain. No plot is located above the mean sea level that's worked out from the table | The tide's height between turns, its mean level, finding the swings and the quiet tides, and the plot's depth. So **whether a verdict is true is only tested** |
+| **Sightings.** No minute of a sighting is counted as submerged, or has any weight in a water figure. A plot with a sighting is never said to stay wet. One with a usable sighting is disputed, or dries in a band that reaches just 10 cm beyond their heights. One with none is judged by its swings alone, on the farm's table as it is, and each plot is judged by its own sightings only. A plot has at most 100, and no two share a minute | Reading a sighting's times, that the routes save or delete the one that was asked for, and that it survives a restart. Which are usable, their delays and heights, the median, and when a plot is disputed |
 | **Staying wet.** It takes three tides, each with 11 hours logged by readings that stand for 30 minutes or less and have another within 30. Those hours include the minute of low water. A plot isn't said to stay wet any lower than such tides fell | That those tides were free of swings, and that enough evidence does get the finding |
 | **Water figures.** The temperature of a reading that's judged exposed or uncertain has no effect on hot-water time, or on the mean or highest water temperature | This takes the verdicts as given. A temperature can still make a swing, and so change them |
 | **Plantings.** The reply has each of the plot's plantings once. Its submerged, exposed and uncertain minutes add up to exactly those that the plot logged on its local days, and `unlogged` is the rest. Each figure is under the right name, and hours and means are rounded to the nearest hundredth | Today's date, passing on `hot_above_c`, and the order of the list |
 | **Comparisons.** The reply has each chosen plot once, with its own name, figures and rank, and the coolest first. Each is counted on exactly those minutes of the period that all of them logged. Less `hot_water` plus `uncertain_and_hot` always ranks ahead, then less `hot_water`, then a lower mean, and equal plots share a rank. A plot has no rank exactly when it's over a third uncertain, or was never submerged | Passing on the dates and `hot_above_c`, and the fields `recorded_minutes` and `shared_periods` |
-| **Changes.** No route lets anyone but an officer change a farm, saves a row as another farm's, or removes a plot without its readings, stretches and plantings | That an officer's valid request is accepted |
-| **Privacy.** A farm's saved name, tides, plots, readings, stretches and plantings can only be opened for someone with a role on it. Anyone else who's signed in gets the same 404 from a well-formed read of it or its people, whatever is saved | That `GET /farms` and a refused write give nothing away. Nothing checks how long a reply takes |
+| **Changes.** No route lets anyone but an officer change a farm, saves a row as another farm's, or removes a plot without its readings, stretches, sightings and plantings | That an officer's valid request is accepted |
+| **Privacy.** A farm's saved name, tides, plots, readings, stretches, sightings and plantings can only be opened for someone with a role on it. Anyone else who's signed in gets the same 404 from a well-formed read of it or its people, whatever is saved | That `GET /farms` and a refused write give nothing away. Nothing checks how long a reply takes |
 
-Checked on every change, and not proved: that a farm keeps an officer, and the quotas.
+Checked on every change, and not proved: that a farm keeps an officer, and the other quotas.
 
-Also only tested: that a farm's own people get an answer to a valid read, reading a tide table, which of the saved tides it replaces, and the replies for tides, depth, drying times and single readings.
+Also only tested: that a farm's own people get an answer to a valid read, reading a tide table, which of the saved tides it replaces, and the replies for tides, sightings, depth, drying times and single readings.
 
-The verdicts were tried on a simulated shore, where at most one logged minute in a thousand was wrongly called submerged, and likewise exposed. That figure is from 32 runs of 30 days: plots at -1, 0.45, 1 and 1.8 m, logged every 1, 10, 30 or 60 minutes, in two runs of weather. Clocks were correct, loggers lagged by 4 minutes, stayed in place and left no gaps, and the sea was at 28.5 °C. The air ran from 26.5 °C at night to as much as 40.5 °C at noon, and such hot air is the easiest to tell from water. An uncertain minute isn't counted as wrong, and every minute of the deep plot's hourly runs is uncertain.
+The verdicts were tried on a simulated shore, where at most one logged minute in a thousand was wrongly called submerged, and likewise exposed. That figure is from 32 runs of 30 days: plots at -1, 0.45, 1 and 1.8 m, logged every 1, 10, 30 or 60 minutes, in two runs of weather. The tide followed the table on time, plots had no sightings, clocks were correct, loggers lagged by 4 minutes, stayed in place and left no gaps, and the sea was at 28.5 °C. The air ran from 26.5 °C at night to as much as 40.5 °C at noon, and such hot air is the easiest to tell from water. An uncertain minute isn't counted as wrong, and every minute of the deep plot's hourly runs is uncertain.
 
-The figure isn't a bound for other heights, weather or loggers. A wider trial had up to 4 minutes in a thousand wrongly called exposed, and a clock that was an hour out had up to 40 wrongly called submerged. A logger that lagged by 30 minutes, and read every 15 to 30, could miss its dryings altogether. With noon air of up to 31, 34 or 37 °C, and a lag of 4 or 15 minutes, the tests check only that a plot that dries isn't said to stay wet below its own height. **The verdicts haven't been tried on real loggers.**
+With one exact sighting on a day of spring tides, at most two minutes in a thousand were wrong each way. That's from 48 such runs: plots at 0.6, 1 and 1.8 m, logged every 10 or 60 minutes, with the tide 30 minutes early, on time, or 30 or 90 minutes late. A sighting has its own day's weather in it, so where the tide is on time it can do a little worse than the swings.
+
+Neither figure is a bound for other heights, weather or loggers. A wider trial had up to 4 minutes in a thousand wrongly called exposed, and a clock that was an hour out had up to 40 wrongly called submerged. A logger that lagged by 30 minutes, and read every 15 to 30, could miss its dryings altogether. With noon air of up to 31, 34 or 37 °C, and a lag of 4 or 15 minutes, the tests check only that a plot that dries isn't said to stay wet below its own height. **The verdicts haven't been tried on real loggers.**

@@ -9,6 +9,10 @@
 //   its plot remembers.
 // - A verdict is guessed. `judge.judge_all` claims that it's uncertain without a tide or a depth.
 // - Air enters a water figure. `heat.tally` makes them all, and laws.stet proves that it doesn't.
+// - A minute that an officer saw dry counts as water, or its plot stays wet. `judge.judge_all`
+//   claims that neither happens, and laws.stet proves it of the water figures.
+// - Sightings change a plot that has none. `judge.judge_all` claims that it goes by its swings
+//   alone, and each report that it's judged by its own plot's sightings.
 // - Plots are ranked over different times. `compare.compare` claims that they aren't, and
 //   routes/comparison.stet that each rank goes to the right plot.
 // - A slow logger shows that a plot stays wet. `judge.judge_all` claims that it takes three tides
