@@ -1,7 +1,7 @@
 # Notes
 
 ## Open questions
-None.
+- Should a move make the other plot forget a remembered stretch that's in the way? The ticket doesn't say. Saving a reading there would break rule 9, and leaving it out would break rule 14. Forgetting the stretch unasked could bring back a boat ride. So today the move gets 409, and the officer has to forget the stretch first, even to undo a move.
 
 ## Rules that must always hold
 1. Every logged minute is counted exactly once, as submerged, exposed or uncertain, even if a file is uploaded twice.
@@ -12,17 +12,21 @@ None.
 6. Only a farm's own people see it, and only its officers change it.
 7. No plot is said to stay wet on the word of readings more than 30 minutes apart.
 8. A plot never ranks ahead of a ranked plot that had fewer minutes of `hot_water` plus `uncertain_and_hot`.
-9. No plot holds a reading that was taken in one of its remembered stretches, whatever the order of uploads, removals and restarts.
+9. No plot holds a reading that was taken in one of its remembered stretches, whatever the order of uploads, removals, moves and restarts.
 10. No plot is said to stay wet lower than a low water that its logger was recording at.
 11. No minute of a sighting is ever counted as submerged, or enters a water temperature figure.
 12. A plot that has a sighting is never said to stay wet.
 13. A plot with no sightings is judged by its own readings and the farm's tide table alone, whatever other plots have, and whatever it once had.
+14. A move loses no reading, and changes no reading's time or temperature.
+15. A move that's refused changes neither plot.
 
 ## Other rules
 - A reading stands for the time until the next wherever the logger kept a steady pace: three steps in a row, of an hour at most and within a minute of each other. Elsewhere it stands for no more than its file's median interval, and the rest of the gap is unlogged. One that's in several files takes the longest length, even if that stretches it into a gap. Seconds are dropped.
 - A file gets 400 if it has only one reading, two temperatures for one minute, a blank temperature or one outside 0 to 80 °C, a year outside 2000 to 2099, or a reading more than an hour in the future.
 - A file gets 409 if it contradicts a saved reading, or interleaves with a saved run. A swapped logger may start inside the old one's last interval, and cuts it short.
 - A reading that's left out of an upload can still get its file a 400, and still sets the other readings' lengths, but can't cause a 409. One that was taken just before a removed stretch keeps its whole length.
+- A move gets 409 if a reading that it would move was taken in one of the other plot's remembered stretches. A stretch with none of them in it is no obstacle. The first plot's stretches don't go with its readings.
+- A move's 400 comes before its 403 or 404, and those before its 409. One with nothing to move still needs a `to_plot` on the farm.
 - High and low waters must alternate, at least 3 hours apart, so a table of hourly heights is refused. Across more than 9 hours the tide is unknown. A new table replaces the saved tides that it covers or comes within 3 hours of.
 - A swing is at least 1 °C, and at least 2.4 °C an hour, between any two readings 10 to 70 minutes apart. One that crosses a high water counts on both tides. Even in deep water, it puts no other tide in doubt.
 - Without a usable sighting, a plot is located only if most swings agree within 25 cm, two of them on the ebb and two on the flood, and it had swings on at least half of the daytime low waters that should have dried it. A quiet one counts against that however slowly it was logged, and even if low water itself was missed.
@@ -37,4 +41,4 @@ None.
 - A plot has no rank if over a third of the shared time is uncertain, or none is submerged.
 - A planting includes its first and last days, and runs through today until it's harvested. Plantings may overlap, and each is counted by itself.
 - Account names can't have an @. An officer adds people without asking them, and neither accounts nor farms can be deleted.
-- Quotas: 8 MiB a file; 200 bytes for the name of a farm, plot or planting; 20 farms a founder; 1,000 people, 500 plots and 10,000,000 readings a farm; 600,000 readings, 1,000 remembered stretches, 100 sightings and 200 plantings a plot. Removing or forgetting a stretch gets 409, and changes nothing, if it would leave more.
+- Quotas: 8 MiB a file; 200 bytes for the name of a farm, plot or planting; 20 farms a founder; 1,000 people, 500 plots and 10,000,000 readings a farm; 600,000 readings, 1,000 remembered stretches, 100 sightings and 200 plantings a plot. Removing, moving or forgetting a stretch gets 409, and changes nothing, if it would leave more.
