@@ -1251,6 +1251,118 @@ test "a plot whose logger contradicts its sighting is disputed, and keeps its de
   })
 }
 
+// The body of a move to this plot, between two times in minutes from the start of March.
+fn move_to(plot: Str, start: Int, end: Int) -> Text {
+  json.object()
+    .put("to_plot", plot.cut_last('/').1 else panic("it's a path"))
+    .put("from", local_time.format(shore.first_minute + start).first_bytes(16))
+    .put("until", local_time.format(shore.first_minute + end).first_bytes(16))
+    .finish()
+}
+
+fn from_the_5th_to(plot: Str) -> Text { move_to(plot, 4 * shore.day, 8 * shore.day) }
+
+// The logger is in air from 10:00 to 14:00 for four days, and then in a channel for four.
+fn carried_log() -> Text {
+  ten_minute_log(8, minute => {
+    if minute < 4 * shore.day and 600 <= minute % shore.day < 840 { 35.0 } else { 28.5 }
+  })
+}
+
+// Returns a farm, a flat that has all of `carried_log`, and a channel that has these files.
+fn flat_and_channel(officer: TestClient, channel_files: [Text] = []) -> (Text, Text, Text) {
+  farm = create(officer, "/farms", "Paje")
+  upload_noon_lows(officer, farm, 8)
+  flat = planted_plot(officer, farm, "Flat", 8, [carried_log()])
+  channel = planted_plot(officer, farm, "Channel", 8, channel_files)
+  (farm, flat, channel)
+}
+
+// A plot's readings in March, each as its day, time and minutes, such as "05T00:10 10".
+fn reading_lengths(reader: TestClient, plot: Str) -> List<Text> {
+  json.parse(reader.get("{plot}/readings?{march}").body).at("readings").items().map(reading => {
+    "{reading.at("time").text()[8..16]} {reading.at("minutes").int()}"
+  })
+}
+
+test "after a move, each plot is judged from the readings that were taken there" with scenarios {
+  with_server(() => {
+    asha = sign_up("asha")
+    (farm, flat, channel) = flat_and_channel(asha)
+    expect verdict_minutes(asha, flat) == (7360, 2640, 1520)
+    reply = asha.post("{flat}/readings/move", from_the_5th_to(channel))
+    expect reply.status() == 200 and reply.body == `{"moved":576,"already_saved":0}`
+    for _ in 0..2 {
+      expect asha.get("{flat}/depth").text_at("finding") == "dries"
+      expect verdict_minutes(asha, flat) == (3680, 1760, 320)
+      expect asha.get("{channel}/depth").body == wet_depth
+      expect verdict_minutes(asha, channel) == (5760, 0, 0)
+      for plot in [flat, channel] {
+        expect asha.get("{plot}/plantings").int_at("plantings.0.heat.unlogged.minutes") == 5760
+      }
+
+      expect asha.get("{farm}/comparison?from=2026-03-01&to=2026-03-08").int_at("shared_minutes")
+        == 0
+
+      kill()
+      start([])
+    }
+  })
+}
+
+test "a download doesn't put moved readings back, and a repeated move moves none" with scenarios {
+  with_server(() => {
+    asha = sign_up("asha")
+    (_, flat, channel) = flat_and_channel(asha)
+    _ = asha.post("{flat}/readings/move", from_the_5th_to(channel))
+    expect stretches(asha, flat) == ["00:00 5760"] and stretches(asha, channel).is_empty()
+    expect asha.post("{flat}/readings", carried_log(), :text).body
+      == `{"added":0,"already_saved":576,"left_out":576}`
+    again = asha.post("{flat}/readings/move", from_the_5th_to(channel))
+    expect again.status() == 200 and again.body == `{"moved":0,"already_saved":0}`
+  })
+}
+
+test "one reading can be moved, and it and its neighbours keep their lengths" with scenarios {
+  with_server(() => {
+    asha = sign_up("asha")
+    (_, flat, channel) = flat_and_channel(asha)
+    body = move_to(channel, 4 * shore.day + 5, 4 * shore.day + 20)
+    expect asha.post("{flat}/readings/move", body).int_at("moved") == 1
+    expect reading_lengths(asha, channel) == ["05T00:10 10"]
+    expect reading_lengths(asha, flat)[576..578] == ["05T00:00 10", "05T00:20 10"]
+    expect stretches(asha, flat) == ["00:05 15"]
+  })
+}
+
+// All that a move in March could change.
+fn holdings(reader: TestClient, plots: [Text]) -> List<Text> {
+  plots.map(plot => reader.get("{plot}/readings?{march}").body + reader.get("{plot}/removals").body)
+}
+
+test "a reading isn't moved into a remembered stretch, until that's forgotten" with scenarios {
+  with_server(() => {
+    asha = sign_up("asha")
+    (_, flat, channel) = flat_and_channel(asha)
+    at_first = asha.get("{flat}/readings?{march}").body
+    _ = asha.post("{flat}/readings/move", from_the_5th_to(channel))
+
+    // The last reading is enough to stop the move back.
+    for forgotten_until in [8 * shore.day - 10, 8 * shore.day - 9] {
+      before = holdings(asha, [flat, channel])
+      back = asha.post("{channel}/readings/move", from_the_5th_to(flat))
+      expect back.status() == 409 and back.contains("stretch_removed")
+      expect holdings(asha, [flat, channel]) == before
+      _ = asha.delete("{flat}/removals?{between(0, forgotten_until)}")
+    }
+
+    // No reading was taken in what's left of the stretch, so it's no obstacle, and it stays.
+    expect asha.post("{channel}/readings/move", from_the_5th_to(flat)).int_at("moved") == 576
+    expect asha.get("{flat}/readings?{march}").body == at_first
+    expect stretches(asha, flat) == ["23:51 9"]
+  })
+}
+
 test "another farm's officer can't read this one's tides, or compare its plots" with scenarios {
   with_server(() => {
     (asha, juma) = (sign_up("asha"), sign_up("juma"))
@@ -1313,6 +1425,7 @@ fn set_up_customer(name: Str) -> Customer {
   planting = json.object().put("name", "{name}'s crop").put("planted_on", "2026-03-01").finish()
   _ = officer.post("{plot}/plantings", planting)
   other = create(officer, "{farm}/plots", "{name}'s other plot")
+  _ = officer.post("{plot}/readings/move", move_to(other, shore.day + 10, shore.day + 20))
   choices = "{plot}{other}".replace("{farm}/plots/", "&plot=")
   _ = officer.get("{farm}/comparison?{march}{choices}")
   Customer {

@@ -291,6 +291,16 @@ pub fn Series.without(self, removed: Periods) -> Series {
   rest
 }
 
+// The readings that were taken in this period. Each keeps its whole length.
+pub fn Series.taken_in(self, period: Period) -> Series {
+  var taken = Series.empty()
+  for reading in @readings {
+    if period.has(reading.period.start) { taken.append(reading) }
+  }
+
+  taken
+}
+
 // The minutes when the logger was recording.
 pub fn Series.recording(self) -> Periods {
   claim every minute: Int { result.has(minute) == @logs(minute) }

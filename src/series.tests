@@ -93,6 +93,13 @@ test "readings are removed by the time when they were taken" {
     == "0-10 30-40"
 }
 
+test "readings are picked by the time when they were taken, and keep their lengths" {
+  saved = logged([0, 10, 20, 30])
+  expect saved.taken_in(Period { start: 5, end: 30 }).spans() == "10-20 20-30"
+  expect saved.taken_in(Period { start: 10, end: 11 }).spans() == "10-20"
+  expect saved.taken_in(Period { start: 11, end: 20 }) == Series.empty()
+}
+
 type Start = Int where 0 <= it <= 200
 type Interval = Int where 1 <= it <= 20
 

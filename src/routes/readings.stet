@@ -7,7 +7,7 @@ import server/saved_state { Tx }
 import server/verbs { Verbs }
 import /src/access
 import /src/local_time
-import /src/periods { Periods }
+import /src/periods { Period, Periods }
 import /src/series { Series }
 import /src/state { database, State }
 import /src/uploads
@@ -20,6 +20,7 @@ pub fn add_routes(edit router: http.Router<Text>) {
   })
 
   router.write("DELETE /farms/:farm/plots/:plot/readings", remove)
+  router.write("POST /farms/:farm/plots/:plot/readings/move", move)
 }
 
 data Uploaded is Json { added: Int, already_saved: Int, left_out: Int }
@@ -106,4 +107,54 @@ fn remove(
     state.removals.put((farm, plot), Private(farm, remembered.including(stretch)))
     http.json_of(200, Removed { removed })
   })
+}
+
+data Move is Json { to_plot: Text, from: Text, until: Text }
+data Moved is Json { moved: Int, already_saved: Int }
+
+fn move(caller: SignedIn<Text>, request: Request, farm: Str, plot: Str, asked: Move) -> Response {
+  stretch = Between { from: asked.from, until: asked.until }.period()
+  error.check(asked.to_plot != plot, "`to_plot` must be another plot")
+  database.write(request, caller, (state, tx) => {
+    http.json_of(200, transfer(edit state, tx, farm, plot, asked.to_plot, stretch))
+  })
+}
+
+fn transfer(
+  edit state: State,
+  tx: Tx,
+  farm: Str,
+  plot: Str,
+  to_plot: Str,
+  stretch: Period,
+) -> Moved {
+  require plot != to_plot
+
+  officer = access.officer_for(state, tx, farm)
+  source = officer.open(state.series.get((farm, plot)))
+  target = officer.open(state.series.get((farm, to_plot)))
+  remembered = removals.of_plot(state, officer, farm, plot)
+  kept_out = removals.of_plot(state, officer, farm, to_plot)
+  moving = source.taken_in(stretch)
+
+  // An upload would leave such a reading out, but a move would then lose it.
+  if moving.readings.first_where(reading => kept_out.contains(reading.period.start))
+      is some(barred) {
+    at = local_time.moment_of(barred.period.start)
+    fail error.conflict(
+      "the other plot remembers a removed stretch at {at}, so forget that first",
+      code: "stretch_removed",
+    )
+  }
+
+  merged = target.merged(moving) catch clash {
+    at = local_time.moment_of(clash.at)
+    fail error.conflict("the other plot has other readings for {at}", code: "readings_clash")
+  }
+
+  added = merged.readings.size - target.readings.size
+  state.series.put((farm, plot), Private(farm, source.without(Periods.of(stretch))))
+  state.series.put((farm, to_plot), Private(farm, merged))
+  state.removals.put((farm, plot), Private(farm, remembered.including(stretch)))
+  Moved { moved: moving.readings.size, already_saved: moving.readings.size - added }
 }
