@@ -1363,6 +1363,99 @@ test "a reading isn't moved into a remembered stretch, until that's forgotten" w
   })
 }
 
+test "readings that the other plot has already are saved once" with scenarios {
+  with_server(() => {
+    asha = sign_up("asha")
+    (_, flat, channel) = flat_and_channel(asha, [march_log(8, 8, 10)])
+    expect asha.post("{flat}/readings/move", from_the_5th_to(channel)).body
+      == `{"moved":576,"already_saved":144}`
+    for plot in [flat, channel] { expect reading_lengths(asha, plot).size == 576 }
+  })
+}
+
+test "moved readings take over from the other plot's last, and cut it short" with scenarios {
+  with_server(() => {
+    asha = sign_up("asha")
+    earlier = log_at([4 * shore.day - 15, 4 * shore.day - 5], _ => 28.5)
+    (_, flat, channel) = flat_and_channel(asha, [earlier])
+    expect asha.post("{flat}/readings/move", from_the_5th_to(channel)).int_at("moved") == 576
+    expect reading_lengths(asha, channel)[..3] == ["04T23:45 10", "04T23:55 5", "05T00:00 10"]
+  })
+}
+
+test "a move that interleaves or contradicts changes neither plot" with scenarios {
+  file = each(
+    log_at([5 * shore.day + 5, 5 * shore.day + 15], _ => 28.5),
+    "time,temperature_c\n2026-03-08 23:40,28.5\n2026-03-08 23:50,29\n",
+  )
+
+  with_server(() => {
+    asha = sign_up("asha")
+    (_, flat, channel) = flat_and_channel(asha, [file])
+    before = holdings(asha, [flat, channel])
+    reply = asha.post("{flat}/readings/move", from_the_5th_to(channel))
+    expect reply.status() == 409 and reply.contains("readings_clash")
+    expect holdings(asha, [flat, channel]) == before
+    expect reading_lengths(asha, flat).size == 1152 and stretches(asha, flat).is_empty()
+    expect reading_lengths(asha, channel).size == 2
+  })
+}
+
+test "a sighting stays behind when its day's readings are moved" with scenarios {
+  with_server(() => {
+    asha = sign_up("asha")
+    (_, flat, channel) = flat_and_channel(asha)
+    _ = sight(asha, flat, 6, "10:00", "14:00")
+    expect asha.post("{flat}/readings/move", from_the_5th_to(channel)).status() == 200
+    expect sighted_times(asha, flat) == ["06T10:00 14:00"]
+    expect sighted_times(asha, channel).is_empty()
+    expect asha.get("{channel}/depth").body == wet_depth
+  })
+}
+
+test "a move that would leave over 1,000 stretches changes neither plot" with scenarios {
+  with_server(() => {
+    asha = sign_up("asha")
+    (_, flat, channel) = flat_and_channel(asha)
+    for i in -1_000..0 {
+      expect asha.delete("{flat}/readings?{between(2 * i, 2 * i + 1)}").status() == 200
+    }
+
+    before = holdings(asha, [flat, channel])
+    expect asha.post("{flat}/readings/move", from_the_5th_to(channel)).status() == 409
+    expect holdings(asha, [flat, channel]) == before and reading_lengths(asha, channel).is_empty()
+  })
+}
+
+test "only an officer moves readings, and only to another plot of the same farm" with scenarios {
+  with_server(() => {
+    (asha, mwana, juma) = (sign_up("asha"), sign_up("mwana"), sign_up("juma"))
+    (farm, flat, channel) = flat_and_channel(asha)
+    _ = give_role(asha, farm, "mwana", "grower")
+    (elsewhere, deleted) = (new_plot(asha), create(asha, "{farm}/plots", "Gone"))
+    _ = asha.delete(deleted)
+    before = holdings(asha, [flat, channel, elsewhere])
+    valid = from_the_5th_to(channel)
+    for (caller, body, status) in [
+      (asha, from_the_5th_to(flat), 400),
+      (asha, move_to(channel, 10, 10), 400),
+      (asha, move_to(channel, 10, 0), 400),
+      (asha, valid.replace("2026-03-05T00:00", "2026-03-05"), 400),
+      (asha, valid.replace("2026-03-09T00:00", "noon"), 400),
+      (asha, from_the_5th_to(elsewhere), 404),
+      (asha, from_the_5th_to(deleted), 404),
+      (asha, move_to(elsewhere, -10, 0), 404),
+      (mwana, valid, 403),
+      (juma, valid, 404),
+    ] {
+      expect caller.post("{flat}/readings/move", body).status() == status
+    }
+
+    expect asha.post("{deleted}/readings/move", valid).status() == 404
+    expect holdings(asha, [flat, channel, elsewhere]) == before
+  })
+}
+
 test "another farm's officer can't read this one's tides, or compare its plots" with scenarios {
   with_server(() => {
     (asha, juma) = (sign_up("asha"), sign_up("juma"))
@@ -1399,6 +1492,7 @@ test "an outsider can't tell that a farm exists, or what one holds" with scenari
     _ = juma.post("{farm}/tides", "time,height_m\n2026-03-01 15:00,0.1\n", :text)
     _ = juma.delete("{plot}/readings?{all_year}")
     _ = juma.delete("{plot}/removals?{all_year}")
+    _ = juma.post("{plot}/readings/move", from_the_5th_to("{farm}/plots/missing"))
     _ = juma.post("{plot}/sightings", sighting(2, "12:00", "14:00"))
     _ = juma.delete(own_seat)
     for page in ["{farm}/tides", "{farm}/comparison", "{plot}/readings", "{plot}/drying"] {
