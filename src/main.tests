@@ -820,9 +820,15 @@ type Step =
   | upload(HalfHour, HalfHour)
   | remove(HalfHour, HalfHour)
   | forget(HalfHour, HalfHour)
+  | move(HalfHour, HalfHour)
   | restart
 
-type Steps = List<Step> where it.size <= 12
+// Each step is for one of two plots.
+type Side = Int where 0 <= it <= 1
+type Steps = List<(Side, Step)> where it.size <= 24
+
+// The minutes that a plot should have readings at, and those that it should remember.
+data ModelPlot { path: Text, held: Set<Int> = Set(), removed: Set<Int> = Set() }
 
 // The query for the minutes of that hour from `first` through `last`.
 fn in_first_hour(first: Int, last: Int) -> Text {
@@ -838,13 +844,16 @@ fn runs_of(minutes: Set<Int>) -> List<Text> {
   })
 }
 
-test "a plot holds just what was uploaded and not removed, in any order" (steps: Steps)
-    with scenarios {
+test "a plot holds just what was uploaded or moved there and not removed, in any order" (
+  steps: Steps,
+) with scenarios {
   with_server(() => {
     asha = sign_up("asha")
-    plot = new_plot(asha)
-    var held = Set<Int>(), removed = Set<Int>()
-    for step in steps {
+    farm = create(asha, "/farms", "Paje")
+    var plots = ["Reef", "Flat"].map(name => ModelPlot { path: create(asha, "{farm}/plots", name) })
+    for (side, step) in steps {
+      plot = copy plots[side].path
+      var held = plots[side].held, removed = plots[side].removed
       match step {
         :upload(first, length) => {
           minutes = List.filled_by(2 + length / 5, i => 5 * (first / 5 + i))
@@ -866,15 +875,33 @@ test "a plot holds just what was uploaded and not removed, in any order" (steps:
             == 204
           removed.retain(minute => not (first <= minute <= first + length))
         }
+        :move(first, length) => {
+          edit other = plots[1 - side]
+          body = move_to(other.path, shore.day + first, shore.day + first + length + 1)
+          reply = asha.post("{plot}/readings/move", body)
+          moving = Set.of(held.keys().filter(minute => first <= minute <= first + length))
+          if not moving.intersection(other.removed).is_empty() {
+            expect reply.status() == 409
+          } else {
+            expect reply.int_at("moved") == moving.size
+            expect reply.int_at("already_saved") == moving.intersection(other.held).size
+            other.held.add_all(moving)
+            held = held.difference(moving)
+            for minute in first..=first + length { removed.add(minute) }
+          }
+        }
         :restart => {
           kill()
           start([])
         }
       }
 
-      expect saved_readings(asha, "{plot}/readings")
-        == held.keys().sorted().map(minute => "00:{minute.zero_pad(2)} 28")
-      expect stretches(asha, plot) == runs_of(removed)
+      plots[side] = ModelPlot { path: plot, held, removed }
+      for model in plots {
+        expect saved_readings(asha, "{model.path}/readings")
+          == model.held.keys().sorted().map(minute => "00:{minute.zero_pad(2)} 28")
+        expect stretches(asha, model.path) == runs_of(model.removed)
+      }
     }
   })
 }
@@ -1453,6 +1480,50 @@ test "only an officer moves readings, and only to another plot of the same farm"
 
     expect asha.post("{deleted}/readings/move", valid).status() == 404
     expect holdings(asha, [flat, channel, elsewhere]) == before
+  })
+}
+
+test "of two moves at once, each reading goes to just one plot, whatever fails" with scenarios {
+  with_server(() => {
+    asha = sign_up("asha")
+    farm = create(asha, "/farms", "Paje")
+    flat = create(asha, "{farm}/plots", "Flat")
+    others = ["Reef", "Channel"].map(name => create(asha, "{farm}/plots", name))
+    file = short_log([0, 10, 20, 30])
+    _ = asha.post("{flat}/readings", file, :text)
+
+    // Both ask for the reading at 00:10, while the file is uploaded again.
+    replies = simulate(() => tasks.map_index(3, i => {
+      other = others.get(i) else return asha.post("{flat}/readings", file, :text)
+      asha.post("{flat}/readings/move", move_to(other, shore.day + 10 * i, shore.day + 10 * i + 20))
+    }))
+
+    held = [others[0], others[1], flat].map(plot => saved_readings(asha, "{plot}/readings"))
+    expect (held[0] + held[1] + held[2]).sorted()
+      == ["00:00 28", "00:10 28", "00:20 28", "00:30 28"]
+    for i, own in ["00:00 28", "00:20 28"] {
+      if replies[i].end is :status(200) { expect held[i].has(own) }
+    }
+
+    expect asha.post("{flat}/readings", file, :text).int_at("left_out")
+      == held[0].size + held[1].size
+  })
+}
+
+test "of two plots that move the same readings to each other at once, one keeps them"
+    with scenarios {
+  with_server(() => {
+    asha = sign_up("asha")
+    farm = create(asha, "/farms", "Paje")
+    plots = ["Reef", "Flat"].map(name => planted_plot(asha, farm, name, 2, [short_log([0, 10])]))
+    statuses = simulate(only: [], () => tasks.map_index(2, i => {
+      asha.post("{plots[i]}/readings/move", move_to(plots[1 - i], 0, 2 * shore.day)).status()
+    }))
+
+    expect statuses.sorted() == [200, 409]
+    for i, plot in plots {
+      expect saved_readings(asha, "{plot}/readings").size == if statuses[i] == 200 { 0 } else { 2 }
+    }
   })
 }
 
