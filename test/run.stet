@@ -83,6 +83,40 @@ fn add_plot_with_most_stretches(api: web.Client, farm: Str) -> Text {
   plot
 }
 
+// Moves all of a plot's readings, and returns the reply's status and body.
+fn move_all(api: web.Client, farm: Str, plot: Str, to_plot: Str) -> Text {
+  body = json.object()
+    .put("to_plot", to_plot)
+    .put("from", time_at(0))
+    .put("until", time_at(2 * plot_quota))
+  request = web.Request { method: "POST", body: :bytes("application/json", body.finish()) }
+  :response(reply) =
+    api.send("/farms/{farm}/plots/{plot}/readings/move", request) else panic("a move got no reply")
+  "{reply.status} {reply.body.utf8_lossy()}"
+}
+
+fn check_largest_moves(api: web.Client, farm: Str) {
+  (first, twin) = (add_full_plot(api, farm, "First", 28), add_full_plot(api, farm, "Twin", 28))
+  extra = api.post_json<Created>("/farms/{farm}/plots", `{"name":"Extra"}`).id
+  upload(
+    api,
+    "/farms/{farm}/plots/{extra}/readings",
+    logger_file(plot_quota - 1, plot_quota + 1, 28),
+  )
+  if not move_all(api, farm, first, extra).starts_with("409 ") {
+    panic("a move took a plot over its quota")
+  }
+
+  if move_all(api, farm, twin, first) != `200 {"moved":600000,"already_saved":600000}` {
+    panic("a full plot wasn't moved, or the refused move changed its first plot")
+  }
+
+  empty = api.post_json<Created>("/farms/{farm}/plots", `{"name":"Empty"}`).id
+  if move_all(api, farm, extra, empty) != `200 {"moved":2,"already_saved":0}` {
+    panic("the refused move changed its other plot")
+  }
+}
+
 fn main() {
   url = settings.url("URL") else panic("URL isn't set")
   var api = web.Client { site: web.site(url) }, server = start()
@@ -115,6 +149,8 @@ fn main() {
   largest = logger_file(0, 419_000, 28)
   counts = api.post("/farms/{other_farm}/plots/{cut}/readings", :bytes("text/csv", largest))
   if json.parse(counts.body).at("left_out").int() != 1_000 { panic("removed readings came back") }
+
+  check_largest_moves(api, other_farm)
 
   // On Windows, :term is a kill.
   stopped = exec.stop(server, :term, 10s)

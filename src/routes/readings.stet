@@ -20,7 +20,11 @@ pub fn add_routes(edit router: http.Router<Text>) {
   })
 
   router.write("DELETE /farms/:farm/plots/:plot/readings", remove)
-  router.write("POST /farms/:farm/plots/:plot/readings/move", move)
+
+  // A move between two full plots comes close to the usual limit.
+  router.with(http.Options { cpu: 5s }, group => {
+    group.write("POST /farms/:farm/plots/:plot/readings/move", move)
+  })
 }
 
 data Uploaded is Json { added: Int, already_saved: Int, left_out: Int }
