@@ -7,6 +7,8 @@
 //   claim that it's whole, and `State.rules` proves that no route changes a temperature.
 // - A removed reading comes back. `State.rules` proves that no route leaves one in a stretch that
 //   its plot remembers.
+// - A move loses or changes a reading, or is half made. `readings.transfer` claims that none of
+//   those happens, and is one change to the store.
 // - A verdict is guessed. `judge.judge_all` claims that it's uncertain without a tide or a depth.
 // - Air enters a water figure. `heat.tally` makes them all, and laws.stet proves that it doesn't.
 // - A minute that an officer saw dry counts as water, or its plot stays wet. `judge.judge_all`

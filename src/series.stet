@@ -293,8 +293,14 @@ pub fn Series.without(self, removed: Periods) -> Series {
 
 // The readings that were taken in this period. Each keeps its whole length.
 pub fn Series.taken_in(self, period: Period) -> Series {
+  claim result.readings
+    == @readings.filter(reading => period.start <= reading.period.start < period.end)
+
   var taken = Series.empty()
-  for reading in @readings {
+  for done, reading in @readings {
+    invariant taken.readings.is_empty()
+      or taken.readings[taken.readings.size - 1].period.end <= @readings[done - 1].period.end
+
     if period.has(reading.period.start) { taken.append(reading) }
   }
 

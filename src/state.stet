@@ -82,6 +82,10 @@ pub const database = saved_state.Database<State>.new()
 
 pub fn State.role(self, farm: Str, member: Str) -> Role? { @roles.get((farm, member)) }
 
+pub spec fn State.logged_at(self, plot: (Text, Text)) -> Series {
+  access.contents(@series.row(plot)) else Series.empty()
+}
+
 pub spec fn State.removed_from(self, plot: (Text, Text)) -> Periods {
   access.contents(@removals.row(plot)) else Periods.empty()
 }

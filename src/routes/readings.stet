@@ -6,9 +6,10 @@ import server/private_rows { Private }
 import server/saved_state { Tx }
 import server/verbs { Verbs }
 import /src/access
+import /src/laws
 import /src/local_time
 import /src/periods { Period, Periods }
-import /src/series { Series }
+import /src/series { Celsius, Series }
 import /src/state { database, State }
 import /src/uploads
 import ./inputs { Between }
@@ -134,6 +135,41 @@ fn transfer(
 ) -> Moved {
   require plot != to_plot
 
+  // Between them, the two plots have just the times and temperatures that they had before.
+  claim every at: Int, temperature: Celsius {
+    (state.logged_at((farm, plot)).has_sample(at, temperature)
+        or state.logged_at((farm, to_plot)).has_sample(at, temperature))
+      == ((old state).logged_at((farm, plot)).has_sample(at, temperature)
+        or (old state).logged_at((farm, to_plot)).has_sample(at, temperature))
+  }
+
+  claim if fails { identical(state, old state) }
+
+  // The stretch's readings are merged with the other plot's.
+  claim if succeeds {
+    taken = (old state).logged_at((farm, plot)).taken_in(stretch)
+    (old state).logged_at((farm, to_plot)).merged(taken) returns both
+      and state.logged_at((farm, to_plot)) == both
+      and result.moved == taken.readings.size
+  }
+
+  // The first plot keeps the rest, and remembers the stretch.
+  claim if succeeds {
+    state.logged_at((farm, plot))
+        == (old state).logged_at((farm, plot)).without(Periods.of(stretch))
+      and state.removed_from((farm, plot))
+        == (old state).removed_from((farm, plot)).including(stretch)
+  }
+
+  // Nothing else changes.
+  claim identical(state, State { ..old state, series: state.series, removals: state.removals })
+  claim state.removals.differs_only_at((old state).removals, (farm, plot))
+  claim every key: (Text, Text) {
+    key == (farm, plot)
+      or key == (farm, to_plot)
+      or identical(state.series.row(key), (old state).series.row(key))
+  }
+
   officer = access.officer_for(state, tx, farm)
   source = officer.open(state.series.get((farm, plot)))
   target = officer.open(state.series.get((farm, to_plot)))
@@ -156,8 +192,16 @@ fn transfer(
     fail error.conflict("the other plot has other readings for {at}", code: "readings_clash")
   }
 
+  rest = source.without(Periods.of(stretch))
+  prove every at: Int, temperature: Celsius {
+    (rest.has_sample(at, temperature) or merged.has_sample(at, temperature))
+      == (source.has_sample(at, temperature) or target.has_sample(at, temperature))
+  } by {
+    laws.moves_keep_each_sample(source, target, stretch, at, temperature)
+  }
+
   added = merged.readings.size - target.readings.size
-  state.series.put((farm, plot), Private(farm, source.without(Periods.of(stretch))))
+  state.series.put((farm, plot), Private(farm, rest))
   state.series.put((farm, to_plot), Private(farm, merged))
   state.removals.put((farm, plot), Private(farm, remembered.including(stretch)))
   Moved { moved: moving.readings.size, already_saved: moving.readings.size - added }
