@@ -48,22 +48,6 @@ spec fn stands_for(ours: Series, theirs: Series, minute: Int) -> Bool {
   }
 }
 
-// A time and temperature that either plot had before a move is in one of them afterward, and no
-// other is.
-pub proof fn moves_keep_each_sample(
-  source: Series,
-  target: Series,
-  stretch: Period,
-  at: Int,
-  temperature: Celsius,
-) {
-  claim if target.merged(source.taken_in(stretch)) returns merged {
-    (source.without(Periods.of(stretch)).has_sample(at, temperature)
-        or merged.has_sample(at, temperature))
-      == (source.has_sample(at, temperature) or target.has_sample(at, temperature))
-  }
-}
-
 // A reading that isn't judged submerged could have had any temperature, and no water figure would
 // change.
 pub proof fn air_never_enters_water_figures(

@@ -6,7 +6,6 @@ import server/private_rows { Private }
 import server/saved_state { Tx }
 import server/verbs { Verbs }
 import /src/access
-import /src/laws
 import /src/local_time
 import /src/periods { Period, Periods }
 import /src/series { Celsius, Series }
@@ -196,8 +195,6 @@ fn transfer(
   prove every at: Int, temperature: Celsius {
     (rest.has_sample(at, temperature) or merged.has_sample(at, temperature))
       == (source.has_sample(at, temperature) or target.has_sample(at, temperature))
-  } by {
-    laws.moves_keep_each_sample(source, target, stretch, at, temperature)
   }
 
   added = merged.readings.size - target.readings.size
