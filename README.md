@@ -52,6 +52,7 @@ Anyone may join and found a farm, and is then its officer. The people whom its o
 | `POST /readings` | Takes a CSV with the columns `time` and `temperature_c`, logged every 1 to 60 minutes, and best every 30 or faster. The reply's `added`, `already_saved` and `left_out` add up to the file's distinct readings |
 | `GET /readings?from=&to=` | Each reading and its verdict, for up to 31 days |
 | `DELETE /readings?from=&until=` | Removes the readings taken from one time up to, but not at, another. The plot remembers that stretch, even if nothing was in it, and later uploads leave it out |
+| `POST /readings/move` | Takes `to_plot`, `from` and `until`, and moves the readings of that stretch to another of the farm's plots, where they're merged as a file's are. This plot remembers the stretch, as if it were removed. The reply has `moved`, and how many of those were `already_saved` there |
 | `GET /removals` | The remembered stretches, earliest first, each with `from`, `until` and `minutes`. Those that touch or overlap become one |
 | `DELETE /removals?from=&until=` | Forgets just those minutes, which may split a stretch. It restores nothing until a file is uploaded |
 | `POST /sightings` | Records that the water left the logger at `left_at` and came back at `returned_at`, 30 minutes to 6 hours later, and returns an `id`. It gets 409 if it shares a minute with another of the plot's, or would be its 101st |
@@ -77,7 +78,20 @@ A logger in a thick housing swings more gently, so set it to every 10 minutes or
 
 **Check each logger's clock.** A wrong clock can swap air and water on a plot that's near or above mean sea level, as when it's six hours out on Swahili time.
 
-A logger that's left on a boat or indoors has no more swings, and from the next high water it can pass for one under water. So **remove the readings from before it was set out and after it was collected.** They stay out, even if a later file repeats them, so end the stretch by the time that a logger is set out again. A plot has one height, so make a new plot if its logger is moved.
+A logger that's left on a boat or indoors has no more swings, and from the next high water it can pass for one under water. So **remove the readings from before it was set out and after it was collected.** They stay out, even if a later file repeats them, so end the stretch by the time that a logger is set out again.
+
+**If a logger is carried to another place,** give that place a plot of its own, since a plot has one height. If you've already uploaded a download that covers both, move the later readings there. That doesn't need the file:
+
+```sh
+pool=$(call $farm/plots --json '{"name":"pool"}' | field id)
+call $plot/readings/move --json '{"to_plot":"'$pool'","from":"2026-03-03T00:00","until":"2026-03-04T00:00"}'
+```
+
+- **Each plot is then judged from the readings that it holds.** Sightings and plantings stay where they are.
+- **Remove the boat ride first,** or start the move after it and remove it then.
+- **The first plot leaves that stretch out of later uploads,** so end it by the time that another logger is set out there.
+- **The other plot doesn't know where the logger was before.** So before you give it a download that covers both places, remove the time until the logger arrived: `call -X DELETE "$farm/plots/$pool/readings?from=2026-03-01T00:00&until=2026-03-03T00:00"`.
+- **A move gets 409, and changes neither plot,** if the readings contradict or interleave with the other plot's, either plot would pass a quota, or one of the readings was taken in a stretch that the other plot remembers. So to undo a move, forget the stretch on the first plot, and then move the readings back.
 
 **To replace a wrong file,** remove its readings, forget that stretch, and then upload the right one. Without the second step, the new readings in that stretch are `left_out` too.
 
@@ -88,7 +102,7 @@ call -X DELETE "$plot/removals?$wrong"
 upload sample/flat.csv $plot/readings
 ```
 
-That also forgets any boat ride that was cut out of those days, so note them from `GET /removals` first, and remove them again.
+That also forgets any boat ride that was cut out of those days, and any stretch that was moved, so note them from `GET /removals` first, and remove them again.
 
 ## Sightings
 
@@ -120,6 +134,7 @@ These are proved, for calls that finish. The proofs trust the libraries for sign
 | **Uploads.** Each time and temperature read from a file becomes a reading, and no others do. A file has no gap where its logger kept a steady pace. The part of an upload that's outside the plot's remembered stretches is saved whole or not at all. Merging it with the saved readings fails only if they clash, and keeps every reading of both. It loses no logged minute, except the rest of a reading that the other logger cuts short | Reading the CSV, that a good file is accepted, choosing its usual interval, each count in the reply, and surviving a crash |
 | **Saved readings.** No route changes a saved reading's temperature, and no two of a plot's readings share a minute. Removing a stretch leaves the other readings as they were | That the route passes on the stretch that was asked for, and saves what's left |
 | **Removals.** No route leaves a plot with a reading that was taken in one of its remembered stretches. Stretches are in order and never touch, and adding or forgetting one changes just its own minutes | That the routes remember or forget the stretch that was asked for, that stretches survive a restart, and the reply that lists them |
+| **Moves.** Between them, the two plots have just the times and temperatures that they had before. The stretch's readings go with their lengths, and are merged with the other plot's as an upload is. The first plot keeps the rest and remembers the stretch, and nothing else changes. A move that's refused for who asked, a missing plot, a clash or a remembered stretch changes nothing | That the route passes on the plots and the stretch that were asked for, that a valid move is accepted, the reply, that one over a quota changes nothing, and surviving a crash |
 | **Verdicts.** A reading is uncertain if the plot's depth is unknown or disputed, or the plot's own tide leaves out any minute of it. Otherwise it's submerged or exposed exactly when that tide was wholly on that side of the plot, and the swings on that tide, or the lack of them, don't contradict it, except that a sighting makes a submerged one uncertain. No plot is located above the mean sea level that's worked out from the table | The tide's height between turns, its mean level, finding the swings and the quiet tides, and the plot's depth. So **whether a verdict is true is only tested** |
 | **Sightings.** No minute of a sighting is counted as submerged, or has any weight in a water figure. A plot with a sighting is never said to stay wet. One with a usable sighting is disputed, or dries in a band that reaches just 10 cm beyond their heights. One with none is judged by its swings alone, on the farm's table as it is, and each plot is judged by its own sightings only. A plot has at most 100, and no two share a minute | Reading a sighting's times, that the routes save or delete the one that was asked for, and that it survives a restart. Which are usable, their delays and heights, the median, and when a plot is disputed |
 | **Staying wet.** It takes three tides, each with 11 hours logged by readings that stand for 30 minutes or less and have another within 30. Those hours include the minute of low water. A plot isn't said to stay wet any lower than such tides fell | That those tides were free of swings, and that enough evidence does get the finding |
