@@ -127,29 +127,37 @@ The logger can contradict the officer. If it has four swings or more, taking the
 
 ## What's proved and what's tested
 
+**It isn't proved that a logger really was in water or in air.** Each reading gets a *verdict*: submerged, exposed or uncertain. The proofs show that figures and ranks follow from those verdicts, so a wrong verdict can still give a wrong figure or rank.
+
+A minute is *logged* if a reading stands for it. A reading can stand for up to an hour, so it may reach past the time that its logger stopped, or into a removed stretch.
+
 These are proved, for calls that finish. The proofs trust the libraries for sign-in, storage and JSON.
 
-| What's proved | Where the proof stops, and only tests go on |
+| What's proved | What's only tested |
 |-|-|
-| **Uploads.** Each time and temperature read from a file becomes a reading, and no others do. A file has no gap where its logger kept a steady pace. The part of an upload that's outside the plot's remembered stretches is saved whole or not at all. Merging it with the saved readings fails only if they clash, and keeps every reading of both. It loses no logged minute, except the rest of a reading that the other logger cuts short | Reading the CSV, that a good file is accepted, choosing its usual interval, each count in the reply, and surviving a crash |
-| **Saved readings.** No route changes a saved reading's temperature, and no two of a plot's readings share a minute. Removing a stretch leaves the other readings as they were | That the route passes on the stretch that was asked for, and saves what's left |
-| **Removals.** No route leaves a plot with a reading that was taken in one of its remembered stretches. Stretches are in order and never touch, and adding or forgetting one changes just its own minutes | That the routes remember or forget the stretch that was asked for, that stretches survive a restart, and the reply that lists them |
-| **Moves.** Between them, the two plots have just the times and temperatures that they had before. The stretch's readings go with their lengths, and are merged with the other plot's as an upload is. The first plot keeps the rest and remembers the stretch, and nothing else changes. A move that's refused for who asked, a missing plot, a clash or a remembered stretch changes nothing | That the route passes on the plots and the stretch that were asked for, that a valid move is accepted, the reply, that one over a quota changes nothing, and surviving a crash |
-| **Verdicts.** A reading is uncertain if the plot's depth is unknown or disputed, or the plot's own tide leaves out any minute of it. Otherwise it's submerged or exposed exactly when that tide was wholly on that side of the plot, and the swings on that tide, or the lack of them, don't contradict it, except that a sighting makes a submerged one uncertain. No plot is located above the mean sea level that's worked out from the table | The tide's height between turns, its mean level, finding the swings and the quiet tides, and the plot's depth. So **whether a verdict is true is only tested** |
-| **Sightings.** No minute of a sighting is counted as submerged, or has any weight in a water figure. A plot with a sighting is never said to stay wet. One with a usable sighting is disputed, or dries in a band that reaches just 10 cm beyond their heights. One with none is judged by its swings alone, on the farm's table as it is, and each plot is judged by its own sightings only. A plot has at most 100, and no two share a minute | Reading a sighting's times, that the routes save or delete the one that was asked for, and that it survives a restart. Which are usable, their delays and heights, the median, and when a plot is disputed |
-| **Staying wet.** It takes three tides, each with 11 hours logged by readings that stand for 30 minutes or less and have another within 30. Those hours include the minute of low water. A plot isn't said to stay wet any lower than such tides fell | That those tides were free of swings, and that enough evidence does get the finding |
-| **Water figures.** The temperature of a reading that's judged exposed or uncertain has no effect on hot-water time, or on the mean or highest water temperature | This takes the verdicts as given. A temperature can still make a swing, and so change them |
-| **Plantings.** The reply has each of the plot's plantings once. Its submerged, exposed and uncertain minutes add up to exactly those that the plot logged on its local days, and `unlogged` is the rest. Each figure is under the right name, and hours and means are rounded to the nearest hundredth | Today's date, passing on `hot_above_c`, and the order of the list |
-| **Comparisons.** The reply has each chosen plot once, with its own name, figures and rank, and the coolest first. Each is counted on exactly those minutes of the period that all of them logged. Less `hot_water` plus `uncertain_and_hot` always ranks ahead, then less `hot_water`, then a lower mean, and equal plots share a rank. A plot has no rank exactly when it's over a third uncertain, or was never submerged | Passing on the dates and `hot_above_c`, and the fields `recorded_minutes` and `shared_periods` |
-| **Changes.** No route lets anyone but an officer change a farm, saves a row as another farm's, or removes a plot without its readings, stretches, sightings and plantings | That an officer's valid request is accepted |
-| **Privacy.** A farm's saved name, tides, plots, readings, stretches, sightings and plantings can only be opened for someone with a role on it. Anyone else who's signed in gets the same 404 from a well-formed read of it or its people, whatever is saved | That `GET /farms` and a refused write give nothing away. Nothing checks how long a reply takes |
+| **Uploads.** Each time and temperature read from a file becomes a reading, and no others do. A file has no gap where its logger kept a steady pace. The part that's outside the plot's remembered stretches is saved whole or not at all. Merging it with the saved readings fails only if they contradict or interleave, and keeps every reading of both. It loses no logged minute, except that a reading ends early if one from the other logger starts during it | Reading the CSV, and choosing the file's usual interval |
+| **Saved readings.** No route changes a saved reading's temperature, and no two of a plot's readings share a minute. Removing a stretch leaves the other readings as they were | That the route saves what's left |
+| **Removals.** No route leaves a plot with a reading that was taken in one of its own remembered stretches. Stretches are in order and never touch, and adding or forgetting one changes just its own minutes | That the routes save the changed stretches |
+| **Moves.** Between them, the two plots have just the times and temperatures that they had before. The stretch's readings go with their lengths, and are merged with the other plot's as an upload is. The first plot keeps the rest and remembers the stretch, and nothing else changes. A refused move changes nothing | That last rule, where it's a quota that refuses the move |
+| **Verdicts.** A reading is uncertain if the plot's depth is unknown or disputed, or the tide is unknown for any minute of it. Otherwise it's submerged if the tide stayed above the plot, and exposed if it stayed below. But it's uncertain if neither is so, or if the swings on that tide, the lack of them or a sighting contradict that. No plot's `height_m` is above mean sea level | The tide's height between high and low water, mean sea level, finding the swings and the quiet tides, and the plot's depth |
+| **Sightings.** No minute of a sighting is counted as submerged, or enters a water figure. A plot with a sighting is never said to stay wet. With a usable one, it's disputed, or dries in a band that reaches just 10 cm beyond the usable sightings' heights. A plot with no sightings at all is judged by its swings and the farm's table alone. Other plots' sightings never affect it. A plot has at most 100, and no two share a minute | That the routes save or delete a sighting. Which are usable, their delays and heights, the plot's delay, and when it's disputed |
+| **Staying wet.** This finding takes three tides. On each, 11 hours that include low water are logged by readings that stand for 30 minutes or less and have another within 30. Its `below_height_m` is no lower than such tides fell, and **the plot may still dry on a lower tide** | That those tides were free of swings, and that enough evidence does get the finding |
+| **Water figures.** Once a reading is judged exposed or uncertain, its temperature has no effect on hot-water time, or on the mean or highest water temperature | |
+| **Plantings.** The reply has each of the plot's plantings once. Its submerged, exposed and uncertain minutes add up to exactly those that the plot logged on its local days, and `unlogged` is the rest. Each figure is under the right name, and hours and means are rounded to the nearest hundredth | That the routes save or delete a planting, today's date, and the order of the list |
+| **Comparisons.** The reply has each chosen plot once, with its own name, figures and rank, in order of rank. Each is counted on exactly those minutes of the period that all of them logged. A plot has no rank exactly when over a third of that time is uncertain, or none is submerged. The others are ranked by less `hot_water` plus `uncertain_and_hot`, then less `hot_water`, then a lower mean, and equal plots share a rank | `recorded_minutes` and `shared_periods` |
+| **Changes.** No route lets anyone but an officer change a farm, saves one farm's data as another's, or deletes a plot without its readings, stretches, sightings and plantings | That people are given the role that was asked for, and lose it when they're removed |
+| **Privacy.** A farm's saved name, tides, plots, readings, stretches, sightings and plantings can only be read by someone with a role on it. Anyone else who's signed in gets the same 404 from a well-formed read of it or its people, whatever is saved | That `GET /farms` and a refused write give nothing away. Nothing checks whether a reply's timing does |
 
-Checked on every change, and not proved: that a farm keeps an officer, and the other quotas.
+Also only tested, wherever they apply:
+- That a valid request is accepted, and that its route uses the plots, times, dates and `hot_above_c` that were sent.
+- That what's saved survives a crash or a restart.
+- Reading a tide table, and which of the saved tides it replaces.
+- What's in every reply but those for plantings and comparisons, such as a plot's depth, its drying times, and the counts after an upload or a move.
 
-Also only tested: that a farm's own people get an answer to a valid read, reading a tide table, which of the saved tides it replaces, and the replies for tides, sightings, depth, drying times and single readings.
+Checked on every change, and not proved: that a farm keeps an officer, and the quotas on farms, people, plots, readings, stretches and plantings.
 
-The verdicts were tried on a simulated shore, where at most one logged minute in a thousand was wrongly called submerged, and likewise exposed. That figure is from 32 runs of 30 days: plots at -1, 0.45, 1 and 1.8 m, logged every 1, 10, 30 or 60 minutes, in two runs of weather. The tide followed the table on time, plots had no sightings, clocks were correct, loggers lagged by 4 minutes, stayed in place and left no gaps, and the sea was at 28.5 °C. The air ran from 26.5 °C at night to as much as 40.5 °C at noon, and such hot air is the easiest to tell from water. An uncertain minute isn't counted as wrong, and every minute of the deep plot's hourly runs is uncertain.
+The verdicts were tried on a simulated shore, where at most one logged minute in a thousand was wrongly called submerged, and likewise exposed. That figure is from 32 runs of 30 days: plots at -1, 0.45, 1 and 1.8 m, logged every 1, 10, 30 or 60 minutes, in two runs of weather. The tide followed the table on time, plots had no sightings, clocks were correct, loggers read to 0.01 °C, lagged by 4 minutes, stayed in place and left no gaps, and the sea was at 28.5 °C. The air ran from 26.5 °C at night to as much as 40.5 °C at noon, and such hot air is the easiest to tell from water. An uncertain minute isn't counted as wrong, and every minute of the deep plot's hourly runs is uncertain.
 
 With one exact sighting on a day of spring tides, at most two minutes in a thousand were wrong each way. That's from 48 such runs: plots at 0.6, 1 and 1.8 m, logged every 10 or 60 minutes, with the tide 30 minutes early, on time, or 30 or 90 minutes late. A sighting has its own day's weather in it, so where the tide is on time it can do a little worse than the swings.
 
-Neither figure is a bound for other heights, weather or loggers. A wider trial had up to 4 minutes in a thousand wrongly called exposed, and a clock that was an hour out had up to 40 wrongly called submerged. A logger that lagged by 30 minutes, and read every 15 to 30, could miss its dryings altogether. With noon air of up to 31, 34 or 37 °C, and a lag of 4 or 15 minutes, the tests check only that a plot that dries isn't said to stay wet below its own height. **The verdicts haven't been tried on real loggers.**
+Neither figure is a bound for other heights, weather or loggers. A wider trial had up to 4 minutes in a thousand wrongly called exposed, and a clock that was an hour out had up to 40 wrongly called submerged. A logger that lagged by 30 minutes, and read every 15 to 30, could miss its dryings altogether. One that reads in half degrees can have its hot water called air (see REVIEWS.md). With noon air of up to 31, 34 or 37 °C, and a lag of 4 or 15 minutes, the tests check only that a plot that dries isn't said to stay wet below its own height. **The verdicts haven't been tried on real loggers.**
