@@ -599,8 +599,9 @@ fn hot_spell_log(usual: Celsius, hot: Celsius, count: Int) -> Text {
 }
 
 // Each plot's rank and name, its minutes of hot water and of uncertain heat, and its mean.
-fn standings_to_the_4th(reader: TestClient, farm: Str) -> List<Text> {
-  reply = json.parse(reader.get("{farm}/comparison?from=2026-03-01&to=2026-03-04").body)
+fn standings_to(reader: TestClient, farm: Str, last_day: Int) -> List<Text> {
+  days = "from=2026-03-01&to=2026-03-{last_day.zero_pad(2)}"
+  reply = json.parse(reader.get("{farm}/comparison?{days}").body)
   reply.at("plots").items().map(plot => {
     heat = plot.at("heat")
     [hot, doubtful, uncertain] = ["hot_water", "uncertain_and_hot", "uncertain"].map(
@@ -620,7 +621,7 @@ test "two uncertain hours at 33 °C rank behind ten minutes of hot water" with s
     }
 
     _ = planted_plot(asha, farm, "Channel", 4, [hot_spell_log(29.5, 30.1, 1)])
-    expect standings_to_the_4th(asha, farm) == [
+    expect standings_to(asha, farm, 4) == [
       "1 Channel: 10 hot, 0 of 0 uncertain, 29.50",
       "2 Pool: 0 hot, 120 of 720 uncertain, 29.80",
       "2 Pool: 0 hot, 120 of 720 uncertain, 29.80",
@@ -647,7 +648,7 @@ test "of two plots that may have been hot for as long, less hot water is ahead" 
     farm = farm_with_noon_lows(asha)
     _ = planted_plot(asha, farm, "Pool", 4, [hot_spell_log(29.8, 33.0, 12)])
     _ = planted_plot(asha, farm, "Channel", 4, [hot_spell_log(29.5, 30.1, count)])
-    expect standings_to_the_4th(asha, farm) == [first, second]
+    expect standings_to(asha, farm, 4) == [first, second]
   })
 }
 
@@ -1099,7 +1100,7 @@ test "even an unusable sighting stops its own plot from staying wet, until it's 
     expect sighted_figures(asha, channel) == ["null null"]
     expect asha.get("{channel}/depth").body == unknown_depth
     expect asha.get("{other}/depth").body == wet_depth
-    expect standings_to_the_4th(asha, farm) == [
+    expect standings_to(asha, farm, 4) == [
       "1 Other: 0 hot, 0 of 0 uncertain, 28.50",
       "null Channel: 0 hot, 0 of 5760 uncertain, null",
     ]
@@ -1524,6 +1525,66 @@ test "of two plots that move the same readings to each other at once, one keeps 
     for i, plot in plots {
       expect saved_readings(asha, "{plot}/readings").size == if statuses[i] == 200 { 0 } else { 2 }
     }
+  })
+}
+
+fn farm_for_all_march(officer: TestClient) -> Text {
+  farm = create(officer, "/farms", "Paje")
+  upload_noon_lows(officer, farm, 30)
+  farm
+}
+
+// A pool that never dries. It warms from 10:00 until the flood cools it at 14:00, and its logger is
+// lifted out at 10:00 on these days of March.
+fn lifted_pool_log(days: Int, visits: [Int]) -> Text {
+  ten_minute_log(days, minute => {
+    since_ten = minute % shore.day - 600
+    if since_ten == 0 and visits.has(minute / shore.day + 1) { return 30.5 }
+    if 0 <= since_ten < 240 { Celsius.units(2850 + 25 * since_ten / 10) } else { 28.5 }
+  })
+}
+
+test "a hot pool whose logger is lifted out twice doesn't dry, or outrank a cooler channel"
+    with scenarios {
+  with_server(() => {
+    asha = sign_up("asha")
+    farm = farm_for_all_march(asha)
+    pool = planted_plot(asha, farm, "Pool", 30, [lifted_pool_log(30, [3, 17])])
+    channel =
+      ten_minute_log(30, minute => if 660 <= minute % shore.day < 780 { 30.5 } else { 29.75 })
+    _ = planted_plot(asha, farm, "Channel", 30, [channel])
+    expect asha.get("{pool}/depth").body == unknown_depth
+    expect standings_to(asha, farm, 30) == [
+      "1 Channel: 3600 hot, 0 of 0 uncertain, 29.81",
+      "null Pool: 0 hot, 5120 of 43200 uncertain, null",
+    ]
+  })
+}
+
+test "swings on exactly a quarter of its daytime ebbs locate a plot, and fewer don't"
+    with scenarios {
+  with_server(() => {
+    asha = sign_up("asha")
+    farm = farm_for_all_march(asha)
+    six = planted_plot(asha, farm, "Six", 28, [lifted_pool_log(28, [1, 2, 3, 4, 5, 6])])
+    expect asha.get("{six}/depth").body == unknown_depth
+    seven = planted_plot(asha, farm, "Seven", 28, [lifted_pool_log(28, [1, 2, 3, 4, 5, 6, 7])])
+    expect asha.get("{seven}/depth").json_at("height_m") == "1.216"
+  })
+}
+
+test "a deep plot whose logger is lifted out twice at low water stays wet" with scenarios {
+  with_server(() => {
+    asha = sign_up("asha")
+    file = ten_minute_log(30, minute => {
+      is_lifted = minute / shore.day + 1 is 3 | 17 and minute % shore.day is 710 | 720
+      if is_lifted { 33.0 } else { 28.5 }
+    })
+
+    plot = planted_plot(asha, farm_for_all_march(asha), "Deep", 30, [file])
+    expect asha.get("{plot}/depth").body == wet_depth
+    expect verdict_minutes(asha, plot) == (41_760, 0, 1440)
+    expect asha.get("{plot}/drying?{march}").json_at("dry") == "null"
   })
 }
 
