@@ -19,6 +19,7 @@ pub fn Band.middle(self) -> Metres { (@bottom + @top).div(2, :half_even) }
 
 pub fn infer(cycles: [Cycle], mean_sea_level: Metres) -> Depth {
   claim if result is :dries(band) { band.middle() <= mean_sea_level }
+  claim if result is :dries(band) { is_shown_to_dry(cycles, band.middle()) }
   claim if result is :stays_wet(height) { is_shown_wet(cycles, height) }
 
   if drying_band(cycles) is some(band) {
@@ -28,6 +29,21 @@ pub fn infer(cycles: [Cycle], mean_sea_level: Metres) -> Depth {
   }
 
   if lowest_calm_tide(cycles) is some(height) { :stays_wet(height) } else { :unknown }
+}
+
+// Of the low waters that should have dried a logger at this height, at most half had no swing, and
+// at least a quarter had one on the ebb.
+pub spec fn is_shown_to_dry(cycles: [Cycle], height: Metres) -> Bool {
+  due = cycles.filter(cycle => is_due_to_dry(cycle, height))
+  2 * due.count(cycle => cycle.ebb_swing is none and cycle.flood_swing is none) <= due.size
+    and 4 * due.count(cycle => cycle.ebb_swing is not none) >= due.size
+}
+
+// Its low water was from 09:00 to 17:00 and below this height, and 11 hours of it were logged.
+spec fn is_due_to_dry(cycle: Cycle, height: Metres) -> Bool {
+  9 * 60 <= (cycle.low_water.at + 180).floor_mod(24 * 60) < 17 * 60
+    and cycle.low_water.height < height
+    and cycle.logged_minutes >= 11 * 60
 }
 
 // Three quiet low waters were this high or higher, and one of them was exactly this high.

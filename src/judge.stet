@@ -57,6 +57,14 @@ pub fn judge_all(logged: Series, seen: Sightings, table: TideTable) -> Judgment 
   // A plot with no sightings goes by its swings alone, on the farm's table as it is.
   claim if seen.list.is_empty() { is_by_swings_alone(result, logged, table) }
 
+  // Without a usable sighting, a plot dries only if the low waters that should have dried it bear
+  // that out.
+  claim if seen.usable(table).is_empty()
+      and result.depth is :dries(band)
+      and band.middle() returns middle {
+    depth.is_shown_to_dry(swings.cycles(logged, table).values(), middle)
+  }
+
   // No plot is placed above mean sea level, where a wrong clock would have swapped air and water.
   claim if result.depth is :dries(band) and band.middle() returns middle {
     table.mean_level() is some(level) and middle <= level
@@ -139,6 +147,10 @@ fn find_depth(
 
   claim if seen.list.is_empty() and usable.is_empty() {
     result == depth.infer(cycles, mean_sea_level)
+  }
+
+  claim if usable.is_empty() and result is :dries(band) and band.middle() returns middle {
+    depth.is_shown_to_dry(cycles, middle)
   }
 
   claim if result is :stays_wet(height) {

@@ -284,6 +284,35 @@ test "a close pair on each tide doesn't make an hourly record into evidence" {
   expect judge_unseen(Series.of(samples), table_of(days)).depth == :unknown
 }
 
+type BeforeLow = Int where 10 <= it <= 180
+type VisitDay = Int where 0 <= it <= 12
+type VisitDays = List<VisitDay> where it.size <= 3
+
+test "a plot that never dries isn't said to, if its logger is lifted on under a quarter of days" (
+  visits: VisitDays,
+  before_low: BeforeLow,
+  interval: Interval,
+  low: LowWater,
+  is_pool: Bool,
+) {
+  days = List.filled(13, NoonTide { low, interval, has_swing: false })
+  var samples = List<Sample>()
+  for day in 0..days.size {
+    for since_low in -360..360 by interval {
+      // A pool is cut off, and warms by 1.2 °C an hour until the flood cools it. A visit is at the
+      // start of that time, or for a deep plot lasts through it.
+      since_cut_off = since_low + before_low
+      is_cut_off = 0 <= since_cut_off < 2 * before_low
+      water = 2850 + if is_pool and is_cut_off { 2 * since_cut_off } else { 0 }
+      is_lifted = visits.has(day) and is_cut_off and (not is_pool or since_cut_off < interval)
+      temperature = Celsius.units(if is_lifted { water + 400 } else { water })
+      samples.push(Sample { at: noon_of(day) + since_low, temperature })
+    }
+  }
+
+  expect judge_unseen(Series.of(samples), table_of(days)).depth is not :dries(_)
+}
+
 type Offset = Int where -70 <= it <= 70
 
 test "neither side of a jump in deep water is submerged, wherever a tide or the table ends" (
