@@ -19,6 +19,7 @@
 13. A plot with no sightings is judged by its own readings and the farm's tide table alone, whatever other plots have, and whatever it once had.
 14. A move loses no reading, and changes no reading's time or temperature.
 15. A move that's refused changes neither plot.
+16. No plot is located by its swings when under a quarter of the daytime ebbs that should have dried it had one.
 
 ## Other rules
 - A reading stands for the time until the next wherever the logger kept a steady pace: three steps in a row, of an hour at most and within a minute of each other. Elsewhere it stands for no more than its file's median interval, and the rest of the gap is unlogged. One that's in several files takes the longest length, even if that stretches it into a gap. Seconds are dropped.
@@ -29,7 +30,8 @@
 - A move's 400 comes before its 403 or 404, and those before its 409. One with nothing to move still needs a `to_plot` on the farm.
 - High and low waters must alternate, at least 3 hours apart, so a table of hourly heights is refused. Across more than 9 hours the tide is unknown. A new table replaces the saved tides that it covers or comes within 3 hours of.
 - A swing is at least 1 °C, and at least 2.4 °C an hour, between any two readings 10 to 70 minutes apart. One that crosses a high water counts on both tides. Even in deep water, it puts no other tide in doubt.
-- Without a usable sighting, a plot is located only if most swings agree within 25 cm, two of them on the ebb and two on the flood, and it had swings on at least half of the daytime low waters that should have dried it. A quiet one counts against that however slowly it was logged, and even if low water itself was missed.
+- Without a usable sighting, a plot is located only if most swings agree within 25 cm, two of them on the ebb and two on the flood, and at most half of the low waters that should have dried it were quiet. Those are from 09:00 to 17:00, have 11 hours of their tide logged, and are lower than the `height_m` that its swings give it. A quiet one counts however slowly it was logged, and even if low water itself was missed. A plot that isn't located may still stay wet.
+- A plot that would be located that way is `unknown` and wholly uncertain if under a quarter of those low waters had a swing on the ebb. Exactly a quarter is enough, and so is having no such low waters.
 - A plot with no usable sighting, whose swings put it above mean sea level, is `unknown` and wholly uncertain, since its clock is probably wrong. Any other is believed, even if its band reaches that level.
 - A sighting gets 400 if either time has a year outside 2000 to 2099, or is more than an hour in the future. Seconds are dropped before its length is checked. One that's both invalid and overlapping gets 400.
 - A sighting's middle is halfway through it, rounded down to a minute. Its height is the mean of the table's heights at its two times, each less its own delay. Those are in whole millimetres, and a half goes to the even one. One that's exactly at mean sea level is usable.

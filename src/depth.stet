@@ -25,7 +25,8 @@ pub fn infer(cycles: [Cycle], mean_sea_level: Metres) -> Depth {
   if drying_band(cycles) is some(band) {
     // No crop is dry for most of the day. A clock that's six hours out, as in Swahili time, makes
     // it look that way, by swapping high water for low and so air for water.
-    return if band.middle() > mean_sea_level { :unknown } else { :dries(band) }
+    if band.middle() > mean_sea_level { return :unknown }
+    return if ebbs_seldom_swing(cycles, band.middle()) { :unknown } else { :dries(band) }
   }
 
   if lowest_calm_tide(cycles) is some(height) { :stays_wet(height) } else { :unknown }
@@ -93,7 +94,7 @@ fn drying_band(cycles: [Cycle]) -> Band? {
     top: best.top + margin + resolution.div(4, :half_even),
   }
 
-  if is_mostly_calm_below(cycles, band.bottom) { none } else { band }
+  if is_mostly_calm_below(cycles, band.middle()) { none } else { band }
 }
 
 fn swings_of(cycles: [Cycle]) -> List<Tide> {
@@ -142,8 +143,18 @@ pub fn swings_dispute(cycles: [Cycle], band: Band) -> Bool {
 // If it is, the swings had another cause, such as an officer who lifts the logger out on each
 // visit.
 fn is_mostly_calm_below(cycles: [Cycle], height: Metres) -> Bool {
-  lows = cycles.filter(cycle => cycle.would_show_drying() and cycle.low_water.height < height)
+  lows = should_have_dried(cycles, height)
   2 * lows.count(cycle => cycle.is_calm()) > lows.size
+}
+
+// A pool that each flood cools is never calm, so only its ebbs can show that it doesn't dry.
+fn ebbs_seldom_swing(cycles: [Cycle], height: Metres) -> Bool {
+  lows = should_have_dried(cycles, height)
+  4 * lows.count(cycle => cycle.ebb_swing is not none) < lows.size
+}
+
+fn should_have_dried(cycles: [Cycle], height: Metres) -> List<Cycle> {
+  cycles.filter(cycle => cycle.would_show_drying() and cycle.low_water.height < height)
 }
 
 // One overcast day can hide a drying, so a calm low water counts only if the next two above it were

@@ -82,6 +82,24 @@ test "a logger that's lifted out on a few visits isn't taken to dry" {
   expect infer(lows, mean_level) == :stays_wet(0.4)
 }
 
+test "a low water should have dried a plot if it's below the middle of its band" {
+  dryings = List.filled(2, cycle(0.3, 1.0, 1.0))
+  expect infer(dryings + List.filled(3, cycle(0.999)), mean_level) == :stays_wet(0.999)
+  expect infer(dryings + List.filled(3, cycle(1.0)), mean_level) is :dries(_)
+}
+
+test "a plot with too few swings on the ebb is unknown, though higher low waters were quiet" {
+  lows = List.filled(2, cycle(0.3, 1.0, 1.0)) + List.filled(20, cycle(1.5))
+  expect infer(lows + List.filled(6, cycle(0.3, flood: 1.0)), mean_level) is :dries(_)
+  expect infer(lows + List.filled(7, cycle(0.3, flood: 1.0)), mean_level) == :unknown
+}
+
+test "swings locate a plot that has no low water that should have dried it" {
+  partly_logged = Cycle { ..cycle(0.3, 1.0, 1.0), logged_minutes: 659 }
+  floods = List.filled(9, Cycle { ..partly_logged, ebb_swing: none })
+  expect infer(List.filled(2, partly_logged) + floods, mean_level) is :dries(_)
+}
+
 test "slowly logged calm low waters still cast doubt on a drying" {
   slow = Cycle { ..cycle(0.4), frequent_minutes: 0 }
   expect infer(List.filled(2, cycle(0.3, 0.6, 0.6)) + List.filled(5, slow), mean_level) == :unknown

@@ -19,6 +19,8 @@
 //   routes/comparison.stet that each rank goes to the right plot.
 // - A slow logger shows that a plot stays wet. `judge.judge_all` claims that it takes three tides
 //   of close readings.
+// - A few stray swings show that a plot dries. `judge.judge_all` claims that it takes swings on a
+//   quarter of the daytime ebbs that should have dried it.
 // - A stranger reads a farm. Its rows are `Private`, and only access.stet can open them. Each read
 //   claims that a stranger gets the same 404.
 // - Anyone but an officer changes a farm. `State.rules` proves that no route allows that.
