@@ -1588,6 +1588,62 @@ test "a deep plot whose logger is lifted out twice at low water stays wet" with 
   })
 }
 
+// Eight days of water that rests at 28.5 °C. It warms until noon, for this many minutes, and cools
+// as fast. `rate` is in hundredths of a degree a minute, and `step` is what the logger rounds to.
+fn sunny_log(interval: Int, minutes: Int, rate: Int, step: Celsius) -> Text {
+  log_at(List.filled_by(8 * shore.day / interval, i => i * interval), minute => {
+    exact = 2850 + rate * max(minutes - (minute % shore.day - 720).abs(), 0)
+    step * ((exact + step.units / 2) / step.units)
+  })
+}
+
+test "a hot pool that's logged in half degrees doesn't dry, or outrank a cooler channel"
+    with scenarios {
+  with_server(() => {
+    asha = sign_up("asha")
+    farm = farm_for_all_march(asha)
+    _ = planted_plot(asha, farm, "Pool", 8, [sunny_log(10, 180, 3, 0.5)])
+    _ = planted_plot(asha, farm, "Channel", 8, [sunny_log(10, 240, 1, 0.5)])
+    expect standings_to(asha, farm, 8) == [
+      "1 Channel: 1040 hot, 0 of 0 uncertain, 28.90",
+      "null Pool: 0 hot, 2000 of 11520 uncertain, null",
+    ]
+
+    for interval in [1, 5, 10, 20] {
+      pool = planted_plot(asha, farm, "Pool", 8, [sunny_log(interval, 180, 3, 0.5)])
+      expect asha.get("{pool}/depth").body == unknown_depth
+    }
+
+    finer = planted_plot(asha, farm, "Pool", 8, [sunny_log(10, 180, 3, 0.1)])
+    expect asha.get("{finer}/depth").body == wet_depth
+    expect asha.get("{finer}/plantings").int_at("plantings.0.heat.hot_water.minutes") == 2000
+  })
+}
+
+// Eight days at 28.5 °C, but in this air from 10:00 to 14:00.
+fn mild_air_log(air: Celsius) -> Text {
+  ten_minute_log(8, minute => if 600 <= minute % shore.day < 840 { air } else { 28.5 })
+}
+
+test "a step of 1 °C in half degrees doesn't locate a plot, but a sighting does" with scenarios {
+  with_server(() => {
+    asha = sign_up("asha")
+    farm = farm_for_all_march(asha)
+    airs: List<Celsius> = [30.0, 29.6]
+    for air in airs {
+      located = planted_plot(asha, farm, "Flat", 8, [mild_air_log(air)])
+      expect asha.get("{located}/depth").json_at("height_m") == "1.217"
+      expect verdict_minutes(asha, located) == (7360, 3520, 640)
+    }
+
+    plot = planted_plot(asha, farm, "Flat", 8, [mild_air_log(29.5)])
+    expect asha.get("{plot}/depth").body == unknown_depth
+    _ = sight(asha, plot, 1, "10:00", "14:00")
+    expect finding_of(asha, plot) == "dries from 1.100 to 1.300, 0 late"
+    expect verdict_minutes(asha, plot) == (7360, 3520, 640)
+  })
+}
+
 test "another farm's officer can't read this one's tides, or compare its plots" with scenarios {
   with_server(() => {
     (asha, juma) = (sign_up("asha"), sign_up("juma"))
