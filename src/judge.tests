@@ -313,6 +313,31 @@ test "a plot that never dries isn't said to, if its logger is lifted on under a 
   expect judge_unseen(Series.of(samples), table_of(days)).depth is not :dries(_)
 }
 
+// In thousandths of a degree. A swing takes 40 a minute.
+type SlowRate = Int where 15 <= it < 40
+type Resting = Int where 28_000 <= it < 28_500
+type WarmingMinutes = Int where 60 <= it <= 300
+
+test "water that changes too slowly to swing isn't taken for air, if it's read in half degrees" (
+  rate: SlowRate,
+  resting: Resting,
+  warming: WarmingMinutes,
+  interval: Interval,
+  low: LowWater,
+) {
+  days = List.filled(4, NoonTide { low, interval, has_swing: false })
+  var samples = List<Sample>()
+  for day in 0..days.size {
+    for since_low in -360..360 by interval {
+      exact = resting + rate * max(warming - since_low.abs(), 0)
+      temperature = Celsius.units(50 * ((exact + 250) / 500))
+      samples.push(Sample { at: noon_of(day) + since_low, temperature })
+    }
+  }
+
+  expect judge_unseen(Series.of(samples), table_of(days)).depth is not :dries(_)
+}
+
 type Offset = Int where -70 <= it <= 70
 
 test "neither side of a jump in deep water is submerged, wherever a tide or the table ends" (
