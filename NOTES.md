@@ -32,6 +32,7 @@
 - A swing is at least 1 °C, and at least 2.4 °C an hour, between any two readings 10 to 70 minutes apart. One that crosses a high water counts on both tides. Even in deep water, it puts no other tide in doubt.
 - Without a usable sighting, a plot is located only if most swings agree within 25 cm, two of them on the ebb and two on the flood, and at most half of the low waters that should have dried it were quiet. Those are from 09:00 to 17:00, have 11 hours of their tide logged, and are lower than the `height_m` that its swings give it. A quiet one counts however slowly it was logged, and even if low water itself was missed. A plot that isn't located may still stay wet.
 - A plot that would be located that way is `unknown` and wholly uncertain if under a quarter of those low waters had a swing on the ebb. Exactly a quarter is enough, and so is having no such low waters.
+- For that quarter alone, an ebb with a swing counts only if it still has one once 0.5 °C is taken off the difference between any two readings that are both whole or half degrees. That needn't be between the same two readings.
 - A plot with no usable sighting, whose swings put it above mean sea level, is `unknown` and wholly uncertain, since its clock is probably wrong. Any other is believed, even if its band reaches that level.
 - A sighting gets 400 if either time has a year outside 2000 to 2099, or is more than an hour in the future. Seconds are dropped before its length is checked. One that's both invalid and overlapping gets 400.
 - A sighting's middle is halfway through it, rounded down to a minute. Its height is the mean of the table's heights at its two times, each less its own delay. Those are in whole millimetres, and a half goes to the even one. One that's exactly at mean sea level is usable.

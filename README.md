@@ -72,10 +72,10 @@ A comparison ranks plots by the fewest minutes that may have been hot water: `ho
 
 A logger's temperature jumps as it leaves the water and as it goes back in. Unless it has a usable [sighting](#sightings), the tide height at which most of those swings happen is the plot's height, give or take 10 cm or more. A reading is **submerged** if the tide stayed above that band, and **exposed** if it stayed below. It's **uncertain** if the tide was in the band or isn't in the table, or if the swings on that tide contradict the table. A plot that can't be located, and has no sighting, counts as submerged on tides with no swing, down to the lowest daytime low waters that it passed quietly.
 
-**A few odd readings don't show that a plot dries.** Its swings are checked against the low waters that should have dried it: those from 09:00 to 17:00, with 11 hours of their tide logged, that are below its `height_m`. If over half of those were quiet, it isn't located, and may stay wet. Otherwise, if under a quarter had a swing on the ebb, it's `unknown`. This has limits:
+**A few odd readings don't show that a plot dries.** Its swings are checked against the low waters that should have dried it: those from 09:00 to 17:00, with 11 hours of their tide logged, that are below its `height_m`. If over half of those were quiet, it isn't located, and may stay wet. Otherwise, if under a quarter had a swing on the ebb, it's `unknown`. For that count alone, 0.5 °C is taken off the difference between two readings that are both whole or half degrees, since rounding can make slow warming look sudden. These rules have limits:
 
 - **A logger that's lifted out often can still be taken to dry,** as when a pool's is checked on a quarter of those ebbs. In a short record, two visits can be that many. So check a logger under water, or remove the readings from each visit.
-- **A plot that dries in mild air may be `unknown` until it has a sighting,** since its logger seldom swings as the water leaves.
+- **A plot that dries in mild air may be `unknown` until it has a sighting,** since its logger seldom swings as the water leaves. That happens more often with half degrees, and rounding to whole degrees can still pass for swings. So **use loggers that read to 0.1 °C or finer.**
 
 **Set loggers to read every 30 minutes or faster.** A slower logger can pass into mild air with no swing, so it can't show that a plot stays wet. That takes three quiet daytime low waters, each with 11 hours of its tide logged by readings that stand for 30 minutes or less, including the minute of low water itself. Any other tide with no swing counts neither way, and one with a swing counts against. A plot that isn't located and lacks this evidence is `unknown`: its minutes are uncertain and it has no rank, even if it really lies deep. Files logged every 31 to 60 minutes are still accepted and can locate a plot, and once faster readings show that a plot stays wet, its slower ones are judged by that finding.
 
@@ -165,4 +165,4 @@ The verdicts were tried on a simulated shore, where at most one logged minute in
 
 With one exact sighting on a day of spring tides, at most two minutes in a thousand were wrong each way. That's from 48 such runs: plots at 0.6, 1 and 1.8 m, logged every 10 or 60 minutes, with the tide 30 minutes early, on time, or 30 or 90 minutes late. A sighting has its own day's weather in it, so where the tide is on time it can do a little worse than the swings.
 
-Neither figure is a bound for other heights, weather or loggers. A wider trial had up to 4 minutes in a thousand wrongly called exposed, and a clock that was an hour out had up to 40 wrongly called submerged. A logger that lagged by 30 minutes, and read every 15 to 30, could miss its dryings altogether. One that reads in half degrees can have its hot water called air (see REVIEWS.md). With noon air of up to 31, 34 or 37 °C, and a lag of 4 or 15 minutes, the tests check only that a plot that dries isn't said to stay wet below its own height. **The verdicts haven't been tried on real loggers.**
+Neither figure is a bound for other heights, weather or loggers. A wider trial had up to 4 minutes in a thousand wrongly called exposed, and a clock that was an hour out had up to 40 wrongly called submerged. A logger that lagged by 30 minutes, and read every 15 to 30, could miss its dryings altogether. With noon air of up to 31, 34 or 37 °C, and a lag of 4 or 15 minutes, the tests check only that a plot that dries isn't said to stay wet below its own height. **The verdicts haven't been tried on real loggers.**

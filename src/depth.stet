@@ -33,11 +33,11 @@ pub fn infer(cycles: [Cycle], mean_sea_level: Metres) -> Depth {
 }
 
 // Of the low waters that should have dried a logger at this height, at most half had no swing, and
-// at least a quarter had one on the ebb.
+// at least a quarter had one on the ebb, even allowing for half degrees.
 pub spec fn is_shown_to_dry(cycles: [Cycle], height: Metres) -> Bool {
   due = cycles.filter(cycle => is_due_to_dry(cycle, height))
   2 * due.count(cycle => cycle.ebb_swing is none and cycle.flood_swing is none) <= due.size
-    and 4 * due.count(cycle => cycle.ebb_swing is not none) >= due.size
+    and 4 * due.count(cycle => cycle.ebb_swing is not none and cycle.has_sure_ebb_swing) >= due.size
 }
 
 // Its low water was from 09:00 to 17:00 and below this height, and 11 hours of it were logged.
@@ -150,7 +150,9 @@ fn is_mostly_calm_below(cycles: [Cycle], height: Metres) -> Bool {
 // A pool that each flood cools is never calm, so only its ebbs can show that it doesn't dry.
 fn ebbs_seldom_swing(cycles: [Cycle], height: Metres) -> Bool {
   lows = should_have_dried(cycles, height)
-  4 * lows.count(cycle => cycle.ebb_swing is not none) < lows.size
+
+  // A sure swing can take longer, and so start on the ebb though the swing itself was on the flood.
+  4 * lows.count(cycle => cycle.ebb_swing is not none and cycle.has_sure_ebb_swing) < lows.size
 }
 
 fn should_have_dried(cycles: [Cycle], height: Metres) -> List<Cycle> {

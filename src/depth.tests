@@ -41,6 +41,7 @@ fn cycle(low: Metres, ebb: Metres? = none, flood: Metres? = none) -> Cycle {
     saw_low_water: true,
     ebb_swing: ebb.map(at => Tide { lowest: at, highest: at, is_rising: false, low_water }),
     flood_swing: flood.map(at => Tide { lowest: at, highest: at, is_rising: true, low_water }),
+    has_sure_ebb_swing: ebb is not none,
   }
 }
 
@@ -94,9 +95,16 @@ test "a plot with too few swings on the ebb is unknown, though higher low waters
   expect infer(lows + List.filled(7, cycle(0.3, flood: 1.0)), mean_level) == :unknown
 }
 
+test "an ebb counts toward the quarter only if it had a swing, and a sure one" {
+  drying = cycle(0.3, 1.0, 1.0)
+  other = each(Cycle { ..drying, has_sure_ebb_swing: false }, Cycle { ..drying, ebb_swing: none })
+  expect infer(List.filled(2, drying) + List.filled(6, other), mean_level) is :dries(_)
+  expect infer(List.filled(2, drying) + List.filled(7, other), mean_level) == :unknown
+}
+
 test "swings locate a plot that has no low water that should have dried it" {
   partly_logged = Cycle { ..cycle(0.3, 1.0, 1.0), logged_minutes: 659 }
-  floods = List.filled(9, Cycle { ..partly_logged, ebb_swing: none })
+  floods = List.filled(9, Cycle { ..cycle(0.3, flood: 1.0), logged_minutes: 659 })
   expect infer(List.filled(2, partly_logged) + floods, mean_level) is :dries(_)
 }
 

@@ -17,6 +17,8 @@ pub data Cycle {
   saw_low_water: Bool = false,
   ebb_swing: Tide? = none,
   flood_swing: Tide? = none,
+  // Whether its ebb had a swing that rounding to half degrees can't explain.
+  has_sure_ebb_swing: Bool = false,
 }
 
 // Returns each cycle in which something was logged, by the time of its low water.
@@ -51,15 +53,18 @@ pub fn cycles(logged: Series, table: TideTable) -> Map<Minute, Cycle> {
     }
   }
 
-  // A swing can cross a high water, or an end of the table. It counts on each reading's own tide.
-  for swing in find_swings(logged.readings) {
-    throughout = table.during(swing.period())
-    for reading in [swing.earlier, swing.later] {
-      own = table.during(reading.period) else continue
-      edit cycle = found.get(own.low_water.at) else panic("this reading was logged in it")
-      cycle.add_swing(
-        if throughout is some(tide) and tide.low_water == own.low_water { tide } else { own }
-      )
+  (all, sure) = find_swings(logged.readings)
+  for swing in all {
+    for tide in swing.tides(table) {
+      edit cycle = found.get(tide.low_water.at) else panic("the swing was logged in it")
+      cycle.add_swing(tide)
+    }
+  }
+
+  for swing in sure {
+    for tide in swing.tides(table) {
+      edit cycle = found.get(tide.low_water.at) else panic("the swing was logged in it")
+      if not tide.is_rising { cycle.has_sure_ebb_swing = true }
     }
   }
 
@@ -112,25 +117,53 @@ fn Swing.period(self) -> Period {
   Period { start: @earlier.period.start, end: @later.period.start }
 }
 
+// A swing can cross a high water, or an end of the table. It counts on each reading's own tide.
+fn Swing.tides(self, table: TideTable) -> List<Tide> {
+  throughout = table.during(@period())
+  [@earlier, @later].filter_map(reading => {
+    own = try table.during(reading.period)
+    if throughout is some(tide) and tide.low_water == own.low_water { tide } else { own }
+  })
+}
+
 // A logger's case goes on settling, ever more slowly, after the water's edge has passed.
 fn Swing.is_tail_of(self, previous: Swing) -> Bool {
   @period().start < previous.period().end and @period().minutes() > previous.period().minutes()
 }
 
-// Returns each swing as narrowly as the readings show it, and without its tail.
-fn find_swings(readings: [Reading]) -> List<Swing> {
-  // No swing that's still to be found starts before the reading at `first`.
-  var found = List<Swing>(), first = 0
+// Returns all the swings, and then the sure ones.
+fn find_swings(readings: [Reading]) -> (List<Swing>, List<Swing>) {
+  var all = Search {}, sure = Search {}
   for index, later in readings {
-    while later.period.start - readings[first].period.start > longest_swing { first += 1 }
-    recent = readings[first..index]
-    nearest = recent.find_last_where(earlier => is_swing(earlier, later)) else continue
-    swing = Swing { earlier: recent[nearest], later }
-    if not (found.last() is some(previous) and swing.is_tail_of(previous)) { found.push(swing) }
-    first += nearest + 1
+    all.look_back(readings[..index], later, (a, b) => is_swing(a, b))
+
+    // A sure swing is a swing too, so it can't start at a reading that was just found to make none.
+    sure.look_back(readings[..all.first], later, is_sure_swing)
   }
 
-  found
+  (all.found, sure.found)
+}
+
+// No swing that's still to be found starts before the reading at `first`.
+data Search { found: List<Swing> = [], first: Size = 0 }
+
+// Adds any swing that ends at `later`, as narrowly as the readings show it, unless it's a tail.
+fn Search.look_back(
+  edit self,
+  readings: [Reading],
+  later: Reading,
+  counts: fn(Reading, Reading) -> Bool,
+) {
+  while readings.get(@first) is some(oldest)
+      and later.period.start - oldest.period.start > longest_swing {
+    @first += 1
+  }
+
+  recent = readings[@first..]
+  nearest = recent.find_last_where(earlier => counts(earlier, later)) else return
+  swing = Swing { earlier: recent[nearest], later }
+  if not (@found.last() is some(previous) and swing.is_tail_of(previous)) { @found.push(swing) }
+  @first += nearest + 1
 }
 
 // A logger's case takes a while to warm or cool, so a fast logger's readings are compared across
@@ -138,10 +171,19 @@ fn find_swings(readings: [Reading]) -> List<Swing> {
 const shortest_swing = 10
 const longest_swing = series.longest_interval + shortest_swing
 
-fn is_swing(earlier: Reading, later: Reading) -> Bool {
+// `rounding` is taken off the difference between their temperatures.
+fn is_swing(earlier: Reading, later: Reading, rounding: Celsius = 0.0) -> Bool {
   minutes = later.period.start - earlier.period.start
   shortest_swing <= minutes <= longest_swing
-    and is_sudden((later.temperature - earlier.temperature).abs(), minutes)
+    and is_sudden((later.temperature - earlier.temperature).abs() - rounding, minutes)
+}
+
+const half_degree: Celsius = 0.5
+
+// A logger that reads in half degrees can make a change look that much larger than it was.
+fn is_sure_swing(earlier: Reading, later: Reading) -> Bool {
+  is_coarse = [earlier, later].all(reading => reading.temperature.units % half_degree.units == 0)
+  is_swing(earlier, later, rounding: if is_coarse { half_degree } else { 0.0 })
 }
 
 // The sun can warm shallow water by 2 °C in an hour, so a swing has to be faster than that.

@@ -78,6 +78,39 @@ test "a tide has a swing exactly when some two of its readings differ suddenly" 
   expect cycle_from(samples, noon).has_swing() == is_due
 }
 
+type Gap = Int where 1 <= it <= 36
+type Quarters = Int where -6 <= it <= 6
+
+// The minutes from each reading to the next, and the change in quarters of a degree.
+type Changes = List<(Gap, Quarters)> where 1 <= it.size <= 9
+
+test "an ebb has a sure swing exactly when two readings differ suddenly, less any half degree" (
+  changes: Changes,
+) {
+  var last = Sample { at: noon - 360, temperature: 30.0 }
+  var samples: List<Sample> = [last]
+  for (gap, quarters) in changes {
+    last.at += gap
+    last.temperature += Celsius.units(25 * quarters)
+    samples.push(last)
+  }
+
+  is_due = samples.any(a => samples.any(b => {
+    (minutes, from, to) = (b.at - a.at, a.temperature.units, b.temperature.units)
+    hundredths = (to - from).abs() - if from % 50 == 0 and to % 50 == 0 { 50 } else { 0 }
+    10 <= minutes <= 70 and hundredths >= 100 and 60 * hundredths >= 240 * minutes
+  }))
+
+  expect cycle_from(samples, noon).has_sure_ebb_swing == is_due
+}
+
+test "two steps of 1 °C in half degrees make a sure swing, which counts only on the ebb" {
+  (start, is_sure) = each((-120, true), (0, false))
+  cycle =
+    cycle_of(10, noon, since_low => Celsius.units(2800 + 10 * (since_low - start).clamp(0, 20)))
+  expect cycle.has_swing() and cycle.has_sure_ebb_swing == is_sure
+}
+
 test "a swing is 1 °C, and more over a long interval" {
   expect is_sudden(1.0, 10) and not is_sudden(0.99, 10)
   expect is_sudden(2.4, 60) and not is_sudden(2.39, 60)
@@ -92,7 +125,7 @@ test "a swing is between readings 10 to 70 minutes apart" {
   (gap, count) = each((9, 0), (10, 1), (70, 1), (71, 0))
   first = Reading { period: Period { start: 0, end: 1 }, temperature: 28.0 }
   next = Reading { period: Period { start: gap, end: gap + 1 }, temperature: each(20.0, 36.0) }
-  expect find_swings([first, next]).size == count
+  expect find_swings([first, next]).0.size == count
 }
 
 test "a quiet low water counts from 09:00 until 17:00, with 11 hours of its tide logged" {
