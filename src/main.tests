@@ -1644,6 +1644,45 @@ test "a step of 1 °C in half degrees doesn't locate a plot, but a sighting does
   })
 }
 
+// Gives the flat one of each thing that's deleted whole. Returns the farm, the flat, and the paths
+// of a planting, a sighting and a grower.
+fn stocked_farm(officer: TestClient) -> (Text, Text, Text, Text, Text) {
+  farm = farm_for_all_march(officer)
+  flat = planted_plot(officer, farm, "Flat", 8, [carried_log()])
+  planting = "{flat}/plantings/{officer.get("{flat}/plantings").text_at("plantings.0.id")}"
+  seen = sight(officer, flat, 2, "10:00", "14:00")
+  _ = sign_up("mwana")
+  (farm, flat, planting, seen, give_role(officer, farm, "mwana", "grower"))
+}
+
+test "a delete of a whole thing refuses parameters, and works without them" with scenarios {
+  with_server(() => {
+    asha = sign_up("asha")
+    (farm, flat, planting, seen, grower) = stocked_farm(asha)
+    for (path, query, list, name, count, left) in [
+      (planting, "x=1", "{flat}/plantings", "plantings", 1, 0),
+      (seen, "x=1", "{flat}/sightings", "sightings", 1, 0),
+      (grower, "x=1", "{farm}/people", "people", 2, 1),
+      ("{farm}/tides", "{first_day}", "{farm}/tides?{march}", "tides", 121, 0),
+    ] {
+      for parameters in [query, "x", "x=", "=1"] {
+        reply = asha.delete("{path}?{parameters}")
+        expect reply.status() == 400
+        expect reply.text_at("message") == "this deletes the whole thing, and takes no parameters"
+      }
+
+      expect asha.get(list).int_at("{name}.size") == count
+      expect asha.delete(path).status() == 204
+      expect asha.get(list).int_at("{name}.size") == left
+    }
+
+    expect asha.delete("{flat}?{all_of_the_1st}").status() == 400
+    expect reading_lengths(asha, flat).size == 1152
+    expect asha.delete(flat).status() == 204
+    expect asha.get("{farm}/plots").int_at("plots.size") == 0
+  })
+}
+
 test "another farm's officer can't read this one's tides, or compare its plots" with scenarios {
   with_server(() => {
     (asha, juma) = (sign_up("asha"), sign_up("juma"))
