@@ -1683,6 +1683,49 @@ test "a delete of a whole thing refuses parameters, and works without them" with
   })
 }
 
+// The server lists its own routes, so this tries any delete that's added later.
+test "no delete that's sent with dates in April takes anything from March" with scenarios {
+  (first, last) = each(("from", "to"), ("from", "until"), ("start", "end"))
+  time_of_day = each("", "T00:00")
+  place = each("address", "form", "json")
+  (start, end) = ("2026-04-01{time_of_day}", "2026-04-02{time_of_day}")
+  with_server(() => {
+    asha = sign_up("asha")
+    (farm, flat, planting, seen, grower) = stocked_farm(asha)
+    _ = asha.delete("{flat}/readings?{on_the_1st("00:00", "02:00")}")
+    pages = [
+      "{farm}/tides",
+      "{farm}/people",
+      "{flat}/readings",
+      "{flat}/plantings",
+      "{flat}/sightings",
+    ]
+    before = pages.map(page => asha.get("{page}?{march}").body)
+
+    deletes = scenarios.served_routes().filter(((method, _)) => method == "DELETE")
+    expect deletes.size >= 7
+    for (_, pattern) in deletes {
+      path = pattern
+        .replace("/farms/:farm/plots/:plot/plantings/:id", planting)
+        .replace("/farms/:farm/plots/:plot/sightings/:id", seen)
+        .replace("/farms/:farm/plots/:plot", flat)
+        .replace("/farms/:farm/people/:person", grower)
+        .replace("/farms/:farm", farm)
+      expect not path.has(':')
+
+      dates = "{first}={start}&{last}={end}"
+      _ = match place {
+        "address" => asha.delete("{path}?{dates}")
+        "form" => asha.call("DELETE", path, dates, :form)
+        else => asha.call("DELETE", path, json.object().put(first, start).put(last, end).finish())
+      }
+
+      for i, page in pages { expect asha.get("{page}?{march}").body == before[i] }
+      expect stretches(asha, flat).first() == "00:00 120"
+    }
+  })
+}
+
 test "another farm's officer can't read this one's tides, or compare its plots" with scenarios {
   with_server(() => {
     (asha, juma) = (sign_up("asha"), sign_up("juma"))
