@@ -20,6 +20,7 @@
 14. A move loses no reading, and changes no reading's time or temperature.
 15. A move that's refused changes neither plot.
 16. No plot is located by its swings when under a quarter of the daytime ebbs that should have dried it had one.
+17. A delete that's sent with dates never deletes anything outside them.
 
 ## Other rules
 - A reading stands for the time until the next wherever the logger kept a steady pace: three steps in a row, of an hour at most and within a minute of each other. Elsewhere it stands for no more than its file's median interval, and the rest of the gap is unlogged. One that's in several files takes the longest length, even if that stretches it into a gap. Seconds are dropped.
@@ -28,6 +29,7 @@
 - A reading that's left out of an upload can still get its file a 400, and still sets the other readings' lengths, but can't cause a 409. One that was taken just before a removed stretch keeps its whole length.
 - A move gets 409 if a reading that it would move was taken in one of the other plot's remembered stretches. A stretch with none of them in it is no obstacle. The first plot's stretches don't go with its readings.
 - A move's 400 comes before its 403 or 404, and those before its 409. One with nothing to move still needs a `to_plot` on the farm.
+- A delete of a whole thing gets its 400 for parameters before any 403 or 404. A bare `?` isn't a parameter. Dates can also come in a body, so for rule 17 a body with a digit in it gets the same 400. Any other body is ignored.
 - High and low waters must alternate, at least 3 hours apart, so a table of hourly heights is refused. Across more than 9 hours the tide is unknown. A new table replaces the saved tides that it covers or comes within 3 hours of.
 - A swing is at least 1 °C, and at least 2.4 °C an hour, between any two readings 10 to 70 minutes apart. One that crosses a high water counts on both tides. Even in deep water, it puts no other tide in doubt.
 - Without a usable sighting, a plot is located only if most swings agree within 25 cm, two of them on the ebb and two on the flood, and at most half of the low waters that should have dried it were quiet. Those are from 09:00 to 17:00, have 11 hours of their tide logged, and are lower than the `height_m` that its swings give it. A quiet one counts however slowly it was logged, and even if low water itself was missed. A plot that isn't located may still stay wet.

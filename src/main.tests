@@ -1683,6 +1683,14 @@ test "a delete of a whole thing refuses parameters, and works without them" with
   })
 }
 
+test "an empty query or an empty object isn't a parameter" with scenarios {
+  with_server(() => {
+    asha = sign_up("asha")
+    expect asha.delete("{new_plot(asha)}?").status() == 204
+    expect asha.call("DELETE", new_plot(asha), `{}`).status() == 204
+  })
+}
+
 // The server lists its own routes, so this tries any delete that's added later.
 test "no delete that's sent with dates in April takes anything from March" with scenarios {
   (first, last) = each(("from", "to"), ("from", "until"), ("start", "end"))

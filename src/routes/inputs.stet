@@ -42,3 +42,13 @@ pub fn Between.period(self) -> Period {
 fn read_time(text: Str) -> Minute {
   local_time.parse(text) else fail error.bad_request("a time must be like 2026-03-01T06:10")
 }
+
+// For a delete that takes all of something, since whoever sends it dates means to delete less. They
+// may be in the body, as from `curl -d`. Any date has a digit, and a body such as {} is harmless.
+pub fn check_no_parameters(request: http.Request, body: http.Body) {
+  (_, query) = request.target().cut('?')
+  error.check(
+    (query else "").trim_chars("&").is_empty() and not body.bytes.any(byte => byte.is_digit()),
+    "this deletes the whole thing, and takes no parameters",
+  )
+}

@@ -5,6 +5,7 @@ import server/http { Request, Response, SignedIn }
 import server/verbs { Verbs }
 import /src/access { is_no_farm }
 import /src/state { database, Role }
+import ./inputs
 
 pub fn add_routes(edit router: http.Router<Text>) {
   router.read("GET /farms/:farm/people", list)
@@ -45,7 +46,14 @@ fn set_role(caller: SignedIn<Text>, request: Request, farm: Str, new: NewRole) -
   })
 }
 
-fn remove(caller: SignedIn<Text>, request: Request, farm: Str, person: Str) -> Response {
+fn remove(
+  caller: SignedIn<Text>,
+  request: Request,
+  farm: Str,
+  person: Str,
+  body: http.Body,
+) -> Response {
+  inputs.check_no_parameters(request, body)
   database.write(request, caller, (state, tx) => {
     _ = access.officer_for(state, tx, farm)
     _ = error.found(state.role(farm, person))

@@ -185,7 +185,15 @@ fn replace_planting(
   })
 }
 
-fn remove(caller: SignedIn<Text>, request: Request, farm: Str, plot: Str, id: Str) -> Response {
+fn remove(
+  caller: SignedIn<Text>,
+  request: Request,
+  farm: Str,
+  plot: Str,
+  id: Str,
+  body: http.Body,
+) -> Response {
+  inputs.check_no_parameters(request, body)
   database.write(request, caller, (state, tx) => {
     _ = access.officer_for(state, tx, farm)
     if not state.plantings.has((farm, plot, id)) { fail error.not_found() }

@@ -7,6 +7,7 @@ import server/verbs { Verbs }
 import /src/access { is_no_farm }
 import /src/series { Series }
 import /src/state { database, Name, Plot }
+import ./inputs
 
 pub fn add_routes(edit router: http.Router<Text>) {
   router.read("GET /farms/:farm/plots", list)
@@ -41,7 +42,14 @@ fn create(caller: SignedIn<Text>, request: Request, farm: Str, new: NewPlot) -> 
   })
 }
 
-fn remove(caller: SignedIn<Text>, request: Request, farm: Str, plot: Str) -> Response {
+fn remove(
+  caller: SignedIn<Text>,
+  request: Request,
+  farm: Str,
+  plot: Str,
+  body: http.Body,
+) -> Response {
+  inputs.check_no_parameters(request, body)
   database.write(request, caller, (state, tx) => {
     _ = access.officer_for(state, tx, farm)
     if not state.plots.has((farm, plot)) { fail error.not_found() }

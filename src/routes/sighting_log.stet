@@ -10,6 +10,7 @@ import /src/sightings { Refusal, Sighting, Sightings }
 import /src/state { database, State }
 import /src/tides { Metres }
 import /src/uploads
+import ./inputs
 
 pub fn add_routes(edit router: http.Router<Text>) {
   router.read("GET /farms/:farm/plots/:plot/sightings", list)
@@ -88,7 +89,15 @@ fn conflict(refusal: Refusal) -> error.Error {
   }
 }
 
-fn remove(caller: SignedIn<Text>, request: Request, farm: Str, plot: Str, id: Str) -> Response {
+fn remove(
+  caller: SignedIn<Text>,
+  request: Request,
+  farm: Str,
+  plot: Str,
+  id: Str,
+  body: http.Body,
+) -> Response {
+  inputs.check_no_parameters(request, body)
   database.write(request, caller, (state, tx) => {
     saved = of_plot(state, access.officer_for(state, tx, farm), farm, plot)
     state.sightings.put((farm, plot), Private(farm, error.found(saved.without(id))))

@@ -59,7 +59,8 @@ fn refusal(bad: BadTurn) -> error.Error {
   }
 }
 
-fn clear(caller: SignedIn<Text>, request: Request, farm: Str) -> Response {
+fn clear(caller: SignedIn<Text>, request: Request, farm: Str, body: http.Body) -> Response {
+  inputs.check_no_parameters(request, body)
   database.write(request, caller, (state, tx) => {
     _ = access.officer_for(state, tx, farm)
     state.tides.put(farm, Private(farm, TideTable.empty()))
