@@ -84,7 +84,7 @@ test "a tide table is saved whole or not at all, and can be cleared" with scenar
     for _ in 0..2 { expect asha.post(tides, one_ebb, :text).int_at("total") == 2 }
 
     hourly = asha.post(tides, "time,height_m\n2026-03-09 04:00,1\n2026-03-09 05:00,2", :text)
-    expect hourly.status() == 400 and hourly.contains("2026-03-09T02:00:00")
+    expect hourly.status() == 400 and hourly.contains("2026-03-09T05:00:00+03:00")
     saved = asha.get("{tides}?{march}")
     expect saved.int_at("tides.size") == 2
     expect saved.json_at("tides.1") == `{"time":"2026-03-01T10:12:00+03:00","height_m":0.200}`
@@ -1731,6 +1731,44 @@ test "no delete that's sent with dates in April takes anything from March" with 
       for i, page in pages { expect asha.get("{page}?{march}").body == before[i] }
       expect stretches(asha, flat).first() == "00:00 120"
     }
+  })
+}
+
+fn refusal_of(reply: scenarios.Reply) -> Text {
+  "{reply.status()} {reply.text_at("error")}: {reply.text_at("message")}"
+}
+
+test "a refusal names its time in East Africa Time" with scenarios {
+  with_server(() => {
+    asha = sign_up("asha")
+    (farm, flat, channel) = flat_and_channel(asha)
+    at = "2026-03-04T00:00:00+03:00"
+    file = "time,temperature_c\n2026-03-04T00:00,29\n2026-03-04T00:10,28.5\n"
+    ebb = "time,height_m\n2026-03-03T18:00,3.9\n"
+    from_the_4th = [channel, flat].map(plot => move_to(plot, 3 * shore.day, 8 * shore.day))
+    warmer = planted_plot(asha, farm, "Warmer", 8, [file])
+    var replies = [
+      asha.post("{flat}/readings", "{file}2026-03-04T00:00,28.5\n", :text),
+      asha.post("{flat}/readings", file, :text),
+      asha.post(
+        "{farm}/tides",
+        "time,height_m\n2026-03-03T23:00,0.3\n2026-03-04T00:00,3.9\n2026-03-04T06:00,0.3\n",
+        :text,
+      ),
+      asha.post("{farm}/tides", "{ebb}2026-03-04T00:00,3.9\n", :text),
+      asha.post("{warmer}/readings/move", from_the_4th[1]),
+    ].map(refusal_of)
+
+    expect asha.post("{flat}/readings/move", from_the_4th[0]).status() == 200
+    replies.push(refusal_of(asha.post("{channel}/readings/move", from_the_4th[1])))
+    expect replies == [
+      "400 bad_request: the minute at {at} has two temperatures",
+      "409 readings_clash: this plot has other readings for {at}",
+      "400 bad_request: the tide at {at} is under 3 hours after the one before it",
+      "400 bad_request: high and low waters must alternate, and don't at {at}",
+      "409 readings_clash: the other plot has other readings for {at}",
+      "409 stretch_removed: the other plot remembers a removed stretch at {at}, so forget that first",
+    ]
   })
 }
 

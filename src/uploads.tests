@@ -74,7 +74,7 @@ test "a bad logger file is refused" {
     ("2000-01-01 00:10,80.01", "line 3: temperature_c must be from 0 to 80"),
     ("2000-01-01 00:10,84.2", "line 3: temperature_c must be from 0 to 80"),
     ("2000-01-02 01:01,28", "line 3: the time is in the future"),
-    ("2000-01-01 00:00:30,29", "the minute at 1999-12-31T21:00:00.000Z has two temperatures"),
+    ("2000-01-01 00:00:30,29", "the minute at 2000-01-01T00:00:00+03:00 has two temperatures"),
     ("", "a file needs two readings or more, at most an hour apart as a rule"),
   )
 
