@@ -7,7 +7,8 @@ const minutes_a_day = 24 * 60
 
 pub fn minute_of(moment: Moment) -> Minute { moment.seconds().floor_div(60) }
 
-pub fn moment_of(minute: Minute) -> Moment { Moment.from_seconds(minute * 60) }
+// This is private because a Moment prints in UTC, which no reply should have.
+fn moment_of(minute: Minute) -> Moment { Moment.from_seconds(minute * 60) }
 
 // Reads an RFC 3339 timestamp, or a local time such as "2026-03-01 06:10". Seconds are dropped.
 pub fn parse(text: Str) -> Minute? {

@@ -783,8 +783,9 @@ test "a removal holds whether it lands before, between or after uploads" with sc
 
 // The query for a stretch, in minutes from the start of March.
 fn between(start: Int, end: Int) -> Text {
-  [from, until] = [start, end].map(minute => local_time.moment_of(shore.first_minute + minute))
-    else panic("there are two")
+  [from, until] = [start, end].map(
+    minute => Moment.from_seconds(60 * (shore.first_minute + minute))
+  ) else panic("there are two")
   "from={from}&until={until}"
 }
 

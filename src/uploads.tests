@@ -42,7 +42,7 @@ fn TimeStyle.write(self, at: Minute) -> Text {
   match self {
     :local => local_time.format(at).first_bytes(16).replace("T", " ")
     :with_seconds => "{local_time.format(at).first_bytes(16)}:59"
-    :utc => "{local_time.moment_of(at)}"
+    :utc => "{Moment.from_seconds(60 * at)}"
   }
 }
 
