@@ -21,6 +21,7 @@
 15. A move that's refused changes neither plot.
 16. No plot is located by its swings when under a quarter of the daytime ebbs that should have dried it had one.
 17. A delete that's sent with dates never deletes anything outside them.
+18. Every time that a refusal names is East Africa Time.
 
 ## Other rules
 - A reading stands for the time until the next wherever the logger kept a steady pace: three steps in a row, of an hour at most and within a minute of each other. Elsewhere it stands for no more than its file's median interval, and the rest of the gap is unlogged. One that's in several files takes the longest length, even if that stretches it into a gap. Seconds are dropped.

@@ -64,7 +64,7 @@ Anyone may join and found a farm, and is then its officer. The people whom its o
 
 **Deleting the tide table, a plot, a planting, a sighting or a person takes the whole thing,** and can't be undone. So it gets 400, and changes nothing, if its address has any query parameter, or its body may hold a date.
 
-`from` and `to` are dates, and both days are included. Dates and times, such as `2026-03-01T06:10`, are East Africa Time, unless a time is in RFC 3339 form with its own offset. Water is hot above 30 °C, and plantings and comparisons take `hot_above_c` for another limit.
+`from` and `to` are dates, and both days are included. Dates and times, such as `2026-03-01T06:10`, are East Africa Time, unless a time is in RFC 3339 form with its own offset. Replies, including refusals, write a time as `2026-03-01T06:10:00+03:00`. Water is hot above 30 °C, and plantings and comparisons take `hot_above_c` for another limit.
 
 In a report, `submerged`, `exposed`, `uncertain` and `unlogged` add up to the whole period. `hot_water` is part of `submerged`. `uncertain_and_hot` is part of `uncertain`, and is how much hot water may have gone uncounted.
 

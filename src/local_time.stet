@@ -1,4 +1,5 @@
 // Dates and times as people in Zanzibar write them. East Africa Time is UTC+3 all year.
+import error { Sentence }
 import time { Date }
 import ./periods { Minute, Period }
 
@@ -7,7 +8,7 @@ const minutes_a_day = 24 * 60
 
 pub fn minute_of(moment: Moment) -> Minute { moment.seconds().floor_div(60) }
 
-// This is private because a Moment prints in UTC, which no reply should have.
+// This is private because a Moment prints in UTC.
 fn moment_of(minute: Minute) -> Moment { Moment.from_seconds(minute * 60) }
 
 // Reads an RFC 3339 timestamp, or a local time such as "2026-03-01 06:10". Seconds are dropped.
@@ -19,6 +20,15 @@ pub fn parse(text: Str) -> Minute? {
 pub fn format(minute: Minute) -> Text {
   time.Timestamp.of(moment_of(minute)).format_with_offset(offset_minutes)
 }
+
+// What `format` writes, for a refusal's message, which can hold numbers but no Text.
+pub fn for_message(minute: Minute) -> Sentence {
+  Date { year, month, day } = date_of(moment_of(minute))
+  date: Sentence = "{year}-{two_digits(month)}-{two_digits(day)}"
+  "{date}T{two_digits(hour_of(minute))}:{two_digits(minute.floor_mod(60))}:00+03:00"
+}
+
+fn two_digits(number: Int) -> Sentence { "{number / 10}{number % 10}" }
 
 pub fn date_of(moment: Moment) -> Date { time.date(moment + 1m * offset_minutes) }
 

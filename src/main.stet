@@ -23,6 +23,7 @@
 //   quarter of the daytime ebbs that should have dried it.
 // - A delete takes more than the dates that it was sent. One that takes a whole thing calls
 //   `inputs.check_no_parameters`, and main.tests tries dates on every delete that the server has.
+// - A refusal names a time in UTC. local_time.stet only writes a minute as a local time.
 // - A stranger reads a farm. Its rows are `Private`, and only access.stet can open them. Each read
 //   claims that a stranger gets the same 404.
 // - Anyone but an officer changes a farm. `State.rules` proves that no route allows that.

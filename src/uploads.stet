@@ -33,7 +33,7 @@ pub fn read_series(file: [u8], now: Minute) -> Series {
   Series.of(samples) catch bad {
     fail match bad {
       :same_minute(at) =>
-        error.bad_request("the minute at {local_time.moment_of(at)} has two temperatures")
+        error.bad_request("the minute at {local_time.for_message(at)} has two temperatures")
       :too_sparse =>
         error.bad_request("a file needs two readings or more, at most an hour apart as a rule")
     }

@@ -78,7 +78,7 @@ fn save(edit state: State, tx: Tx, farm: Str, plot: Str, sent: Series) -> Upload
   saved = officer.open(state.series.get((farm, plot)))
   wanted = sent.without(removals.of_plot(state, officer, farm, plot))
   merged = saved.merged(wanted) catch clash {
-    at = local_time.moment_of(clash.at)
+    at = local_time.for_message(clash.at)
     fail error.conflict("this plot has other readings for {at}", code: "readings_clash")
   }
 
@@ -179,7 +179,7 @@ fn transfer(
   // An upload would leave such a reading out, but a move would then lose it.
   if moving.readings.first_where(reading => kept_out.contains(reading.period.start))
       is some(barred) {
-    at = local_time.moment_of(barred.period.start)
+    at = local_time.for_message(barred.period.start)
     fail error.conflict(
       "the other plot remembers a removed stretch at {at}, so forget that first",
       code: "stretch_removed",
@@ -187,7 +187,7 @@ fn transfer(
   }
 
   merged = target.merged(moving) catch clash {
-    at = local_time.moment_of(clash.at)
+    at = local_time.for_message(clash.at)
     fail error.conflict("the other plot has other readings for {at}", code: "readings_clash")
   }
 

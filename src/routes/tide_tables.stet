@@ -51,10 +51,10 @@ fn upload(caller: SignedIn<Text>, request: Request, farm: Str, file: http.Body) 
 fn refusal(bad: BadTurn) -> error.Error {
   match bad {
     :too_close(at) => error.bad_request(
-      "the tide at {local_time.moment_of(at)} is under 3 hours after the one before it"
+      "the tide at {local_time.for_message(at)} is under 3 hours after the one before it"
     )
     :not_alternating(at) => error.bad_request(
-      "high and low waters must alternate, and don't at {local_time.moment_of(at)}"
+      "high and low waters must alternate, and don't at {local_time.for_message(at)}"
     )
   }
 }
