@@ -1773,6 +1773,25 @@ test "a refusal names its time in East Africa Time" with scenarios {
   })
 }
 
+test "README.md's steps give a plot a carried logger's download, and keep its own readings"
+    with scenarios {
+  with_server(() => {
+    asha = sign_up("asha")
+    earlier = log_at(List.filled_by(576, i => 5 + 10 * i), _ => 28.0)
+    (_, flat, channel) = flat_and_channel(asha, [earlier])
+    expect asha.post("{flat}/readings/move", from_the_5th_to(channel)).int_at("moved") == 576
+
+    download = carried_log() + march_log(9, 9, 10).trim_prefix("time,temperature_c\n")
+    expect asha.delete("{channel}/readings?{between(0, 4 * shore.day)}").status() == 200
+    expect asha.post("{channel}/readings", download, :text).status() == 200
+
+    held = reading_lengths(asha, channel)
+    expect held.size == 1296
+    expect [held[0], held[575], held[576], held[1295]]
+      == ["01T00:05 10", "04T23:55 5", "05T00:00 10", "09T23:50 10"]
+  })
+}
+
 test "another farm's officer can't read this one's tides, or compare its plots" with scenarios {
   with_server(() => {
     (asha, juma) = (sign_up("asha"), sign_up("juma"))
