@@ -97,8 +97,22 @@ call $plot/readings/move --json '{"to_plot":"'$pool'","from":"2026-03-03T00:00",
 - **Each plot is then judged from the readings that it holds.** Sightings and plantings stay where they are.
 - **Remove the boat ride first,** or start the move after it and remove it then.
 - **The first plot leaves that stretch out of later uploads,** so end it by the time that another logger is set out there.
-- **The other plot doesn't know where the logger was before.** So before you give it a download that covers both places, remove the time until the logger arrived: `call -X DELETE "$farm/plots/$pool/readings?from=2026-03-01T00:00&until=2026-03-03T00:00"`.
-- **A move gets 409, and changes neither plot,** if the readings contradict or interleave with the other plot's, either plot would pass a quota, or one of the readings was taken in a stretch that the other plot remembers. So to undo a move, forget the stretch on the first plot, and then move the readings back.
+- **A move gets 409, and changes neither plot,** if the readings contradict or interleave with the other plot's, either plot would pass a quota, or one of the readings was taken in a stretch that the other plot remembers.
+
+**To give the other plot a download that covers both places,** first remove the time until the logger arrived:
+
+```sh
+call -X DELETE "$farm/plots/$pool/readings?from=2026-03-01T00:00&until=2026-03-03T00:00"
+upload sample/flat.csv $farm/plots/$pool/readings
+```
+
+**To undo a move,** forget the stretch on the first plot, and then move the readings back:
+
+```sh
+moved='from=2026-03-03T00:00&until=2026-03-04T00:00'
+call -X DELETE "$plot/removals?$moved"
+call $farm/plots/$pool/readings/move --json '{"to_plot":"'${plot##*/}'","from":"2026-03-03T00:00","until":"2026-03-04T00:00"}'
+```
 
 **To replace a wrong file,** remove its readings, forget that stretch, and then upload the right one. Without the second step, the new readings in that stretch are `left_out` too.
 
