@@ -1,8 +1,5 @@
 # Notes
 
-## Open questions
-- Should a move make the other plot forget a remembered stretch that's in the way? The ticket doesn't say. Saving a reading there would break rule 9, and leaving it out would break rule 14. Forgetting the stretch unasked could bring back a boat ride. So today the move gets 409, and the officer has to forget the stretch first, even to undo a move.
-
 ## Rules that must always hold
 1. Every logged minute is counted exactly once, as submerged, exposed or uncertain, even if a file is uploaded twice.
 2. A reading judged to be in air never enters a water temperature figure. Nor does an uncertain one.
@@ -28,7 +25,7 @@
 - A file gets 400 if it has only one reading, two temperatures for one minute, a blank temperature or one outside 0 to 80 °C, a year outside 2000 to 2099, or a reading more than an hour in the future.
 - A file gets 409 if it contradicts a saved reading, or interleaves with a saved run. A swapped logger may start inside the old one's last interval, and cuts it short.
 - A reading that's left out of an upload can still get its file a 400, and still sets the other readings' lengths, but can't cause a 409. One that was taken just before a removed stretch keeps its whole length.
-- A move gets 409 if a reading that it would move was taken in one of the other plot's remembered stretches. A stretch with none of them in it is no obstacle. The first plot's stretches don't go with its readings.
+- A move gets 409 if a reading that it would move was taken in one of the other plot's remembered stretches, and never forgets that stretch for the officer. A stretch with none of them in it is no obstacle. The first plot's stretches don't go with its readings.
 - A move's 400 comes before its 403 or 404, and those before its 409. One with nothing to move still needs a `to_plot` on the farm.
 - A delete of a whole thing gets its 400 for parameters before any 403 or 404. A bare `?` isn't a parameter. Dates can also come in a body, so for rule 17 a body with a digit in it gets the same 400. Any other body is ignored.
 - High and low waters must alternate, at least 3 hours apart, so a table of hourly heights is refused. Across more than 9 hours the tide is unknown. A new table replaces the saved tides that it covers or comes within 3 hours of.

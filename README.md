@@ -85,7 +85,7 @@ A logger in a thick housing swings more gently, so set it to every 10 minutes or
 
 **Check each logger's clock.** A wrong clock can swap air and water on a plot that's near or above mean sea level, as when it's six hours out on Swahili time.
 
-A logger that's left on a boat or indoors has no more swings, and from the next high water it can pass for one under water. So **remove the readings from before it was set out and after it was collected.** They stay out, even if a later file repeats them, so end the stretch by the time that a logger is set out again.
+A logger that's left on a boat or indoors has no more swings, and from the next high water it can pass for one under water. So **remove the readings from before it was set out and after it was collected.** They stay out, even if a later file repeats them, so end the stretch by the time that a logger is set out again. A removal takes every reading in its stretch, so start it after any that the plot has from an earlier logger.
 
 **If a logger is carried to another place,** give that place a plot of its own, since a plot has one height. If you've already uploaded a download that covers both, move the later readings there. That doesn't need the file:
 
@@ -99,20 +99,29 @@ call $plot/readings/move --json '{"to_plot":"'$pool'","from":"2026-03-03T00:00",
 - **The first plot leaves that stretch out of later uploads,** so end it by the time that another logger is set out there.
 - **A move gets 409, and changes neither plot,** if the readings contradict or interleave with the other plot's, either plot would pass a quota, or one of the readings was taken in a stretch that the other plot remembers.
 
-**To give the other plot a download that covers both places,** first remove the time until the logger arrived:
+**To give the other plot a download that covers both places,** upload it to a spare plot, move the readings from the logger's arrival onward, and delete the spare. The other plot keeps all that it had:
 
 ```sh
-call -X DELETE "$farm/plots/$pool/readings?from=2026-03-01T00:00&until=2026-03-03T00:00"
-upload sample/flat.csv $farm/plots/$pool/readings
+spare=$farm/plots/$(call $farm/plots --json '{"name":"spare"}' | field id)
+upload sample/flat.csv $spare/readings
+call $spare/readings/move --json '{"to_plot":"'$pool'","from":"2026-03-03T00:00","until":"2100-01-01T00:00"}'
+call -X DELETE $spare
 ```
 
-**To undo a move,** forget the stretch on the first plot, and then move the readings back:
+- **Before that move, remove from the spare** any later boat ride, and any stretch since the arrival that the other plot remembers, which would get the move a 409.
+- **Don't remove the time before the arrival from the other plot.** That deletes any readings that it has from an earlier logger, and leaves them out of later uploads. If you've done so, forget that stretch, and upload the earlier logger's file again.
+- **Don't upload the whole download straight to the other plot.** It would get 409, or save the first place's readings there.
+
+**To undo a move,** forget the stretch on the first plot, and move the readings back. The other plot then remembers the stretch, and would leave it out of its own logger's files, so forget it there too:
 
 ```sh
 moved='from=2026-03-03T00:00&until=2026-03-04T00:00'
 call -X DELETE "$plot/removals?$moved"
 call $farm/plots/$pool/readings/move --json '{"to_plot":"'${plot##*/}'","from":"2026-03-03T00:00","until":"2026-03-04T00:00"}'
+call -X DELETE "$farm/plots/$pool/removals?$moved"
 ```
+
+**Moving back takes all of the other plot's readings in that stretch, including any of its own.** If it had some, you need both loggers' files: remove the stretch from the other plot, forget it on both, and upload each plot's own file again. Either way, forgetting a stretch forgets any boat ride in it, so note those from `GET /removals` first, and remove them again.
 
 **To replace a wrong file,** remove its readings, forget that stretch, and then upload the right one. Without the second step, the new readings in that stretch are `left_out` too.
 
@@ -123,7 +132,7 @@ call -X DELETE "$plot/removals?$wrong"
 upload sample/flat.csv $plot/readings
 ```
 
-That also forgets any boat ride that was cut out of those days, and any stretch that was moved, so note them from `GET /removals` first, and remove them again.
+**That removes any other file's readings from those days too,** so keep the stretch to the wrong file's times, or upload the others again. It also forgets any boat ride that was cut out of those days, and any stretch that was moved, so note them from `GET /removals` first, and remove them again.
 
 ## Sightings
 

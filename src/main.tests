@@ -1778,12 +1778,15 @@ test "README.md's steps give a plot a carried logger's download, and keep its ow
   with_server(() => {
     asha = sign_up("asha")
     earlier = log_at(List.filled_by(576, i => 5 + 10 * i), _ => 28.0)
-    (_, flat, channel) = flat_and_channel(asha, [earlier])
+    (farm, flat, channel) = flat_and_channel(asha, [earlier])
     expect asha.post("{flat}/readings/move", from_the_5th_to(channel)).int_at("moved") == 576
 
     download = carried_log() + march_log(9, 9, 10).trim_prefix("time,temperature_c\n")
-    expect asha.delete("{channel}/readings?{between(0, 4 * shore.day)}").status() == 200
-    expect asha.post("{channel}/readings", download, :text).status() == 200
+    spare = create(asha, "{farm}/plots", "Spare")
+    expect asha.post("{spare}/readings", download, :text).status() == 200
+    onward = from_the_5th_to(channel).replace("2026-03-09", "2100-01-01")
+    expect asha.post("{spare}/readings/move", onward).status() == 200
+    expect asha.delete(spare).status() == 204
 
     held = reading_lengths(asha, channel)
     expect held.size == 1296
