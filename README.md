@@ -171,6 +171,7 @@ These are proved, for calls that finish. The proofs trust the libraries for sign
 | **Moves.** Between them, the two plots have just the times and temperatures that they had before. The stretch's readings go with their lengths, and are merged with the other plot's as an upload is. The first plot keeps the rest and remembers the stretch, and nothing else changes. A refused move changes nothing | That last rule, where it's a quota that refuses the move |
 | **Verdicts.** A reading is uncertain if the plot's depth is unknown or disputed, or the tide is unknown for any minute of it. Otherwise it's submerged if the tide stayed above the plot, and exposed if it stayed below. But it's uncertain if neither is so, or if the swings on that tide, the lack of them or a sighting contradict that. No plot's `height_m` is above mean sea level | The tide's height between high and low water, mean sea level, finding the swings and the quiet tides, and the plot's depth |
 | **Sightings.** No minute of a sighting is counted as submerged, or enters a water figure. A plot with a sighting is never said to stay wet. With a usable one, it's disputed, or dries in a band that reaches just 10 cm beyond the usable sightings' heights. A plot with no sightings at all is judged by its swings and the farm's table alone. Other plots' sightings never affect it. A plot has at most 100, and no two share a minute | That the routes save or delete a sighting. Which are usable, their delays and heights, the plot's delay, and when it's disputed |
+| **Drying.** Without a usable sighting, a plot is said to dry only if, of the low waters that should have dried it, at most half were quiet and at least a quarter had a swing on the ebb | Finding those tides and their swings, allowing for half degrees, and that enough swings do locate a plot |
 | **Staying wet.** This finding takes three tides. On each, 11 hours that include low water are logged by readings that stand for 30 minutes or less and have another within 30. Its `below_height_m` is no lower than such tides fell, and **the plot may still dry on a lower tide** | That those tides were free of swings, and that enough evidence does get the finding |
 | **Water figures.** Once a reading is judged exposed or uncertain, its temperature has no effect on hot-water time, or on the mean or highest water temperature | |
 | **Plantings.** The reply has each of the plot's plantings once. Its submerged, exposed and uncertain minutes add up to exactly those that the plot logged on its local days, and `unlogged` is the rest. Each figure is under the right name, and hours and means are rounded to the nearest hundredth | That the routes save or delete a planting, today's date, and the order of the list |
@@ -180,6 +181,8 @@ These are proved, for calls that finish. The proofs trust the libraries for sign
 
 Also only tested, wherever they apply:
 - That a valid request is accepted, and that its route uses the plots, times, dates and `hot_above_c` that were sent.
+- That a delete of a whole thing refuses parameters, and that refusals name their times in East Africa Time.
+- That this page's examples work, and keep a plot's own readings.
 - That what's saved survives a crash or a restart.
 - Reading a tide table, and which of the saved tides it replaces.
 - What's in every reply but those for plantings and comparisons, such as a plot's depth, its drying times, and the counts after an upload or a move.

@@ -36,8 +36,13 @@ pub fn infer(cycles: [Cycle], mean_sea_level: Metres) -> Depth {
 // at least a quarter had one on the ebb, even allowing for half degrees.
 pub spec fn is_shown_to_dry(cycles: [Cycle], height: Metres) -> Bool {
   due = cycles.filter(cycle => is_due_to_dry(cycle, height))
-  2 * due.count(cycle => cycle.ebb_swing is none and cycle.flood_swing is none) <= due.size
+  is_mostly_swung(cycles, height)
     and 4 * due.count(cycle => cycle.ebb_swing is not none and cycle.has_sure_ebb_swing) >= due.size
+}
+
+spec fn is_mostly_swung(cycles: [Cycle], height: Metres) -> Bool {
+  due = cycles.filter(cycle => is_due_to_dry(cycle, height))
+  2 * due.count(cycle => cycle.ebb_swing is none and cycle.flood_swing is none) <= due.size
 }
 
 // Its low water was from 09:00 to 17:00 and below this height, and 11 hours of it were logged.
@@ -83,6 +88,8 @@ pub fn sighted_band(heights: [Metres]) -> Band? {
 }
 
 fn drying_band(cycles: [Cycle]) -> Band? {
+  claim if result is some(band) { is_mostly_swung(cycles, band.middle()) }
+
   all = swings_of(cycles)
   best = try most_crossed(all)
   if not swings_agree(all, best.middle()) { return none }
@@ -143,6 +150,8 @@ pub fn swings_dispute(cycles: [Cycle], band: Band) -> Bool {
 // If it is, the swings had another cause, such as an officer who lifts the logger out on each
 // visit.
 fn is_mostly_calm_below(cycles: [Cycle], height: Metres) -> Bool {
+  claim result == not is_mostly_swung(cycles, height)
+
   lows = should_have_dried(cycles, height)
   2 * lows.count(cycle => cycle.is_calm()) > lows.size
 }
@@ -156,6 +165,8 @@ fn ebbs_seldom_swing(cycles: [Cycle], height: Metres) -> Bool {
 }
 
 fn should_have_dried(cycles: [Cycle], height: Metres) -> List<Cycle> {
+  claim result == cycles.filter(cycle => is_due_to_dry(cycle, height))
+
   cycles.filter(cycle => cycle.would_show_drying() and cycle.low_water.height < height)
 }
 
