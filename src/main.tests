@@ -8,6 +8,7 @@ import server/two_worlds
 import ./local_time
 import ./series { Celsius }
 import ./shore { Logger }
+import ./tides { Turn }
 
 fn with_server(scenario: fn()) { scenarios.run(main, scenario) }
 
@@ -107,10 +108,9 @@ test "a plot is added, listed and removed" with scenarios {
   })
 }
 
-// A logger's file for the first hour of 2 March 2026, with a reading at each of these minutes.
-fn short_log(minutes: [Int], temperature: Int = 28) -> Text {
-  rows = minutes.map(minute => "2026-03-02 00:{minute.zero_pad(2)},{temperature}\n")
-  "time,temperature_c\n{rows.join("")}"
+// A file for the first hour of 2 March, with a reading at each of these minutes.
+fn short_log(minutes: [Int], temperature: Celsius = 28.0) -> Text {
+  log_at(minutes.map(minute => on(2) + minute), _ => temperature)
 }
 
 fn new_plot(officer: TestClient) -> Text {
@@ -127,13 +127,13 @@ test "a clashing file saves nothing until the old one is removed and forgotten" 
     expect asha.post(readings, short_log([0, 10]), :text).int_at("added") == 2
     expect asha.post(readings, short_log([0, 10, 20]), :text).body
       == `{"added":1,"already_saved":2,"left_out":0}`
-    expect asha.post(readings, short_log([20, 30], 29), :text).status() == 409
+    expect asha.post(readings, short_log([20, 30], 29.0), :text).status() == 409
 
     expect asha.delete("{readings}?from=2026-03-02T00:10&until=2026-03-02T01:00").int_at("removed")
       == 2
-    expect asha.post(readings, short_log([20, 30], 29), :text).int_at("left_out") == 2
+    expect asha.post(readings, short_log([20, 30], 29.0), :text).int_at("left_out") == 2
     expect asha.delete("{plot}/removals?{all_year}").status() == 204
-    expect asha.post(readings, short_log([20, 30], 29), :text).int_at("added") == 2
+    expect asha.post(readings, short_log([20, 30], 29.0), :text).int_at("added") == 2
   })
 }
 
@@ -178,7 +178,7 @@ test "of two clashing files that are sent at once, just one is saved, and whole"
   with_server(() => {
     asha = sign_up("asha")
     readings = "{new_plot(asha)}/readings"
-    files = [short_log([0, 10], 28), short_log([10, 20], 29)]
+    files = [short_log([0, 10], 28.0), short_log([10, 20], 29.0)]
     outcomes = ["00:00 28, 00:10 28", "00:10 29, 00:20 29"]
     replies = simulate(() => tasks.map_index(2, i => asha.post(readings, files[i], :text)))
 
@@ -195,22 +195,23 @@ test "of two clashing files that are sent at once, just one is saved, and whole"
 }
 
 // Makes a farm on the simulated shore, with tides for the first week of March 2026.
-fn farm_with_tides(officer: TestClient) -> Text {
+fn farm_on_the_shore(officer: TestClient) -> Text {
   farm = create(officer, "/farms", "Paje")
-  rows = shore.tide_table(7).turns.map(turn => "{local_time.format(turn.at)},{turn.height}\n")
-  expect officer.post("{farm}/tides", "time,height_m\n{rows.join("")}", :text).status() == 200
+  upload_tides(officer, farm, shore.tide_table(7).turns)
   farm
 }
 
-fn logged_plot(officer: TestClient, farm: Str, name: Str, logger: Logger) -> Text {
-  plot = create(officer, "{farm}/plots", name)
-  rows = logger.record().series.readings.map(reading => {
-    "{local_time.format(reading.period.start)},{reading.temperature}\n"
-  })
+fn upload_tides(officer: TestClient, farm: Str, turns: [Turn]) {
+  rows = turns.map(turn => "{local_time.format(turn.at)},{turn.height}\n")
+  expect officer.post("{farm}/tides", "time,height_m\n{rows.join("")}", :text).status() == 200
+}
 
-  expect officer.post("{plot}/readings", "time,temperature_c\n{rows.join("")}", :text).status()
-    == 200
-  plot
+// The file from a logger on the simulated shore.
+fn shore_log(logger: Logger) -> Text {
+  readings = logger.record().series.readings
+  log_at(reading_times(1, logger.days, logger.interval), minute => {
+    readings[minute / logger.interval].temperature
+  })
 }
 
 const first_day = "from=2026-03-01&to=2026-03-01"
@@ -218,7 +219,9 @@ const first_day = "from=2026-03-01&to=2026-03-01"
 test "a plot's depth, drying times and verdicts come from its uploads" with scenarios {
   with_server(() => {
     asha = sign_up("asha")
-    plot = logged_plot(asha, farm_with_tides(asha), "Flat", Logger { height: 1.0, days: 7 })
+    plot = logged_plot(asha, farm_on_the_shore(asha), "Flat", [
+      shore_log(Logger { height: 1.0, days: 7 }),
+    ])
     depth = json.parse(asha.get("{plot}/depth").body)
     expect depth.at("finding").text() == "dries"
     expect 0.9 <= depth.at("height_m").float() <= 1.1
@@ -244,7 +247,9 @@ test "drying times aren't given for a plot that hasn't been located" with scenar
   with_server(() => {
     asha = sign_up("asha")
     empty = new_plot(asha)
-    deep = logged_plot(asha, farm_with_tides(asha), "Deep", Logger { height: -1.0, days: 7 })
+    deep = logged_plot(asha, farm_on_the_shore(asha), "Deep", [
+      shore_log(Logger { height: -1.0, days: 7 }),
+    ])
     expect asha.get("{empty}/depth").body == unknown_depth
     expect asha.get("{deep}/depth").json_at("below_height_m") == "0.300"
     for plot in [empty, deep] {
@@ -256,12 +261,12 @@ test "drying times aren't given for a plot that hasn't been located" with scenar
 test "a grower reads a planting's hours, in which hot air isn't hot water" with scenarios {
   with_server(() => {
     (asha, mwana) = (sign_up("asha"), sign_up("mwana"))
-    farm = farm_with_tides(asha)
+    farm = farm_on_the_shore(asha)
     _ = give_role(asha, farm, "mwana", "grower")
     logger = Logger { height: 1.0, days: 7 }
     expect logger.record().series.readings.any(reading => reading.temperature > 35.0)
-    plantings = "{logged_plot(asha, farm, "Flat", logger)}/plantings"
-    _ = asha.post(plantings, `{"name":"A","planted_on":"2026-03-01","harvested_on":"2026-03-10"}`)
+    plot = logged_plot(asha, farm, "Flat", [shore_log(logger)], planted: (1, 10))
+    plantings = "{plot}/plantings"
 
     report = mwana.get(plantings)
     [submerged, exposed, uncertain, unlogged, hot] = [
@@ -320,9 +325,10 @@ test "today ends at local midnight, and a planting that's still to come has one 
 test "plots are compared over the days that all of their loggers ran" with scenarios {
   with_server(() => {
     asha = sign_up("asha")
-    farm = farm_with_tides(asha)
-    pool = logged_plot(asha, farm, "Pool", Logger { height: 0.0, days: 5 })
-    deep = logged_plot(asha, farm, "Deep", Logger { height: -2.0, days: 7, interval: 30 })
+    farm = farm_on_the_shore(asha)
+    pool = logged_plot(asha, farm, "Pool", [shore_log(Logger { height: 0.0, days: 5 })])
+    deep =
+      logged_plot(asha, farm, "Deep", [shore_log(Logger { height: -2.0, days: 7, interval: 30 })])
     comparison = "{farm}/comparison?{march}"
     both = asha.get(comparison)
     expect both.int_at("shared_minutes") == 5 * 1440
@@ -343,48 +349,51 @@ test "plots are compared over the days that all of their loggers ran" with scena
   })
 }
 
-// Tides for 1 to 6 March, with lows of 0.3 m at 00:00 and 12:00, and highs of 3.9 m between them.
-fn farm_with_noon_lows(officer: TestClient) -> Text {
+// Makes a farm with `noon_lows` for this many days.
+fn farm_with_noon_lows(officer: TestClient, days: Int = 6) -> Text {
   farm = create(officer, "/farms", "Paje")
-  upload_noon_lows(officer, farm, 6)
+  upload_tides(officer, farm, noon_lows(days))
   farm
 }
 
-fn upload_noon_lows(officer: TestClient, farm: Str, days: Int) {
-  var file = "time,height_m\n"
-  for turn in 0..=4 * days {
-    height = if turn % 2 == 0 { "0.3" } else { "3.9" }
-    file.add("{local_time.format(shore.first_minute + 360 * turn)},{height}\n")
-  }
-
-  expect officer.post("{farm}/tides", file, :text).status() == 200
+// Tides from 1 March, with lows of 0.3 m at 00:00 and 12:00, and highs of 3.9 m between them.
+fn noon_lows(days: Int) -> List<Turn> {
+  List.filled_by(4 * days + 1, i => {
+    Turn { at: shore.first_minute + 360 * i, height: if i % 2 == 0 { 0.3 } else { 3.9 } }
+  })
 }
 
-// A logger's file for these days of March. It reads 28.5, or `from_eleven` in the hours from 11:00.
+// A file for these days of March. It reads 28.5, or `from_eleven` in the hours from 11:00.
 fn march_log(first: Int, last: Int, interval: Int, from_eleven: [Celsius] = []) -> Text {
-  var file = "time,temperature_c\n"
-  for minute in (first - 1) * shore.day..last * shore.day by interval {
-    temperature: Celsius = from_eleven.get(minute % shore.day / 60 - 11) else 28.5
-    file.add("{local_time.format(shore.first_minute + minute)},{temperature}\n")
-  }
-
-  file
+  log_at(reading_times(first, last, interval), minute => {
+    from_eleven.get(minute % shore.day / 60 - 11) else 28.5
+  })
 }
 
-// Makes a plot with these files, and a planting from 1 March through the day `last`.
-fn planted_plot(officer: TestClient, farm: Str, name: Str, last: Int, files: [Text]) -> Text {
+// Makes a plot with these files, and a planting from one day of March through another.
+fn logged_plot(
+  officer: TestClient,
+  farm: Str,
+  name: Str,
+  files: [Text],
+  planted: (Int, Int) = (1, 31),
+) -> Text {
   plot = create(officer, "{farm}/plots", name)
   for file in files {
     expect officer.post("{plot}/readings", file, :text).status() == 200
   }
 
-  planting = json.object()
+  expect officer.post("{plot}/plantings", planting_on(planted.0, planted.1)).status() == 201
+  plot
+}
+
+// The body of a planting on the days of March from `first` through `last`.
+fn planting_on(first: Int, last: Int) -> Text {
+  json.object()
     .put("name", "A")
-    .put("planted_on", "2026-03-01")
+    .put("planted_on", "2026-03-{first.zero_pad(2)}")
     .put("harvested_on", "2026-03-{last.zero_pad(2)}")
     .finish()
-  expect officer.post("{plot}/plantings", planting).status() == 201
-  plot
 }
 
 // The minutes that a plot's planting was submerged, exposed and uncertain.
@@ -406,7 +415,7 @@ test "mild air that's logged hourly isn't hot water, and earns no rank" with sce
   with_server(() => {
     asha = sign_up("asha")
     farm = farm_with_noon_lows(asha)
-    hourly = planted_plot(asha, farm, "Flat", 3, [march_log(1, 3, 60, [30.5, 32.5, 32.5, 30.5])])
+    hourly = logged_plot(asha, farm, "Flat", [march_log(1, 3, 60, [30.5, 32.5, 32.5, 30.5])])
     expect asha.get("{hourly}/depth").body == unknown_depth
     expect verdict_minutes(asha, hourly) == (0, 0, 4320)
     report = asha.get("{hourly}/plantings")
@@ -415,7 +424,7 @@ test "mild air that's logged hourly isn't hot water, and earns no rank" with sce
     expect report.json_at("plantings.0.heat.mean_water_c") == "null"
     expect report.json_at("plantings.0.heat.max_water_c") == "null"
 
-    _ = planted_plot(asha, farm, "Deep", 3, [march_log(1, 3, 30)])
+    _ = logged_plot(asha, farm, "Deep", [march_log(1, 3, 30)])
     both = asha.get("{farm}/comparison?from=2026-03-01&to=2026-03-03")
     expect both.int_at("shared_minutes") == 4320
     expect both.text_at("plots.0.name") == "Deep" and both.int_at("plots.0.rank") == 1
@@ -427,11 +436,11 @@ test "readings every 30 minutes show that a plot stays wet, and every 31 don't" 
   with_server(() => {
     asha = sign_up("asha")
     farm = farm_with_noon_lows(asha)
-    fast = planted_plot(asha, farm, "Fast", 3, [march_log(1, 3, 30)])
+    fast = logged_plot(asha, farm, "Fast", [march_log(1, 3, 30)])
     expect asha.get("{fast}/depth").body == wet_depth
     expect verdict_minutes(asha, fast) == (4320, 0, 0)
 
-    slow = planted_plot(asha, farm, "Slow", 3, [march_log(1, 3, 31)])
+    slow = logged_plot(asha, farm, "Slow", [march_log(1, 3, 31)])
     expect asha.get("{slow}/depth").body == unknown_depth
   })
 }
@@ -440,11 +449,11 @@ test "hourly readings are submerged only after three low waters of faster ones" 
   with_server(() => {
     asha = sign_up("asha")
     farm = farm_with_noon_lows(asha)
-    three = planted_plot(asha, farm, "Three", 6, [march_log(1, 3, 30), march_log(4, 6, 60)])
+    three = logged_plot(asha, farm, "Three", [march_log(1, 3, 30), march_log(4, 6, 60)])
     expect asha.get("{three}/depth").body == wet_depth
     expect verdict_minutes(asha, three) == (8640, 0, 0)
 
-    two = planted_plot(asha, farm, "Two", 6, [march_log(1, 2, 30), march_log(3, 6, 60)])
+    two = logged_plot(asha, farm, "Two", [march_log(1, 2, 30), march_log(3, 6, 60)])
     expect asha.get("{two}/depth").body == unknown_depth
     expect verdict_minutes(asha, two) == (0, 0, 8640)
   })
@@ -454,7 +463,7 @@ test "hourly readings locate a plot whose air is hot enough to swing them" with 
   with_server(() => {
     asha = sign_up("asha")
     file = march_log(1, 3, 60, [36.0, 36.0, 36.0, 36.0])
-    plot = planted_plot(asha, farm_with_noon_lows(asha), "Flat", 3, [file])
+    plot = logged_plot(asha, farm_with_noon_lows(asha), "Flat", [file])
     depth = asha.get("{plot}/depth")
     expect depth.text_at("finding") == "dries" and depth.json_at("height_m") == "1.298"
     expect verdict_minutes(asha, plot) == (2160, 720, 1440)
@@ -463,11 +472,24 @@ test "hourly readings locate a plot whose air is hot enough to swing them" with 
 
 // A logger's file with a reading at each of these minutes, counted from the start of March.
 fn log_at(minutes: [Int], temperature_at: fn(Int) -> Celsius) -> Text {
-  rows = minutes.map(minute => {
-    "{local_time.format(shore.first_minute + minute)},{temperature_at(minute)}\n"
-  })
-
+  rows = minutes.map(minute => "{time_of(minute)},{temperature_at(minute)}\n")
   "time,temperature_c\n{rows.join("")}"
+}
+
+// When a logger reads, if it runs on the days of March from `first` through `last`.
+fn reading_times(first: Int, last: Int, interval: Int = 10) -> List<Int> {
+  List.filled_by((on(last + 1) - on(first)).ceil_div(interval), i => on(first) + i * interval)
+}
+
+// The minutes from the start of March 2026 to this day and time, as in `on(2, "06:10")`.
+fn on(day: Int, time_of_day: Str = "00:00") -> Int {
+  on_the_1st = local_time.parse("2026-03-01T{time_of_day}") else panic("it's like 06:10")
+  on_the_1st - shore.first_minute + (day - 1) * shore.day
+}
+
+// Such a minute as an officer would write it, as in "2026-03-02T06:10".
+fn time_of(minute: Int) -> Text {
+  local_time.format(shore.first_minute + minute).first_bytes(16)
 }
 
 test "a plot isn't said to stay wet through a low water that its logger missed" with scenarios {
@@ -475,9 +497,9 @@ test "a plot isn't said to stay wet through a low water that its logger missed" 
   (since_low, expected) = each((-30, unknown_depth), (-40, wet_depth), (10, wet_depth))
   with_server(() => {
     asha = sign_up("asha")
-    stopped = 2 * shore.day + 720 + since_low
-    minutes = List.filled_by(3 * 144, i => i * 10).filter(at => not (stopped <= at < stopped + 40))
-    plot = planted_plot(asha, farm_with_noon_lows(asha), "Deep", 3, [log_at(minutes, _ => 28.5)])
+    stopped = on(3) + 720 + since_low
+    minutes = reading_times(1, 3).filter(at => not (stopped <= at < stopped + 40))
+    plot = logged_plot(asha, farm_with_noon_lows(asha), "Deep", [log_at(minutes, _ => 28.5)])
     expect asha.get("{plot}/depth").body == expected
   })
 }
@@ -488,11 +510,11 @@ test "a fast logger finds the drying that a half-hourly one does" with scenarios
     asha = sign_up("asha")
 
     // It's dry from 10:00 to 14:00, and warms and cools by 0.8 °C in 10 minutes.
-    file = log_at(List.filled_by(3 * shore.day / interval, i => i * interval), minute => {
+    file = log_at(reading_times(1, 3, interval), minute => {
       Celsius.units(2850 + 8 * (120 - (minute % shore.day - 720).abs()).clamp(0, 90))
     })
 
-    plot = planted_plot(asha, farm_with_noon_lows(asha), "Flat", 3, [file])
+    plot = logged_plot(asha, farm_with_noon_lows(asha), "Flat", [file])
     expect asha.get("{plot}/depth").text_at("finding") == "dries"
     expect asha.get("{plot}/plantings").int_at("plantings.0.heat.hot_water.minutes") == 0
   })
@@ -503,14 +525,9 @@ test "a logger that's collected at high water doesn't end its file with hot wate
     asha = sign_up("asha")
 
     // Its last two readings are on the boat, at 06:00 and 06:30 on 4 March.
-    collected = 3 * shore.day + 360
-    file = log_at(List.filled_by(collected / 30 + 2, i => i * 30), minute => if minute < collected {
-      28.5
-    } else {
-      39.0
-    })
-
-    plot = planted_plot(asha, farm_with_noon_lows(asha), "Deep", 4, [file])
+    minutes = reading_times(1, 4, 30).filter(minute => minute <= on(4, "06:30"))
+    file = log_at(minutes, minute => if minute < on(4, "06:00") { 28.5 } else { 39.0 })
+    plot = logged_plot(asha, farm_with_noon_lows(asha), "Deep", [file])
     expect asha.get("{plot}/depth").body == wet_depth
     expect asha.get("{plot}/plantings").json_at("plantings.0.heat.max_water_c") == "28.50"
   })
@@ -519,10 +536,9 @@ test "a logger that's collected at high water doesn't end its file with hot wate
 test "a planting counts all of a later download, though the logger had been faster" with scenarios {
   with_server(() => {
     asha = sign_up("asha")
-    fast = march_log(1, 1, 10)
-    downloads =
-      [2, 6].map(last => fast + march_log(2, last, 30).trim_prefix("time,temperature_c\n"))
-    plot = planted_plot(asha, farm_with_noon_lows(asha), "Deep", 6, downloads)
+    fast = reading_times(1, 1, 10)
+    downloads = [2, 6].map(last => log_at(fast + reading_times(2, last, 30), _ => 28.5))
+    plot = logged_plot(asha, farm_with_noon_lows(asha), "Deep", downloads)
     expect verdict_minutes(asha, plot) == (6 * shore.day, 0, 0)
   })
 }
@@ -532,8 +548,9 @@ test "a logger that was sped up has the same hours in one file as in two" with s
     asha = sign_up("asha")
     farm = farm_with_noon_lows(asha)
     (slow, fast) = (march_log(1, 5, 30), march_log(6, 6, 5))
-    apart = planted_plot(asha, farm, "Two", 6, [slow, fast])
-    together = planted_plot(asha, farm, "One", 6, [slow + fast.trim_prefix("time,temperature_c\n")])
+    both = log_at(reading_times(1, 5, 30) + reading_times(6, 6, 5), _ => 28.5)
+    apart = logged_plot(asha, farm, "Two", [slow, fast])
+    together = logged_plot(asha, farm, "One", [both])
     for plot in [apart, together] { expect verdict_minutes(asha, plot) == (6 * shore.day, 0, 0) }
   })
 }
@@ -542,7 +559,7 @@ test "a planting's report has just its own days, and the limit that was asked fo
   with_server(() => {
     asha = sign_up("asha")
     file = march_log(1, 3, 30, [29.5, 30.5, 29.5])
-    plot = planted_plot(asha, farm_with_noon_lows(asha), "Deep", 2, [file])
+    plot = logged_plot(asha, farm_with_noon_lows(asha), "Deep", [file], planted: (1, 2))
     report = asha.get("{plot}/plantings")
     expect report.json_at("hot_above_c") == "30.00"
     expect report.json_at("plantings.0.heat")
@@ -563,10 +580,10 @@ test "each plot keeps its own rank, in whatever order they're chosen" with scena
     asha = sign_up("asha")
     farm = farm_with_noon_lows(asha)
     choices = [
-      planted_plot(asha, farm, "Slow", 3, [march_log(1, 3, 60)]),
-      planted_plot(asha, farm, "Hot", 3, [march_log(1, 3, 30, [29.5, 30.5, 29.5])]),
-      planted_plot(asha, farm, "Warm", 4, [march_log(1, 4, 30, [29.5, 30.0, 29.5])]),
-      planted_plot(asha, farm, "Cool", 3, [march_log(1, 3, 30)]),
+      logged_plot(asha, farm, "Slow", [march_log(1, 3, 60)]),
+      logged_plot(asha, farm, "Hot", [march_log(1, 3, 30, [29.5, 30.5, 29.5])]),
+      logged_plot(asha, farm, "Warm", [march_log(1, 4, 30, [29.5, 30.0, 29.5])]),
+      logged_plot(asha, farm, "Cool", [march_log(1, 3, 30)]),
     ].map(plot => plot.replace("{farm}/plots/", "&plot="))
 
     for first in 0..choices.size {
@@ -581,21 +598,16 @@ test "each plot keeps its own rank, in whatever order they're chosen" with scena
     }
 
     // The limit decides the ranks: this plot's mean is above Warm's, but it never passes 29.5.
-    _ = planted_plot(asha, farm, "Even", 3, [march_log(1, 3, 30, [29.5, 29.5, 29.5, 29.5])])
+    _ = logged_plot(asha, farm, "Even", [march_log(1, 3, 30, [29.5, 29.5, 29.5, 29.5])])
     expect asha.get("{farm}/comparison?{march}&hot_above_c=29.5").text_at("plots.1.name") == "Even"
     expect asha.get("{farm}/comparison?{march}").text_at("plots.1.name") == "Warm"
   })
 }
 
-// A file with a reading every 10 minutes, for this many days from the start of March.
-fn ten_minute_log(days: Int, temperature_at: fn(Int) -> Celsius) -> Text {
-  log_at(List.filled_by(days * 144, i => i * 10), temperature_at)
-}
-
 // Four days at `usual`, but for `count` readings of `hot` from noon on the 4th.
 fn hot_spell_log(usual: Celsius, hot: Celsius, count: Int) -> Text {
-  noon = 3 * shore.day + 720
-  ten_minute_log(4, minute => if noon <= minute < noon + 10 * count { hot } else { usual })
+  (start, end) = (on(4, "12:00"), on(4, "12:00") + 10 * count)
+  log_at(reading_times(1, 4), minute => if start <= minute < end { hot } else { usual })
 }
 
 // Each plot's rank and name, its minutes of hot water and of uncertain heat, and its mean.
@@ -617,10 +629,10 @@ test "two uncertain hours at 33 °C rank behind ten minutes of hot water" with s
     asha = sign_up("asha")
     farm = farm_with_noon_lows(asha)
     for _ in 0..2 {
-      _ = planted_plot(asha, farm, "Pool", 4, [hot_spell_log(29.8, 33.0, 12)])
+      _ = logged_plot(asha, farm, "Pool", [hot_spell_log(29.8, 33.0, 12)])
     }
 
-    _ = planted_plot(asha, farm, "Channel", 4, [hot_spell_log(29.5, 30.1, 1)])
+    _ = logged_plot(asha, farm, "Channel", [hot_spell_log(29.5, 30.1, 1)])
     expect standings_to(asha, farm, 4) == [
       "1 Channel: 10 hot, 0 of 0 uncertain, 29.50",
       "2 Pool: 0 hot, 120 of 720 uncertain, 29.80",
@@ -646,14 +658,11 @@ test "of two plots that may have been hot for as long, less hot water is ahead" 
   with_server(() => {
     asha = sign_up("asha")
     farm = farm_with_noon_lows(asha)
-    _ = planted_plot(asha, farm, "Pool", 4, [hot_spell_log(29.8, 33.0, 12)])
-    _ = planted_plot(asha, farm, "Channel", 4, [hot_spell_log(29.5, 30.1, count)])
+    _ = logged_plot(asha, farm, "Pool", [hot_spell_log(29.8, 33.0, 12)])
+    _ = logged_plot(asha, farm, "Channel", [hot_spell_log(29.5, 30.1, count)])
     expect standings_to(asha, farm, 4) == [first, second]
   })
 }
-
-// The query for a stretch of 1 March, between two times such as "02:00".
-fn on_the_1st(from: Str, until: Str) -> Text { "from=2026-03-01T{from}&until=2026-03-01T{until}" }
 
 // A plot's stretches, each as its time of day and its minutes, such as "01:30 90".
 fn stretches(reader: TestClient, plot: Str) -> List<Text> {
@@ -665,8 +674,9 @@ fn stretches(reader: TestClient, plot: Str) -> List<Text> {
 test "a full download doesn't put back what was removed, until that's forgotten" with scenarios {
   with_server(() => {
     asha = sign_up("asha")
-    plot = planted_plot(asha, farm_with_noon_lows(asha), "Deep", 5, [march_log(1, 4, 10)])
-    expect asha.delete("{plot}/readings?{on_the_1st("00:00", "02:00")}").int_at("removed") == 12
+    farm = farm_with_noon_lows(asha)
+    plot = logged_plot(asha, farm, "Deep", [march_log(1, 4, 10)], planted: (1, 5))
+    expect asha.delete("{plot}/readings?{between(0, 120)}").int_at("removed") == 12
 
     kill()
     start([])
@@ -675,10 +685,10 @@ test "a full download doesn't put back what was removed, until that's forgotten"
       == `{"added":144,"already_saved":564,"left_out":12}`
     expect asha.get("{plot}/plantings").int_at("plantings.0.heat.unlogged.minutes") == 120
 
-    expect asha.delete("{plot}/readings?{on_the_1st("02:00", "03:00")}").int_at("removed") == 6
+    expect asha.delete("{plot}/readings?{between(120, 180)}").int_at("removed") == 6
     expect asha.get("{plot}/removals").json_at("removals")
       == `[{"from":"2026-03-01T00:00:00+03:00","until":"2026-03-01T03:00:00+03:00","minutes":180}]`
-    expect asha.delete("{plot}/removals?{on_the_1st("01:00", "01:30")}").status() == 204
+    expect asha.delete("{plot}/removals?{between(60, 90)}").status() == 204
     expect stretches(asha, plot) == ["00:00 60", "01:30 90"]
     expect asha.post("{plot}/readings", five_days, :text).body
       == `{"added":3,"already_saved":702,"left_out":15}`
@@ -695,7 +705,7 @@ test "an empty stretch is remembered, and a file that's left out is still checke
     expect asha.delete("{readings}?{all_of_the_1st}").int_at("removed") == 0
     reply = asha.post(readings, march_log(1, 1, 10), :text)
     expect reply.status() == 200 and reply.body == `{"added":0,"already_saved":0,"left_out":144}`
-    too_hot = ten_minute_log(1, minute => if minute == 720 { 81.0 } else { 28.5 })
+    too_hot = log_at(reading_times(1, 1), minute => if minute == 720 { 81.0 } else { 28.5 })
     expect asha.post(readings, too_hot, :text).status() == 400
 
     neighbour = create(asha, plots, "Flat")
@@ -717,9 +727,9 @@ test "a grower reads a plot's stretches, and only its officer can forget one" wi
     expect mwana.get(removals).status() == 200 and mwana.delete(whole_day).status() == 403
     expect juma.get(removals).status() == 404 and juma.delete(whole_day).status() == 404
     for query in [
-      on_the_1st("06:00", "06:00"),
-      on_the_1st("07:00", "06:00"),
-      on_the_1st("06:00", "noon"),
+      between(on(1, "06:00"), on(1, "06:00")),
+      between(on(1, "07:00"), on(1, "06:00")),
+      "from=2026-03-01T06:00&until=noon",
       "from=2026-03-01T06:00",
     ] {
       expect asha.delete("{removals}?{query}").status() == 400
@@ -736,7 +746,7 @@ test "a reading takes its length from the whole file, and a repeat counts once" 
   with_server(() => {
     asha = sign_up("asha")
     readings = "{new_plot(asha)}/readings"
-    _ = asha.delete("{readings}?{in_first_hour(5, 49)}")
+    _ = asha.delete("{readings}?{between(on(2, "00:05"), on(2, "00:50"))}")
     expect asha.post(readings, short_log([0, 10, 10, 20, 30, 40, 50]), :text).body
       == `{"added":2,"already_saved":0,"left_out":4}`
     saved = asha.get("{readings}?{march}")
@@ -751,9 +761,10 @@ test "a reading that's left out can't cause a clash" with scenarios {
     asha = sign_up("asha")
     readings = "{new_plot(asha)}/readings"
     _ = asha.post(readings, short_log([10, 15]), :text)
-    expect asha.post(readings, short_log(minutes, 29), :text).status() == 409
-    expect asha.delete("{readings}?{in_first_hour(removed, removed)}").int_at("removed") == 0
-    expect asha.post(readings, short_log(minutes, 29), :text).body
+    expect asha.post(readings, short_log(minutes, 29.0), :text).status() == 409
+    one_minute = between(on(2) + removed, on(2) + removed + 1)
+    expect asha.delete("{readings}?{one_minute}").int_at("removed") == 0
+    expect asha.post(readings, short_log(minutes, 29.0), :text).body
       == `{"added":1,"already_saved":0,"left_out":1}`
   })
 }
@@ -763,7 +774,7 @@ test "a removal holds whether it lands before, between or after uploads" with sc
     asha = sign_up("asha")
     readings = "{new_plot(asha)}/readings"
     files = [short_log([0, 10, 20]), short_log([10, 20, 30])]
-    removal = "{readings}?{in_first_hour(10, 20)}"
+    removal = "{readings}?{between(on(2, "00:10"), on(2, "00:21"))}"
     replies = simulate(() => tasks.map_index(3, i => {
       if files.get(i) is some(file) {
         asha.post(readings, file, :text)
@@ -781,12 +792,21 @@ test "a removal holds whether it lands before, between or after uploads" with sc
   })
 }
 
-// The query for a stretch, in minutes from the start of March.
-fn between(start: Int, end: Int) -> Text {
-  [from, until] = [start, end].map(
-    minute => Moment.from_seconds(60 * (shore.first_minute + minute))
-  ) else panic("there are two")
-  "from={from}&until={until}"
+// The query for the stretch from one minute of March up to, but not at, another.
+fn between(start: Int, end: Int) -> Text { "from={time_of(start)}&until={time_of(end)}" }
+
+test "a time in a file or a stretch may have its own offset" with scenarios {
+  with_server(() => {
+    asha = sign_up("asha")
+    plot = new_plot(asha)
+    file = "time,temperature_c\n2026-03-02T00:00:00+03:00,28\n2026-03-02 00:10,28\n"
+    expect asha.post("{plot}/readings", file, :text).int_at("added") == 2
+    in_utc = "from=2026-03-01T21:00:00Z&until=2026-03-01T21:0"
+    expect asha.delete("{plot}/readings?{in_utc}5:00Z").int_at("removed") == 1
+    expect asha.delete("{plot}/removals?{in_utc}2:00Z").status() == 204
+    expect saved_readings(asha, "{plot}/readings") == ["00:10 28"]
+    expect stretches(asha, plot) == ["00:02 3"]
+  })
 }
 
 test "a request that would leave over 1,000 stretches changes nothing" with scenarios {
@@ -802,7 +822,8 @@ test "a request that would leave over 1,000 stretches changes nothing" with scen
     full = asha.get(removals)
     expect full.int_at("removals.size") == 1_000
 
-    (one_more, split) = ("{readings}?{in_first_hour(0, 0)}", "{removals}?{between(-3, -2)}")
+    one_more = "{readings}?{between(on(2), on(2) + 1)}"
+    split = "{removals}?{between(-3, -2)}"
     for path in [one_more, split] { expect asha.delete(path).status() == 409 }
     expect asha.get(removals).body == full.body
     expect saved_readings(asha, readings) == ["00:00 28", "00:10 28"]
@@ -831,11 +852,6 @@ type Steps = List<(Side, Step)> where it.size <= 24
 
 // The minutes that a plot should have readings at, and those that it should remember.
 data ModelPlot { path: Text, held: Set<Int> = Set(), removed: Set<Int> = Set() }
-
-// The query for the minutes of that hour from `first` through `last`.
-fn in_first_hour(first: Int, last: Int) -> Text {
-  "from=2026-03-02T00:{first.zero_pad(2)}&until=2026-03-02T00:{(last + 1).zero_pad(2)}"
-}
 
 // Each unbroken run of these minutes, as `stretches` shows it.
 fn runs_of(minutes: Set<Int>) -> List<Text> {
@@ -867,19 +883,20 @@ test "a plot holds just what was uploaded or moved there and not removed, in any
           held.extend(new)
         }
         :remove(first, length) => {
-          reply = asha.delete("{plot}/readings?{in_first_hour(first, first + length)}")
+          stretch = between(on(2) + first, on(2) + first + length + 1)
+          reply = asha.delete("{plot}/readings?{stretch}")
           for minute in first..=first + length { removed.add(minute) }
           expect reply.int_at("removed") == held.intersection(removed).size
           held = held.difference(removed)
         }
         :forget(first, length) => {
-          expect asha.delete("{plot}/removals?{in_first_hour(first, first + length)}").status()
-            == 204
+          stretch = between(on(2) + first, on(2) + first + length + 1)
+          expect asha.delete("{plot}/removals?{stretch}").status() == 204
           removed.retain(minute => not (first <= minute <= first + length))
         }
         :move(first, length) => {
           edit other = plots[1 - side]
-          body = move_to(other.path, shore.day + first, shore.day + first + length + 1)
+          body = move_to(other.path, on(2) + first, on(2) + first + length + 1)
           reply = asha.post("{plot}/readings/move", body)
           moving = Set.of(held.keys().filter(minute => first <= minute <= first + length))
           if not moving.intersection(other.removed).is_empty() {
@@ -1056,20 +1073,11 @@ test "a sighting's figures come from the farm's tide table as it is now" with sc
     expect sighted_figures(asha, plot)
       == ["60 1.200", "30 0.827", "null null", "40 0.545", "null null"]
 
-    upload_noon_lows(asha, farm, 9)
+    upload_tides(asha, farm, noon_lows(9))
     expect sighted_figures(asha, plot).last() == "60 1.200"
     expect asha.delete("{farm}/tides").status() == 204
     expect sighted_figures(asha, plot).count(figures => figures == "null null") == 5
   })
-}
-
-// Makes a plot with this file, and a planting from 2 to 4 March.
-fn plot_from_the_2nd(officer: TestClient, farm: Str, name: Str, file: Str) -> Text {
-  plot = create(officer, "{farm}/plots", name)
-  expect officer.post("{plot}/readings", file, :text).status() == 200
-  planting = `{"name":"A","planted_on":"2026-03-02","harvested_on":"2026-03-04"}`
-  expect officer.post("{plot}/plantings", planting).status() == 201
-  plot
 }
 
 test "an unusable sighting leaves a located plot as it was, but for its own readings"
@@ -1077,7 +1085,7 @@ test "an unusable sighting leaves a located plot as it was, but for its own read
   with_server(() => {
     asha = sign_up("asha")
     file = march_log(1, 3, 60, [36.0, 36.0, 36.0, 36.0])
-    plot = planted_plot(asha, farm_with_noon_lows(asha), "Flat", 3, [file])
+    plot = logged_plot(asha, farm_with_noon_lows(asha), "Flat", [file])
     before = asha.get("{plot}/depth").body
 
     // It meets the reading at 17:00, and shares one minute with that at 19:00.
@@ -1093,7 +1101,7 @@ test "even an unusable sighting stops its own plot from staying wet, until it's 
     asha = sign_up("asha")
     farm = farm_with_noon_lows(asha)
     [channel, other] = ["Channel", "Other"].map(
-      name => plot_from_the_2nd(asha, farm, name, march_log(1, 4, 10))
+      name => logged_plot(asha, farm, name, [march_log(1, 4, 10)], planted: (2, 4))
     ) else panic("there are two")
     expect asha.get("{channel}/depth").body == wet_depth
 
@@ -1120,7 +1128,7 @@ test "a plot's own tide is later by its sightings' delay, and the farm's table i
     asha = sign_up("asha")
     farm = farm_with_noon_lows(asha)
     tides = asha.get("{farm}/tides?{march}").body
-    lagoon = plot_from_the_2nd(asha, farm, "Lagoon", lagoon_log())
+    lagoon = logged_plot(asha, farm, "Lagoon", [lagoon_log()], planted: (2, 4))
     _ = sight(asha, lagoon, 2, "11:00", "15:00")
     expect asha.get("{lagoon}/depth").int_at("tide_delay_minutes") == 60
     expect asha.get("{lagoon}/readings?{first_day}").text_at("readings.{14 * 6}.verdict")
@@ -1145,7 +1153,7 @@ fn finding_of(reader: TestClient, plot: Str) -> Text {
 test "one sighting locates a lagoon whose tide is an hour late" with scenarios {
   with_server(() => {
     asha = sign_up("asha")
-    lagoon = plot_from_the_2nd(asha, farm_with_noon_lows(asha), "Lagoon", lagoon_log())
+    lagoon = logged_plot(asha, farm_with_noon_lows(asha), "Lagoon", [lagoon_log()], planted: (2, 4))
     expect asha.get("{lagoon}/depth").body == unknown_depth
     expect verdict_minutes(asha, lagoon) == (0, 0, 4320)
 
@@ -1174,8 +1182,8 @@ test "a lagoon is compared with a channel over the same minutes, each on its own
   with_server(() => {
     asha = sign_up("asha")
     farm = farm_with_noon_lows(asha)
-    lagoon = plot_from_the_2nd(asha, farm, "Lagoon", lagoon_log())
-    channel = plot_from_the_2nd(asha, farm, "Channel", march_log(1, 4, 10))
+    lagoon = logged_plot(asha, farm, "Lagoon", [lagoon_log()], planted: (2, 4))
+    channel = logged_plot(asha, farm, "Channel", [march_log(1, 4, 10)], planted: (2, 4))
     _ = sight(asha, lagoon, 2, "11:00", "15:00")
     both = asha.get("{farm}/comparison?from=2026-03-02&to=2026-03-04")
     expect both.int_at("shared_minutes") == 4320
@@ -1192,7 +1200,7 @@ test "a sighting at high water changes only its own readings, and both can be un
     with scenarios {
   with_server(() => {
     asha = sign_up("asha")
-    lagoon = plot_from_the_2nd(asha, farm_with_noon_lows(asha), "Lagoon", lagoon_log())
+    lagoon = logged_plot(asha, farm_with_noon_lows(asha), "Lagoon", [lagoon_log()], planted: (2, 4))
     before = asha.get("{lagoon}/readings?{march}").body
     seen = [sight(asha, lagoon, 2, "11:00", "15:00"), sight(asha, lagoon, 3, "18:05", "18:35")]
     expect sighted_figures(asha, lagoon) == ["60 1.200", "null null"]
@@ -1225,11 +1233,11 @@ test "a plot with no readings dries in a band around all of its sightings" with 
 test "a sighting locates an hourly logger that never swings" with scenarios {
   with_server(() => {
     asha = sign_up("asha")
-    file = log_at(List.filled_by(4 * 24, i => 60 * i), minute => {
+    file = log_at(reading_times(1, 4, 60), minute => {
       if 600 <= minute % shore.day <= 780 { 30.5 } else { 28.5 }
     })
 
-    plot = plot_from_the_2nd(asha, farm_with_noon_lows(asha), "Flat", file)
+    plot = logged_plot(asha, farm_with_noon_lows(asha), "Flat", [file], planted: (2, 4))
     expect asha.get("{plot}/depth").body == unknown_depth
     _ = sight(asha, plot, 2, "10:00", "14:00")
     expect finding_of(asha, plot) == "dries from 1.100 to 1.300, 0 late"
@@ -1241,7 +1249,7 @@ test "a sighting's band takes the place of the one that the swings give" with sc
   with_server(() => {
     asha = sign_up("asha")
     file = march_log(1, 3, 60, [36.0, 36.0, 36.0, 36.0])
-    plot = planted_plot(asha, farm_with_noon_lows(asha), "Flat", 3, [file])
+    plot = logged_plot(asha, farm_with_noon_lows(asha), "Flat", [file])
     expect asha.get("{plot}/depth").json_at("height_m") == "1.298"
     _ = sight(asha, plot, 2, "10:00", "14:00")
     expect finding_of(asha, plot) == "dries from 1.100 to 1.300, 0 late"
@@ -1252,10 +1260,10 @@ test "a sighting locates a quiet plot once the tide table reaches it" with scena
   with_server(() => {
     asha = sign_up("asha")
     farm = farm_with_noon_lows(asha)
-    channel = plot_from_the_2nd(asha, farm, "Channel", march_log(1, 4, 10))
+    channel = logged_plot(asha, farm, "Channel", [march_log(1, 4, 10)], planted: (2, 4))
     seen = sight(asha, channel, 9, "11:00", "15:00")
     expect asha.get("{channel}/depth").body == unknown_depth
-    upload_noon_lows(asha, farm, 9)
+    upload_tides(asha, farm, noon_lows(9))
     expect finding_of(asha, channel) == "dries from 1.100 to 1.300, 60 late"
     expect asha.delete(seen).status() == 204
     expect asha.get("{channel}/depth").body == wet_depth
@@ -1266,7 +1274,7 @@ test "a plot whose logger contradicts its sighting is disputed, and keeps its de
     with scenarios {
   with_server(() => {
     asha = sign_up("asha")
-    plot = plot_from_the_2nd(asha, farm_with_noon_lows(asha), "Lagoon", lagoon_log())
+    plot = logged_plot(asha, farm_with_noon_lows(asha), "Lagoon", [lagoon_log()], planted: (2, 4))
     _ = sight(asha, plot, 2, "12:00", "14:00")
     expect sighted_figures(asha, plot) == ["60 0.541"]
     expect asha.get("{plot}/depth").body
@@ -1284,26 +1292,25 @@ test "a plot whose logger contradicts its sighting is disputed, and keeps its de
 fn move_to(plot: Str, start: Int, end: Int) -> Text {
   json.object()
     .put("to_plot", plot.cut_last('/').1 else panic("it's a path"))
-    .put("from", local_time.format(shore.first_minute + start).first_bytes(16))
-    .put("until", local_time.format(shore.first_minute + end).first_bytes(16))
+    .put("from", time_of(start))
+    .put("until", time_of(end))
     .finish()
 }
 
-fn from_the_5th_to(plot: Str) -> Text { move_to(plot, 4 * shore.day, 8 * shore.day) }
+fn from_the_5th_to(plot: Str) -> Text { move_to(plot, on(5), on(9)) }
 
-// The logger is in air from 10:00 to 14:00 for four days, and then in a channel for four.
-fn carried_log() -> Text {
-  ten_minute_log(8, minute => {
-    if minute < 4 * shore.day and 600 <= minute % shore.day < 840 { 35.0 } else { 28.5 }
+// The logger is in air from 10:00 to 14:00 for four days, and then in a channel.
+fn carried_log(days: Int = 8) -> Text {
+  log_at(reading_times(1, days), minute => {
+    if minute < on(5) and 600 <= minute % shore.day < 840 { 35.0 } else { 28.5 }
   })
 }
 
 // Returns a farm, a flat that has all of `carried_log`, and a channel that has these files.
 fn flat_and_channel(officer: TestClient, channel_files: [Text] = []) -> (Text, Text, Text) {
-  farm = create(officer, "/farms", "Paje")
-  upload_noon_lows(officer, farm, 8)
-  flat = planted_plot(officer, farm, "Flat", 8, [carried_log()])
-  channel = planted_plot(officer, farm, "Channel", 8, channel_files)
+  farm = farm_with_noon_lows(officer, 8)
+  flat = logged_plot(officer, farm, "Flat", [carried_log()], planted: (1, 8))
+  channel = logged_plot(officer, farm, "Channel", channel_files, planted: (1, 8))
   (farm, flat, channel)
 }
 
@@ -1356,7 +1363,7 @@ test "one reading can be moved, and it and its neighbours keep their lengths" wi
   with_server(() => {
     asha = sign_up("asha")
     (_, flat, channel) = flat_and_channel(asha)
-    body = move_to(channel, 4 * shore.day + 5, 4 * shore.day + 20)
+    body = move_to(channel, on(5) + 5, on(5) + 20)
     expect asha.post("{flat}/readings/move", body).int_at("moved") == 1
     expect reading_lengths(asha, channel) == ["05T00:10 10"]
     expect reading_lengths(asha, flat)[576..578] == ["05T00:00 10", "05T00:20 10"]
@@ -1377,7 +1384,7 @@ test "a reading isn't moved into a remembered stretch, until that's forgotten" w
     _ = asha.post("{flat}/readings/move", from_the_5th_to(channel))
 
     // The last reading is enough to stop the move back.
-    for forgotten_until in [8 * shore.day - 10, 8 * shore.day - 9] {
+    for forgotten_until in [on(9) - 10, on(9) - 9] {
       before = holdings(asha, [flat, channel])
       back = asha.post("{channel}/readings/move", from_the_5th_to(flat))
       expect back.status() == 409 and back.contains("stretch_removed")
@@ -1405,7 +1412,7 @@ test "readings that the other plot has already are saved once" with scenarios {
 test "moved readings take over from the other plot's last, and cut it short" with scenarios {
   with_server(() => {
     asha = sign_up("asha")
-    earlier = log_at([4 * shore.day - 15, 4 * shore.day - 5], _ => 28.5)
+    earlier = log_at([on(5) - 15, on(5) - 5], _ => 28.5)
     (_, flat, channel) = flat_and_channel(asha, [earlier])
     expect asha.post("{flat}/readings/move", from_the_5th_to(channel)).int_at("moved") == 576
     expect reading_lengths(asha, channel)[..3] == ["04T23:45 10", "04T23:55 5", "05T00:00 10"]
@@ -1414,7 +1421,7 @@ test "moved readings take over from the other plot's last, and cut it short" wit
 
 test "a move that interleaves or contradicts changes neither plot" with scenarios {
   file = each(
-    log_at([5 * shore.day + 5, 5 * shore.day + 15], _ => 28.5),
+    log_at([on(6) + 5, on(6) + 15], _ => 28.5),
     "time,temperature_c\n2026-03-08 23:40,28.5\n2026-03-08 23:50,29\n",
   )
 
@@ -1497,7 +1504,7 @@ test "of two moves at once, each reading goes to just one plot, whatever fails" 
     // Both ask for the reading at 00:10, while the file is uploaded again.
     replies = simulate(() => tasks.map_index(3, i => {
       other = others.get(i) else return asha.post("{flat}/readings", file, :text)
-      asha.post("{flat}/readings/move", move_to(other, shore.day + 10 * i, shore.day + 10 * i + 20))
+      asha.post("{flat}/readings/move", move_to(other, on(2) + 10 * i, on(2) + 10 * i + 20))
     }))
 
     held = [others[0], others[1], flat].map(plot => saved_readings(asha, "{plot}/readings"))
@@ -1517,9 +1524,9 @@ test "of two plots that move the same readings to each other at once, one keeps 
   with_server(() => {
     asha = sign_up("asha")
     farm = create(asha, "/farms", "Paje")
-    plots = ["Reef", "Flat"].map(name => planted_plot(asha, farm, name, 2, [short_log([0, 10])]))
+    plots = ["Reef", "Flat"].map(name => logged_plot(asha, farm, name, [short_log([0, 10])]))
     statuses = simulate(only: [], () => tasks.map_index(2, i => {
-      asha.post("{plots[i]}/readings/move", move_to(plots[1 - i], 0, 2 * shore.day)).status()
+      asha.post("{plots[i]}/readings/move", move_to(plots[1 - i], 0, on(3))).status()
     }))
 
     expect statuses.sorted() == [200, 409]
@@ -1529,16 +1536,10 @@ test "of two plots that move the same readings to each other at once, one keeps 
   })
 }
 
-fn farm_for_all_march(officer: TestClient) -> Text {
-  farm = create(officer, "/farms", "Paje")
-  upload_noon_lows(officer, farm, 30)
-  farm
-}
-
 // A pool that never dries. It warms from 10:00 until the flood cools it at 14:00, and its logger is
 // lifted out at 10:00 on these days of March.
 fn lifted_pool_log(days: Int, visits: [Int]) -> Text {
-  ten_minute_log(days, minute => {
+  log_at(reading_times(1, days), minute => {
     since_ten = minute % shore.day - 600
     if since_ten == 0 and visits.has(minute / shore.day + 1) { return 30.5 }
     if 0 <= since_ten < 240 { Celsius.units(2850 + 25 * since_ten / 10) } else { 28.5 }
@@ -1549,11 +1550,13 @@ test "a hot pool whose logger is lifted out twice doesn't dry, or outrank a cool
     with scenarios {
   with_server(() => {
     asha = sign_up("asha")
-    farm = farm_for_all_march(asha)
-    pool = planted_plot(asha, farm, "Pool", 30, [lifted_pool_log(30, [3, 17])])
-    channel =
-      ten_minute_log(30, minute => if 660 <= minute % shore.day < 780 { 30.5 } else { 29.75 })
-    _ = planted_plot(asha, farm, "Channel", 30, [channel])
+    farm = farm_with_noon_lows(asha, 30)
+    pool = logged_plot(asha, farm, "Pool", [lifted_pool_log(30, [3, 17])])
+    channel = log_at(reading_times(1, 30), minute => {
+      if 660 <= minute % shore.day < 780 { 30.5 } else { 29.75 }
+    })
+
+    _ = logged_plot(asha, farm, "Channel", [channel])
     expect asha.get("{pool}/depth").body == unknown_depth
     expect standings_to(asha, farm, 30) == [
       "1 Channel: 3600 hot, 0 of 0 uncertain, 29.81",
@@ -1566,10 +1569,10 @@ test "swings on exactly a quarter of its daytime ebbs locate a plot, and fewer d
     with scenarios {
   with_server(() => {
     asha = sign_up("asha")
-    farm = farm_for_all_march(asha)
-    six = planted_plot(asha, farm, "Six", 28, [lifted_pool_log(28, [1, 2, 3, 4, 5, 6])])
+    farm = farm_with_noon_lows(asha, 30)
+    six = logged_plot(asha, farm, "Six", [lifted_pool_log(28, [1, 2, 3, 4, 5, 6])])
     expect asha.get("{six}/depth").body == unknown_depth
-    seven = planted_plot(asha, farm, "Seven", 28, [lifted_pool_log(28, [1, 2, 3, 4, 5, 6, 7])])
+    seven = logged_plot(asha, farm, "Seven", [lifted_pool_log(28, [1, 2, 3, 4, 5, 6, 7])])
     expect asha.get("{seven}/depth").json_at("height_m") == "1.216"
   })
 }
@@ -1577,12 +1580,12 @@ test "swings on exactly a quarter of its daytime ebbs locate a plot, and fewer d
 test "a deep plot whose logger is lifted out twice at low water stays wet" with scenarios {
   with_server(() => {
     asha = sign_up("asha")
-    file = ten_minute_log(30, minute => {
+    file = log_at(reading_times(1, 30), minute => {
       is_lifted = minute / shore.day + 1 is 3 | 17 and minute % shore.day is 710 | 720
       if is_lifted { 33.0 } else { 28.5 }
     })
 
-    plot = planted_plot(asha, farm_for_all_march(asha), "Deep", 30, [file])
+    plot = logged_plot(asha, farm_with_noon_lows(asha, 30), "Deep", [file])
     expect asha.get("{plot}/depth").body == wet_depth
     expect verdict_minutes(asha, plot) == (41_760, 0, 1440)
     expect asha.get("{plot}/drying?{march}").json_at("dry") == "null"
@@ -1592,7 +1595,7 @@ test "a deep plot whose logger is lifted out twice at low water stays wet" with 
 // Eight days of water that rests at 28.5 °C. It warms until noon, for this many minutes, and cools
 // as fast. `rate` is in hundredths of a degree a minute, and `step` is what the logger rounds to.
 fn sunny_log(interval: Int, minutes: Int, rate: Int, step: Celsius) -> Text {
-  log_at(List.filled_by(8 * shore.day / interval, i => i * interval), minute => {
+  log_at(reading_times(1, 8, interval), minute => {
     exact = 2850 + rate * max(minutes - (minute % shore.day - 720).abs(), 0)
     step * ((exact + step.units / 2) / step.units)
   })
@@ -1602,20 +1605,20 @@ test "a hot pool that's logged in half degrees doesn't dry, or outrank a cooler 
     with scenarios {
   with_server(() => {
     asha = sign_up("asha")
-    farm = farm_for_all_march(asha)
-    _ = planted_plot(asha, farm, "Pool", 8, [sunny_log(10, 180, 3, 0.5)])
-    _ = planted_plot(asha, farm, "Channel", 8, [sunny_log(10, 240, 1, 0.5)])
+    farm = farm_with_noon_lows(asha, 30)
+    _ = logged_plot(asha, farm, "Pool", [sunny_log(10, 180, 3, 0.5)])
+    _ = logged_plot(asha, farm, "Channel", [sunny_log(10, 240, 1, 0.5)])
     expect standings_to(asha, farm, 8) == [
       "1 Channel: 1040 hot, 0 of 0 uncertain, 28.90",
       "null Pool: 0 hot, 2000 of 11520 uncertain, null",
     ]
 
     for interval in [1, 5, 10, 20] {
-      pool = planted_plot(asha, farm, "Pool", 8, [sunny_log(interval, 180, 3, 0.5)])
+      pool = logged_plot(asha, farm, "Pool", [sunny_log(interval, 180, 3, 0.5)])
       expect asha.get("{pool}/depth").body == unknown_depth
     }
 
-    finer = planted_plot(asha, farm, "Pool", 8, [sunny_log(10, 180, 3, 0.1)])
+    finer = logged_plot(asha, farm, "Pool", [sunny_log(10, 180, 3, 0.1)])
     expect asha.get("{finer}/depth").body == wet_depth
     expect asha.get("{finer}/plantings").int_at("plantings.0.heat.hot_water.minutes") == 2000
   })
@@ -1623,21 +1626,21 @@ test "a hot pool that's logged in half degrees doesn't dry, or outrank a cooler 
 
 // Eight days at 28.5 °C, but in this air from 10:00 to 14:00.
 fn mild_air_log(air: Celsius) -> Text {
-  ten_minute_log(8, minute => if 600 <= minute % shore.day < 840 { air } else { 28.5 })
+  log_at(reading_times(1, 8), minute => if 600 <= minute % shore.day < 840 { air } else { 28.5 })
 }
 
 test "a step of 1 °C in half degrees doesn't locate a plot, but a sighting does" with scenarios {
   with_server(() => {
     asha = sign_up("asha")
-    farm = farm_for_all_march(asha)
+    farm = farm_with_noon_lows(asha, 30)
     airs: List<Celsius> = [30.0, 29.6]
     for air in airs {
-      located = planted_plot(asha, farm, "Flat", 8, [mild_air_log(air)])
+      located = logged_plot(asha, farm, "Flat", [mild_air_log(air)])
       expect asha.get("{located}/depth").json_at("height_m") == "1.217"
       expect verdict_minutes(asha, located) == (7360, 3520, 640)
     }
 
-    plot = planted_plot(asha, farm, "Flat", 8, [mild_air_log(29.5)])
+    plot = logged_plot(asha, farm, "Flat", [mild_air_log(29.5)])
     expect asha.get("{plot}/depth").body == unknown_depth
     _ = sight(asha, plot, 1, "10:00", "14:00")
     expect finding_of(asha, plot) == "dries from 1.100 to 1.300, 0 late"
@@ -1648,8 +1651,8 @@ test "a step of 1 °C in half degrees doesn't locate a plot, but a sighting does
 // Gives the flat one of each thing that's deleted whole. Returns the farm, the flat, and the paths
 // of a planting, a sighting and a grower.
 fn stocked_farm(officer: TestClient) -> (Text, Text, Text, Text, Text) {
-  farm = farm_for_all_march(officer)
-  flat = planted_plot(officer, farm, "Flat", 8, [carried_log()])
+  farm = farm_with_noon_lows(officer, 30)
+  flat = logged_plot(officer, farm, "Flat", [carried_log()])
   planting = "{flat}/plantings/{officer.get("{flat}/plantings").text_at("plantings.0.id")}"
   seen = sight(officer, flat, 2, "10:00", "14:00")
   _ = sign_up("mwana")
@@ -1701,7 +1704,7 @@ test "no delete that's sent with dates in April takes anything from March" with 
   with_server(() => {
     asha = sign_up("asha")
     (farm, flat, planting, seen, grower) = stocked_farm(asha)
-    _ = asha.delete("{flat}/readings?{on_the_1st("00:00", "02:00")}")
+    _ = asha.delete("{flat}/readings?{between(on(1, "00:00"), on(1, "02:00"))}")
     pages = [
       "{farm}/tides",
       "{farm}/people",
@@ -1746,8 +1749,8 @@ test "a refusal names its time in East Africa Time" with scenarios {
     at = "2026-03-04T00:00:00+03:00"
     file = "time,temperature_c\n2026-03-04T00:00,29\n2026-03-04T00:10,28.5\n"
     ebb = "time,height_m\n2026-03-03T18:00,3.9\n"
-    from_the_4th = [channel, flat].map(plot => move_to(plot, 3 * shore.day, 8 * shore.day))
-    warmer = planted_plot(asha, farm, "Warmer", 8, [file])
+    from_the_4th = [channel, flat].map(plot => move_to(plot, on(4), on(9)))
+    warmer = logged_plot(asha, farm, "Warmer", [file])
     var replies = [
       asha.post("{flat}/readings", "{file}2026-03-04T00:00,28.5\n", :text),
       asha.post("{flat}/readings", file, :text),
@@ -1781,9 +1784,8 @@ test "README.md's steps give a plot a carried logger's download, and keep its ow
     (farm, flat, channel) = flat_and_channel(asha, [earlier])
     expect asha.post("{flat}/readings/move", from_the_5th_to(channel)).int_at("moved") == 576
 
-    download = carried_log() + march_log(9, 9, 10).trim_prefix("time,temperature_c\n")
     spare = create(asha, "{farm}/plots", "Spare")
-    expect asha.post("{spare}/readings", download, :text).status() == 200
+    expect asha.post("{spare}/readings", carried_log(9), :text).status() == 200
     onward = from_the_5th_to(channel).replace("2026-03-09", "2100-01-01")
     expect asha.post("{spare}/readings/move", onward).status() == 200
     expect asha.delete(spare).status() == 204
@@ -1798,7 +1800,7 @@ test "README.md's steps give a plot a carried logger's download, and keep its ow
 test "another farm's officer can't read this one's tides, or compare its plots" with scenarios {
   with_server(() => {
     (asha, juma) = (sign_up("asha"), sign_up("juma"))
-    (paje, uroa) = (farm_with_tides(asha), create(juma, "/farms", "Uroa"))
+    (paje, uroa) = (farm_on_the_shore(asha), create(juma, "/farms", "Uroa"))
     plots = ["A", "B"].map(name => create(asha, "{paje}/plots", name))
     query = "{march}{plots.join("").replace("{paje}/plots/", "&plot=")}"
     for path in ["{paje}/tides?{march}", "{paje}/comparison?{query}"] {
@@ -1827,7 +1829,7 @@ test "an outsider can't tell that a farm exists, or what one holds" with scenari
     })
 
     // The test can't make these up. The uploads would clash with the secret ones.
-    _ = juma.post("{plot}/readings", short_log([0, 10], 29), :text)
+    _ = juma.post("{plot}/readings", short_log([0, 10], 29.0), :text)
     _ = juma.post("{farm}/tides", "time,height_m\n2026-03-01 15:00,0.1\n", :text)
     _ = juma.delete("{plot}/readings?{all_year}")
     _ = juma.delete("{plot}/removals?{all_year}")
@@ -1850,7 +1852,7 @@ fn set_up_customer(name: Str) -> Customer {
   _ = officer.get("{farm}/tides?{march}")
   plot = create(officer, "{farm}/plots", "{name}'s plot")
   _ = officer.delete("{plot}/readings?{all_year}")
-  _ = officer.delete("{plot}/removals?{in_first_hour(0, 30)}")
+  _ = officer.delete("{plot}/removals?{between(on(2, "00:00"), on(2, "00:31"))}")
   _ = officer.post("{plot}/readings", short_log([0, 10]), :text)
   _ = officer.delete(sight(officer, plot, 3, "11:00", "15:00"))
   _ = sight(officer, plot, 2, "11:00", "15:00")
@@ -1858,7 +1860,7 @@ fn set_up_customer(name: Str) -> Customer {
   planting = json.object().put("name", "{name}'s crop").put("planted_on", "2026-03-01").finish()
   _ = officer.post("{plot}/plantings", planting)
   other = create(officer, "{farm}/plots", "{name}'s other plot")
-  _ = officer.post("{plot}/readings/move", move_to(other, shore.day + 10, shore.day + 20))
+  _ = officer.post("{plot}/readings/move", move_to(other, on(2) + 10, on(2) + 20))
   choices = "{plot}{other}".replace("{farm}/plots/", "&plot=")
   _ = officer.get("{farm}/comparison?{march}{choices}")
   Customer {
