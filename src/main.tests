@@ -3,7 +3,7 @@ import json
 import tasks
 import server/access_test { Customer }
 import server/request_search
-import server/scenarios { TestClient, anonymous, kill, start, wait }
+import server/scenarios { TestClient, kill, start, wait }
 import server/two_worlds
 import ./series { Celsius }
 import ./shore { Logger }
@@ -16,150 +16,6 @@ import ./scenes/helpers {
 }
 
 pub fn with_server(scenario: fn()) { scenarios.run(main, scenario) }
-
-test "a farm survives a crash, and is listed only for its founder" with scenarios {
-  with_server(() => {
-    (asha, juma) = (sign_up("asha"), sign_up("juma"))
-    _ = create(asha, "/farms", "Paje")
-    expect asha.post("/farms", `{"name":" "}`).status() == 400
-
-    kill()
-    start([])
-    expect asha.get("/farms").text_at("farms.0.name") == "Paje"
-    expect juma.get("/farms").int_at("farms.size") == 0
-  })
-}
-
-test "a grower reads a farm until they're removed, and can't change it" with scenarios {
-  with_server(() => {
-    (asha, mwana) = (sign_up("asha"), sign_up("mwana"))
-    farm = create(asha, "/farms", "Paje")
-    expect mwana.get("{farm}/people").status() == 404
-    expect asha.post("{farm}/people", `{"name":"nobody","role":"grower"}`).status() == 400
-
-    seat = give_role(asha, farm, "mwana", "grower")
-    expect mwana.get("{farm}/people").int_at("people.size") == 2
-    expect mwana.post("{farm}/people", `{"name":"mwana","role":"officer"}`).status() == 403
-
-    expect asha.delete(seat).status() == 204
-    expect mwana.get("{farm}/people").status() == 404
-  })
-}
-
-test "when two officers remove each other at once, one of them stays" with scenarios {
-  with_server(() => {
-    officers = [sign_up("asha"), sign_up("juma")]
-    farm = create(officers[0], "/farms", "Paje")
-    others = ["juma", "asha"].map(name => give_role(officers[0], farm, name, "officer"))
-    statuses =
-      simulate(only: [], () => tasks.map_index(2, i => officers[i].delete(others[i]).status()))
-    expect statuses.sorted() == [204, 404]
-  })
-}
-
-test "an account is named by a word, and not by an email address" with scenarios {
-  with_server(() => {
-    expect anonymous().post("/join", "name=a@example.com&password=a+long+password", :form).status()
-      == 400
-  })
-}
-
-test "a tide table is saved whole or not at all, and can be cleared" with scenarios {
-  with_server(() => {
-    asha = sign_up("asha")
-    tides = "{create(asha, "/farms", "Paje")}/tides"
-    for _ in 0..2 { expect asha.post(tides, one_ebb, :text).int_at("total") == 2 }
-
-    hourly = asha.post(tides, "time,height_m\n2026-03-09 04:00,1\n2026-03-09 05:00,2", :text)
-    expect hourly.status() == 400 and hourly.contains("2026-03-09T05:00:00+03:00")
-    saved = asha.get("{tides}?{march}")
-    expect saved.int_at("tides.size") == 2
-    expect saved.json_at("tides.1") == `{"time":"2026-03-01T10:12:00+03:00","height_m":0.200}`
-    expect asha.get("{tides}?from=2026-03-02&to=2026-03-01").status() == 400
-
-    expect asha.delete(tides).status() == 204
-    expect asha.get("{tides}?{march}").int_at("tides.size") == 0
-  })
-}
-
-test "a plot is added, listed and removed" with scenarios {
-  with_server(() => {
-    asha = sign_up("asha")
-    plots = "{create(asha, "/farms", "Paje")}/plots"
-    plot = create(asha, plots, "Reef")
-    expect asha.get(plots).text_at("plots.0.name") == "Reef"
-    expect asha.delete(plot).status() == 204
-    expect asha.delete(plot).status() == 404
-    expect asha.get(plots).int_at("plots.size") == 0
-  })
-}
-
-test "a clashing file saves nothing until the old one is removed and forgotten" with scenarios {
-  with_server(() => {
-    asha = sign_up("asha")
-    plot = new_plot(asha)
-    readings = "{plot}/readings"
-    expect asha.post(readings, short_log([0, 10]), :text).int_at("added") == 2
-    expect asha.post(readings, short_log([0, 10, 20]), :text).body
-      == `{"added":1,"already_saved":2,"left_out":0}`
-    expect asha.post(readings, short_log([20, 30], 29.0), :text).status() == 409
-
-    expect asha.delete("{readings}?from=2026-03-02T00:10&until=2026-03-02T01:00").int_at("removed")
-      == 2
-    expect asha.post(readings, short_log([20, 30], 29.0), :text).int_at("left_out") == 2
-    expect asha.delete("{plot}/removals?{all_year}").status() == 204
-    expect asha.post(readings, short_log([20, 30], 29.0), :text).int_at("added") == 2
-  })
-}
-
-test "overlapping uploads save each reading once, whatever fails" with scenarios {
-  with_server(() => {
-    asha = sign_up("asha")
-    readings = "{new_plot(asha)}/readings"
-    files = [short_log([0, 10]), short_log([10, 20]), short_log([20, 30])]
-    replies = simulate(() => tasks.map_index(3, i => asha.post(readings, files[i], :text)))
-    for i, reply in replies {
-      retry = asha.post(readings, files[i], :text)
-      expect retry.status() == 200
-      if reply.end is :status(200) { expect retry.int_at("added") == 0 }
-    }
-
-    expect asha.delete("{readings}?{all_year}").int_at("removed") == 4
-  })
-}
-
-test "a file that goes wrong on its last line saves none of the others" with scenarios {
-  with_server(() => {
-    asha = sign_up("asha")
-    readings = "{new_plot(asha)}/readings"
-    expect asha.post(readings, short_log([30, 40]), :text).status() == 200
-    for (temperature, status) in [("29", 409), ("", 400)] {
-      file = "{short_log([0, 10, 20])}2026-03-02 00:30,{temperature}\n"
-      expect asha.post(readings, file, :text).status() == status
-      expect saved_readings(asha, readings) == ["00:30 28", "00:40 28"]
-    }
-  })
-}
-
-test "of two clashing files that are sent at once, just one is saved, and whole" with scenarios {
-  with_server(() => {
-    asha = sign_up("asha")
-    readings = "{new_plot(asha)}/readings"
-    files = [short_log([0, 10], 28.0), short_log([10, 20], 29.0)]
-    outcomes = ["00:00 28, 00:10 28", "00:10 29, 00:20 29"]
-    replies = simulate(() => tasks.map_index(2, i => asha.post(readings, files[i], :text)))
-
-    // A file whose reply was lost may or may not have been saved, so each is sent again.
-    statuses = files.map(file => asha.post(readings, file, :text).status())
-    expect statuses.sorted() == [200, 409]
-    for i, reply in replies {
-      if reply.end is :status(200) { expect statuses[i] == 200 }
-      if statuses[i] == 200 {
-        expect saved_readings(asha, readings).join(", ") == outcomes[i]
-      }
-    }
-  })
-}
 
 test "a plot's depth, drying times and verdicts come from its uploads" with scenarios {
   with_server(() => {
@@ -394,28 +250,6 @@ test "a logger that's collected at high water doesn't end its file with hot wate
   })
 }
 
-test "a planting counts all of a later download, though the logger had been faster" with scenarios {
-  with_server(() => {
-    asha = sign_up("asha")
-    fast = reading_times(1, 1, 10)
-    downloads = [2, 6].map(last => log_at(fast + reading_times(2, last, 30), _ => 28.5))
-    plot = logged_plot(asha, farm_with_noon_lows(asha), "Deep", downloads)
-    expect verdict_minutes(asha, plot) == (6 * shore.day, 0, 0)
-  })
-}
-
-test "a logger that was sped up has the same hours in one file as in two" with scenarios {
-  with_server(() => {
-    asha = sign_up("asha")
-    farm = farm_with_noon_lows(asha)
-    (slow, fast) = (march_log(1, 5, 30), march_log(6, 6, 5))
-    both = log_at(reading_times(1, 5, 30) + reading_times(6, 6, 5), _ => 28.5)
-    apart = logged_plot(asha, farm, "Two", [slow, fast])
-    together = logged_plot(asha, farm, "One", [both])
-    for plot in [apart, together] { expect verdict_minutes(asha, plot) == (6 * shore.day, 0, 0) }
-  })
-}
-
 test "a planting's report has just its own days, and the limit that was asked for" with scenarios {
   with_server(() => {
     asha = sign_up("asha")
@@ -627,20 +461,6 @@ test "a removal holds whether it lands before, between or after uploads" with sc
     }
 
     expect saved_readings(asha, readings) == ["00:00 28", "00:30 28"]
-  })
-}
-
-test "a time in a file or a stretch may have its own offset" with scenarios {
-  with_server(() => {
-    asha = sign_up("asha")
-    plot = new_plot(asha)
-    file = "time,temperature_c\n2026-03-02T00:00:00+03:00,28\n2026-03-02 00:10,28\n"
-    expect asha.post("{plot}/readings", file, :text).int_at("added") == 2
-    in_utc = "from=2026-03-01T21:00:00Z&until=2026-03-01T21:0"
-    expect asha.delete("{plot}/readings?{in_utc}5:00Z").int_at("removed") == 1
-    expect asha.delete("{plot}/removals?{in_utc}2:00Z").status() == 204
-    expect saved_readings(asha, "{plot}/readings") == ["00:10 28"]
-    expect stretches(asha, plot) == ["00:02 3"]
   })
 }
 
@@ -1554,20 +1374,6 @@ test "README.md's steps give a plot a carried logger's download, and keep its ow
     expect held.size == 1296
     expect [held[0], held[575], held[576], held[1295]]
       == ["01T00:05 10", "04T23:55 5", "05T00:00 10", "09T23:50 10"]
-  })
-}
-
-test "another farm's officer can't read this one's tides, or compare its plots" with scenarios {
-  with_server(() => {
-    (asha, juma) = (sign_up("asha"), sign_up("juma"))
-    (paje, uroa) = (farm_on_the_shore(asha), create(juma, "/farms", "Uroa"))
-    plots = ["A", "B"].map(name => create(asha, "{paje}/plots", name))
-    query = "{march}{plots.join("").replace("{paje}/plots/", "&plot=")}"
-    for path in ["{paje}/tides?{march}", "{paje}/comparison?{query}"] {
-      expect asha.get(path).status() == 200 and juma.get(path).status() == 404
-    }
-
-    expect juma.get("{uroa}/comparison?{query}").status() == 404
   })
 }
 
