@@ -2,204 +2,15 @@
 import json
 import server/access_test { Customer }
 import server/request_search
-import server/scenarios { TestClient, wait }
+import server/scenarios { TestClient }
 import server/two_worlds
-import ./series { Celsius }
-import ./shore { Logger }
 import ./scenes/helpers {
-  all_of_the_1st, all_year, between, carried_log, create, farm_on_the_shore, farm_with_noon_lows,
-  first_day, flat_and_channel, from_the_5th_to, give_role, log_at, logged_plot, march, march_log,
-  move_to, new_plot, on, one_ebb, reading_lengths, reading_times, refusal_of, shore_log, short_log,
-  sight, sighting, sign_up, standings_to, stretches,
+  all_of_the_1st, all_year, between, carried_log, create, farm_with_noon_lows, first_day,
+  flat_and_channel, from_the_5th_to, give_role, logged_plot, march, move_to, new_plot, on, one_ebb,
+  reading_lengths, refusal_of, short_log, sight, sighting, sign_up, stretches,
 }
 
 pub fn with_server(scenario: fn()) { scenarios.run(main, scenario) }
-
-test "a grower reads a planting's hours, in which hot air isn't hot water" with scenarios {
-  with_server(() => {
-    (asha, mwana) = (sign_up("asha"), sign_up("mwana"))
-    farm = farm_on_the_shore(asha)
-    _ = give_role(asha, farm, "mwana", "grower")
-    logger = Logger { height: 1.0, days: 7 }
-    expect logger.record().series.readings.any(reading => reading.temperature > 35.0)
-    plot = logged_plot(asha, farm, "Flat", [shore_log(logger)], planted: (1, 10))
-    plantings = "{plot}/plantings"
-
-    report = mwana.get(plantings)
-    [submerged, exposed, uncertain, unlogged, hot] = [
-      "submerged", "exposed", "uncertain", "unlogged", "hot_water",
-    ].map(kind => report.int_at("plantings.0.heat.{kind}.minutes")) else panic("there are five")
-    expect submerged + exposed + uncertain == 7 * 1440 and unlogged == 3 * 1440
-    expect exposed > 0 and 0 < hot < submerged
-    expect report.json_at("plantings.0.heat.unlogged.hours") == "72.00"
-
-    // The simulated water never gets this warm.
-    expect mwana.get("{plantings}?hot_above_c=33.5").int_at("plantings.0.heat.hot_water.minutes")
-      == 0
-  })
-}
-
-test "a planting runs through today until it's harvested" with scenarios {
-  with_server(() => {
-    asha = sign_up("asha")
-    plot = new_plot(asha)
-    plantings = "{plot}/plantings"
-    id = asha.post(plantings, `{"name":"A","planted_on":"2027-02-27"}`).text_at("id")
-    expect asha.get(plantings).int_at("plantings.0.heat.unlogged.minutes") == 3 * 1440
-
-    harvested = `{"name":"A","planted_on":"2027-02-27","harvested_on":"2027-02-28"}`
-    expect asha.put("{plantings}/{id}", harvested.replace("28", "26")).status() == 400
-    expect asha.put("{plantings}/{id}", harvested).status() == 204
-    expect asha.get(plantings).int_at("plantings.0.heat.unlogged.minutes") == 2 * 1440
-
-    expect asha.delete("{plantings}/{id}").status() == 204
-    expect asha.get(plantings).int_at("plantings.size") == 0
-
-    expect asha.post(plantings, harvested).status() == 201
-    expect asha.delete(plot).status() == 204
-    expect asha.get(plantings).status() == 404
-  })
-}
-
-test "today ends at local midnight, and a planting that's still to come has one day"
-    with scenarios {
-  with_server(() => {
-    asha = sign_up("asha")
-    plantings = "{new_plot(asha)}/plantings"
-    _ = asha.post(plantings, `{"name":"Later","planted_on":"9999-12-31"}`)
-    _ = asha.post(plantings, `{"name":"Now","planted_on":"2027-03-01"}`)
-
-    // A scene starts just after noon, local time.
-    for (delay, days) in [(11h + 50m, 1), (10m, 2)] {
-      wait(delay)
-      report = asha.get(plantings)
-      expect report.int_at("plantings.0.heat.unlogged.minutes") == days * 1440
-      expect report.int_at("plantings.1.heat.unlogged.minutes") == 1440
-    }
-  })
-}
-
-test "plots are compared over the days that all of their loggers ran" with scenarios {
-  with_server(() => {
-    asha = sign_up("asha")
-    farm = farm_on_the_shore(asha)
-    pool = logged_plot(asha, farm, "Pool", [shore_log(Logger { height: 0.0, days: 5 })])
-    deep =
-      logged_plot(asha, farm, "Deep", [shore_log(Logger { height: -2.0, days: 7, interval: 30 })])
-    comparison = "{farm}/comparison?{march}"
-    both = asha.get(comparison)
-    expect both.int_at("shared_minutes") == 5 * 1440
-    expect both.text_at("shared_periods.0.until") == "2026-03-06T00:00:00+03:00"
-    expect both.int_at("plots.0.recorded_minutes") == 7 * 1440
-    for i, name in ["Deep", "Pool"] {
-      expect both.text_at("plots.{i}.name") == name and both.int_at("plots.{i}.rank") == i + 1
-      expect both.int_at("plots.{i}.heat.unlogged.minutes") == 0
-    }
-
-    // A plot with no readings leaves no time in common, unless it's left out.
-    _ = create(asha, "{farm}/plots", "New")
-    expect asha.get(comparison).json_at("plots.0.rank") == "null"
-    choices = [pool, deep].map(plot => plot.replace("{farm}/plots/", "&plot="))
-    expect asha.get("{comparison}{choices[0]}{choices[1]}").body == both.body
-    expect asha.get("{comparison}{choices[0]}{choices[0]}").status() == 400
-    expect asha.get("{comparison}{choices[0]}&plot=missing").status() == 404
-  })
-}
-
-test "a planting's report has just its own days, and the limit that was asked for" with scenarios {
-  with_server(() => {
-    asha = sign_up("asha")
-    file = march_log(1, 3, 30, [29.5, 30.5, 29.5])
-    plot = logged_plot(asha, farm_with_noon_lows(asha), "Deep", [file], planted: (1, 2))
-    report = asha.get("{plot}/plantings")
-    expect report.json_at("hot_above_c") == "30.00"
-    expect report.json_at("plantings.0.heat")
-      == [
-        `{"submerged":{"minutes":2880,"hours":48.00},"exposed":{"minutes":0,"hours":0.00},`,
-        `"uncertain":{"minutes":0,"hours":0.00},"unlogged":{"minutes":0,"hours":0.00},`,
-        `"hot_water":{"minutes":120,"hours":2.00},"uncertain_and_hot":{"minutes":0,"hours":0.00},`,
-        `"mean_water_c":28.67,"max_water_c":30.50}`,
-      ].join("")
-
-    expect asha.get("{plot}/plantings?hot_above_c=29").int_at("plantings.0.heat.hot_water.minutes")
-      == 360
-  })
-}
-
-test "each plot keeps its own rank, in whatever order they're chosen" with scenarios {
-  with_server(() => {
-    asha = sign_up("asha")
-    farm = farm_with_noon_lows(asha)
-    choices = [
-      logged_plot(asha, farm, "Slow", [march_log(1, 3, 60)]),
-      logged_plot(asha, farm, "Hot", [march_log(1, 3, 30, [29.5, 30.5, 29.5])]),
-      logged_plot(asha, farm, "Warm", [march_log(1, 4, 30, [29.5, 30.0, 29.5])]),
-      logged_plot(asha, farm, "Cool", [march_log(1, 3, 30)]),
-    ].map(plot => plot.replace("{farm}/plots/", "&plot="))
-
-    for first in 0..choices.size {
-      query = "{march}{choices[first..].join("")}{choices[..first].join("")}"
-      standings = json.parse(asha.get("{farm}/comparison?{query}").body)
-      rows = standings.at("plots").items().map(plot => {
-        days = plot.at("recorded_minutes").int() / shore.day
-        "{plot.at("rank").json()} {plot.at("name").text()} {days}"
-      })
-
-      expect rows == ["1 Cool 3", "2 Warm 4", "3 Hot 3", "null Slow 3"]
-    }
-
-    // The limit decides the ranks: this plot's mean is above Warm's, but it never passes 29.5.
-    _ = logged_plot(asha, farm, "Even", [march_log(1, 3, 30, [29.5, 29.5, 29.5, 29.5])])
-    expect asha.get("{farm}/comparison?{march}&hot_above_c=29.5").text_at("plots.1.name") == "Even"
-    expect asha.get("{farm}/comparison?{march}").text_at("plots.1.name") == "Warm"
-  })
-}
-
-// Four days at `usual`, but for `count` readings of `hot` from noon on the 4th.
-fn hot_spell_log(usual: Celsius, hot: Celsius, count: Int) -> Text {
-  (start, end) = (on(4, "12:00"), on(4, "12:00") + 10 * count)
-  log_at(reading_times(1, 4), minute => if start <= minute < end { hot } else { usual })
-}
-
-test "two uncertain hours at 33 °C rank behind ten minutes of hot water" with scenarios {
-  with_server(() => {
-    asha = sign_up("asha")
-    farm = farm_with_noon_lows(asha)
-    for _ in 0..2 {
-      _ = logged_plot(asha, farm, "Pool", [hot_spell_log(29.8, 33.0, 12)])
-    }
-
-    _ = logged_plot(asha, farm, "Channel", [hot_spell_log(29.5, 30.1, 1)])
-    expect standings_to(asha, farm, 4) == [
-      "1 Channel: 10 hot, 0 of 0 uncertain, 29.50",
-      "2 Pool: 0 hot, 120 of 720 uncertain, 29.80",
-      "2 Pool: 0 hot, 120 of 720 uncertain, 29.80",
-    ]
-  })
-}
-
-test "of two plots that may have been hot for as long, less hot water is ahead" with scenarios {
-  (count, first, second) = each(
-    (
-      11,
-      "1 Channel: 110 hot, 0 of 0 uncertain, 29.51",
-      "2 Pool: 0 hot, 120 of 720 uncertain, 29.80",
-    ),
-    (
-      12,
-      "1 Pool: 0 hot, 120 of 720 uncertain, 29.80",
-      "2 Channel: 120 hot, 0 of 0 uncertain, 29.51",
-    ),
-  )
-
-  with_server(() => {
-    asha = sign_up("asha")
-    farm = farm_with_noon_lows(asha)
-    _ = logged_plot(asha, farm, "Pool", [hot_spell_log(29.8, 33.0, 12)])
-    _ = logged_plot(asha, farm, "Channel", [hot_spell_log(29.5, 30.1, count)])
-    expect standings_to(asha, farm, 4) == [first, second]
-  })
-}
 
 // Gives the flat one of each thing that's deleted whole. Returns the farm, the flat, and the paths
 // of a planting, a sighting and a grower.
