@@ -22,7 +22,7 @@
 // - A few stray swings show that a plot dries. `judge.judge_all` claims that it takes swings on a
 //   quarter of the daytime ebbs that should have dried it.
 // - A delete takes more than the dates that it was sent. One that takes a whole thing calls
-//   `inputs.check_no_parameters`, and main.tests tries dates on every delete that the server has.
+//   `inputs.check_no_parameters`, and scenes/refusals.tests tries dates on every delete.
 // - A refusal names a time in UTC. local_time.stet only writes a minute as a local time.
 // - A stranger reads a farm. Its rows are `Private`, and only access.stet can open them. Each read
 //   claims that a stranger gets the same 404.
