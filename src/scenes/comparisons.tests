@@ -5,8 +5,8 @@ import /src/main { with_server }
 import /src/series { Celsius }
 import /src/shore { Logger }
 import ./helpers {
-  create, farm_on_the_shore, farm_with_noon_lows, log_at, logged_plot, march, march_log, on,
-  reading_times, shore_log, sign_up, standings_to,
+  between, carried_log, create, farm_on_the_shore, farm_with_noon_lows, log_at, logged_plot, march,
+  march_log, on, reading_times, shore_log, sign_up, standings_to,
 }
 
 // Four days at `usual`, but for `count` readings of `hot` from noon on the 4th.
@@ -39,6 +39,32 @@ test "plots are compared over the days that all of their loggers ran" with scena
     expect asha.get("{comparison}{choices[0]}{choices[1]}").body == both.body
     expect asha.get("{comparison}{choices[0]}{choices[0]}").status() == 400
     expect asha.get("{comparison}{choices[0]}&plot=missing").status() == 404
+  })
+}
+
+test "a removal splits the shared time, and a request may cover 366 days" with scenarios {
+  with_server(() => {
+    asha = sign_up("asha")
+    farm = farm_with_noon_lows(asha, 30)
+    flat = logged_plot(asha, farm, "Flat", [carried_log()])
+    channel = logged_plot(asha, farm, "Channel", [march_log(1, 6, 10)])
+    _ = asha.delete("{channel}/readings?{between(on(3, "05:00"), on(3, "07:00"))}")
+
+    both = asha.get("{farm}/comparison?from=2026-03-01&to=2027-03-01")
+    expect both.int_at("shared_periods.size") == 2
+    expect [0, 1].map(i => both.int_at("shared_periods.{i}.minutes")) == [3180, 5340]
+    for i, (name, minutes) in [("Channel", [8520, 0, 0]), ("Flat", [5400, 2200, 920])] {
+      expect both.text_at("plots.{i}.name") == name and both.int_at("plots.{i}.rank") == i + 1
+      for j, kind in ["submerged", "exposed", "uncertain"] {
+        expect both.int_at("plots.{i}.heat.{kind}.minutes") == minutes[j]
+      }
+    }
+
+    expect both.int_at("plots.1.recorded_minutes") == 11_520
+    for page in ["{farm}/comparison", "{flat}/drying"] {
+      expect asha.get("{page}?from=2026-03-01&to=2027-03-01").status() == 200
+      expect asha.get("{page}?from=2026-03-01&to=2027-03-02").status() == 400
+    }
   })
 }
 

@@ -6,7 +6,7 @@ import /src/series { Celsius }
 import /src/shore { Logger }
 import ./helpers {
   farm_on_the_shore, farm_with_noon_lows, finding_of, first_day, log_at, logged_plot, march,
-  march_log, new_plot, reading_times, shore_log, sight, sign_up, standings_to, unknown_depth,
+  march_log, new_plot, on, reading_times, shore_log, sight, sign_up, standings_to, unknown_depth,
   verdict_minutes, wet_depth,
 }
 
@@ -29,9 +29,9 @@ fn sunny_log(interval: Int, minutes: Int, rate: Int, step: Celsius) -> Text {
   })
 }
 
-// Eight days at 28.5 °C, but in this air from 10:00 to 14:00.
-fn mild_air_log(air: Celsius) -> Text {
-  log_at(reading_times(1, 8), minute => if 600 <= minute % shore.day < 840 { air } else { 28.5 })
+// Eight days in this water, but in this air from 10:00 to 14:00.
+fn mild_air_log(air: Celsius, water: Celsius = 28.5) -> Text {
+  log_at(reading_times(1, 8), minute => if 600 <= minute % shore.day < 840 { air } else { water })
 }
 
 test "a plot's depth, drying times and verdicts come from its uploads" with scenarios {
@@ -188,5 +188,47 @@ test "a step of 1 °C in half degrees doesn't locate a plot, but a sighting does
     _ = sight(asha, plot, 1, "10:00", "14:00")
     expect finding_of(asha, plot) == "dries from 1.100 to 1.300, 0 late"
     expect verdict_minutes(asha, plot) == (7360, 3520, 640)
+  })
+}
+
+test "half a degree is allowed for only if both readings are whole or half degrees" with scenarios {
+  with_server(() => {
+    asha = sign_up("asha")
+    farm = farm_with_noon_lows(asha, 30)
+    coarse = logged_plot(asha, farm, "Flat", [mild_air_log(29.0, water: 28.0)])
+    expect asha.get("{coarse}/depth").body == unknown_depth
+
+    steps: List<(Celsius, Celsius)> = [(28.0, 30.0), (28.4, 29.4), (28.25, 29.25)]
+    for (water, air) in steps {
+      plot = logged_plot(asha, farm, "Flat", [mild_air_log(air, water)])
+      expect finding_of(asha, plot) == "dries from 1.100 to 1.334, 0 late"
+      depth = asha.get("{plot}/depth")
+      expect depth.json_at("height_m") == "1.217" and depth.json_at("mean_depth_m") == "0.883"
+    }
+  })
+}
+
+// Twelve days, of which the first `dry_days` swing on both sides of low water. The rest swing on
+// the flood alone, though a change that's beyond rounding starts on their ebb.
+fn flood_swings_log(dry_days: Int) -> Text {
+  log_at(reading_times(1, 12), minute => match (minute < on(dry_days + 1), minute % shore.day) {
+    (true, 710 | 720) => 33.0
+    (false, 720) => 29.0
+    (false, 730) => 30.0
+    else => 28.5
+  })
+}
+
+test "a swing on the flood doesn't count toward the quarter of ebbs" with scenarios {
+  with_server(() => {
+    asha = sign_up("asha")
+    farm = farm_with_noon_lows(asha, 30)
+    two = logged_plot(asha, farm, "Two", [flood_swings_log(2)])
+    expect asha.get("{two}/depth").body == unknown_depth
+    expect verdict_minutes(asha, two) == (0, 0, 17_280)
+
+    three = logged_plot(asha, farm, "Three", [flood_swings_log(3)])
+    expect asha.get("{three}/depth").json_at("height_m") == "0.309"
+    expect verdict_minutes(asha, three) == (14_880, 0, 2400)
   })
 }

@@ -1,6 +1,6 @@
 // Accounts, farms, their people, their tide tables and their plots.
 import tasks
-import server/scenarios { anonymous, kill, start }
+import server/scenarios { anonymous, as_user, kill, start }
 import /src/main { with_server }
 import ./helpers { create, farm_on_the_shore, give_role, march, one_ebb, sign_up }
 
@@ -8,6 +8,21 @@ test "an account is named by a word, and not by an email address" with scenarios
   with_server(() => {
     expect anonymous().post("/join", "name=a@example.com&password=a+long+password", :form).status()
       == 400
+  })
+}
+
+test "a token stops working when its grower logs out, and logging in gives another" with scenarios {
+  with_server(() => {
+    (asha, mwana) = (sign_up("asha"), sign_up("mwana"))
+    farm = create(asha, "/farms", "Paje")
+    _ = create(asha, "{farm}/plots", "Reef")
+    _ = give_role(asha, farm, "mwana", "grower")
+    expect mwana.post("/logout", "").status() == 204
+    expect mwana.get("/farms").status() == 401
+
+    expect anonymous().post("/login", "name=mwana&password=a+wrong+one", :form).status() == 401
+    login = anonymous().post("/login", "name=mwana&password=mwana+password", :form)
+    expect as_user("mwana").with_login(login).get("{farm}/plots").text_at("plots.0.name") == "Reef"
   })
 }
 
@@ -21,6 +36,24 @@ test "a farm survives a crash, and is listed only for its founder" with scenario
     start([])
     expect asha.get("/farms").text_at("farms.0.name") == "Paje"
     expect juma.get("/farms").int_at("farms.size") == 0
+  })
+}
+
+test "farms are listed 100 at a time" with scenarios {
+  with_server(() => {
+    mwana = sign_up("mwana")
+
+    // Each may found 20.
+    founders = List.filled_by(6, i => sign_up("officer{i}"))
+    farms = List.filled_by(101, i => create(founders[i / 20], "/farms", "Paje"))
+    for i, farm in farms { _ = give_role(founders[i / 20], farm, "mwana", "grower") }
+
+    first = mwana.get("/farms")
+    last = mwana.get("/farms?cursor={first.text_at("next").percent_encode()}")
+    expect first.int_at("farms.size") == 100 and last.int_at("farms.size") == 1
+    expect last.json_at("next") == "null"
+    ids = List.filled_by(100, i => first.text_at("farms.{i}.id")) + [last.text_at("farms.0.id")]
+    expect ids.map(id => "/farms/{id}").sorted() == farms.sorted()
   })
 }
 

@@ -3,8 +3,8 @@ import server/scenarios { wait }
 import /src/main { with_server }
 import /src/shore { Logger }
 import ./helpers {
-  farm_on_the_shore, farm_with_noon_lows, give_role, logged_plot, march_log, new_plot, shore_log,
-  sign_up,
+  carried_log, farm_on_the_shore, farm_with_noon_lows, give_role, logged_plot, march_log, new_plot,
+  planting_on, shore_log, sign_up,
 }
 
 test "a grower reads a planting's hours, in which hot air isn't hot water" with scenarios {
@@ -87,6 +87,25 @@ test "today ends at local midnight, and a planting that's still to come has one 
       report = asha.get(plantings)
       expect report.int_at("plantings.0.heat.unlogged.minutes") == days * 1440
       expect report.int_at("plantings.1.heat.unlogged.minutes") == 1440
+    }
+  })
+}
+
+test "plantings that overlap are each counted whole, and listed earliest first" with scenarios {
+  with_server(() => {
+    asha = sign_up("asha")
+    farm = farm_with_noon_lows(asha, 30)
+    flat = logged_plot(asha, farm, "Flat", [carried_log()], planted: (4, 10))
+    expect asha.post("{flat}/plantings", planting_on(1, 5)).status() == 201
+    report = asha.get("{flat}/plantings")
+    for i, (planted_on, minutes) in [
+      ("2026-03-01", [4600, 1980, 620, 0]),
+      ("2026-03-04", [4600, 1320, 1280, 2880]),
+    ] {
+      expect report.text_at("plantings.{i}.planted_on") == planted_on
+      for j, kind in ["submerged", "exposed", "uncertain", "unlogged"] {
+        expect report.int_at("plantings.{i}.heat.{kind}.minutes") == minutes[j]
+      }
     }
   })
 }

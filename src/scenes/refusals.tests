@@ -3,8 +3,9 @@ import json
 import server/scenarios { TestClient }
 import /src/main { with_server }
 import ./helpers {
-  all_of_the_1st, between, carried_log, farm_with_noon_lows, first_day, flat_and_channel, give_role,
-  logged_plot, march, move_to, new_plot, on, reading_lengths, refusal_of, sight, sign_up, stretches,
+  all_of_the_1st, between, carried_log, farm_with_noon_lows, first_day, flat_and_channel,
+  from_the_5th_to, give_role, logged_plot, march, move_to, new_plot, on, planting_on,
+  reading_lengths, refusal_of, sight, sign_up, stretches,
 }
 
 // Gives the flat one of each thing that's deleted whole. Returns the farm, the flat, and the paths
@@ -128,5 +129,50 @@ test "a refusal names its time in East Africa Time" with scenarios {
       "409 readings_clash: the other plot has other readings for {at}",
       "409 stretch_removed: the other plot remembers a removed stretch at {at}, so forget that first",
     ]
+  })
+}
+
+test "a bad request gets 400 whoever sends it, but for a bad sighting or planting" with scenarios {
+  with_server(() => {
+    (asha, mwana, juma) = (sign_up("asha"), sign_up("mwana"), sign_up("juma"))
+    (farm, flat, _) = flat_and_channel(asha)
+    _ = give_role(asha, farm, "mwana", "grower")
+    at_noon = `{"left_at":"noon","returned_at":"2026-03-02T14:00"}`
+    for (caller, status) in [(asha, 400), (mwana, 403), (juma, 404)] {
+      expect caller.delete("{farm}/tides?x=1").status() == 400
+      expect caller.post("{flat}/readings", "time,temperature_c\n", :text).status() == 400
+      expect caller.delete("{flat}/readings?from=noon&until=2026-03-02T00:00").status() == 400
+      expect caller.post("{flat}/sightings", at_noon).status() == status
+      expect caller.post("{flat}/plantings", planting_on(2, 1)).status() == status
+    }
+  })
+}
+
+test "a stretch may start in any year, and a sighting or a file may not" with scenarios {
+  with_server(() => {
+    asha = sign_up("asha")
+    (_, flat, _) = flat_and_channel(asha)
+    expect asha.delete("{flat}/readings?from=1999-01-01T00:00&until=2026-03-01T01:00").body
+      == `{"removed":6}`
+    expect stretches(asha, flat) == ["00:00 14286300"]
+
+    seen = `{"left_at":"1999-01-01T10:00","returned_at":"1999-01-01T14:00"}`
+    expect refusal_of(asha.post("{flat}/sightings", seen))
+      == "400 bad_request: left_at: the year must be from 2000 to 2099"
+    file = "time,temperature_c\n1999-01-01T10:00,28.5\n1999-01-01T10:10,28.5\n"
+    expect refusal_of(asha.post("{flat}/readings", file, :text))
+      == "400 bad_request: line 2: the year must be from 2000 to 2099"
+  })
+}
+
+test "a sighting's time may begin with a space, and a move's may not" with scenarios {
+  with_server(() => {
+    asha = sign_up("asha")
+    (_, flat, channel) = flat_and_channel(asha)
+    seen = `{"left_at":" 2026-03-02T10:00","returned_at":"2026-03-02T14:00"}`
+    expect asha.post("{flat}/sightings", seen).status() == 201
+    body = from_the_5th_to(channel).replace("2026-03-05", " 2026-03-05")
+    expect refusal_of(asha.post("{flat}/readings/move", body))
+      == "400 bad_request: a time must be like 2026-03-01T06:10"
   })
 }

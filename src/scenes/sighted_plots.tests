@@ -207,3 +207,23 @@ test "a plot whose logger contradicts its sighting is disputed, and keeps its de
     expect finding_of(asha, plot) == "dries from 0.441 to 0.641, 60 late"
   })
 }
+
+// README.md lists this among the known limits.
+test "a sighting from a slow watch shifts the delay, undisputed and in the same band"
+    with scenarios {
+  with_server(() => {
+    asha = sign_up("asha")
+    file = march_log(1, 8, 30, [29.4, 29.4, 29.4, 29.4])
+    lagoon = logged_plot(asha, farm_with_noon_lows(asha, 30), "Lagoon", [file])
+    for (day, left_at, returned_at, delay, minutes, hottest) in [
+      (1, "11:00", "15:00", 60, (6720, 1380, 3420), "28.50"),
+      (2, "10:00", "14:00", 0, (6690, 1440, 3390), "29.40"),
+    ] {
+      _ = sight(asha, lagoon, day, left_at, returned_at)
+      expect finding_of(asha, lagoon) == "dries from 1.100 to 1.300, {delay} late"
+      expect asha.get("{lagoon}/depth").json_at("disputed") == "false"
+      expect verdict_minutes(asha, lagoon) == minutes
+      expect asha.get("{lagoon}/plantings").json_at("plantings.0.heat.max_water_c") == hottest
+    }
+  })
+}
