@@ -36,8 +36,7 @@ pub fn infer(cycles: [Cycle], mean_sea_level: Metres) -> Depth {
 // at least a quarter had one on the ebb, even allowing for half degrees.
 pub spec fn is_shown_to_dry(cycles: [Cycle], height: Metres) -> Bool {
   due = cycles.filter(cycle => is_due_to_dry(cycle, height))
-  is_mostly_swung(cycles, height)
-    and 4 * due.count(cycle => cycle.ebb_swing is not none and cycle.has_sure_ebb_swing) >= due.size
+  is_mostly_swung(cycles, height) and 4 * due.count(cycle => cycle.has_sure_ebb_swing) >= due.size
 }
 
 spec fn is_mostly_swung(cycles: [Cycle], height: Metres) -> Bool {
@@ -159,9 +158,7 @@ fn is_mostly_calm_below(cycles: [Cycle], height: Metres) -> Bool {
 // A pool that each flood cools is never calm, so only its ebbs can show that it doesn't dry.
 fn ebbs_seldom_swing(cycles: [Cycle], height: Metres) -> Bool {
   lows = should_have_dried(cycles, height)
-
-  // A sure swing can take longer, and so start on the ebb though the swing itself was on the flood.
-  4 * lows.count(cycle => cycle.ebb_swing is not none and cycle.has_sure_ebb_swing) < lows.size
+  4 * lows.count(cycle => cycle.has_sure_ebb_swing) < lows.size
 }
 
 fn should_have_dried(cycles: [Cycle], height: Metres) -> List<Cycle> {

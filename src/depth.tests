@@ -97,7 +97,7 @@ test "a plot with too few swings on the ebb is unknown, though higher low waters
 
 test "an ebb counts toward the quarter only if it had a swing, and a sure one" {
   drying = cycle(0.3, 1.0, 1.0)
-  other = each(Cycle { ..drying, has_sure_ebb_swing: false }, Cycle { ..drying, ebb_swing: none })
+  other = each(Cycle { ..drying, has_sure_ebb_swing: false }, cycle(0.3, flood: 1.0))
   expect infer(List.filled(2, drying) + List.filled(6, other), mean_level) is :dries(_)
   expect infer(List.filled(2, drying) + List.filled(7, other), mean_level) == :unknown
 }

@@ -17,9 +17,9 @@ pub data Cycle {
   saw_low_water: Bool = false,
   ebb_swing: Tide? = none,
   flood_swing: Tide? = none,
-  // Whether its ebb had a swing that rounding to half degrees can't explain.
+  // Whether its ebb had a swing, and still has one once half degrees are allowed for.
   has_sure_ebb_swing: Bool = false,
-}
+} where ebb_swing is not none or not has_sure_ebb_swing
 
 // Returns each cycle in which something was logged, by the time of its low water.
 pub fn cycles(logged: Series, table: TideTable) -> Map<Minute, Cycle> {
@@ -53,27 +53,25 @@ pub fn cycles(logged: Series, table: TideTable) -> Map<Minute, Cycle> {
     }
   }
 
-  (all, sure) = find_swings(logged.readings)
+  Swings { all, sure } = find_swings(logged.readings)
+  sure_ebbs = ebbs_of(sure, table)
   for swing in all {
     for tide in swing.tides(table) {
       edit cycle = found.get(tide.low_water.at) else panic("the swing was logged in it")
-      cycle.add_swing(tide)
-    }
-  }
-
-  for swing in sure {
-    for tide in swing.tides(table) {
-      edit cycle = found.get(tide.low_water.at) else panic("the swing was logged in it")
-      if not tide.is_rising { cycle.has_sure_ebb_swing = true }
+      cycle.add_swing(tide, sure_ebbs)
     }
   }
 
   found
 }
 
-fn Cycle.add_swing(edit self, tide: Tide) {
+fn Cycle.add_swing(edit self, tide: Tide, sure_ebbs: Set<Minute>) {
   edit kept = if tide.is_rising { @flood_swing } else { @ebb_swing }
-  if not (kept is some(other) and other.highest >= tide.highest) { kept = tide }
+  if kept is some(other) and other.highest >= tide.highest { return }
+  kept = tide
+
+  // A sure swing can take longer, and so start on an ebb that had no swing. That doesn't count.
+  if not tide.is_rising { @has_sure_ebb_swing = sure_ebbs.has(@low_water.at) }
 }
 
 // How many minutes of the tide around this low water were logged by readings that stand for 30
@@ -126,44 +124,34 @@ fn Swing.tides(self, table: TideTable) -> List<Tide> {
   })
 }
 
-// A logger's case goes on settling, ever more slowly, after the water's edge has passed.
-fn Swing.is_tail_of(self, previous: Swing) -> Bool {
-  @period().start < previous.period().end and @period().minutes() > previous.period().minutes()
+// The ebbs that these swings count on, each by the time of its low water.
+fn ebbs_of(swings: [Swing], table: TideTable) -> Set<Minute> {
+  var ebbs = Set<Minute>()
+  for swing in swings {
+    for tide in swing.tides(table) {
+      if not tide.is_rising { ebbs.add(tide.low_water.at) }
+    }
+  }
+
+  ebbs
 }
 
-// Returns all the swings, and then the sure ones.
-fn find_swings(readings: [Reading]) -> (List<Swing>, List<Swing>) {
-  var all = Search {}, sure = Search {}
+// The `sure` ones are those that rounding to half degrees can't explain. They needn't be between
+// the same readings as any in `all`.
+data Swings { all: List<Swing>, sure: List<Swing> }
+
+fn find_swings(readings: [Reading]) -> Swings {
+  var all = Distinct {}, sure = Distinct {}
   for index, later in readings {
-    all.look_back(readings[..index], later, (a, b) => is_swing(a, b))
+    start = find_start(readings[..index], later, (a, b) => is_sudden_change(a, b)) else continue
+    all.add(Swing { earlier: readings[start], later })
 
-    // A sure swing is a swing too, so it can't start at a reading that was just found to make none.
-    sure.look_back(readings[..all.first], later, is_sure_swing)
+    // A sure swing is a swing too, so it can't start any later than that one.
+    sure_start = find_start(readings[..=start], later, is_sure_change) else continue
+    sure.add(Swing { earlier: readings[sure_start], later })
   }
 
-  (all.found, sure.found)
-}
-
-// No swing that's still to be found starts before the reading at `first`.
-data Search { found: List<Swing> = [], first: Size = 0 }
-
-// Adds any swing that ends at `later`, as narrowly as the readings show it, unless it's a tail.
-fn Search.look_back(
-  edit self,
-  readings: [Reading],
-  later: Reading,
-  counts: fn(Reading, Reading) -> Bool,
-) {
-  while readings.get(@first) is some(oldest)
-      and later.period.start - oldest.period.start > longest_swing {
-    @first += 1
-  }
-
-  recent = readings[@first..]
-  nearest = recent.find_last_where(earlier => counts(earlier, later)) else return
-  swing = Swing { earlier: recent[nearest], later }
-  if not (@found.last() is some(previous) and swing.is_tail_of(previous)) { @found.push(swing) }
-  @first += nearest + 1
+  Swings { all: all.kept, sure: sure.kept }
 }
 
 // A logger's case takes a while to warm or cool, so a fast logger's readings are compared across
@@ -171,19 +159,45 @@ fn Search.look_back(
 const shortest_swing = 10
 const longest_swing = series.longest_interval + shortest_swing
 
+// Finds the last of these readings that makes a swing with `later`, so that the swing is as narrow
+// as the readings show it.
+fn find_start(readings: [Reading], later: Reading, counts: fn(Reading, Reading) -> Bool) -> Int? {
+  (earliest, latest) = (later.period.start - longest_swing, later.period.start - shortest_swing)
+  for index, earlier in reverse readings {
+    if earlier.period.start < earliest { break }
+    if earlier.period.start <= latest and counts(earlier, later) { return index }
+  }
+
+  none
+}
+
+// Keeps one swing for each change, though several later readings may show it.
+data Distinct { kept: List<Swing> = [], latest_start: Minute? = none }
+
+fn Distinct.add(edit self, swing: Swing) {
+  start = swing.period().start
+  if @latest_start is some(latest) and start <= latest { return }
+  @latest_start = start
+  if not (@kept.last() is some(previous) and swing.is_tail_of(previous)) { @kept.push(swing) }
+}
+
+// A logger's case goes on settling, ever more slowly, after the water's edge has passed.
+fn Swing.is_tail_of(self, previous: Swing) -> Bool {
+  @period().start < previous.period().end and @period().minutes() > previous.period().minutes()
+}
+
 // `rounding` is taken off the difference between their temperatures.
-fn is_swing(earlier: Reading, later: Reading, rounding: Celsius = 0.0) -> Bool {
-  minutes = later.period.start - earlier.period.start
-  shortest_swing <= minutes <= longest_swing
-    and is_sudden((later.temperature - earlier.temperature).abs() - rounding, minutes)
+fn is_sudden_change(earlier: Reading, later: Reading, rounding: Celsius = 0.0) -> Bool {
+  change = (later.temperature - earlier.temperature).abs() - rounding
+  is_sudden(change, later.period.start - earlier.period.start)
 }
 
 const half_degree: Celsius = 0.5
 
 // A logger that reads in half degrees can make a change look that much larger than it was.
-fn is_sure_swing(earlier: Reading, later: Reading) -> Bool {
+fn is_sure_change(earlier: Reading, later: Reading) -> Bool {
   is_coarse = [earlier, later].all(reading => reading.temperature.units % half_degree.units == 0)
-  is_swing(earlier, later, rounding: if is_coarse { half_degree } else { 0.0 })
+  is_sudden_change(earlier, later, rounding: if is_coarse { half_degree } else { 0.0 })
 }
 
 // The sun can warm shallow water by 2 °C in an hour, so a swing has to be faster than that.

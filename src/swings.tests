@@ -111,6 +111,16 @@ test "two steps of 1 °C in half degrees make a sure swing, which counts only on
   expect cycle.has_swing() and cycle.has_sure_ebb_swing == is_sure
 }
 
+test "an ebb with no swing has no sure one, though a sure swing starts on it" {
+  cycle = cycle_of(10, noon, since_low => match since_low {
+    0 => 29.0
+    10 => 30.0
+    else => 28.5
+  })
+
+  expect cycle.flood_swing is not none and cycle.ebb_swing is none and not cycle.has_sure_ebb_swing
+}
+
 test "a swing is 1 °C, and more over a long interval" {
   expect is_sudden(1.0, 10) and not is_sudden(0.99, 10)
   expect is_sudden(2.4, 60) and not is_sudden(2.39, 60)
@@ -125,7 +135,7 @@ test "a swing is between readings 10 to 70 minutes apart" {
   (gap, count) = each((9, 0), (10, 1), (70, 1), (71, 0))
   first = Reading { period: Period { start: 0, end: 1 }, temperature: 28.0 }
   next = Reading { period: Period { start: gap, end: gap + 1 }, temperature: each(20.0, 36.0) }
-  expect find_swings([first, next]).0.size == count
+  expect find_swings([first, next]).all.size == count
 }
 
 test "a quiet low water counts from 09:00 until 17:00, with 11 hours of its tide logged" {
