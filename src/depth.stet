@@ -22,26 +22,31 @@ pub fn infer(cycles: [Cycle], mean_sea_level: Metres) -> Depth {
   claim if result is :dries(band) { is_shown_to_dry(cycles, band.middle()) }
   claim if result is :stays_wet(height) { is_shown_wet(cycles, height) }
 
-  if drying_band(cycles) is some(band) {
-    // No crop is dry for most of the day. A clock that's six hours out, as in Swahili time, makes
-    // it look that way, by swapping high water for low and so air for water.
-    if band.middle() > mean_sea_level { return :unknown }
-    return if ebbs_seldom_swing(cycles, band.middle()) { :unknown } else { :dries(band) }
+  if swung_band(cycles) is some(band) {
+    match check_low_waters(cycles, band.middle()) {
+      // No crop is dry for most of the day. A clock that's six hours out, as in Swahili time, makes
+      // it look that way, by swapping high water for low and so air for water.
+      :dried if band.middle() > mean_sea_level => return :unknown
+      :dried => return :dries(band)
+      :too_few_ebbs_swung => return :unknown
+      :mostly_calm => {}
+    }
   }
 
-  if lowest_calm_tide(cycles) is some(height) { :stays_wet(height) } else { :unknown }
+  if lowest_wet_tide(cycles) is some(height) { :stays_wet(height) } else { :unknown }
 }
 
 // Of the low waters that should have dried a logger at this height, at most half had no swing, and
 // at least a quarter had one on the ebb, even allowing for half degrees.
 pub spec fn is_shown_to_dry(cycles: [Cycle], height: Metres) -> Bool {
   due = cycles.filter(cycle => is_due_to_dry(cycle, height))
-  is_mostly_swung(cycles, height) and 4 * due.count(cycle => cycle.has_sure_ebb_swing) >= due.size
+  not is_mostly_calm(cycles, height)
+    and 4 * due.count(cycle => cycle.has_sure_ebb_swing) >= due.size
 }
 
-spec fn is_mostly_swung(cycles: [Cycle], height: Metres) -> Bool {
+spec fn is_mostly_calm(cycles: [Cycle], height: Metres) -> Bool {
   due = cycles.filter(cycle => is_due_to_dry(cycle, height))
-  2 * due.count(cycle => cycle.ebb_swing is none and cycle.flood_swing is none) <= due.size
+  2 * due.count(cycle => cycle.ebb_swing is none and cycle.flood_swing is none) > due.size
 }
 
 // Its low water was from 09:00 to 17:00 and below this height, and 11 hours of it were logged.
@@ -86,21 +91,15 @@ pub fn sighted_band(heights: [Metres]) -> Band? {
   Band { bottom: (try heights.min()) - margin, top: (try heights.max()) + margin }
 }
 
-fn drying_band(cycles: [Cycle]) -> Band? {
-  claim if result is some(band) { is_mostly_swung(cycles, band.middle()) }
-
+// Where the swings put the water's edge, if they agree.
+fn swung_band(cycles: [Cycle]) -> Band? {
   all = swings_of(cycles)
   best = try most_crossed(all)
   if not swings_agree(all, best.middle()) { return none }
 
   // A slow logger misses small swings at the water's edge, and so seems lower than it is.
   resolution = all.sum(swing => swing.highest - swing.lowest).div(all.size, :half_even)
-  band = Band {
-    bottom: best.bottom - margin,
-    top: best.top + margin + resolution.div(4, :half_even),
-  }
-
-  if is_mostly_calm_below(cycles, band.middle()) { none } else { band }
+  Band { bottom: best.bottom - margin, top: best.top + margin + resolution.div(4, :half_even) }
 }
 
 fn swings_of(cycles: [Cycle]) -> List<Tide> {
@@ -146,30 +145,27 @@ pub fn swings_dispute(cycles: [Cycle], band: Band) -> Bool {
   all.size >= 4 and 2 * far > all.size
 }
 
-// If it is, the swings had another cause, such as an officer who lifts the logger out on each
-// visit.
-fn is_mostly_calm_below(cycles: [Cycle], height: Metres) -> Bool {
-  claim result == not is_mostly_swung(cycles, height)
+// What happened at the low waters that should have dried a plot.
+type LowWaters =
+  | dried
+  // The swings had another cause, such as an officer who lifts the logger out on each visit.
+  | mostly_calm
+  // A pool that each flood cools is never calm, so only its ebbs can show that it doesn't dry.
+  | too_few_ebbs_swung
 
-  lows = should_have_dried(cycles, height)
-  2 * lows.count(cycle => cycle.is_calm()) > lows.size
-}
+fn check_low_waters(cycles: [Cycle], height: Metres) -> LowWaters {
+  claim (result is :dried) == is_shown_to_dry(cycles, height)
+  claim (result is :mostly_calm) == is_mostly_calm(cycles, height)
 
-// A pool that each flood cools is never calm, so only its ebbs can show that it doesn't dry.
-fn ebbs_seldom_swing(cycles: [Cycle], height: Metres) -> Bool {
-  lows = should_have_dried(cycles, height)
-  4 * lows.count(cycle => cycle.has_sure_ebb_swing) < lows.size
-}
-
-fn should_have_dried(cycles: [Cycle], height: Metres) -> List<Cycle> {
-  claim result == cycles.filter(cycle => is_due_to_dry(cycle, height))
-
-  cycles.filter(cycle => cycle.would_show_drying() and cycle.low_water.height < height)
+  lows = cycles.filter(cycle => cycle.would_show_drying() and cycle.low_water.height < height)
+  if 2 * lows.count(cycle => cycle.is_calm()) > lows.size { return :mostly_calm }
+  if 4 * lows.count(cycle => cycle.has_sure_ebb_swing) < lows.size { return :too_few_ebbs_swung }
+  :dried
 }
 
 // One overcast day can hide a drying, so a calm low water counts only if the next two above it were
 // calm too, and so were most of the rest above it.
-fn lowest_calm_tide(cycles: [Cycle]) -> Metres? {
+fn lowest_wet_tide(cycles: [Cycle]) -> Metres? {
   claim if result is some(height) { is_shown_wet(cycles, height) }
 
   lows =
