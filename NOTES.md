@@ -30,7 +30,7 @@
 - A delete of a whole thing gets its 400 for parameters before any 403 or 404. A bare `?` isn't a parameter. Dates can also come in a body, so for rule 17 a body with a digit in it gets the same 400. Any other body is ignored.
 - High and low waters must alternate, at least 3 hours apart, so a table of hourly heights is refused. Across more than 9 hours the tide is unknown. A new table replaces the saved tides that it covers or comes within 3 hours of.
 - A swing is at least 1 °C, and at least 2.4 °C an hour, between any two readings 10 to 70 minutes apart. One that crosses a high water counts on both tides. Even in deep water, it puts no other tide in doubt.
-- Without a usable sighting, a plot is located only if most swings agree within 25 cm, two of them on the ebb and two on the flood, and at most half of the low waters that should have dried it were quiet. Those are from 09:00 to 17:00, have 11 hours of their tide logged, and are lower than the `height_m` that its swings give it. A quiet one counts however slowly it was logged, and even if low water itself was missed. A plot that isn't located may still stay wet.
+- Without a usable sighting, a plot is located only if most swings agree within 25 cm, two of them on the ebb and two on the flood, and at most half of the low waters that should have dried it were calm. Those are from 09:00 to 17:00, have 11 hours of their tide logged, and are lower than the `height_m` that its swings give it. A calm one counts however slowly it was logged, and even if low water itself was missed. A plot that isn't located may still stay wet.
 - A plot that would be located that way is `unknown` and wholly uncertain if under a quarter of those low waters had a swing on the ebb. Exactly a quarter is enough, and so is having no such low waters.
 - For that quarter alone, an ebb with a swing counts only if it still has one once 0.5 °C is taken off the difference between any two readings that are both whole or half degrees. That needn't be between the same two readings.
 - A plot with no usable sighting, whose swings put it above mean sea level, is `unknown` and wholly uncertain, since its clock is probably wrong. Any other is believed, even if its band reaches that level.
@@ -38,7 +38,7 @@
 - A sighting's middle is halfway through it, rounded down to a minute. Its height is the mean of the table's heights at its two times, each less its own delay. Those are in whole millimetres, and a half goes to the even one. One that's exactly at mean sea level is usable.
 - A plot's delay is the median of its usable sightings' delays, and the lesser of two middle ones. A disputed plot keeps its delay.
 - The swings that can dispute a sighting are the highest on each ebb and each flood of the plot's own tide, from all of its readings.
-- A low water counts as quiet only if it's between 09:00 and 17:00 on the plot's own tide, and 11 hours of its tide were logged with no swing.
+- A low water counts as calm only if it's between 09:00 and 17:00 on the plot's own tide, and 11 hours of its tide were logged with no swing.
 - To show that a plot stays wet, a reading also needs another within 30 minutes, before or after it. The limit is the same for every housing.
 - Verdicts come from all of a plot's readings and sightings each time, so a later upload or sighting can change earlier figures.
 - A plot has no rank if over a third of the shared time is uncertain, or none is submerged.

@@ -72,14 +72,14 @@ A comparison ranks plots by the fewest minutes that may have been hot water: `ho
 
 ## How it decides
 
-A logger's temperature jumps as it leaves the water and as it goes back in. Unless it has a usable [sighting](#sightings), the tide height at which most of those swings happen is the plot's height, give or take 10 cm or more. A reading is **submerged** if the tide stayed above that band, and **exposed** if it stayed below. It's **uncertain** if the tide was in the band or isn't in the table, or if the swings on that tide contradict the table. A plot that can't be located, and has no sighting, counts as submerged on tides with no swing, down to the lowest daytime low waters that it passed quietly.
+A logger's temperature jumps as it leaves the water and as it goes back in. Unless it has a usable [sighting](#sightings), the tide height at which most of those swings happen is the plot's height, give or take 10 cm or more. A reading is **submerged** if the tide stayed above that band, and **exposed** if it stayed below. It's **uncertain** if the tide was in the band or isn't in the table, or if the swings on that tide contradict the table. A plot that can't be located, and has no sighting, counts as submerged on tides with no swing, down to the lowest daytime low waters that it passed with no swing.
 
-**A few odd readings don't show that a plot dries.** Its swings are checked against the low waters that should have dried it: those from 09:00 to 17:00, with 11 hours of their tide logged, that are below its `height_m`. If over half of those were quiet, it isn't located, and may stay wet. Otherwise, if under a quarter had a swing on the ebb, it's `unknown`. For that count alone, 0.5 °C is taken off the difference between two readings that are both whole or half degrees, since rounding can make slow warming look sudden. These rules have limits:
+**A few odd readings don't show that a plot dries.** Its swings are checked against the low waters that should have dried it: those from 09:00 to 17:00, with 11 hours of their tide logged, that are below its `height_m`. If over half of those were calm, it isn't located, and may stay wet. Otherwise, if under a quarter had a swing on the ebb, it's `unknown`. For that count alone, 0.5 °C is taken off the difference between two readings that are both whole or half degrees, since rounding can make slow warming look sudden. These rules have limits:
 
 - **A logger that's lifted out often can still be taken to dry,** as when a pool's is checked on a quarter of those ebbs. In a short record, two visits can be that many. So check a logger under water, or remove the readings from each visit.
 - **A plot that dries in mild air may be `unknown` until it has a sighting,** since its logger seldom swings as the water leaves. That happens more often with half degrees, and rounding to whole degrees can still pass for swings. So **use loggers that read to 0.1 °C or finer.**
 
-**Set loggers to read every 30 minutes or faster.** A slower logger can pass into mild air with no swing, so it can't show that a plot stays wet. That takes three quiet daytime low waters, each with 11 hours of its tide logged by readings that stand for 30 minutes or less, including the minute of low water itself. Any other tide with no swing counts neither way, and one with a swing counts against. A plot that isn't located and lacks this evidence is `unknown`: its minutes are uncertain and it has no rank, even if it really lies deep. Files logged every 31 to 60 minutes are still accepted and can locate a plot, and once faster readings show that a plot stays wet, its slower ones are judged by that finding.
+**Set loggers to read every 30 minutes or faster.** A slower logger can pass into mild air with no swing, so it can't show that a plot stays wet. That takes three calm daytime low waters that were closely logged, each with 11 hours of its tide logged by readings that stand for 30 minutes or less, including the minute of low water itself. Any other tide with no swing counts neither way, and one with a swing counts against. A plot that isn't located and lacks this evidence is `unknown`: its minutes are uncertain and it has no rank, even if it really lies deep. Files logged every 31 to 60 minutes are still accepted and can locate a plot, and once faster readings show that a plot stays wet, its slower ones are judged by that finding.
 
 A logger in a thick housing swings more gently, so set it to every 10 minutes or faster.
 
@@ -138,7 +138,7 @@ upload sample/flat.csv $plot/readings
 
 A lagoon's tide can run later than the port's table. **A plot without a sighting is assumed to follow the table on time, so air can pass for water.** A sighting also locates a plot whose logger is too slow to show swings.
 
-**To take one,** be at the plot as the tide falls, best on a calm day. Note the time when the water leaves the logger itself, and the time when it covers it again. Use a clock that you know is right, and leave the logger where it is. Then record both:
+**To take one,** be at the plot as the tide falls, best on a day with little wind. Note the time when the water leaves the logger itself, and the time when it covers it again. Use a clock that you know is right, and leave the logger where it is. Then record both:
 
 ```sh
 call $plot/sightings --json '{"left_at":"2026-03-02T09:40","returned_at":"2026-03-02T12:20"}'
@@ -169,9 +169,9 @@ These are proved, for calls that finish. The proofs trust the libraries for sign
 | **Saved readings.** No route changes a saved reading's temperature, and no two of a plot's readings share a minute. Removing a stretch leaves the other readings as they were | That the route saves what's left |
 | **Removals.** No route leaves a plot with a reading that was taken in one of its own remembered stretches. Stretches are in order and never touch, and adding or forgetting one changes just its own minutes | That the routes save the changed stretches |
 | **Moves.** Between them, the two plots have just the times and temperatures that they had before. The stretch's readings go with their lengths, and are merged with the other plot's as an upload is. The first plot keeps the rest and remembers the stretch, and nothing else changes. A refused move changes nothing | That last rule, where it's a quota that refuses the move |
-| **Verdicts.** A reading is uncertain if the plot's depth is unknown or disputed, or the tide is unknown for any minute of it. Otherwise it's submerged if the tide stayed above the plot, and exposed if it stayed below. But it's uncertain if neither is so, or if the swings on that tide, the lack of them or a sighting contradict that. No plot's `height_m` is above mean sea level | The tide's height between high and low water, mean sea level, finding the swings and the quiet tides, and the plot's depth |
+| **Verdicts.** A reading is uncertain if the plot's depth is unknown or disputed, or the tide is unknown for any minute of it. Otherwise it's submerged if the tide stayed above the plot, and exposed if it stayed below. But it's uncertain if neither is so, or if the swings on that tide, the lack of them or a sighting contradict that. No plot's `height_m` is above mean sea level | The tide's height between high and low water, mean sea level, finding the swings and the calm tides, and the plot's depth |
 | **Sightings.** No minute of a sighting is counted as submerged, or enters a water figure. A plot with a sighting is never said to stay wet. With a usable one, it's disputed, or dries in a band that reaches just 10 cm beyond the usable sightings' heights. A plot with no sightings at all is judged by its swings and the farm's table alone. Other plots' sightings never affect it. A plot has at most 100, and no two share a minute | That the routes save or delete a sighting. Which are usable, their delays and heights, the plot's delay, and when it's disputed |
-| **Drying.** Without a usable sighting, a plot is said to dry only if, of the low waters that should have dried it, at most half were quiet and at least a quarter had a swing on the ebb | Finding those tides and their swings, allowing for half degrees, and that enough swings do locate a plot |
+| **Drying.** Without a usable sighting, a plot is said to dry only if, of the low waters that should have dried it, at most half were calm and at least a quarter had a swing on the ebb | Finding those tides and their swings, allowing for half degrees, and that enough swings do locate a plot |
 | **Staying wet.** This finding takes three tides. On each, 11 hours that include low water are logged by readings that stand for 30 minutes or less and have another within 30. Its `below_height_m` is no lower than such tides fell, and **the plot may still dry on a lower tide** | That those tides were free of swings, and that enough evidence does get the finding |
 | **Water figures.** Once a reading is judged exposed or uncertain, its temperature has no effect on hot-water time, or on the mean or highest water temperature | |
 | **Plantings.** The reply has each of the plot's plantings once. Its submerged, exposed and uncertain minutes add up to exactly those that the plot logged on its local days, and `unlogged` is the rest. Each figure is under the right name, and hours and means are rounded to the nearest hundredth | That the routes save or delete a planting, today's date, and the order of the list |

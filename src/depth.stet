@@ -56,15 +56,17 @@ spec fn is_due_to_dry(cycle: Cycle, height: Metres) -> Bool {
     and cycle.logged_minutes >= 11 * 60
 }
 
-// Three quiet low waters were this high or higher, and one of them was exactly this high.
+// Three calm and closely logged low waters were this high or higher, and one was exactly this high.
 pub spec fn is_shown_wet(cycles: [Cycle], height: Metres) -> Bool {
-  cycles.count(cycle => is_quiet(cycle) and cycle.low_water.height >= height) >= 3
-    and any cycle in cycles { is_quiet(cycle) and cycle.low_water.height == height }
+  cycles.count(cycle => is_calm_and_closely_logged(cycle) and cycle.low_water.height >= height) >= 3
+    and any cycle in cycles {
+      is_calm_and_closely_logged(cycle) and cycle.low_water.height == height
+    }
 }
 
 // Its low water was from 09:00 to 17:00, and frequent readings logged 11 hours of it with no swing,
 // including the minute of low water.
-pub spec fn is_quiet(cycle: Cycle) -> Bool {
+pub spec fn is_calm_and_closely_logged(cycle: Cycle) -> Bool {
   9 * 60 <= (cycle.low_water.at + 180).floor_mod(24 * 60) < 17 * 60
     and cycle.frequent_minutes >= 11 * 60
     and cycle.saw_low_water
@@ -172,7 +174,8 @@ fn lowest_wet_tide(cycles: [Cycle]) -> Metres? {
     cycles.filter(cycle => cycle.bears_on_staying_wet()).sorted_by(cycle => cycle.low_water.height)
   var lowest: Metres? = none, calm = 0, calm_in_a_row = 0
   for index, cycle in reverse lows {
-    invariant calm_in_a_row <= calm and calm == lows[index..].count(low => is_quiet(low))
+    invariant calm_in_a_row <= calm
+      and calm == lows[index..].count(low => is_calm_and_closely_logged(low))
     invariant if lowest is some(height) { is_shown_wet(lows, height) }
 
     if not cycle.is_calm() {
@@ -194,13 +197,15 @@ fn lowest_wet_tide(cycles: [Cycle]) -> Metres? {
 
 proof fn lowest_of_three_is_shown_wet(lows: [Cycle], index: Int) {
   require 0 <= index < lows.size,
-    is_quiet(lows[index]),
-    lows[index..].count(low => is_quiet(low)) >= 3
+    is_calm_and_closely_logged(lows[index]),
+    lows[index..].count(low => is_calm_and_closely_logged(low)) >= 3
   require every low in lows[index..] { low.low_water.height >= lows[index].low_water.height }
   claim is_shown_wet(lows, lows[index].low_water.height)
 
   height = lows[index].low_water.height
-  prove lows[index..].count(low => is_quiet(low) and low.low_water.height >= height) >= 3
+  prove lows[index..].count(
+    low => is_calm_and_closely_logged(low) and low.low_water.height >= height
+  ) >= 3
 }
 
 proof fn evidence_is_in_cycles(cycles: [Cycle], lows: [Cycle], height: Metres) {

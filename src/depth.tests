@@ -89,7 +89,7 @@ test "a low water should have dried a plot if it's below the middle of its band"
   expect infer(dryings + List.filled(3, cycle(1.0)), mean_level) is :dries(_)
 }
 
-test "a plot with too few swings on the ebb is unknown, though higher low waters were quiet" {
+test "a plot with too few swings on the ebb is unknown, though higher low waters were calm" {
   lows = List.filled(2, cycle(0.3, 1.0, 1.0)) + List.filled(20, cycle(1.5))
   expect infer(lows + List.filled(6, cycle(0.3, flood: 1.0)), mean_level) is :dries(_)
   expect infer(lows + List.filled(7, cycle(0.3, flood: 1.0)), mean_level) == :unknown
@@ -114,8 +114,8 @@ test "slowly logged calm low waters still cast doubt on a drying" {
 }
 
 test "a tide whose low water was missed still casts doubt, on a drying or on staying wet" {
-  quiet = Cycle { ..cycle(0.4), saw_low_water: false }
-  expect infer(List.filled(2, cycle(0.3, 0.6, 0.6)) + List.filled(5, quiet), mean_level) == :unknown
+  calm = Cycle { ..cycle(0.4), saw_low_water: false }
+  expect infer(List.filled(2, cycle(0.3, 0.6, 0.6)) + List.filled(5, calm), mean_level) == :unknown
   swung = Cycle { ..cycle(0.8, flood: 1.0), saw_low_water: false }
   expect infer(List.filled(3, swung) + List.filled(3, cycle(0.3)), mean_level) == :unknown
 }
@@ -141,9 +141,9 @@ test "a swing disputes a band only from wholly more than 25 cm outside it" {
     (1.551, 2.0, true),
   )
 
-  quiet = cycle(0.3)
-  ebb_swing = Tide { lowest, highest, is_rising: false, low_water: quiet.low_water }
-  expect swings_dispute(List.filled(4, Cycle { ..quiet, ebb_swing }), sighted) == is_far
+  calm = cycle(0.3)
+  ebb_swing = Tide { lowest, highest, is_rising: false, low_water: calm.low_water }
+  expect swings_dispute(List.filled(4, Cycle { ..calm, ebb_swing }), sighted) == is_far
 }
 
 test "a dispute takes four swings, and over half of them" {

@@ -96,7 +96,7 @@ pub fn judge_all(logged: Series, seen: Sightings, table: TideTable) -> Judgment 
     table.mean_level().map(level => find_depth(cycles.values(), seen, usable, level)) else :unknown
   prove if inferred is :stays_wet(_) { tide_delay == 0 }
   proof if inferred is :stays_wet(height) {
-    quiet_cycles_are_tides(cycles.values(), logged, table, height)
+    calm_cycles_are_tides(cycles.values(), logged, table, height)
   }
 
   readings = logged.readings.map(reading => {
@@ -188,8 +188,8 @@ spec fn is_well_logged(low: Turn, logged: Series, table: TideTable) -> Bool {
     and swings.is_low_closely_logged(logged, table, low.at)
 }
 
-// Different cycles have different low waters, so three quiet ones are three of the table's tides.
-proof fn quiet_cycles_are_tides(cycles: [Cycle], logged: Series, table: TideTable, height: Metres) {
+// Different cycles have different low waters, so three calm ones are three of the table's tides.
+proof fn calm_cycles_are_tides(cycles: [Cycle], logged: Series, table: TideTable, height: Metres) {
   require cycles.all_distinct(cycle => cycle.low_water)
   require every cycle in cycles {
     table.turns.has(cycle.low_water)
@@ -199,11 +199,14 @@ proof fn quiet_cycles_are_tides(cycles: [Cycle], logged: Series, table: TideTabl
       })
   }
 
-  claim cycles.count(cycle => depth.is_quiet(cycle) and cycle.low_water.height >= height)
-    <= table.turns.count(low => is_well_logged(low, logged, table) and low.height >= height)
+  claim cycles.count(
+    cycle => depth.is_calm_and_closely_logged(cycle) and cycle.low_water.height >= height
+  ) <= table.turns.count(low => is_well_logged(low, logged, table) and low.height >= height)
 
   pigeonhole(
-    cycles.filter(cycle => depth.is_quiet(cycle) and cycle.low_water.height >= height),
+    cycles.filter(
+      cycle => depth.is_calm_and_closely_logged(cycle) and cycle.low_water.height >= height
+    ),
     cycle => cycle.low_water,
     table.turns.filter(low => is_well_logged(low, logged, table) and low.height >= height),
   )

@@ -165,7 +165,7 @@ fn depth_from_one_file(days: [NoonTide]) -> Depth {
 
 type NoonTides = List<NoonTide> where 1 <= it.size <= 12
 
-test "a plot stays wet only on the word of three quiet tides of half-hourly readings or faster" (
+test "a plot stays wet only on the word of three calm tides of half-hourly readings or faster" (
   days: NoonTides,
 ) {
   evidence = days.filter(tide => tide.interval <= 30 and not tide.has_swing)
@@ -179,22 +179,20 @@ test "a plot stays wet only on the word of three quiet tides of half-hourly read
   }
 }
 
-test "three such tides are enough, and slower quiet ones count neither way" (days: NoonTides) {
-  quiet = days.map(tide => NoonTide { ..tide, has_swing: false })
-  lows =
-    quiet.filter(tide => tide.interval <= 30).map(tide => Metres.units(100 * tide.low)).sorted()
-  expect depth_from_daily_files(quiet)
-    == if lows.size >= 3 { :stays_wet(lows[0]) } else { :unknown }
+test "three such tides are enough, and slower calm ones count neither way" (days: NoonTides) {
+  calm = days.map(tide => NoonTide { ..tide, has_swing: false })
+  lows = calm.filter(tide => tide.interval <= 30).map(tide => Metres.units(100 * tide.low)).sorted()
+  expect depth_from_daily_files(calm) == if lows.size >= 3 { :stays_wet(lows[0]) } else { :unknown }
 
   heard = days.filter(tide => tide.interval <= 30 or tide.has_swing)
   expect depth_from_daily_files(days) == depth_from_daily_files(heard)
 }
 
 test "a swing counts against staying wet, however slow its logger" {
-  quiet = List.filled(3, NoonTide { low: 3, interval: 30, has_swing: false })
+  calm = List.filled(3, NoonTide { low: 3, interval: 30, has_swing: false })
   swung = NoonTide { low: 4, interval: each(1..=60), has_swing: true }
-  expect depth_from_daily_files(quiet + List.filled(2, swung)) == :stays_wet(0.3)
-  expect depth_from_daily_files(quiet + List.filled(3, swung)) == :unknown
+  expect depth_from_daily_files(calm + List.filled(2, swung)) == :stays_wet(0.3)
+  expect depth_from_daily_files(calm + List.filled(3, swung)) == :unknown
 }
 
 test "a tide is evidence from 11 hours of frequent readings, whatever logged the rest" {
@@ -221,7 +219,7 @@ type Outage = Int where 0 <= it <= 30
 // Each day's low water, when its logger stopped, and for how many minutes.
 type StoppedDays = List<(LowWater, NearLow, Outage)> where 1 <= it.size <= 12
 
-test "a quiet tide counts if its low water was logged, and otherwise neither way" (
+test "a calm tide counts if its low water was logged, and otherwise neither way" (
   stopped: StoppedDays,
 ) {
   interval = each(1, 7, 30)

@@ -126,7 +126,7 @@ test "a swing is 1 °C, and more over a long interval" {
   expect is_sudden(2.4, 60) and not is_sudden(2.39, 60)
 }
 
-test "a quiet night, or a partly logged day, doesn't show that the logger stayed wet" {
+test "a calm night, or a partly logged day, doesn't show that the logger stayed wet" {
   expect not cycle_of(10, noon + 720, _ => 28.0).is_calm()
   expect not Cycle { ..cycle_of(10, noon, _ => 28.0), logged_minutes: 600 }.is_calm()
 }
@@ -138,7 +138,7 @@ test "a swing is between readings 10 to 70 minutes apart" {
   expect find_swings([first, next]).all.size == count
 }
 
-test "a quiet low water counts from 09:00 until 17:00, with 11 hours of its tide logged" {
+test "a calm low water counts from 09:00 until 17:00, with 11 hours of its tide logged" {
   (since_noon, is_daytime) = each((-181, false), (-180, true), (299, true), (300, false))
   logged_minutes = each(659, 660)
   cycle = Cycle { low_water: Turn { at: noon + since_noon, height: 0.0 }, logged_minutes }

@@ -115,7 +115,7 @@ test "a sighting's band takes the place of the one that the swings give" with sc
   })
 }
 
-test "a sighting locates a quiet plot once the tide table reaches it" with scenarios {
+test "a sighting locates a calm plot once the tide table reaches it" with scenarios {
   with_server(() => {
     asha = sign_up("asha")
     farm = farm_with_noon_lows(asha)
