@@ -1,4 +1,6 @@
 // Ranks plots by the heat that they endured while all of their loggers were recording.
+part proofs/compare
+
 import ./heat { Heat }
 import ./judge
 import ./laws
@@ -81,6 +83,20 @@ fn rank_among(own: Heat, all: [Heat]) -> Int? {
   1 + all.count(other => can_be_ranked(other) and is_cooler(other, own))
 }
 
+// With more uncertain time than this, a rank would be a guess.
+fn can_be_ranked(plot: Heat) -> Bool { plot.submerged > 0 and 3 * plot.uncertain <= plot.logged() }
+
+fn is_cooler(a: Heat, b: Heat) -> Bool {
+  // Uncertain heat counts, since the hottest water is the likeliest to be in doubt.
+  a_at_worst = a.water.hot_minutes + a.uncertain_and_hot
+  b_at_worst = b.water.hot_minutes + b.uncertain_and_hot
+  if a_at_worst != b_at_worst { return a_at_worst < b_at_worst }
+  if a.water.hot_minutes != b.water.hot_minutes { return a.water.hot_minutes < b.water.hot_minutes }
+  a.mean_water() is some(a_mean) and b.mean_water() is some(b_mean) and a_mean < b_mean
+}
+
+// --- The terms that claims use. None of this runs.
+
 // `a` can be ranked, and may have been hot for less time than `b`. A tie goes to less hot water,
 // and then to the lower mean temperature.
 pub spec fn is_ahead(a: Heat, b: Heat) -> Bool {
@@ -96,67 +112,3 @@ pub spec fn is_ahead(a: Heat, b: Heat) -> Bool {
 
 // The minutes that may have been hot water.
 spec fn maybe_hot(plot: Heat) -> Int { plot.water.hot_minutes + plot.uncertain_and_hot }
-
-// A plot that may have been hot for less time than another always ranks ahead of it.
-pub proof fn less_possible_heat_ranks_ahead(all: [Heat], a: Heat, b: Heat) {
-  require all.has(a), maybe_hot(a) < maybe_hot(b)
-  claim if rank_among(a, all) is some(a_rank) and rank_among(b, all) is some(b_rank) {
-    a_rank < b_rank
-  }
-}
-
-// Of two plots that may have been hot for as long, the one with less hot water is ahead.
-pub proof fn hot_water_breaks_a_tie(all: [Heat], a: Heat, b: Heat) {
-  require all.has(a), maybe_hot(a) == maybe_hot(b), a.water.hot_minutes < b.water.hot_minutes
-  claim if rank_among(a, all) is some(a_rank) and rank_among(b, all) is some(b_rank) {
-    a_rank < b_rank
-  }
-}
-
-// Of two plots that are equal on both, the one whose water was cooler on average is ahead. They
-// share a rank only if their means are the same too.
-pub proof fn mean_breaks_a_tie(all: [Heat], a: Heat, b: Heat) {
-  require all.has(a), all.has(b)
-  require maybe_hot(a) == maybe_hot(b), a.water.hot_minutes == b.water.hot_minutes
-  claim if rank_among(a, all) is some(a_rank) and rank_among(b, all) is some(b_rank) {
-    a.mean_water() is some(a_mean)
-      and b.mean_water() is some(b_mean)
-      and (a_rank < b_rank) == (a_mean < b_mean)
-      and (a_rank == b_rank) == (a_mean == b_mean)
-  }
-}
-
-proof fn ranks_follow_heat(all: [Heat]) {
-  claim every a in all {
-    every b in all {
-      if rank_among(a, all) is some(a_rank) and rank_among(b, all) is some(b_rank) {
-        (a_rank < b_rank) == is_ahead(a, b)
-      }
-    }
-  } by {
-    // Each of the three figures decides in turn.
-    if maybe_hot(a) < maybe_hot(b) {
-      less_possible_heat_ranks_ahead(all, a, b)
-    } else if maybe_hot(a) > maybe_hot(b) {
-      less_possible_heat_ranks_ahead(all, b, a)
-    } else if a.water.hot_minutes < b.water.hot_minutes {
-      hot_water_breaks_a_tie(all, a, b)
-    } else if a.water.hot_minutes > b.water.hot_minutes {
-      hot_water_breaks_a_tie(all, b, a)
-    } else {
-      mean_breaks_a_tie(all, a, b)
-    }
-  }
-}
-
-// With more uncertain time than this, a rank would be a guess.
-fn can_be_ranked(plot: Heat) -> Bool { plot.submerged > 0 and 3 * plot.uncertain <= plot.logged() }
-
-fn is_cooler(a: Heat, b: Heat) -> Bool {
-  // Uncertain heat counts, since the hottest water is the likeliest to be in doubt.
-  a_at_worst = a.water.hot_minutes + a.uncertain_and_hot
-  b_at_worst = b.water.hot_minutes + b.uncertain_and_hot
-  if a_at_worst != b_at_worst { return a_at_worst < b_at_worst }
-  if a.water.hot_minutes != b.water.hot_minutes { return a.water.hot_minutes < b.water.hot_minutes }
-  a.mean_water() is some(a_mean) and b.mean_water() is some(b_mean) and a_mean < b_mean
-}

@@ -1,5 +1,7 @@
 // Infers how high a plot's logger lies, from where the tide stood when an officer saw the water's
 // edge pass it, or else when its temperature swung.
+part proofs/depth
+
 import ./swings { Cycle }
 import ./tides { Metres, Tide }
 
@@ -34,44 +36,6 @@ pub fn infer(cycles: [Cycle], mean_sea_level: Metres) -> Depth {
   }
 
   if lowest_wet_tide(cycles) is some(height) { :stays_wet(height) } else { :unknown }
-}
-
-// Of the low waters that should have dried a logger at this height, at most half had no swing, and
-// at least a quarter had one on the ebb, even allowing for half degrees.
-pub spec fn is_shown_to_dry(cycles: [Cycle], height: Metres) -> Bool {
-  due = cycles.filter(cycle => is_due_to_dry(cycle, height))
-  not is_mostly_calm(cycles, height)
-    and 4 * due.count(cycle => cycle.has_sure_ebb_swing) >= due.size
-}
-
-spec fn is_mostly_calm(cycles: [Cycle], height: Metres) -> Bool {
-  due = cycles.filter(cycle => is_due_to_dry(cycle, height))
-  2 * due.count(cycle => cycle.ebb_swing is none and cycle.flood_swing is none) > due.size
-}
-
-// Its low water was from 09:00 to 17:00 and below this height, and 11 hours of it were logged.
-spec fn is_due_to_dry(cycle: Cycle, height: Metres) -> Bool {
-  9 * 60 <= (cycle.low_water.at + 180).floor_mod(24 * 60) < 17 * 60
-    and cycle.low_water.height < height
-    and cycle.logged_minutes >= 11 * 60
-}
-
-// Three calm and closely logged low waters were this high or higher, and one was exactly this high.
-pub spec fn is_shown_wet(cycles: [Cycle], height: Metres) -> Bool {
-  cycles.count(cycle => is_calm_and_closely_logged(cycle) and cycle.low_water.height >= height) >= 3
-    and any cycle in cycles {
-      is_calm_and_closely_logged(cycle) and cycle.low_water.height == height
-    }
-}
-
-// Its low water was from 09:00 to 17:00, and frequent readings logged 11 hours of it with no swing,
-// including the minute of low water.
-pub spec fn is_calm_and_closely_logged(cycle: Cycle) -> Bool {
-  9 * 60 <= (cycle.low_water.at + 180).floor_mod(24 * 60) < 17 * 60
-    and cycle.frequent_minutes >= 11 * 60
-    and cycle.saw_low_water
-    and cycle.ebb_swing is none
-    and cycle.flood_swing is none
 }
 
 // Wind and waves move the water's edge from where the table puts it, usually by less than this.
@@ -195,21 +159,42 @@ fn lowest_wet_tide(cycles: [Cycle]) -> Metres? {
   lowest
 }
 
-proof fn lowest_of_three_is_shown_wet(lows: [Cycle], index: Int) {
-  require 0 <= index < lows.size,
-    is_calm_and_closely_logged(lows[index]),
-    lows[index..].count(low => is_calm_and_closely_logged(low)) >= 3
-  require every low in lows[index..] { low.low_water.height >= lows[index].low_water.height }
-  claim is_shown_wet(lows, lows[index].low_water.height)
+// --- The terms that claims use. None of this runs.
 
-  height = lows[index].low_water.height
-  prove lows[index..].count(
-    low => is_calm_and_closely_logged(low) and low.low_water.height >= height
-  ) >= 3
+// Of the low waters that should have dried a logger at this height, at most half had no swing, and
+// at least a quarter had one on the ebb, even allowing for half degrees.
+pub spec fn is_shown_to_dry(cycles: [Cycle], height: Metres) -> Bool {
+  due = cycles.filter(cycle => is_due_to_dry(cycle, height))
+  not is_mostly_calm(cycles, height)
+    and 4 * due.count(cycle => cycle.has_sure_ebb_swing) >= due.size
 }
 
-proof fn evidence_is_in_cycles(cycles: [Cycle], lows: [Cycle], height: Metres) {
-  require is_permutation(lows, cycles.filter(cycle => cycle.bears_on_staying_wet())),
-    is_shown_wet(lows, height)
-  claim is_shown_wet(cycles, height)
+spec fn is_mostly_calm(cycles: [Cycle], height: Metres) -> Bool {
+  due = cycles.filter(cycle => is_due_to_dry(cycle, height))
+  2 * due.count(cycle => cycle.ebb_swing is none and cycle.flood_swing is none) > due.size
+}
+
+// Its low water was from 09:00 to 17:00 and below this height, and 11 hours of it were logged.
+spec fn is_due_to_dry(cycle: Cycle, height: Metres) -> Bool {
+  9 * 60 <= (cycle.low_water.at + 180).floor_mod(24 * 60) < 17 * 60
+    and cycle.low_water.height < height
+    and cycle.logged_minutes >= 11 * 60
+}
+
+// Three calm and closely logged low waters were this high or higher, and one was exactly this high.
+pub spec fn is_shown_wet(cycles: [Cycle], height: Metres) -> Bool {
+  cycles.count(cycle => is_calm_and_closely_logged(cycle) and cycle.low_water.height >= height) >= 3
+    and any cycle in cycles {
+      is_calm_and_closely_logged(cycle) and cycle.low_water.height == height
+    }
+}
+
+// Its low water was from 09:00 to 17:00, and frequent readings logged 11 hours of it with no swing,
+// including the minute of low water.
+pub spec fn is_calm_and_closely_logged(cycle: Cycle) -> Bool {
+  9 * 60 <= (cycle.low_water.at + 180).floor_mod(24 * 60) < 17 * 60
+    and cycle.frequent_minutes >= 11 * 60
+    and cycle.saw_low_water
+    and cycle.ebb_swing is none
+    and cycle.flood_swing is none
 }

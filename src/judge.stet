@@ -1,4 +1,6 @@
 // Judges whether each reading was taken in water or in air.
+part proofs/judge
+
 import ./depth { Depth }
 import ./periods { Period }
 import ./series { Celsius, Series }
@@ -165,60 +167,6 @@ fn find_depth(
   if inferred is :stays_wet(_) and not seen.list.is_empty() { :unknown } else { inferred }
 }
 
-spec fn is_by_swings_alone(judgment: Judgment, logged: Series, table: TideTable) -> Bool {
-  cycles = swings.cycles(logged, table)
-  inferred = if table.mean_level() is some(level) {
-    depth.infer(cycles.values(), level)
-  } else {
-    Depth.unknown
-  }
-
-  judgment.tide_delay == 0 and judgment.depth == inferred and every reading in judgment.readings {
-    if table.during(reading.period) is some(tide) {
-      cycles.get(tide.low_water.at) is some(cycle)
-        and reading.verdict == verdict_for(inferred, tide, cycle)
-    } else {
-      reading.verdict is :uncertain
-    }
-  }
-}
-
-spec fn is_well_logged(low: Turn, logged: Series, table: TideTable) -> Bool {
-  swings.closely_logged(logged, table, low.at) >= 11 * 60
-    and swings.is_low_closely_logged(logged, table, low.at)
-}
-
-// Different cycles have different low waters, so three calm ones are three of the table's tides.
-proof fn calm_cycles_are_tides(cycles: [Cycle], logged: Series, table: TideTable, height: Metres) {
-  require cycles.all_distinct(cycle => cycle.low_water)
-  require every cycle in cycles {
-    table.turns.has(cycle.low_water)
-      and cycle.frequent_minutes <= swings.closely_logged(logged, table, cycle.low_water.at)
-      and (if cycle.saw_low_water {
-        swings.is_low_closely_logged(logged, table, cycle.low_water.at)
-      })
-  }
-
-  claim cycles.count(
-    cycle => depth.is_calm_and_closely_logged(cycle) and cycle.low_water.height >= height
-  ) <= table.turns.count(low => is_well_logged(low, logged, table) and low.height >= height)
-
-  pigeonhole(
-    cycles.filter(
-      cycle => depth.is_calm_and_closely_logged(cycle) and cycle.low_water.height >= height
-    ),
-    cycle => cycle.low_water,
-    table.turns.filter(low => is_well_logged(low, logged, table) and low.height >= height),
-  )
-}
-
-// Each logged reading has one verdict, and has kept its minutes and its temperature.
-pub spec fn is_judgment_of(judged: [Judged], logged: Series) -> Bool {
-  judged.size == logged.readings.size and every i, reading in logged.readings {
-    judged[i].period == reading.period and judged[i].temperature == reading.temperature
-  }
-}
-
 // The tide table has to put the whole reading on one side of the water's edge, and what the logger
 // felt on that tide mustn't contradict it.
 fn verdict_for(plot: Depth, tide: Tide, cycle: Cycle) -> Verdict {
@@ -244,6 +192,50 @@ fn verdict_for(plot: Depth, tide: Tide, cycle: Cycle) -> Verdict {
   }
 }
 
+// Weather doesn't move the water's edge this far.
+const beyond_weather: Metres = 0.5
+
+// A swing may be the water's edge on that day, so the tide has to be above it. One in deep water
+// suggests that the logger was lifted or has come loose, which puts the whole cycle in doubt.
+fn may_be_in_air(tide: Tide, cycle: Cycle, wet_from: Metres) -> Bool {
+  [cycle.ebb_swing, cycle.flood_swing].any(side => {
+    side is some(swing)
+      and (tide.highest <= swing.highest or swing.lowest > wet_from + beyond_weather)
+  })
+}
+
+// --- The terms that claims use. None of this runs.
+
+// Each logged reading has one verdict, and has kept its minutes and its temperature.
+pub spec fn is_judgment_of(judged: [Judged], logged: Series) -> Bool {
+  judged.size == logged.readings.size and every i, reading in logged.readings {
+    judged[i].period == reading.period and judged[i].temperature == reading.temperature
+  }
+}
+
+spec fn is_by_swings_alone(judgment: Judgment, logged: Series, table: TideTable) -> Bool {
+  cycles = swings.cycles(logged, table)
+  inferred = if table.mean_level() is some(level) {
+    depth.infer(cycles.values(), level)
+  } else {
+    Depth.unknown
+  }
+
+  judgment.tide_delay == 0 and judgment.depth == inferred and every reading in judgment.readings {
+    if table.during(reading.period) is some(tide) {
+      cycles.get(tide.low_water.at) is some(cycle)
+        and reading.verdict == verdict_for(inferred, tide, cycle)
+    } else {
+      reading.verdict is :uncertain
+    }
+  }
+}
+
+spec fn is_well_logged(low: Turn, logged: Series, table: TideTable) -> Bool {
+  swings.closely_logged(logged, table, low.at) >= 11 * 60
+    and swings.is_low_closely_logged(logged, table, low.at)
+}
+
 // The tide stayed at or above the highest that the logger could lie.
 spec fn is_covered(plot: Depth, tide: Tide) -> Bool {
   match plot {
@@ -260,16 +252,4 @@ spec fn casts_doubt(cycle: Cycle, plot: Depth, tide: Tide) -> Bool {
         and swing.highest < tide.highest
         and swing.lowest.units <= band.top.units + 500)
   }
-}
-
-// Weather doesn't move the water's edge this far.
-const beyond_weather: Metres = 0.5
-
-// A swing may be the water's edge on that day, so the tide has to be above it. One in deep water
-// suggests that the logger was lifted or has come loose, which puts the whole cycle in doubt.
-fn may_be_in_air(tide: Tide, cycle: Cycle, wet_from: Metres) -> Bool {
-  [cycle.ebb_swing, cycle.flood_swing].any(side => {
-    side is some(swing)
-      and (tide.highest <= swing.highest or swing.lowest > wet_from + beyond_weather)
-  })
 }

@@ -1,4 +1,6 @@
 // Stretches of time, in whole minutes.
+part proofs/periods
+
 import server/store
 
 // Minutes since the start of 1970, in UTC.
@@ -160,9 +162,4 @@ pub spec fn count_minutes(start: Int, end: Int, passes: fn(Int) -> Bool) -> Int 
   claim 0 <= result <= max(end - start, 0)
 
   if end <= start { 0 } else { count_minutes(start, end - 1, passes) + Int(passes(end - 1)) }
-}
-
-proof fn count_of_all(start: Int, end: Int, passes: fn(Int) -> Bool) {
-  require start <= end, every minute in start..end { passes(minute) }
-  claim count_minutes(start, end, passes) == end - start
 }

@@ -74,28 +74,6 @@ fn Cycle.add_swing(edit self, tide: Tide, sure_ebbs: Set<Minute>) {
   if not tide.is_rising { @has_sure_ebb_swing = sure_ebbs.has(@low_water.at) }
 }
 
-// How many minutes of the tide around this low water were logged by readings that stand for 30
-// minutes or less, and have another within 30 minutes.
-pub spec fn closely_logged(logged: Series, table: TideTable, low_at: Int) -> Int {
-  range_list(0, logged.readings.size).sum(i => close_minutes(logged, i, table, low_at))
-}
-
-// Whether the minute of low water is one of those.
-pub spec fn is_low_closely_logged(logged: Series, table: TideTable, low_at: Int) -> Bool {
-  any i, reading in logged.readings {
-    reading.period.start <= low_at < reading.period.end
-      and close_minutes(logged, i, table, low_at) > 0
-  }
-}
-
-spec fn close_minutes(logged: Series, index: Int, table: TideTable, low_at: Int) -> Int {
-  reading = logged.readings.get(index) else return 0
-  (start, end) = (reading.period.start, reading.period.end)
-  is_close = (logged.readings.get(index - 1) is some(before) and start - before.period.start <= 30)
-    or (logged.readings.get(index + 1) is some(after) and after.period.start - start <= 30)
-  if is_close and end - start <= 30 and table.is_on_tide(start, low_at) { end - start } else { 0 }
-}
-
 // Between slower readings, a logger can pass into mild air with no change that counts as sudden.
 const longest_frequent_interval = 30
 
@@ -227,4 +205,28 @@ pub fn Cycle.is_calm(self) -> Bool { @would_show_drying() and not @has_swing() }
 pub fn Cycle.bears_on_staying_wet(self) -> Bool {
   @would_show_drying()
     and (@has_swing() or (@frequent_minutes >= most_of_a_cycle and @saw_low_water))
+}
+
+// --- The terms that claims use. None of this runs.
+
+// How many minutes of the tide around this low water were logged by readings that stand for 30
+// minutes or less, and have another within 30 minutes.
+pub spec fn closely_logged(logged: Series, table: TideTable, low_at: Int) -> Int {
+  range_list(0, logged.readings.size).sum(i => close_minutes(logged, i, table, low_at))
+}
+
+// Whether the minute of low water is one of those.
+pub spec fn is_low_closely_logged(logged: Series, table: TideTable, low_at: Int) -> Bool {
+  any i, reading in logged.readings {
+    reading.period.start <= low_at < reading.period.end
+      and close_minutes(logged, i, table, low_at) > 0
+  }
+}
+
+spec fn close_minutes(logged: Series, index: Int, table: TideTable, low_at: Int) -> Int {
+  reading = logged.readings.get(index) else return 0
+  (start, end) = (reading.period.start, reading.period.end)
+  is_close = (logged.readings.get(index - 1) is some(before) and start - before.period.start <= 30)
+    or (logged.readings.get(index + 1) is some(after) and after.period.start - start <= 30)
+  if is_close and end - start <= 30 and table.is_on_tide(start, low_at) { end - start } else { 0 }
 }
