@@ -2,6 +2,7 @@
 // edge pass it, or else when its temperature swung.
 part proofs/depth
 
+import ./sightings { Estimate, Sightings }
 import ./swings { Cycle }
 import ./tides { Metres, Tide }
 
@@ -19,23 +20,30 @@ pub data Band { bottom: Metres, top: Metres } where bottom <= top
 
 pub fn Band.middle(self) -> Metres { (@bottom + @top).div(2, :half_even) }
 
-pub fn infer(cycles: [Cycle], mean_sea_level: Metres) -> Depth {
-  claim if result is :dries(band) { band.middle() <= mean_sea_level }
-  claim if result is :dries(band) { is_shown_to_dry(cycles, band.middle()) }
-  claim if result is :stays_wet(height) { is_shown_wet(cycles, height) }
-
-  if swung_band(cycles) is some(band) {
-    match check_low_waters(cycles, band.middle()) {
-      // No crop is dry for most of the day. A clock that's six hours out, as in Swahili time, makes
-      // it look that way, by swapping high water for low and so air for water.
-      :dried if band.middle() > mean_sea_level => return :unknown
-      :dried => return :dries(band)
-      :too_few_ebbs_swung => return :unknown
-      :mostly_calm => {}
-    }
+// Goes by the usable sightings if there are any, and otherwise by the swings.
+pub fn find(cycles: [Cycle], seen: Sightings, usable: [Estimate], mean_sea_level: Metres) -> Depth {
+  require every estimate in usable { estimate.height <= mean_sea_level }
+  claim if result is :dries(band) and band.middle() returns middle { middle <= mean_sea_level }
+  claim if sighted_band(usable.map(estimate => estimate.height)) is some(band) {
+    result is :disputed or result == :dries(band)
+  } else {
+    result is not :disputed
   }
 
-  if lowest_wet_tide(cycles) is some(height) { :stays_wet(height) } else { :unknown }
+  claim if seen.list.is_empty() and usable.is_empty() { result == infer(cycles, mean_sea_level) }
+
+  claim if usable.is_empty() and result is :dries(band) and band.middle() returns middle {
+    is_shown_to_dry(cycles, middle)
+  }
+
+  claim if result is :stays_wet(height) { seen.list.is_empty() and is_shown_wet(cycles, height) }
+
+  if sighted_band(usable.map(estimate => estimate.height)) is some(band) {
+    return if swings_dispute(cycles, band) { :disputed } else { :dries(band) }
+  }
+
+  inferred = infer(cycles, mean_sea_level)
+  if inferred is :stays_wet(_) and not seen.list.is_empty() { :unknown } else { inferred }
 }
 
 // Wind and waves move the water's edge from where the table puts it, usually by less than this.
@@ -55,6 +63,39 @@ pub fn sighted_band(heights: [Metres]) -> Band? {
   }
 
   Band { bottom: (try heights.min()) - margin, top: (try heights.max()) + margin }
+}
+
+// A swing agrees with a height if it's this close to it.
+const agreement: Metres = 0.25
+
+// Whether the logger puts the water's edge somewhere else, as it does when its clock is wrong.
+fn swings_dispute(cycles: [Cycle], band: Band) -> Bool {
+  all = swings_of(cycles)
+  far = all.count(swing => {
+    swing.highest < band.bottom - agreement or swing.lowest > band.top + agreement
+  })
+
+  all.size >= 4 and 2 * far > all.size
+}
+
+// Goes by the swings alone.
+pub fn infer(cycles: [Cycle], mean_sea_level: Metres) -> Depth {
+  claim if result is :dries(band) { band.middle() <= mean_sea_level }
+  claim if result is :dries(band) { is_shown_to_dry(cycles, band.middle()) }
+  claim if result is :stays_wet(height) { is_shown_wet(cycles, height) }
+
+  if swung_band(cycles) is some(band) {
+    match check_low_waters(cycles, band.middle()) {
+      // No crop is dry for most of the day. A clock that's six hours out, as in Swahili time, makes
+      // it look that way, by swapping high water for low and so air for water.
+      :dried if band.middle() > mean_sea_level => return :unknown
+      :dried => return :dries(band)
+      :too_few_ebbs_swung => return :unknown
+      :mostly_calm => {}
+    }
+  }
+
+  if lowest_wet_tide(cycles) is some(height) { :stays_wet(height) } else { :unknown }
 }
 
 // Where the swings put the water's edge, if they agree.
@@ -91,24 +132,12 @@ fn most_crossed(swings: [Tide]) -> Band? {
   best
 }
 
-const agreement: Metres = 0.25
-
 // Most swings have to be near this height, with two on each side of low water. Those on the flood
 // aren't enough, because a flood can cool a warm pool that never dried.
 fn swings_agree(swings: [Tide], height: Metres) -> Bool {
   near = swings.filter(swing => swing.lowest - agreement <= height <= swing.highest + agreement)
   on_floods = near.count(swing => swing.is_rising)
   on_floods >= 2 and near.size - on_floods >= 2 and 2 * near.size > swings.size
-}
-
-// Whether the logger puts the water's edge somewhere else, as it does when its clock is wrong.
-pub fn swings_dispute(cycles: [Cycle], band: Band) -> Bool {
-  all = swings_of(cycles)
-  far = all.count(swing => {
-    swing.highest < band.bottom - agreement or swing.lowest > band.top + agreement
-  })
-
-  all.size >= 4 and 2 * far > all.size
 }
 
 // What happened at the low waters that should have dried a plot.

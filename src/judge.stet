@@ -4,7 +4,7 @@ part proofs/judge
 import ./depth { Depth }
 import ./periods { Period }
 import ./series { Celsius, Series }
-import ./sightings { Estimate, Sightings }
+import ./sightings { Sightings }
 import ./swings { Cycle }
 import ./tides { Metres, Tide, TideTable, Turn }
 
@@ -95,7 +95,7 @@ pub fn judge_all(logged: Series, seen: Sightings, table: TideTable) -> Judgment 
   prove if table.later_by(tide_delay) returns later { identical(own_tide, later) }
   cycles = swings.cycles(logged, own_tide)
   inferred =
-    table.mean_level().map(level => find_depth(cycles.values(), seen, usable, level)) else :unknown
+    table.mean_level().map(level => depth.find(cycles.values(), seen, usable, level)) else :unknown
   prove if inferred is :stays_wet(_) { tide_delay == 0 }
   proof if inferred is :stays_wet(height) {
     calm_cycles_are_tides(cycles.values(), logged, table, height)
@@ -131,40 +131,6 @@ fn unless_seen(by_tide: Verdict, period: Period, seen: Sightings) -> Verdict {
   }
 
   if by_tide is :submerged and seen.overlap(period) { :uncertain } else { by_tide }
-}
-
-fn find_depth(
-  cycles: [Cycle],
-  seen: Sightings,
-  usable: [Estimate],
-  mean_sea_level: Metres,
-) -> Depth {
-  require every estimate in usable { estimate.height <= mean_sea_level }
-  claim if result is :dries(band) and band.middle() returns middle { middle <= mean_sea_level }
-  claim if depth.sighted_band(usable.map(estimate => estimate.height)) is some(band) {
-    result is :disputed or result == :dries(band)
-  } else {
-    result is not :disputed
-  }
-
-  claim if seen.list.is_empty() and usable.is_empty() {
-    result == depth.infer(cycles, mean_sea_level)
-  }
-
-  claim if usable.is_empty() and result is :dries(band) and band.middle() returns middle {
-    depth.is_shown_to_dry(cycles, middle)
-  }
-
-  claim if result is :stays_wet(height) {
-    seen.list.is_empty() and depth.is_shown_wet(cycles, height)
-  }
-
-  if depth.sighted_band(usable.map(estimate => estimate.height)) is some(band) {
-    return if depth.swings_dispute(cycles, band) { :disputed } else { :dries(band) }
-  }
-
-  inferred = depth.infer(cycles, mean_sea_level)
-  if inferred is :stays_wet(_) and not seen.list.is_empty() { :unknown } else { inferred }
 }
 
 // The tide table has to put the whole reading on one side of the water's edge, and what the logger
