@@ -1,7 +1,7 @@
 // Judges whether each reading was taken in water or in air.
 part proofs/judge
 
-import ./depth { Depth }
+import ./depth { Band, Depth }
 import ./periods { Period }
 import ./series { Celsius, Series }
 import ./sightings { Sightings }
@@ -16,76 +16,22 @@ pub data Judged { period: Period, temperature: Celsius, verdict: Verdict }
 pub data Judgment { depth: Depth, tide_delay: Int, readings: List<Judged> }
 
 pub fn judge_all(logged: Series, seen: Sightings, table: TideTable) -> Judgment {
-  claim is_judgment_of(result.readings, logged)
-
-  // The service doesn't guess.
-  claim if table.later_by(result.tide_delay) returns own_tide {
-    every reading in result.readings {
-      if result.depth is :disputed | :unknown or not own_tide.knows_all(reading.period) {
-        reading.verdict is :uncertain
-      }
-    }
-  }
-
-  // No minute that an officer saw dry is submerged, and a plot that was seen dry doesn't stay wet.
-  claim every reading in result.readings {
-    if reading.verdict is :submerged {
-      every minute in reading.period.start..reading.period.end { not seen.has(minute) }
-    }
-  }
-
-  claim if result.depth is :stays_wet(_) { seen.list.is_empty() }
-
-  // Each other verdict comes from the plot's own tide during that reading, and the swings on that
-  // tide.
-  claim if table.later_by(result.tide_delay) returns own_tide {
-    every reading in result.readings {
-      if own_tide.during(reading.period) is some(tide) {
-        swings.cycles(logged, own_tide).get(tide.low_water.at) is some(cycle)
-          and reading.verdict
-            == unless_seen(verdict_for(result.depth, tide, cycle), reading.period, seen)
-      }
-    }
-  }
-
-  // Usable sightings give the plot its delay, and its band unless its logger disputes that.
+  // The plot's tide and its depth.
   claim result.tide_delay == sightings.tide_delay(seen.usable(table))
-  claim if depth.sighted_band(seen.usable(table).map(estimate => estimate.height)) is some(band) {
-    result.depth is :disputed or result.depth == :dries(band)
-  } else {
-    result.depth is not :disputed
+  claim follows_sightings(result.depth, seen, table)
+  claim if result.depth is :dries(band) { may_dry_in(band, logged, seen, table) }
+  claim if result.depth is :stays_wet(height) { may_stay_wet_to(height, logged, seen, table) }
+
+  // The verdicts.
+  claim is_judgment_of(result.readings, logged)
+  claim if table.later_by(result.tide_delay) returns own_tide {
+    makes_no_guess(result, own_tide) and follows_tide(result, logged, seen, own_tide)
   }
+
+  claim no_sighted_minute_is_submerged(result.readings, seen)
 
   // A plot with no sightings goes by its swings alone, on the farm's table as it is.
   claim if seen.list.is_empty() { is_by_swings_alone(result, logged, table) }
-
-  // Without a usable sighting, a plot dries only if the low waters that should have dried it bear
-  // that out.
-  claim if seen.usable(table).is_empty()
-      and result.depth is :dries(band)
-      and band.middle() returns middle {
-    depth.is_shown_to_dry(swings.cycles(logged, table).values(), middle)
-  }
-
-  // No plot is placed above mean sea level, where a wrong clock would have swapped air and water.
-  claim if result.depth is :dries(band) and band.middle() returns middle {
-    table.mean_level() is some(level) and middle <= level
-  }
-
-  // Readings that are all more than 30 minutes apart never show that a plot stays wet.
-  claim if logged.is_slower_than(30) { result.depth is not :stays_wet(_) }
-
-  // Nor do a few close ones among them. It takes 11 hours of them on each of three tides, including
-  // its low water, and the plot isn't said to stay wet any lower than those fell.
-  claim if result.depth is :stays_wet(height) {
-    table.turns.count(low => is_well_logged(low, logged, table) and low.height >= height) >= 3
-      and any low in table.turns { is_well_logged(low, logged, table) and low.height == height }
-  }
-
-  // No plot is said to stay wet lower than a low water that its logger was recording at.
-  claim if result.depth is :stays_wet(height) {
-    any low in table.turns { logged.logs(low.at) and low.height == height }
-  }
 
   usable = seen.usable(table)
   tide_delay = sightings.tide_delay(usable)
@@ -172,10 +118,78 @@ fn may_be_in_air(tide: Tide, cycle: Cycle, wet_from: Metres) -> Bool {
 
 // --- The terms that claims use. None of this runs.
 
+// Usable sightings give a plot its band, unless its logger disputes that.
+spec fn follows_sightings(found: Depth, seen: Sightings, table: TideTable) -> Bool {
+  if depth.sighted_band(seen.usable(table).map(estimate => estimate.height)) is some(band) {
+    found is :disputed or found == :dries(band)
+  } else {
+    found is not :disputed
+  }
+}
+
+// No plot is placed above mean sea level, where a wrong clock would have swapped air and water.
+// Without a usable sighting, the low waters that should have dried it also have to bear that out.
+spec fn may_dry_in(band: Band, logged: Series, seen: Sightings, table: TideTable) -> Bool {
+  if band.middle() returns middle {
+    (table.mean_level() is some(level) and middle <= level)
+      and (if seen.usable(table).is_empty() {
+        depth.is_shown_to_dry(swings.cycles(logged, table).values(), middle)
+      })
+  }
+}
+
+// A plot that was seen dry doesn't stay wet. Any other needs three well-logged tides, and isn't
+// said to stay wet any lower than those fell.
+spec fn may_stay_wet_to(height: Metres, logged: Series, seen: Sightings, table: TideTable) -> Bool {
+  seen.list.is_empty()
+    and table.turns.count(low => is_well_logged(low, logged, table) and low.height >= height) >= 3
+    and any low in table.turns { is_well_logged(low, logged, table) and low.height == height }
+}
+
+// Readings that are at most 30 minutes apart logged 11 hours of this tide, including low water.
+spec fn is_well_logged(low: Turn, logged: Series, table: TideTable) -> Bool {
+  swings.closely_logged(logged, table, low.at) >= 11 * 60
+    and swings.is_low_closely_logged(logged, table, low.at)
+}
+
 // Each logged reading has one verdict, and has kept its minutes and its temperature.
 pub spec fn is_judgment_of(judged: [Judged], logged: Series) -> Bool {
   judged.size == logged.readings.size and every i, reading in logged.readings {
     judged[i].period == reading.period and judged[i].temperature == reading.temperature
+  }
+}
+
+// A reading is uncertain unless the plot's depth is known, and so is its tide for every minute.
+spec fn makes_no_guess(judgment: Judgment, own_tide: TideTable) -> Bool {
+  every reading in judgment.readings {
+    if judgment.depth is :disputed | :unknown or not own_tide.knows_all(reading.period) {
+      reading.verdict is :uncertain
+    }
+  }
+}
+
+// Each other verdict comes from the plot's own tide during that reading, and the swings on that
+// tide.
+spec fn follows_tide(
+  judgment: Judgment,
+  logged: Series,
+  seen: Sightings,
+  own_tide: TideTable,
+) -> Bool {
+  every reading in judgment.readings {
+    if own_tide.during(reading.period) is some(tide) {
+      swings.cycles(logged, own_tide).get(tide.low_water.at) is some(cycle)
+        and reading.verdict
+          == unless_seen(verdict_for(judgment.depth, tide, cycle), reading.period, seen)
+    }
+  }
+}
+
+spec fn no_sighted_minute_is_submerged(readings: [Judged], seen: Sightings) -> Bool {
+  every reading in readings {
+    if reading.verdict is :submerged {
+      every minute in reading.period.start..reading.period.end { not seen.has(minute) }
+    }
   }
 }
 
@@ -195,11 +209,6 @@ spec fn is_by_swings_alone(judgment: Judgment, logged: Series, table: TideTable)
       reading.verdict is :uncertain
     }
   }
-}
-
-spec fn is_well_logged(low: Turn, logged: Series, table: TideTable) -> Bool {
-  swings.closely_logged(logged, table, low.at) >= 11 * 60
-    and swings.is_low_closely_logged(logged, table, low.at)
 }
 
 // The tide stayed at or above the highest that the logger could lie.

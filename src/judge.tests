@@ -1,4 +1,3 @@
-import ./depth { Band }
 import ./periods { Minute, Periods }
 import ./series { Sample }
 import ./shore { Logger, Recording }

@@ -39,12 +39,6 @@ pub spec fn Series.agrees_with(self, other: Series) -> Bool {
   }
 }
 
-pub spec fn Series.is_slower_than(self, minutes: Int) -> Bool {
-  every i in 1..@readings.size {
-    @readings[i].period.start - @readings[i - 1].period.start > minutes
-  }
-}
-
 // A slower logger can't show when the tide reached it.
 pub const longest_interval = 60
 

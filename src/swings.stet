@@ -23,10 +23,6 @@ pub data Cycle {
 
 // Returns each cycle in which something was logged, by the time of its low water.
 pub fn cycles(logged: Series, table: TideTable) -> Map<Minute, Cycle> {
-  claim if logged.is_slower_than(30) {
-    every _, cycle in result { cycle.frequent_minutes == 0 }
-  }
-
   claim every at, cycle in result {
     cycle.low_water.at == at
       and table.turns.has(cycle.low_water)
