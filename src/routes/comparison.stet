@@ -135,15 +135,6 @@ fn ComparisonReply.of(
     == count_minutes(window.start, window.end, minute => every plot in plots { plot.logs(minute) })
   claim every standing in result.plots { standing.heat.logged_minutes() == result.shared_minutes }
 
-  // Doubt can't hide heat: no plot is ahead of one that may have been in hot water for less time.
-  claim every a in result.plots {
-    every b in result.plots {
-      if a.rank is some(a_rank) and b.rank is some(b_rank) and a_rank <= b_rank {
-        maybe_hot(a.heat) <= maybe_hot(b.heat)
-      }
-    }
-  }
-
   // The ranks agree with the figures that are shown beside them, and the coolest plots come first.
   claim every a in result.plots {
     every b in result.plots {
@@ -200,6 +191,7 @@ spec fn maybe_hot(shown: HeatReply) -> Int {
   shown.hot_water.minutes + shown.uncertain_and_hot.minutes
 }
 
+// Uncertain heat comes first, with hot water, so that doubt can't hide heat.
 spec fn looks_cooler(a: HeatReply, b: HeatReply) -> Bool {
   if maybe_hot(a) != maybe_hot(b) { return maybe_hot(a) < maybe_hot(b) }
   if a.hot_water.minutes != b.hot_water.minutes { return a.hot_water.minutes < b.hot_water.minutes }
