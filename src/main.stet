@@ -1,5 +1,5 @@
-// Heat on Seaweed Plots. routes/ has the HTTP API, state.stet has the data, and access.stet says
-// who may do what.
+// Heat on Seaweed Plots. routes/ has the HTTP API, state.stet has the data, access.stet says who
+// may do what, and load.stet fetches a plot's data for the routes.
 //
 // What must never happen, and what stops it:
 // - A minute is counted twice, or lost. A `Series` can't overlap, and laws.stet proves the count.

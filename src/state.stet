@@ -82,6 +82,12 @@ pub const database = saved_state.Database<State>.new()
 
 pub fn State.role(self, farm: Str, member: Str) -> Role? { @roles.get((farm, member)) }
 
+pub spec fn State.tides_of(self, farm: Str) -> TideTable? { access.contents(@tides.row(farm)) }
+
+pub spec fn State.has_plot(self, plot: (Text, Text)) -> Bool {
+  access.contents(@series.row(plot)) is not none
+}
+
 pub spec fn State.logged_at(self, plot: (Text, Text)) -> Series {
   access.contents(@series.row(plot)) else Series.empty()
 }
@@ -105,20 +111,13 @@ fn is_owned_by<T>(farm: Str, row: Private<T>?) -> Bool {
 
 // A change may add readings to a plot or remove some, but any that stays keeps its temperature.
 spec fn State.keeps_temperatures_of(self, before: State) -> Bool {
-  every key: (Text, Text) {
-    if access.contents(before.series.row(key)) is some(earlier)
-        and access.contents(@series.row(key)) is some(later) {
-      later.agrees_with(earlier)
-    }
-  }
+  every key: (Text, Text) { @logged_at(key).agrees_with(before.logged_at(key)) }
 }
 
 // No plot holds a reading that was taken in one of its remembered stretches.
 spec fn State.keeps_removed_out(self) -> Bool {
   every key: (Text, Text) {
-    if access.contents(@series.row(key)) is some(logged) {
-      every reading in logged.readings { not @removed_from(key).has(reading.period.start) }
-    }
+    every reading in @logged_at(key).readings { not @removed_from(key).has(reading.period.start) }
   }
 }
 

@@ -5,6 +5,7 @@ import server/http { Request, SignedIn }
 import server/verbs { Verbs }
 import /src/access { is_no_farm }
 import /src/compare
+import /src/load
 import /src/periods { count_minutes, Period }
 import /src/series { Celsius, Series }
 import /src/sightings { Sightings }
@@ -12,7 +13,6 @@ import /src/state { database, Name, State }
 import /src/tides { TideTable }
 import ./inputs { Days, HotLimit }
 import ./replies { HeatReply, PeriodReply }
-import ./sighting_log
 
 pub fn add_routes(edit router: http.Router<Text>) {
   // It may copy all of a farm's readings.
@@ -66,19 +66,20 @@ fn compare_plots(
   claim if succeeds {
     ids = chosen.ids(state, farm)
     names = ids.map(id => name_of(state, farm, id))
-    plots = ids.map(id => series_of(state, farm, id))
+    plots = ids.map(id => state.logged_at((farm, id)))
     seen = ids.map(id => state.seen_at((farm, id)))
-    access.contents(state.tides.row(farm)) is some(table)
+    state.tides_of(farm) is some(table)
       and result == ComparisonReply.of(ids, names, plots, seen, table, window, hot_above)
   }
 
   viewer = access.viewer_for(state, caller, farm)
   ids = chosen.ids(state, farm)
-  plots = ids.map(id => viewer.open(state.series.get((farm, id))))
+  plots = ids.map(id => load.logged_at(state, viewer, farm, id))
   error.check(plots.size >= 2, "a comparison needs two plots or more")
   names = ids.map(id => viewer.open(state.plots.get((farm, id))).name)
-  seen = ids.map(id => sighting_log.of_plot(state, viewer, farm, id))
-  ComparisonReply.of(ids, names, plots, seen, viewer.open(state.tides.get(farm)), window, hot_above)
+  seen = ids.map(id => load.seen_at(state, viewer, farm, id))
+  table = load.tide_table(state, viewer, farm)
+  ComparisonReply.of(ids, names, plots, seen, table, window, hot_above)
 }
 
 fn Chosen.ids(self, state: State, farm: Str) -> List<Text> {
@@ -97,10 +98,6 @@ fn Chosen.ids(self, state: State, farm: Str) -> List<Text> {
 
 spec fn name_of(state: State, farm: Str, plot: Str) -> Name {
   access.contents(state.plots.row((farm, plot)))?.name else "missing"
-}
-
-spec fn series_of(state: State, farm: Str, plot: Str) -> Series {
-  access.contents(state.series.row((farm, plot))) else Series.empty()
 }
 
 fn ComparisonReply.of(

@@ -1,5 +1,4 @@
-// The routes that show what's inferred about a plot. Nothing inferred is saved, so a new upload or
-// a corrected tide table takes effect at once.
+// The routes that show what's inferred about a plot.
 import error
 import format { Flat }
 import json { Json }
@@ -7,37 +6,18 @@ import server/http { Request, SignedIn }
 import server/verbs { Verbs }
 import /src/access { is_no_farm }
 import /src/depth { Depth }
-import /src/judge { Judgment }
+import /src/load
 import /src/local_time
 import /src/series { Celsius }
-import /src/state { database, State }
+import /src/state { database }
 import /src/tides { Metres, TideTable }
 import ./inputs { Days }
 import ./replies { PeriodReply }
-import ./sighting_log
 
 pub fn add_routes(edit router: http.Router<Text>) {
   router.read("GET /farms/:farm/plots/:plot/depth", show_depth)
   router.read("GET /farms/:farm/plots/:plot/drying", list_drying)
   router.read("GET /farms/:farm/plots/:plot/readings", list_readings)
-}
-
-pub fn judge_plot(
-  state: State,
-  caller: SignedIn<Text>,
-  farm: Str,
-  plot: Str,
-) -> (Judgment, TideTable) {
-  claim if succeeds {
-    access.contents(state.tides.row(farm)) == result.1
-      and access.contents(state.series.row((farm, plot))) is some(logged)
-      and result.0 == judge.judge_all(logged, state.seen_at((farm, plot)), result.1)
-  }
-
-  viewer = access.viewer_for(state, caller, farm)
-  table = viewer.open(state.tides.get(farm))
-  seen = sighting_log.of_plot(state, viewer, farm, plot)
-  (judge.judge_all(viewer.open(state.series.get((farm, plot))), seen, table), table)
 }
 
 data DepthReply is Json { finding: Flat<Finding>, tide_delay_minutes: Int, disputed: Bool }
@@ -52,7 +32,7 @@ fn show_depth(caller: SignedIn<Text>, request: Request, farm: Str, plot: Str) ->
   database.read(request, state => {
     claim if state.role(farm, caller.id) is none { fails error.Error(e) and is_no_farm(e) }
 
-    (judgment, table) = judge_plot(state, caller, farm, plot)
+    (judgment, table) = load.judged(state, access.viewer_for(state, caller, farm), farm, plot)
     DepthReply {
       finding: Flat(Finding.of(judgment.depth, table)),
       tide_delay_minutes: judgment.tide_delay,
@@ -91,7 +71,7 @@ fn list_drying(
   database.read(request, state => {
     claim if state.role(farm, caller.id) is none { fails error.Error(e) and is_no_farm(e) }
 
-    (judgment, table) = judge_plot(state, caller, farm, plot)
+    (judgment, table) = load.judged(state, access.viewer_for(state, caller, farm), farm, plot)
     own_tide = table.later_by(judgment.tide_delay)
     DryingReply {
       dry: if judgment.depth is :dries(band) {
@@ -118,7 +98,7 @@ fn list_readings(
   database.read(request, state => {
     claim if state.role(farm, caller.id) is none { fails error.Error(e) and is_no_farm(e) }
 
-    (judgment, _) = judge_plot(state, caller, farm, plot)
+    (judgment, _) = load.judged(state, access.viewer_for(state, caller, farm), farm, plot)
     taken = judgment.readings.filter(reading => window.has(reading.period.start))
     readings = taken.map(reading => ReadingReply {
       time: local_time.format(reading.period.start),

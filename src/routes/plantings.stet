@@ -9,13 +9,13 @@ import /src/access { is_no_farm }
 import /src/heat
 import /src/judge { Judgment }
 import /src/laws
+import /src/load
 import /src/local_time
 import /src/periods { count_minutes, Periods }
 import /src/series { Celsius, Series }
 import /src/sightings { Sightings }
 import /src/state { database, Name, Planting, State }
 import /src/tides { TideTable }
-import ./exposure
 import ./inputs { HotLimit }
 import ./replies { HeatReply }
 
@@ -61,14 +61,14 @@ fn reports(
   claim if succeeds { result.hot_above_c == hot_above }
   claim if succeeds { result.plantings.all_distinct(shown => shown.id) }
   claim if succeeds {
-    access.contents(state.series.row((farm, plot))) is some(logged)
-      and access.contents(state.tides.row(farm)) is some(table)
+    state.has_plot((farm, plot))
+      and state.tides_of(farm) is some(table)
       and every shown in result.plantings {
         access.contents(state.plantings.row((farm, plot, shown.id))) is some(planting)
           and shown == report(
             shown.id,
             planting,
-            judge.judge_all(logged, state.seen_at((farm, plot)), table),
+            judge.judge_all(state.logged_at((farm, plot)), state.seen_at((farm, plot)), table),
             hot_above,
             today,
           )
@@ -76,7 +76,7 @@ fn reports(
   }
 
   viewer = access.viewer_for(state, caller, farm)
-  (judgment, _) = exposure.judge_plot(state, caller, farm, plot)
+  (judgment, _) = load.judged(state, viewer, farm, plot)
   rows = state.plantings.all().under((farm, plot)).to_list()
   prove every row in rows { row.0.0 == farm and row.0.1 == plot }
 
@@ -162,7 +162,7 @@ fn create(
 ) -> Response {
   database.write(request, caller, (state, tx) => {
     _ = access.officer_for(state, tx, farm)
-    if not state.plots.has((farm, plot)) { fail error.not_found() }
+    load.check_plot(state, farm, plot)
     id = tx.new_id()
     state.plantings.insert((farm, plot, id), Private(farm, new.checked()))
     Created(Added { id }).respond()

@@ -5,6 +5,7 @@ import server/http { Created, Reply, Request, Response, SignedIn }
 import server/private_rows { Private }
 import server/verbs { Verbs }
 import /src/access { is_no_farm }
+import /src/load
 import /src/series { Series }
 import /src/state { database, Name, Plot }
 import ./inputs
@@ -52,7 +53,7 @@ fn remove(
   inputs.check_no_parameters(request, body)
   database.write(request, caller, (state, tx) => {
     _ = access.officer_for(state, tx, farm)
-    if not state.plots.has((farm, plot)) { fail error.not_found() }
+    load.check_plot(state, farm, plot)
     state.plots.remove((farm, plot))
     state.series.remove((farm, plot))
     state.removals.remove((farm, plot))

@@ -6,13 +6,13 @@ import server/private_rows { Private }
 import server/saved_state { Tx }
 import server/verbs { Verbs }
 import /src/access
+import /src/load
 import /src/local_time
 import /src/periods { Period, Periods }
 import /src/series { Celsius, Series }
 import /src/state { database, State }
 import /src/uploads
 import ./inputs { Between }
-import ./removals
 
 pub fn add_routes(edit router: http.Router<Text>) {
   router.with(inputs.upload_limits, group => {
@@ -48,10 +48,11 @@ fn upload(
 fn save(edit state: State, tx: Tx, farm: Str, plot: Str, sent: Series) -> Uploaded {
   // All of an upload that's outside the removed stretches is saved, or none, and only to this plot.
   claim if succeeds {
-    access.contents((old state).series.row((farm, plot))) is some(saved)
-      and access.contents(state.series.row((farm, plot))) is some(both)
-      and saved.merged(sent.without((old state).removed_from((farm, plot)))) returns merged
-      and both == merged
+    wanted = sent.without((old state).removed_from((farm, plot)))
+    (old state).has_plot((farm, plot))
+      and state.has_plot((farm, plot))
+      and (old state).logged_at((farm, plot)).merged(wanted) returns both
+      and state.logged_at((farm, plot)) == both
   }
 
   claim if fails { identical(state, old state) }
@@ -68,15 +69,15 @@ fn save(edit state: State, tx: Tx, farm: Str, plot: Str, sent: Series) -> Upload
       and (old state).series.row((farm, plot)) is some(row)
       and row.owner == farm
       and not ((old state).removals.row((farm, plot)) is some(stretches)
-        and stretches.owner != farm)
-      and access.contents(some(row)) is some(saved) {
+        and stretches.owner != farm) {
+    saved = (old state).logged_at((farm, plot))
     wanted = sent.without((old state).removed_from((farm, plot)))
     fails == (saved.clashes_with(wanted) or wanted.clashes_with(saved))
   }
 
   officer = access.officer_for(state, tx, farm)
-  saved = officer.open(state.series.get((farm, plot)))
-  wanted = sent.without(removals.of_plot(state, officer, farm, plot))
+  saved = load.logged_at(state, officer, farm, plot)
+  wanted = sent.without(load.removed_from(state, officer, farm, plot))
   merged = saved.merged(wanted) catch clash {
     at = local_time.for_message(clash.at)
     fail error.conflict("this plot has other readings for {at}", code: "readings_clash")
@@ -103,8 +104,8 @@ fn remove(
   stretch = between.period()
   database.write(request, caller, (state, tx) => {
     officer = access.officer_for(state, tx, farm)
-    saved = officer.open(state.series.get((farm, plot)))
-    remembered = removals.of_plot(state, officer, farm, plot)
+    saved = load.logged_at(state, officer, farm, plot)
+    remembered = load.removed_from(state, officer, farm, plot)
     rest = saved.without(Periods.of(stretch))
     removed = saved.readings.size - rest.readings.size
     state.series.put((farm, plot), Private(farm, rest))
@@ -170,10 +171,10 @@ fn transfer(
   }
 
   officer = access.officer_for(state, tx, farm)
-  source = officer.open(state.series.get((farm, plot)))
-  target = officer.open(state.series.get((farm, to_plot)))
-  remembered = removals.of_plot(state, officer, farm, plot)
-  kept_out = removals.of_plot(state, officer, farm, to_plot)
+  source = load.logged_at(state, officer, farm, plot)
+  target = load.logged_at(state, officer, farm, to_plot)
+  remembered = load.removed_from(state, officer, farm, plot)
+  kept_out = load.removed_from(state, officer, farm, to_plot)
   moving = source.taken_in(stretch)
 
   // An upload would leave such a reading out, but a move would then lose it.

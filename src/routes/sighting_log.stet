@@ -4,10 +4,11 @@ import json { Json }
 import server/http { Created, Reply, Request, Response, SignedIn }
 import server/private_rows { Private }
 import server/verbs { Verbs }
-import /src/access { is_no_farm, Viewer }
+import /src/access { is_no_farm }
+import /src/load
 import /src/local_time
-import /src/sightings { Refusal, Sighting, Sightings }
-import /src/state { database, State }
+import /src/sightings { Refusal, Sighting }
+import /src/state { database }
 import /src/tides { Metres }
 import /src/uploads
 import ./inputs
@@ -16,14 +17,6 @@ pub fn add_routes(edit router: http.Router<Text>) {
   router.read("GET /farms/:farm/plots/:plot/sightings", list)
   router.write("POST /farms/:farm/plots/:plot/sightings", create)
   router.write("DELETE /farms/:farm/plots/:plot/sightings/:id", remove)
-}
-
-pub fn of_plot(state: State, viewer: Viewer, farm: Str, plot: Str) -> Sightings {
-  claim if succeeds { result == state.seen_at((farm, plot)) }
-
-  if not state.plots.has((farm, plot)) { fail error.not_found() }
-  row = state.sightings.get((farm, plot)) else return Sightings.empty()
-  viewer.open(row)
 }
 
 // Both figures are null if the sighting is unusable.
@@ -44,8 +37,8 @@ fn list(caller: SignedIn<Text>, request: Request, farm: Str, plot: Str) -> Sight
     claim if state.role(farm, caller.id) is none { fails error.Error(e) and is_no_farm(e) }
 
     viewer = access.viewer_for(state, caller, farm)
-    seen = of_plot(state, viewer, farm, plot)
-    estimates = seen.estimates(viewer.open(state.tides.get(farm)))
+    seen = load.seen_at(state, viewer, farm, plot)
+    estimates = seen.estimates(load.tide_table(state, viewer, farm))
     var shown = List<SightingReply>()
     for i, Sighting { id, period } in seen.list {
       shown.push(SightingReply {
@@ -72,7 +65,7 @@ fn create(
   new: NewSighting,
 ) -> Response {
   database.write(request, caller, (state, tx) => {
-    saved = of_plot(state, access.officer_for(state, tx, farm), farm, plot)
+    saved = load.seen_at(state, access.officer_for(state, tx, farm), farm, plot)
     period = uploads.read_sighting(new.left_at, new.returned_at, local_time.minute_of(tx.now))
     id = tx.new_id()
     seen = saved.including(Sighting { id, period }) catch refusal { fail conflict(refusal) }
@@ -99,7 +92,7 @@ fn remove(
 ) -> Response {
   inputs.check_no_parameters(request, body)
   database.write(request, caller, (state, tx) => {
-    saved = of_plot(state, access.officer_for(state, tx, farm), farm, plot)
+    saved = load.seen_at(state, access.officer_for(state, tx, farm), farm, plot)
     state.sightings.put((farm, plot), Private(farm, error.found(saved.without(id))))
     http.empty(204)
   })

@@ -5,6 +5,7 @@ import server/http { Request, Response, SignedIn }
 import server/private_rows { Private }
 import server/verbs { Verbs }
 import /src/access { is_no_farm }
+import /src/load
 import /src/local_time
 import /src/state { database }
 import /src/tides { BadTurn, Metres, TideTable }
@@ -25,7 +26,7 @@ fn list(caller: SignedIn<Text>, request: Request, farm: Str, days: Days) -> Tide
   database.read(request, state => {
     claim if state.role(farm, caller.id) is none { fails error.Error(e) and is_no_farm(e) }
 
-    table = access.viewer_for(state, caller, farm).open(state.tides.get(farm))
+    table = load.tide_table(state, access.viewer_for(state, caller, farm), farm)
     turns = table.turns.filter(turn => period.has(turn.at))
     TidesReply {
       tides: turns.map(turn => TurnReply {
@@ -41,7 +42,7 @@ data Uploaded is Json { received: Int, total: Int }
 fn upload(caller: SignedIn<Text>, request: Request, farm: Str, file: http.Body) -> Response {
   turns = request.compute(() => uploads.read_turns(file.bytes))
   database.write(request, caller, (state, tx) => {
-    saved = access.officer_for(state, tx, farm).open(state.tides.get(farm))
+    saved = load.tide_table(state, access.officer_for(state, tx, farm), farm)
     table = saved.updated(turns) catch bad { fail refusal(bad) }
     state.tides.put(farm, Private(farm, table))
     http.json_of(200, Uploaded { received: turns.size, total: table.turns.size })
