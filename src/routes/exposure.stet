@@ -1,4 +1,4 @@
-// The routes that show what's inferred about a plot.
+// The routes that show a plot's depth and its drying times.
 import error
 import format { Flat }
 import json { Json }
@@ -7,8 +7,6 @@ import server/verbs { Verbs }
 import /src/access { is_no_farm }
 import /src/depth { Depth }
 import /src/load
-import /src/local_time
-import /src/series { Celsius }
 import /src/state { database }
 import /src/tides { Metres, TideTable }
 import ./inputs { Days }
@@ -17,7 +15,6 @@ import ./replies { PeriodReply }
 pub fn add_routes(edit router: http.Router<Text>) {
   router.read("GET /farms/:farm/plots/:plot/depth", show_depth)
   router.read("GET /farms/:farm/plots/:plot/drying", list_drying)
-  router.read("GET /farms/:farm/plots/:plot/readings", list_readings)
 }
 
 data DepthReply is Json { finding: Flat<Finding>, tide_delay_minutes: Int, disputed: Bool }
@@ -81,32 +78,5 @@ fn list_drying(
       },
       minutes_without_tides: window.minutes() - own_tide.coverage(window).minutes(),
     }
-  })
-}
-
-data ReadingReply is Json { time: Text, minutes: Int, temperature_c: Celsius, verdict: Text }
-data ReadingsReply is Json { readings: List<ReadingReply> }
-
-fn list_readings(
-  caller: SignedIn<Text>,
-  request: Request,
-  farm: Str,
-  plot: Str,
-  days: Days,
-) -> ReadingsReply {
-  window = days.period_of_at_most(31)
-  database.read(request, state => {
-    claim if state.role(farm, caller.id) is none { fails error.Error(e) and is_no_farm(e) }
-
-    (judgment, _) = load.judged(state, access.viewer_for(state, caller, farm), farm, plot)
-    taken = judgment.readings.filter(reading => window.has(reading.period.start))
-    readings = taken.map(reading => ReadingReply {
-      time: local_time.format(reading.period.start),
-      minutes: reading.period.minutes(),
-      temperature_c: reading.temperature,
-      verdict: reading.verdict.name,
-    })
-
-    ReadingsReply { readings }
   })
 }

@@ -5,16 +5,17 @@ import server/http { Request, Response, SignedIn }
 import server/private_rows { Private }
 import server/saved_state { Tx }
 import server/verbs { Verbs }
-import /src/access
+import /src/access { is_no_farm }
 import /src/load
 import /src/local_time
 import /src/periods { Period, Periods }
 import /src/series { Celsius, Series }
 import /src/state { database, State }
 import /src/uploads
-import ./inputs { Between }
+import ./inputs { Between, Days }
 
 pub fn add_routes(edit router: http.Router<Text>) {
+  router.read("GET /farms/:farm/plots/:plot/readings", list)
   router.with(inputs.upload_limits, group => {
     group.write("POST /farms/:farm/plots/:plot/readings", upload)
   })
@@ -24,6 +25,33 @@ pub fn add_routes(edit router: http.Router<Text>) {
   // A move between two full plots comes close to the usual limit.
   router.with(http.Options { cpu: 5s }, group => {
     group.write("POST /farms/:farm/plots/:plot/readings/move", move)
+  })
+}
+
+data ReadingReply is Json { time: Text, minutes: Int, temperature_c: Celsius, verdict: Text }
+data ReadingsReply is Json { readings: List<ReadingReply> }
+
+fn list(
+  caller: SignedIn<Text>,
+  request: Request,
+  farm: Str,
+  plot: Str,
+  days: Days,
+) -> ReadingsReply {
+  window = days.period_of_at_most(31)
+  database.read(request, state => {
+    claim if state.role(farm, caller.id) is none { fails error.Error(e) and is_no_farm(e) }
+
+    (judgment, _) = load.judged(state, access.viewer_for(state, caller, farm), farm, plot)
+    taken = judgment.readings.filter(reading => window.has(reading.period.start))
+    readings = taken.map(reading => ReadingReply {
+      time: local_time.format(reading.period.start),
+      minutes: reading.period.minutes(),
+      temperature_c: reading.temperature,
+      verdict: reading.verdict.name,
+    })
+
+    ReadingsReply { readings }
   })
 }
 
