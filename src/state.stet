@@ -110,7 +110,7 @@ fn is_owned_by<T>(farm: Str, row: Private<T>?) -> Bool {
 }
 
 // A change may add readings to a plot or remove some, but any that stays keeps its temperature.
-spec fn State.keeps_temperatures_of(self, before: State) -> Bool {
+pub spec fn State.keeps_temperatures_of(self, before: State) -> Bool {
   every key: (Text, Text) { @logged_at(key).agrees_with(before.logged_at(key)) }
 }
 

@@ -6,6 +6,7 @@ import server/private_rows { Private }
 import server/saved_state { Tx }
 import server/verbs { Verbs }
 import /src/access { is_no_farm }
+import /src/laws
 import /src/load
 import /src/local_time
 import /src/periods { Period, Periods }
@@ -106,18 +107,8 @@ fn save(edit state: State, tx: Tx, farm: Str, plot: Str, sent: Series) -> Upload
   officer = access.officer_for(state, tx, farm)
   saved = load.logged_at(state, officer, farm, plot)
   wanted = sent.without(load.removed_from(state, officer, farm, plot))
-  merged = saved.merged(wanted) catch clash {
-    at = local_time.for_message(clash.at)
-    fail error.conflict("this plot has other readings for {at}", code: "readings_clash")
-  }
-
-  added = merged.readings.size - saved.readings.size
-  state.series.put((farm, plot), Private(farm, merged))
-  Uploaded {
-    added,
-    already_saved: wanted.readings.size - added,
-    left_out: sent.readings.size - wanted.readings.size,
-  }
+  Merged { added, already_saved } = merge_in(edit state, farm, plot, saved, wanted, "this plot")
+  Uploaded { added, already_saved, left_out: sent.readings.size - wanted.readings.size }
 }
 
 data Removed is Json { removed: Int }
@@ -134,10 +125,7 @@ fn remove(
     officer = access.officer_for(state, tx, farm)
     saved = load.logged_at(state, officer, farm, plot)
     remembered = load.removed_from(state, officer, farm, plot)
-    rest = saved.without(Periods.of(stretch))
-    removed = saved.readings.size - rest.readings.size
-    state.series.put((farm, plot), Private(farm, rest))
-    state.removals.put((farm, plot), Private(farm, remembered.including(stretch)))
+    removed = cut_out(edit state, farm, plot, saved, remembered, stretch)
     http.json_of(200, Removed { removed })
   })
 }
@@ -171,6 +159,7 @@ fn transfer(
         or (old state).logged_at((farm, to_plot)).has_sample(at, temperature))
   }
 
+  claim state.keeps_temperatures_of(old state)
   claim if fails { identical(state, old state) }
 
   // The stretch's readings are merged with the other plot's.
@@ -215,20 +204,57 @@ fn transfer(
     )
   }
 
-  merged = target.merged(moving) catch clash {
+  merged = merge_in(edit state, farm, to_plot, target, moving, "the other plot")
+  _ = cut_out(edit state, farm, plot, source, remembered, stretch)
+  proof laws.a_move_keeps_every_sample(source, target, stretch)
+  Moved { moved: moving.readings.size, already_saved: merged.already_saved }
+}
+
+data Merged { added: Int, already_saved: Int }
+
+// Adds these readings to those that a plot has saved. A refusal calls that plot `whose`.
+fn merge_in(
+  edit state: State,
+  farm: Str,
+  plot: Str,
+  saved: Series,
+  incoming: Series,
+  whose: Literal,
+) -> Merged {
+  claim if succeeds {
+    saved.merged(incoming) returns both and identical(state.logged_at((farm, plot)), both)
+  }
+
+  claim state.series.differs_only_at((old state).series, (farm, plot))
+
+  both = saved.merged(incoming) catch clash {
     at = local_time.for_message(clash.at)
-    fail error.conflict("the other plot has other readings for {at}", code: "readings_clash")
+    fail error.conflict("{whose} has other readings for {at}", code: "readings_clash")
   }
 
-  rest = source.without(Periods.of(stretch))
-  prove every at: Int, temperature: Celsius {
-    (rest.has_sample(at, temperature) or merged.has_sample(at, temperature))
-      == (source.has_sample(at, temperature) or target.has_sample(at, temperature))
-  }
+  added = both.readings.size - saved.readings.size
+  state.series.put((farm, plot), Private(farm, both))
+  Merged { added, already_saved: incoming.readings.size - added }
+}
 
-  added = merged.readings.size - target.readings.size
+// Takes a stretch out of a plot's saved readings, adds it to those that the plot remembers, and
+// returns how many readings were in it.
+fn cut_out(
+  edit state: State,
+  farm: Str,
+  plot: Str,
+  saved: Series,
+  remembered: Periods,
+  stretch: Period,
+) -> Int {
+  claim identical(state.logged_at((farm, plot)), saved.without(Periods.of(stretch)))
+  claim identical(state.removed_from((farm, plot)), remembered.including(stretch))
+  claim state.series.differs_only_at((old state).series, (farm, plot))
+  claim state.removals.differs_only_at((old state).removals, (farm, plot))
+
+  rest = saved.without(Periods.of(stretch))
+  count = saved.readings.size - rest.readings.size
   state.series.put((farm, plot), Private(farm, rest))
-  state.series.put((farm, to_plot), Private(farm, merged))
   state.removals.put((farm, plot), Private(farm, remembered.including(stretch)))
-  Moved { moved: moving.readings.size, already_saved: moving.readings.size - added }
+  count
 }
