@@ -3,7 +3,8 @@ import error
 import time { Date }
 import server/http
 import /src/local_time
-import /src/periods { Minute, Period }
+import /src/periods { Period }
+import /src/sent_times
 import /src/series { Celsius }
 
 // The limits of a route that takes a CSV file.
@@ -33,15 +34,7 @@ pub fn Days.period_of_at_most(self, most_days: Int) -> Period {
 // These are times and not dates, so that an officer can cut out a boat ride.
 pub data Between is http.Query { from: Text, until: Text }
 
-pub fn Between.period(self) -> Period {
-  (start, end) = (read_time(@from), read_time(@until))
-  error.check(start < end, "`until` must be after `from`")
-  Period { start, end }
-}
-
-fn read_time(text: Str) -> Minute {
-  local_time.parse(text) else fail error.bad_request("a time must be like 2026-03-01T06:10")
-}
+pub fn Between.period(self) -> Period { sent_times.read_stretch(@from, @until) }
 
 // For a delete that takes all of something, since whoever sends it dates means to delete less. They
 // may be in the body, as from `curl -d`. Any date has a digit, and a body such as {} is harmless.

@@ -10,6 +10,7 @@ import /src/laws
 import /src/load
 import /src/local_time
 import /src/periods { Period, Periods }
+import /src/sent_times
 import /src/series { Celsius, Series }
 import /src/state { database, State }
 import /src/uploads
@@ -134,7 +135,7 @@ data Move is Json { to_plot: Text, from: Text, until: Text }
 data Moved is Json { moved: Int, already_saved: Int }
 
 fn move(caller: SignedIn<Text>, request: Request, farm: Str, plot: Str, asked: Move) -> Response {
-  stretch = Between { from: asked.from, until: asked.until }.period()
+  stretch = sent_times.read_stretch(asked.from, asked.until)
   error.check(asked.to_plot != plot, "`to_plot` must be another plot")
   database.write(request, caller, (state, tx) => {
     http.json_of(200, transfer(edit state, tx, farm, plot, asked.to_plot, stretch))

@@ -7,10 +7,10 @@ import server/verbs { Verbs }
 import /src/access { is_no_farm }
 import /src/load
 import /src/local_time
+import /src/sent_times
 import /src/sightings { Refusal, Sighting }
 import /src/state { database }
 import /src/tides { Metres }
-import /src/uploads
 import ./inputs
 
 pub fn add_routes(edit router: http.Router<Text>) {
@@ -66,7 +66,7 @@ fn create(
 ) -> Response {
   database.write(request, caller, (state, tx) => {
     saved = load.seen_at(state, access.officer_for(state, tx, farm), farm, plot)
-    period = uploads.read_sighting(new.left_at, new.returned_at, local_time.minute_of(tx.now))
+    period = sent_times.read_sighting(new.left_at, new.returned_at, local_time.minute_of(tx.now))
     id = tx.new_id()
     seen = saved.including(Sighting { id, period }) catch refusal { fail conflict(refusal) }
     state.sightings.put((farm, plot), Private(farm, seen))
