@@ -18,7 +18,7 @@
 // - Plots are ranked over different times. `compare.compare` claims that they aren't, and
 //   routes/comparison.stet that each rank goes to the right plot.
 // - A slow logger shows that a plot stays wet. `judge.judge_all` claims that it takes three tides
-//   of close readings.
+//   that were closely logged, and that it's no lower than they fell.
 // - A few stray swings show that a plot dries. `judge.judge_all` claims that it takes swings on a
 //   quarter of the daytime ebbs that should have dried it.
 // - A delete takes more than the dates that it was sent. One that takes a whole thing calls
