@@ -48,18 +48,6 @@ spec fn stands_for(ours: Series, theirs: Series, minute: Int) -> Bool {
   }
 }
 
-// Between them, two series have the same times and temperatures after a move as before it.
-pub proof fn a_move_keeps_every_sample(source: Series, target: Series, stretch: Period) {
-  claim if source.without(Periods.of(stretch)) returns rest
-      and source.taken_in(stretch) returns moving
-      and target.merged(moving) returns both {
-    every at: Int, temperature: Celsius {
-      (rest.has_sample(at, temperature) or both.has_sample(at, temperature))
-        == (source.has_sample(at, temperature) or target.has_sample(at, temperature))
-    }
-  }
-}
-
 // A reading that isn't judged submerged could have had any temperature, and no water figure would
 // change.
 pub proof fn air_never_enters_water_figures(

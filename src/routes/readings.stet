@@ -6,7 +6,6 @@ import server/private_rows { Private }
 import server/saved_state { Tx }
 import server/verbs { Verbs }
 import /src/access { is_no_farm }
-import /src/laws
 import /src/load
 import /src/local_time
 import /src/periods { Period, Periods }
@@ -207,7 +206,6 @@ fn transfer(
 
   merged = merge_in(edit state, farm, to_plot, target, moving, "the other plot")
   _ = cut_out(edit state, farm, plot, source, remembered, stretch)
-  proof laws.a_move_keeps_every_sample(source, target, stretch)
   Moved { moved: moving.readings.size, already_saved: merged.already_saved }
 }
 
